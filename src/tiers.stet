@@ -1,0 +1,29 @@
+// The three kinds of disk, and what it costs to use them.
+
+// These are in order of speed.
+pub type Tier = fast | middling | slow
+
+// A time in microseconds, of up to a minute.
+pub type Micros = Int where 0 <= it <= 60_000_000
+
+// An extent's number, counted through all the volumes.
+pub type Extent = u32
+
+pub data Disks {
+  slots: u32,       // how many extents fit
+  read_us: Micros,  // the delay of one random read
+  copy_us: Micros,  // the time to read or write a whole extent
+  spare: u32 = 1,   // how many slots are kept empty, for extents to trade places through
+}
+
+pub data Tiers { fast: Disks, middling: Disks, slow: Disks }
+  where fast.read_us < middling.read_us < slow.read_us,
+    "read_us has to rise from fast to middling to slow"
+
+pub fn Tiers.of(self, tier: Tier) -> Disks {
+  match tier {
+    :fast => @fast
+    :middling => @middling
+    :slow => @slow
+  }
+}
