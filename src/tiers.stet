@@ -27,3 +27,6 @@ pub fn Tiers.of(self, tier: Tier) -> Disks {
     :slow => @slow
   }
 }
+
+// How many random reads an extent is expected to get while a move has to pay for itself.
+pub type Score = u32

@@ -1,0 +1,85 @@
+// A night's plan: exchanges that are each worth their cost, within a budget of copies.
+import ./layout { Layout, Place }
+import ./tiers { Extent, Score, Tier, Tiers }
+
+pub data Move { extent: Extent, from: Tier, to: Tier }
+
+// Up to three moves, in the order that they're made.
+pub data Moves { items: [Move; 3], size: Int where 1 <= it <= 3 }
+
+pub fn Moves.all(self) -> [Move] { @items[..@size] }
+
+// Moves that are judged together, since one may lose a little to make room for another. The saving
+// and the cost are in microseconds.
+pub type Exchange { pub readonly moves: Moves, pub readonly saving: Int, pub readonly cost: Int }
+  claim @saving > @cost >= 0
+
+// The read delay that some moves are predicted to save. A move to a slower tier counts against it.
+spec fn saving_of(moves: [Move], scores: [Score], tiers: Tiers) -> Int {
+  moves.sum(move => {
+    (tiers.of(move.from).read_us - tiers.of(move.to).read_us) * (scores.get(move.extent) else 0)
+  })
+}
+
+// Each move reads its extent from one tier, and writes it to another.
+spec fn cost_of(moves: [Move], tiers: Tiers) -> Int {
+  moves.sum(move => tiers.of(move.from).copy_us + tiers.of(move.to).copy_us)
+}
+
+pub inline fn Exchange.if_worthwhile(moves: Moves, scores: [Score], tiers: Tiers) -> Exchange? {
+  claim (result is not none)
+    == (saving_of(moves.all(), scores, tiers) > cost_of(moves.all(), tiers))
+  claim if result is some(exchange) {
+    exchange.moves == moves
+      and exchange.saving == saving_of(moves.all(), scores, tiers)
+      and exchange.cost == cost_of(moves.all(), tiers)
+  }
+
+  var saving = 0, cost = 0
+  for move in moves.all() {
+    from = tiers.of(move.from)
+    to = tiers.of(move.to)
+    saving += (from.read_us - to.read_us) * scores[move.extent]
+    cost += from.copy_us + to.copy_us
+  }
+
+  if saving > cost { Exchange { moves, saving, cost } } else { none }
+}
+
+// A move that has been given its slots.
+pub data Step { extent: Extent, from: Place, to: Place }
+
+// `steps` has the moves of all the exchanges, in order.
+pub type Plan {
+  pub readonly budget: Size,
+  pub readonly exchanges: List<Exchange>,
+  pub readonly steps: List<Step>,
+}
+  claim @steps.size <= @budget
+  claim @steps.size == @exchanges.sum(exchange => exchange.moves.size)
+
+pub fn Plan.new(budget: Size) -> Plan {
+  claim result.budget == budget and result.steps.is_empty()
+
+  Plan { budget, exchanges: [], steps: [] }
+}
+
+pub fn Plan.copies_left(self) -> Int { @budget - @steps.size }
+
+// Adds an exchange to the plan, and makes its moves in the layout.
+pub fn Plan.carry_out(edit self, exchange: Exchange, edit layout: Layout) {
+  proved require exchange.moves.size <= @copies_left()
+  claim @budget == old @budget and @exchanges == old @exchanges + [exchange]
+
+  for move in exchange.moves.all() {
+    from = layout.places[move.extent]
+    if from.tier != move.from {
+      panic("a move was priced from a tier that its extent isn't on")
+    }
+
+    layout.move(move.extent, move.to)
+    @steps.push(Step { extent: move.extent, from, to: layout.places[move.extent] })
+  }
+
+  @exchanges.push(exchange)
+}
