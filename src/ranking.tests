@@ -1,0 +1,51 @@
+import random
+
+// The plain version sorts everything.
+fn plain_rank(places: [Place], scores: [Score], limit: Size) -> Ranking {
+  Ranking {
+    busiest: [
+      [],
+      plain_list(places, :middling, limit, i => -Int(scores[i])),
+      plain_list(places, :slow, limit, i => -Int(scores[i])),
+    ],
+    idlest: [
+      plain_list(places, :fast, limit, i => Int(scores[i])),
+      plain_list(places, :middling, limit, i => Int(scores[i])),
+      [],
+    ],
+  }
+}
+
+fn plain_list(places: [Place], tier: Tier, limit: Size, key: fn(Int) -> Int) -> List<Extent> {
+  movable = List
+    .filled_by(places.size, i => i)
+    .filter(i => places[i].tier == tier and not places[i].is_pinned)
+  movable.sorted_by(key).first_items(limit).map(i => Extent(i))
+}
+
+test "it agrees with a full sort" (extents: List<(Place, Score)>, limit: u8) {
+  places = extents.map(extent => extent.0)
+  scores = extents.map(extent => extent.1)
+  expect rank(places, scores, limit) == plain_rank(places, scores, limit)
+}
+
+type Shape = rising | falling | tied | few_values | scattered
+
+test "it agrees when the bar has to rise many times" {
+  shape = each(Shape.all)
+  limit = each(0, 1, 7, 200, 5000)
+  var rng = random.new(1)
+  places = List.filled_by(4000, _ => {
+    Place { tier: Tier.all[rng.below(3)], slot: 0, is_pinned: rng.below(10) == 0 }
+  })
+
+  scores = List.filled_by(places.size, i => match shape {
+    :rising => Score(i)
+    :falling => Score.max_value() - Score(i)
+    :tied => 0
+    :few_values => Score(rng.below(4))
+    :scattered => Score(rng.below(1 << 32))
+  })
+
+  expect rank(places, scores, limit) == plain_rank(places, scores, limit)
+}
