@@ -26,13 +26,15 @@ spec fn cost_of(moves: [Move], tiers: Tiers) -> Int {
   moves.sum(move => tiers.of(move.from).copy_us + tiers.of(move.to).copy_us)
 }
 
+pub spec fn Exchange.is_priced_by(self, scores: [Score], tiers: Tiers) -> Bool {
+  @saving == saving_of(@moves.all(), scores, tiers) and @cost == cost_of(@moves.all(), tiers)
+}
+
 pub inline fn Exchange.if_worthwhile(moves: Moves, scores: [Score], tiers: Tiers) -> Exchange? {
   claim (result is not none)
     == (saving_of(moves.all(), scores, tiers) > cost_of(moves.all(), tiers))
   claim if result is some(exchange) {
-    exchange.moves == moves
-      and exchange.saving == saving_of(moves.all(), scores, tiers)
-      and exchange.cost == cost_of(moves.all(), tiers)
+    exchange.moves == moves and exchange.is_priced_by(scores, tiers)
   }
 
   var saving = 0, cost = 0

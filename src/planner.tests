@@ -1,0 +1,202 @@
+import random
+import ./helpers { small_tiers }
+import ./layout { Place }
+
+fn layout_of(tiers: Tiers, homes: [Tier], pinned: [Int] = []) -> Layout {
+  var layout = Layout(tiers)
+  for i, tier in homes { layout.add(tier, pinned.has(i)) }
+  layout
+}
+
+// Plans a night, and describes its exchanges.
+fn night(tiers: Tiers, homes: [Tier], scores: [Score], budget: Size, pinned: [Int] = []) -> Text {
+  var layout = layout_of(tiers, homes, pinned)
+  plan = plan_night(edit layout, scores, tiers, budget)
+  plan.exchanges
+    .map(exchange => exchange.moves.all().map(move => "{move.extent} to {move.to.name}").join(", "))
+    .join("; ")
+}
+
+test "the busiest extents go into unused room first, and leave the spare slots empty" {
+  tiers = small_tiers([2, 2, 4], spare: 1)
+  expect night(tiers, [:slow, :slow, :slow], [5, 9, 7], 9) == "1 to fast; 2 to middling"
+  expect night(tiers, [:slow, :slow, :slow], [5, 9, 7], 1) == "1 to fast"
+}
+
+test "a swap goes through whichever tier has a spare slot" {
+  homes = [Tier.fast, :slow]
+  expect night(small_tiers([1, 0, 2], spare: 1), homes, [1, 9], 9) == "0 to slow, 1 to fast"
+  expect night(small_tiers([2, 0, 1], spare: 1), homes, [1, 9], 9) == "1 to fast, 0 to slow"
+  expect night(small_tiers([1, 1, 1], spare: 1), homes, [1, 9], 9)
+    == "0 to middling, 1 to fast, 0 to slow"
+  expect night(small_tiers([1, 0, 1]), homes, [1, 9], 9) == ""
+}
+
+test "half a swap is never made" {
+  expect night(small_tiers([1, 0, 2]), [:fast, :slow], [1, 9], 1) == ""
+}
+
+test "a detour has to pay for its extra copy" {
+  homes = [Tier.fast, :slow]
+  expect night(small_tiers([1, 0, 2], copy_us: 9, spare: 1), homes, [0, 6], 9) != ""
+  expect night(small_tiers([1, 1, 1], copy_us: 9, spare: 1), homes, [0, 6], 9) == ""
+}
+
+test "a pinned extent neither rises nor makes way" {
+  homes = [Tier.fast, :fast, :slow, :slow]
+  expect night(small_tiers([2, 0, 3]), homes, [0, 1, 9, 5], 9, pinned: [0, 2])
+    == "1 to slow, 3 to fast"
+}
+
+test "equally busy extents stay put, even if copying is free" {
+  expect night(small_tiers([1, 1, 2]), [:fast, :middling, :slow], [7, 7, 7], 9) == ""
+}
+
+// A small site whose tiers are full or nearly so.
+data Case { tiers: Tiers, layout: Layout, scores: List<Score>, budget: Size }
+
+fn random_case(seed: Int) -> Case {
+  var rng = random.new(seed)
+  homes = List.filled_by(rng.below(11), _ => Tier.all[rng.below(3)])
+  var tiers = small_tiers([0, 0, 0])
+  for tier in Tier.all {
+    edit disks = match tier {
+      :fast => tiers.fast
+      :middling => tiers.middling
+      :slow => tiers.slow
+    }
+
+    disks.slots = u32(homes.count(home => home == tier) + max(rng.between(-1, 3), 0))
+    disks.spare = u32(rng.below(3))
+    disks.copy_us = rng.below(12)
+  }
+
+  Case {
+    tiers,
+    layout: layout_of(tiers, homes, [rng.below(12), rng.below(12)]),
+    scores: homes.map(_ => Score(rng.below(30))),
+    budget: rng.below(12),
+  }
+}
+
+fn delay(places: [Place], case: Case) -> Int {
+  var total = 0
+  for i, place in places { total += case.tiers.of(place.tier).read_us * case.scores[i] }
+  total
+}
+
+// Follows the steps as an operator would, with none of the planner's bookkeeping.
+test "a plan can be followed step by step, and every exchange leaves the site better off" {
+  for seed in 0..1500 {
+    case = random_case(seed)
+    var layout = copy case.layout, places = copy case.layout.places, done = 0
+    plan = plan_night(edit layout, case.scores, case.tiers, case.budget)
+    for exchange in plan.exchanges {
+      before = delay(places, case)
+      var cost = 0
+      for step in plan.steps[done..done + exchange.moves.size] {
+        expect places[step.extent] == step.from and not step.from.is_pinned
+        expect step.to.slot < case.tiers.of(step.to.tier).slots
+        expect not places.any(place => (place.tier, place.slot) == (step.to.tier, step.to.slot))
+        places[step.extent] = step.to
+        cost += case.tiers.of(step.from.tier).copy_us + case.tiers.of(step.to.tier).copy_us
+      }
+
+      expect delay(places, case) + cost < before
+      done += exchange.moves.size
+    }
+
+    expect done <= case.budget and places == layout.places
+    for tier in Tier.all {
+      expect layout.room(tier) >= min(case.layout.room(tier), case.tiers.of(tier).spare)
+    }
+  }
+}
+
+// The plain version of the choice, which knows nothing of rankings or routes. It tries every way to
+// send one, two or three extents from different tiers to others, and returns the best gain for six
+// copies, which is a whole number.
+fn best_gain(layout: Layout, case: Case, copies_left: Int) -> Int {
+  options = Tier.all.map(from => {
+    var choices: List<Move?> = [none]
+    for i, place in layout.places {
+      if place.tier != from or place.is_pinned or place != case.layout.places[i] { continue }
+      for to in Tier.all.filter(to => to != from) {
+        choices.push(Move { extent: Extent(i), from, to })
+      }
+    }
+
+    choices
+  })
+
+  var best = 0
+  for a in options[0] {
+    for b in options[1] {
+      for c in options[2] {
+        moves = [a, b, c].filter_map(move => move)
+        best = max(best, gain(moves, layout, case, copies_left) else 0)
+      }
+    }
+  }
+
+  best
+}
+
+// Returns none if the moves can't be made, or aren't of a kind that the planner looks for.
+fn gain(moves: [Move], layout: Layout, case: Case, copies_left: Int) -> Int? {
+  var net = 0, copies = moves.size, growth = [0; 3]
+  for move in moves {
+    (from, to) = (case.tiers.of(move.from), case.tiers.of(move.to))
+    net += (from.read_us - to.read_us) * case.scores[move.extent] - from.copy_us - to.copy_us
+    growth[Int(move.from)] -= 1
+    growth[Int(move.to)] += 1
+  }
+
+  // Unused room is only filled from below, one slot at a time, and a chain starts at the bottom.
+  for i, tier in Tier.all {
+    if growth[i] > 0 and layout.room(tier) <= case.tiers.of(tier).spare { return none }
+  }
+
+  if growth != [0, 0, 0] and moves.size > 1 and (moves.size > 2 or growth[2] != -1) { return none }
+  if moves.is_empty() or growth.has(2) { return none }
+
+  if moves.all(move => layout.room(move.to) == 0) {
+    third = try Tier.all.first_where(tier => layout.room(tier) > 0)
+    net -= 2 * case.tiers.of(third).copy_us
+    copies += 1
+  }
+
+  if copies <= copies_left { net * 6 / copies } else { none }
+}
+
+test "each exchange is the best that's left, and the night ends only when none is" {
+  set_time_limit(120s)
+  for seed in 0..600 {
+    case = random_case(seed)
+    var morning = copy case.layout, layout = copy case.layout, copies_left = case.budget
+    for exchange in plan_night(edit morning, case.scores, case.tiers, case.budget).exchanges {
+      expect (exchange.saving - exchange.cost) * 6 / exchange.moves.size
+        == best_gain(layout, case, copies_left)
+      for move in exchange.moves.all() { layout.move(move.extent, move.to) }
+      copies_left -= exchange.moves.size
+    }
+
+    expect best_gain(layout, case, copies_left) == 0
+  }
+}
+
+test "with steady traffic and free copies, the nights end with the busiest extents on top" {
+  var rng = random.new(5)
+  tiers = small_tiers([11, 31, 200], spare: 1)
+  var layout = layout_of(tiers, List.filled(199, Tier.slow))
+  for _ in 0..2 {
+    var scores = List.filled_by(199, i => Score(i + 1))
+    rng.shuffle(edit scores)
+    for _ in 0..20 { _ = plan_night(edit layout, scores, tiers, 9) }
+    expect plan_night(edit layout, scores, tiers, 9).steps.is_empty()
+    for i, score in scores {
+      expected: Tier = if score > 189 { :fast } else if score > 159 { :middling } else { :slow }
+      expect layout.places[i].tier == expected
+    }
+  }
+}
