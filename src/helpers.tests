@@ -1,3 +1,4 @@
+import time { Date }
 import ./tiers { Disks, Tiers }
 
 // Tiers whose reads take 1, 4 and 10 microseconds.
@@ -8,3 +9,5 @@ pub fn small_tiers(slots: [u32; 3], copy_us: u8 = 0, spare: u32 = 0) -> Tiers {
     slow: Disks { slots: slots[2], read_us: 10, copy_us, spare },
   }
 }
+
+pub fn date(text: Str) -> Date { Date.parse(text) else panic("a test has a bad date") }

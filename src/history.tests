@@ -1,0 +1,92 @@
+import ./helpers { date }
+
+// Watches one extent from `first` until the night before `tomorrow`, and scores the days ahead.
+fn score_after(
+  first: Str,
+  tomorrow: Str,
+  days: Horizon,
+  reads_on: fn(Date) -> Reads,
+  month_end: MonthEndDays = 3,
+) -> Score {
+  var history = History(1, month_end), scores = [Score(0)]
+  dates = date(first).through(date(tomorrow))
+  for day in dates[..dates.size - 1] { history.observe(day, [reads_on(day)]) }
+  history.score(history.outlook(date(tomorrow), days), edit scores)
+  scores[0]
+}
+
+// 10 reads a day, and 1,000 more on the last three days of the given months.
+fn closing_books(day: Date, months: [Int]) -> Reads {
+  if calendar.is_month_end(day, 3) and months.has(day.month) { 1010 } else { 10 }
+}
+
+fn week_from(tomorrow: Str, months: [Int]) -> Score {
+  score_after("2027-01-01", tomorrow, 7, day => closing_books(day, months))
+}
+
+test "steady traffic is predicted from its first day, and month's end adds nothing to it" {
+  tomorrow = each("2027-01-02", "2027-01-30", "2027-02-01", "2027-03-28")
+  expect week_from(tomorrow, []) == 70
+}
+
+test "a peak is half believed after one month's end, and believed after two" {
+  expect week_from("2027-01-28", [1, 2]) == 70
+  expect week_from("2027-02-25", [1, 2]) == 70 + 1500
+  expect week_from("2027-03-28", [1, 2]) == 70 + 3000
+}
+
+test "a peak counts only for its days that are within the horizon" {
+  expect week_from("2027-03-01", [1, 2]) == 70
+  expect week_from("2027-03-22", [1, 2]) == 70
+  expect week_from("2027-03-23", [1, 2]) == 70 + 1000
+  expect week_from("2027-03-31", [1, 2, 3]) == 70 + 1000
+}
+
+test "a peak that misses two month ends is forgotten" {
+  expect week_from("2027-04-27", [1, 2]) == 70 + 1500
+  expect week_from("2027-05-28", [1, 2]) == 70
+}
+
+test "a new peak is followed from its second day" {
+  expect week_from("2027-01-30", [1]) == 70 + 2000
+}
+
+test "a peak on the last day alone is still due after two quiet days" {
+  expect score_after("2027-01-01", "2027-03-31", 1, day => {
+    if calendar.is_month_end(day, 1) { 900 } else { 0 }
+  }) == 900
+}
+
+test "a burst in mid-month fades, and isn't expected at month's end" {
+  expect score_after("2027-01-01", "2027-01-11", 1, day => if day.day == 10 { 800 } else { 0 })
+    == 100
+  expect score_after("2027-01-01", "2027-03-29", 7, day => {
+    if day == date("2027-01-10") { 800 } else { 0 }
+  }) == 0
+}
+
+test "with no month's end, a peak is only averaged in" {
+  expect score_after("2027-01-01", "2027-03-28", 7, day => closing_books(day, [1, 2]), 0) < 150
+}
+
+test "the most reads that are allowed don't overflow a score" {
+  is_only_at_month_end = each(false, true)
+  tomorrow = each("2027-01-27", "2027-02-01", "2027-03-25", "2027-03-26", "2027-03-31")
+  score = score_after("2027-01-01", tomorrow, 21, day => {
+    if is_only_at_month_end and not calendar.is_month_end(day, 7) { 0 } else { max_daily_reads }
+  }, 7)
+
+  expect if is_only_at_month_end {
+    score <= 7 * max_daily_reads
+  } else {
+    score == 21 * max_daily_reads
+  }
+}
+
+test "each extent has its own memory, across chunks" {
+  reads = List.filled_by(2 * chunk_size + 3, i => Reads(i))
+  var history = History(reads.size, 3), scores = List.filled(reads.size, Score(0))
+  history.observe(date("2027-01-01"), reads)
+  history.score(history.outlook(date("2027-01-02"), 2), edit scores)
+  expect scores == reads.map(n => 2 * n)
+}
