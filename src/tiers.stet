@@ -4,7 +4,8 @@
 pub type Tier = fast | middling | slow
 
 // A time in microseconds, of up to a minute.
-pub type Micros = Int where 0 <= it <= 60_000_000
+pub type Micros = Int where 0 <= it <= max_micros
+pub const max_micros = 60_000_000
 
 // An extent's number, counted through all the volumes.
 pub type Extent = u32
@@ -17,8 +18,7 @@ pub data Disks {
 }
 
 pub data Tiers { fast: Disks, middling: Disks, slow: Disks }
-  where fast.read_us < middling.read_us < slow.read_us,
-    "read_us has to rise from fast to middling to slow"
+  where fast.read_us < middling.read_us < slow.read_us
 
 pub fn Tiers.of(self, tier: Tier) -> Disks {
   match tier {
