@@ -1,0 +1,111 @@
+// Lives through a site's nights and days. The planner sees only the traffic of days that are over.
+import parallel
+import time { Date }
+import ./history { History, Outlook, Reads }
+import ./layout { Layout }
+import ./plan { Plan }
+import ./planner
+import ./site { Site }
+import ./tiers { Score, Tier }
+import ./traffic { Span }
+
+const block_size = 1 << 15
+
+pub data Settings { seed: u64, budget: u32, remembers_peaks: Bool }
+
+// Random reads, by the tier that serves them.
+pub data Load { by_tier: [i128; 3] = [0; 3] }
+
+pub fn Load.reads(self) -> i128 { @by_tier[0] + @by_tier[1] + @by_tier[2] }
+
+fn Load.add(edit self, other: Load) {
+  for i in 0..3 { @by_tier[i] += other.by_tier[i] }
+}
+
+pub data Tally {
+  actual: Load = Load {},
+  predicted: Load = Load {},  // what was expected the night before, in parts of a read
+  unmoved: Load = Load {},    // the same reads, had no extent ever been moved
+}
+
+pub fn Tally.add(edit self, other: Tally) {
+  @actual.add(other.actual)
+  @predicted.add(other.predicted)
+  @unmoved.add(other.unmoved)
+}
+
+// A day, and the plan that was carried out in the night before it.
+pub data Day { date: Date, plan: Plan, by_volume: List<Tally> }
+
+// Calls `visit` for each day from the site's start to `last`.
+pub fn run<E>(site: Site, settings: Settings, last: Date, visit: fn(Day) fails E) fails E {
+  var replay = Replay(site, settings)
+  for date in site.traffic.start.through(last) {
+    plan = replay.night_before(date, site, settings.budget)
+    visit(Day { date, plan, by_volume: replay.day(date, site, settings.seed) })
+  }
+}
+
+// Each list has an item for each extent, and is reused from day to day.
+type Replay {
+  layout: Layout,
+  history: History,
+  starting_tiers: List<Tier>,
+  reads: List<Reads>,
+  scores: List<Score>,
+}
+
+fn Replay.new(site: Site, settings: Settings) -> Replay {
+  layout = site.starting_layout()
+  size = layout.places.size
+  starting_tiers = layout.places.map(place => place.tier)
+  Replay {
+    layout,
+    history: History(size, if settings.remembers_peaks { site.traffic.month_end } else { 0 }),
+    starting_tiers,
+    reads: List.filled(size, Reads(0)),
+    scores: List.filled(size, Score(0)),
+  }
+}
+
+fn Replay.night_before(edit self, date: Date, site: Site, budget: u32) -> Plan {
+  claim result.steps.size <= budget
+
+  @history.score(@history.outlook(date, site.horizon), edit @scores)
+  planner.plan_night(edit @layout, @scores, site.tiers, budget)
+}
+
+// Returns a tally for each volume.
+fn Replay.day(edit self, date: Date, site: Site, seed: u64) -> List<Tally> {
+  site.traffic.fill(date, seed, edit @reads)
+  outlook = @history.outlook(date, 1)
+  by_volume = parallel.map(site.volumes, volume => @tally(volume.extents, outlook))
+  @history.observe(date, @reads)
+  by_volume
+}
+
+fn Replay.tally(self, extents: Span, outlook: Outlook) -> Tally {
+  blocks = parallel.filled_by(extents.size().ceil_div(block_size), block => {
+    start = extents.start + block * block_size
+    @tally_block(Span { start, end: min(start + block_size, extents.end) }, outlook)
+  })
+
+  var total = Tally {}
+  for block in blocks { total.add(block) }
+  total
+}
+
+// A block is small enough for its sums to fit in Ints.
+fn Replay.tally_block(self, extents: Span, outlook: Outlook) -> Tally {
+  var actual = [0; 3], predicted = [0; 3], unmoved = [0; 3]
+  for extent in extents.start..extents.end {
+    tier = Int(@layout.places[extent].tier)
+    actual[tier] += @reads[extent]
+    predicted[tier] += @history.predict(extent, outlook)
+    unmoved[Int(@starting_tiers[extent])] += @reads[extent]
+  }
+
+  Tally { actual: load_of(actual), predicted: load_of(predicted), unmoved: load_of(unmoved) }
+}
+
+fn load_of(sums: [Int; 3]) -> Load { Load { by_tier: [sums[0], sums[1], sums[2]] } }
