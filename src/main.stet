@@ -2,10 +2,12 @@
 import cli
 import io
 import time { Date }
-import ./replay { Settings }
+import ./listing
+import ./replay { Day, Settings }
 import ./report { Summary }
 import ./site { Site }
 
+const exit_plan_not_saved: u8 = 1
 const exit_bad_input: u8 = 2
 
 // Replays a site's simulated traffic, moves extents between its tiers each night, and reports each
@@ -15,6 +17,7 @@ data Options {
   days: DayCount = 90,  // how many days to replay
   budget: u32?,         // copies allowed each night, in place of the site's
   seed: u64 = 1,        // chooses the traffic
+  plan: cli.File?,      // where to save a list of every night's copies
   forget_peaks: Bool,   // plan as if month-end days were ordinary ones
 }
 
@@ -43,14 +46,32 @@ fn main() -> u8 {
     remembers_peaks: not options.forget_peaks,
   }
 
-  print_replay(described, settings, last)
+  plan_file = options.plan else {
+    print_replay(described, settings, last, _ => {})
+    return 0
+  }
+
+  {
+    if io.is_same_file(plan_file.path(), options.site.path()) {
+      return cli.report(cli.invalid("tierplan", "--plan would overwrite the site file"))
+    }
+
+    io.save_or_print(plan_file.path(), add => {
+      add(listing.heading)
+      print_replay(described, settings, last, day => listing.write(day, described, add))
+    })
+  } catch e {
+    return io.report(exit_plan_not_saved, "tierplan: {e}")
+  }
+
   0
 }
 
-fn print_replay(site: Site, settings: Settings, last: Date) {
+fn print_replay<E>(site: Site, settings: Settings, last: Date, record: fn(Day) fails E) fails E {
   var summary = Summary(site)
   Console.print(report.heading())
   replay.run(site, settings, last, day => {
+    record(day)
     Console.print(report.row(day, site))
     summary.add(day, site)
   })

@@ -74,3 +74,29 @@ test "bad input is refused" with scenarios {
     expect run_command("site --days 9223372036854775807").exit_code == 2
   })
 }
+
+const small_plan = """
+  night_before exchange saving_us cost_us volume extent from from_slot to to_slot
+  2027-01-29 1 24345436500 250000 shop 2 slow 2 fast 0
+  2027-01-29 2 3698194500 250000 shop 0 slow 0 fast 1
+  2027-01-29 3 2816163000 300000 shop 1 slow 1 middling 0
+  2027-01-29 4 33894000 300000 shop 3 slow 3 middling 1
+  2027-01-30 1 4105836000 600000 shop 3 middling 1 slow 3
+  2027-01-30 1 4105836000 600000 ledger 1 slow 5 middling 1
+
+  """
+
+test "--plan lists every copy, and leaves the report as it was" with scenarios {
+  with_tool(() => {
+    expect run_command("site --days 3 --plan out") == CommandResult { stdout: small_report }
+    expect read_file("out") == small_plan.replace(" ", "\t")
+  })
+}
+
+test "a plan that can't be saved is reported, and never replaces the site file" with scenarios {
+  with_tool(() => {
+    expect run_command("site --plan nowhere/out").exit_code == 1
+    expect run_command("site --plan ./site").exit_code == 2
+    expect read_file("site") == small_site
+  })
+}
