@@ -6,9 +6,10 @@ import ./statement { Mistake, Statement, Word }
 import ./tiers { Disks, Tier, Tiers }
 import ./traffic { Days, Span, Traffic, Workload }
 
-pub data Pin { extents: Span, tier: Tier }
+pub data Pin { extents: Span, tier: Tier, line: Int }
 
-// Its extents start on `tier`, apart from the pinned ones. The pins don't overlap.
+// Its extents start on `tier`, apart from the pinned ones. In a Site, the pins are in order and
+// don't overlap.
 pub data Volume { name: Text, extents: Span, tier: Tier, pins: List<Pin> = [] }
 
 // The volumes follow one another from extent 0, and fit the tiers that they start on.
@@ -45,7 +46,7 @@ pub fn Site.starting_layout(self) -> Layout {
 // Visits, in order, each run of extents that start out alike.
 fn Volume.each_run(self, visit: fn(Int, Tier, Bool)) {
   var at = @extents.start
-  for pin in @pins.sorted_by(pin => pin.extents.start) {
+  for pin in @pins {
     visit(pin.extents.start - at, @tier, false)
     visit(pin.extents.size(), pin.tier, true)
     at = pin.extents.end
@@ -150,11 +151,17 @@ fn Draft.add_pin(edit self, edit line: Statement) {
   within = chosen_extents(edit line, volume)
   offset = volume.extents.start
   extents = Span { start: offset + within.start, end: offset + within.end }
-  if volume.pins.any(pin => pin.extents.start < extents.end and extents.start < pin.extents.end) {
-    fail line.mistake("some of these extents are already pinned")
-  }
+  volume.pins.push(Pin { extents, tier: tier_named(line.value), line: line.line })
+}
 
-  volume.pins.push(Pin { extents, tier: tier_named(line.value) })
+fn Volume.sort_pins(edit self) {
+  @pins.sort_by_int(pin => pin.extents.start)
+  for i in 1..@pins.size {
+    if @pins[i].extents.start < @pins[i - 1].extents.end {
+      line = max(@pins[i].line, @pins[i - 1].line)
+      fail Mistake { line, message: "some of these extents are already pinned" }
+    }
+  }
 }
 
 // Reads `extents=FIRST-LAST` or `extents=N`, which count from the start of the volume.
@@ -175,7 +182,7 @@ fn tier_named(word: Word) -> Tier {
   Tier.from_name(word.text) else fail word.should_be("fast, middling or slow")
 }
 
-fn Draft.finish(self) -> Site {
+fn Draft.finish(edit self) -> Site {
   start = @start else fail missing("start")
   budget = @budget else fail missing("budget")
   fast = @disks.get(:fast) else fail missing("tier fast")
@@ -186,6 +193,7 @@ fn Draft.finish(self) -> Site {
     fail Mistake { line: none, message: "read_us has to rise from fast to middling to slow" }
   }
 
+  for edit volume in @volumes { volume.sort_pins() }
   site = Site {
     tiers: Tiers { fast, middling, slow },
     budget,

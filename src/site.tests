@@ -110,3 +110,9 @@ test "a damaged file is either refused, or has a layout" (position: u16, byte: u
   site = parse(bytes.utf8_lossy()) catch _ { return }
   expect site.starting_layout().places.size == site.volumes.sum(volume => volume.extents.size())
 }
+
+test "a volume can have very many pins, in any order" {
+  var text = head.replace("slots=20", "slots=60000") + "volume a extents=60000\n"
+  for i in reverse 0..30_000 { text.add("pin slow extents={2 * i}\n") }
+  for i, place in parse(text).starting_layout().places { expect place.is_pinned == (i % 2 == 0) }
+}
