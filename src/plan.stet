@@ -51,6 +51,8 @@ pub inline fn Exchange.if_worthwhile(moves: Moves, scores: [Score], tiers: Tiers
 // A move that has been given its slots.
 pub data Step { extent: Extent, from: Place, to: Place }
 
+spec fn Step.move(self) -> Move { Move { extent: @extent, from: @from.tier, to: @to.tier } }
+
 // `steps` has the moves of all the exchanges, in order.
 pub type Plan {
   pub readonly budget: Size,
@@ -58,7 +60,7 @@ pub type Plan {
   pub readonly steps: List<Step>,
 }
   claim @steps.size <= @budget
-  claim @steps.size == @exchanges.sum(exchange => exchange.moves.size)
+  claim @steps.map(step => step.move()) == @exchanges.flat_map(exchange => exchange.moves.all())
 
 pub fn Plan.new(budget: Size) -> Plan {
   claim result.budget == budget and result.steps.is_empty()

@@ -54,6 +54,14 @@ type Replay {
   reads: List<Reads>,
   scores: List<Score>,
 }
+  // From one day to the next, a pinned extent keeps its place and no tier grows.
+  claim every method {
+    @layout.places.size == (old @layout.places).size
+      and every i, place in old @layout.places {
+        if place.is_pinned { @layout.places[i] == place }
+      }
+      and every tier: Tier { @layout.slots(tier) == (old @layout).slots(tier) }
+  }
 
 fn Replay.new(site: Site, settings: Settings) -> Replay {
   layout = site.starting_layout()
@@ -70,6 +78,7 @@ fn Replay.new(site: Site, settings: Settings) -> Replay {
 
 fn Replay.night_before(edit self, date: Date, site: Site, budget: u32) -> Plan {
   claim result.steps.size <= budget
+  claim every exchange in result.exchanges { exchange.is_priced_by(@scores, site.tiers) }
 
   @history.score(@history.outlook(date, site.horizon), edit @scores)
   planner.plan_night(edit @layout, @scores, site.tiers, budget)

@@ -35,6 +35,8 @@ pub fn parse(text: Str) -> Site {
 }
 
 pub fn Site.starting_layout(self) -> Layout {
+  claim every tier: Tier { result.slots(tier) == @tiers.of(tier).slots }
+
   var layout = Layout(@tiers)
   for volume in @volumes {
     volume.each_run((size, tier, is_pinned) => for _ in 0..size { layout.add(tier, is_pinned) })
