@@ -8,6 +8,8 @@ SPEC.md is a brief, so these are decisions that its owner may want to change.
   exchange is predicted to save over the next few days.
 - **Where does the traffic come from?** It is simulated from a description of the site and a seed.
   No recorded trace is read. Only random reads are simulated, and they never queue.
+- **Which peaks recur?** Only those in a calendar month's last few days. A weekly rhythm is averaged
+  in, so the predicted delay is that of an average day, between a weekday's and a weekend's.
 
 ## Rules that must always hold
 1. No tier ever holds more extents than it has slots, even halfway through an exchange.
@@ -15,5 +17,26 @@ SPEC.md is a brief, so these are decisions that its owner may want to change.
 3. No night makes more copies than its budget.
 4. No exchange is made unless it is predicted to save more than it costs.
 5. An extent that is pinned to a tier stays there.
-6. While the budget lasts, the most valuable exchange is made next.
+6. While the budget lasts, the exchange that gains the most for each copy is made next.
 7. A workload that came at the last month's end is expected at the next.
+
+## Other rules
+- Nothing moves before the first day, since no traffic has been seen.
+- An extent takes part in at most one exchange a night.
+- Copies are made one at a time, and an exchange is never split between nights.
+- Two full tiers swap through the third, and the extra copy counts toward the budget and the cost.
+  If no tier has an empty slot, nothing moves.
+- A tier's spare slots are lent to exchanges, and never filled for good. A tier that starts with
+  fewer empty slots than `spare` isn't emptied to make them.
+- An idle extent moves down only to make way for another.
+- Each ordinary day makes up an eighth of an extent's average, or more in the first week.
+- A month-end peak that's under way is expected to keep its pace, even if it's new. One that has
+  been missed twice running is forgotten.
+- Pinned extents start on their own tier. Extents fill each tier's slots from 0, in the file's order.
+- A site is refused if its extents don't fit where they start, if pins overlap, or if `read_us`
+  doesn't rise from fast to slow.
+- So that numbers fit their storage, a site has at most 4,294,967,295 extents, a time is at most a
+  minute, and a volume's `reads`, each rounded up, add up to at most 10,000,000.
+- Within a workload, an extent has a lasting popularity of 0 to 4 times the mean, and its reads vary
+  by up to a fifth from day to day.
+- `--plan` is saved whole or not at all, and may not name the site file.
