@@ -1,6 +1,5 @@
 // Finds each tier's busiest and idlest extents. A night can move only a few of the millions, so
 // they aren't all sorted. One pass keeps those that beat a bar, and the bar rises as it goes.
-import arrays
 import parallel
 import sorted
 import sorted/numbers
@@ -25,11 +24,15 @@ pub fn rank(places: [Place], scores: [Score], limit: Size) -> Ranking {
   })
 
   (busiest, idlest) = parallel.both_complete(
-    () => arrays.map([0, 1, 2], tier => merge(parts, part => part.busiest[tier].keys, limit)),
-    () => arrays.map([0, 1, 2], tier => merge(parts, part => part.idlest[tier].keys, limit)),
+    () => for_each_tier(tier => merge(parts, part => part.busiest[tier].keys, limit)),
+    () => for_each_tier(tier => merge(parts, part => part.idlest[tier].keys, limit)),
   )
 
   Ranking { busiest, idlest }
+}
+
+fn for_each_tier(list_of: fn(Int) -> List<Extent>) -> [List<Extent>; 3] {
+  [list_of(0), list_of(1), list_of(2)]
 }
 
 // A key has an extent in its low half and its rank in the high half, so the least key is the best.
