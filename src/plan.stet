@@ -70,10 +70,22 @@ pub fn Plan.new(budget: Size) -> Plan {
 
 pub fn Plan.copies_left(self) -> Int { @budget - @steps.size }
 
+pub spec fn Plan.moves(self, extent: Int) -> Bool {
+  any step in @steps { step.extent == extent }
+}
+
 // Adds an exchange to the plan, and makes its moves in the layout.
 pub fn Plan.carry_out(edit self, exchange: Exchange, edit layout: Layout) {
   proved require exchange.moves.size <= @copies_left()
   claim @budget == old @budget and @exchanges == old @exchanges + [exchange]
+  claim layout.places.size == (old layout.places).size
+  claim every i, place in old layout.places {
+    if place.is_pinned { layout.places[i] == place }
+  }
+
+  claim every i, place in old layout.places {
+    if (old self).moves(i) or layout.places[i] != place { @moves(i) }
+  }
 
   for move in exchange.moves.all() {
     from = layout.places[move.extent]

@@ -17,14 +17,14 @@ pub fn plan_night(edit layout: Layout, scores: [Score], tiers: Tiers, budget: Si
   }
 
   // The plan leaves out nothing that moves.
-  claim every i, place in old layout.places {
-    layout.places[i] == place or any step in result.steps { step.extent == i }
-  }
+  claim every i, place in old layout.places { layout.places[i] == place or result.moves(i) }
 
   // A night moves at most `budget` extents, so it never needs more from one list.
   var queues = Queues { ranking: ranking.rank(layout.places, scores, budget) }
   var plan = Plan(budget)
   while best_exchange(queues, layout, scores, tiers, plan.copies_left()) is some(exchange) {
+    invariant every i, place in old layout.places { layout.places[i] == place or plan.moves(i) }
+
     plan.carry_out(exchange, edit layout)
     queues.drop_moved(layout)
   }
