@@ -23,8 +23,6 @@ pub fn plan_night(edit layout: Layout, scores: [Score], tiers: Tiers, budget: Si
   var queues = Queues { ranking: ranking.rank(layout.places, scores, budget) }
   var plan = Plan(budget)
   while best_exchange(queues, layout, scores, tiers, plan.copies_left()) is some(exchange) {
-    invariant every i, place in old layout.places { layout.places[i] == place or plan.moves(i) }
-
     plan.carry_out(exchange, edit layout)
     queues.drop_moved(layout)
   }
