@@ -1,4 +1,7 @@
+import random
 import ./helpers { date }
+import ./listing
+import ./plain { PlainDay, plain_days }
 
 // The fast tier fits either the shop or the ledger, and a night can trade only a fifth of it.
 const contested = """
@@ -78,4 +81,80 @@ test "a tally counts each read once, where its extent is that day" {
       expect day.by_volume[i].unmoved.by_tier == [0, 0, expected.reads()]
     }
   }
+}
+
+fn expect_plain_answers(text: Str, days: Int, seed: u64 = 1, remembers_peaks: Bool = true) {
+  parsed = site.parse(text)
+  settings = Settings { seed, budget: parsed.budget, remembers_peaks }
+  last = parsed.traffic.start.plus_days(days - 1) else panic("the date is in range")
+  var found = List<PlainDay>()
+  run(parsed, settings, last, day => {
+    var copies = List<u8>()
+    listing.write(day, parsed, bytes => copies.extend(bytes))
+    found.push(PlainDay { copies: copies.utf8_lossy(), by_volume: day.by_volume })
+  })
+
+  expected = plain_days(parsed, settings, last)
+  expect found.size == days
+  for i, day in found { expect day == expected[i] }
+}
+
+test "a replay gives the plain version's answers" {
+  expect_plain_answers(contested, 62, remembers_peaks: each(true, false))
+}
+
+fn any_range(edit rng: random.Rng, size: Int) -> (Int, Int) {
+  first = rng.below(size)
+  (first, first + rng.below(size - first))
+}
+
+fn pick(edit rng: random.Rng, words: [Str]) -> Text { words[rng.below(words.size)] }
+
+// A valid site, with tiers that are full, nearly full or roomy, and traffic of every size.
+fn any_site(edit rng: random.Rng, largest_volume: Int) -> Text {
+  var text = "start 2027-01-{rng.between(20, 31)}\n", held = [0; 3]
+  text.add("month_end {rng.between(1, 7)}\nhorizon {rng.between(1, 21)}\n")
+  text.add("budget {pick(edit rng, ["1", "7", "60", "500", "4294967295"])}\n")
+  for volume in 0..rng.between(1, 4) {
+    size = rng.between(1, largest_volume)
+    tier = min(rng.below(5), 2)
+    held[tier] += size
+    text.add("volume v{volume} extents={size} tier={Tier.all[tier].name}\n")
+    text.add("reads {pick(edit rng, ["0", "0.05", "0.7", "2", "2.9", "3.4", "30"])}\n")
+    for _ in 0..rng.below(3) {
+      (first, last) = any_range(edit rng, size)
+      mean = pick(edit rng, ["0.5", "150", "6000", "4999000"])
+      when = pick(edit rng, ["", "drift=37", "on=weekdays", "on=month_end", "from=2027-02-03"])
+      text.add("reads {mean} extents={first}-{last} {when}\n")
+    }
+
+    if rng.below(3) == 0 {
+      (first, last) = any_range(edit rng, size)
+      pinned_to = rng.below(3)
+      held[tier] -= last - first + 1
+      held[pinned_to] += last - first + 1
+      text.add("pin {Tier.all[pinned_to].name} extents={first}-{last}\n")
+    }
+  }
+
+  for i, tier in Tier.all {
+    slots = held[i] + [0, 0, 1, 4, largest_volume / 4][rng.below(5)]
+    text.add("tier {tier.name} slots={slots} spare={min(rng.below(5), slots)} ")
+    text.add("read_us={[100, 1500, 9000][i]} copy_us={pick(edit rng, ["0", "900", "40000"])}\n")
+  }
+
+  text
+}
+
+test "so does a replay of any small site" (seed: u64, remembers_peaks: Bool) {
+  set_time_limit(120s)
+  var rng = random.new(seed)
+  expect_plain_answers(any_site(edit rng, 40), 42, seed, remembers_peaks)
+}
+
+test "and of sites with thousands of extents" {
+  set_time_limit(120s)
+  seed = each(0..4)
+  var rng = random.new(seed)
+  expect_plain_answers(any_site(edit rng, 5000), 42, u64(seed))
 }
