@@ -10,6 +10,10 @@ import ./tiers { Score }
 pub const max_daily_reads = 50_000_000
 pub type Reads = u32 where it <= max_daily_reads
 
+// Most extents get so few reads that their arithmetic fits in 16 bits.
+pub const max_faint_reads = 15
+pub type FaintReads = u16 where it <= max_faint_reads
+
 // Averages and predictions count in these parts of a read, since most extents get only a few.
 pub const parts_per_read = 64
 

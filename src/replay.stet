@@ -1,13 +1,15 @@
 // Lives through a site's nights and days. The planner sees only the traffic of days that are over.
 import parallel
 import time { Date }
+import ./blocks { Span }
 import ./history { History, Outlook, Reads }
 import ./layout { Layout }
+import ./patch { BlockReads }
 import ./plan { Plan }
 import ./planner
 import ./site { Site }
 import ./tiers { Score, Tier }
-import ./traffic { Span }
+import ./traffic { Simulation }
 
 const block_size = 1 << 15
 
@@ -42,12 +44,13 @@ pub fn run<E>(site: Site, settings: Settings, last: Date, visit: fn(Day) fails E
   var replay = Replay(site, settings)
   for date in site.traffic.start.through(last) {
     plan = replay.night_before(date, site, settings.budget)
-    visit(Day { date, plan, by_volume: replay.day(date, site, settings.seed) })
+    visit(Day { date, plan, by_volume: replay.day(date, site) })
   }
 }
 
 // Each list has an item for each extent, and is reused from day to day.
 type Replay {
+  simulation: Simulation,
   layout: Layout,
   history: History,
   starting_tiers: List<Tier>,
@@ -68,6 +71,7 @@ fn Replay.new(site: Site, settings: Settings) -> Replay {
   size = layout.places.size
   starting_tiers = layout.places.map(place => place.tier)
   Replay {
+    simulation: Simulation(site.traffic, settings.seed),
     layout,
     history: History(size, if settings.remembers_peaks { site.traffic.month_end } else { 0 }),
     starting_tiers,
@@ -85,8 +89,19 @@ fn Replay.night_before(edit self, date: Date, site: Site, budget: u32) -> Plan {
 }
 
 // Returns a tally for each volume.
-fn Replay.day(edit self, date: Date, site: Site, seed: u64) -> List<Tally> {
-  site.traffic.fill(date, seed, edit @reads)
+fn Replay.day(edit self, date: Date, site: Site) -> List<Tally> {
+  today = @simulation.on(date)
+  @reads.parallel_chunks(block_size, (start, edit chunk) => {
+    nearby = today.near(Span { start, end: start + chunk.size })
+    var reads = BlockReads()
+    for at in 0..chunk.size by blocks.block_size {
+      @simulation.fill(nearby, start + at, edit reads)
+      size = min(blocks.block_size, chunk.size - at)
+      reads.widen()
+      chunk[at..at + size].copy_from(reads.wide[..size])
+    }
+  })
+
   outlook = @history.outlook(date, 1)
   by_volume = parallel.map(site.volumes, volume => @tally(volume.extents, outlook))
   @history.observe(date, @reads)
@@ -94,13 +109,13 @@ fn Replay.day(edit self, date: Date, site: Site, seed: u64) -> List<Tally> {
 }
 
 fn Replay.tally(self, extents: Span, outlook: Outlook) -> Tally {
-  blocks = parallel.filled_by(extents.size().ceil_div(block_size), block => {
+  parts = parallel.filled_by(extents.size().ceil_div(block_size), block => {
     start = extents.start + block * block_size
     @tally_block(Span { start, end: min(start + block_size, extents.end) }, outlook)
   })
 
   var total = Tally {}
-  for block in blocks { total.add(block) }
+  for block in parts { total.add(block) }
   total
 }
 

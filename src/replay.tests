@@ -67,10 +67,10 @@ test "the first night has nothing to go on" {
 test "a tally counts each read once, where its extent is that day" {
   text = contested.replace("slots=400", "slots=80000") + "\nvolume big extents=70000\nreads 30"
   parsed = site.parse(text)
-  var layout = parsed.starting_layout(), reads = List.filled(70_300, Reads(0))
+  var layout = parsed.starting_layout()
   for day in days_of(text, "2027-01-03") {
     for step in day.plan.steps { layout.move(step.extent, step.to.tier) }
-    parsed.traffic.fill(day.date, 1, edit reads)
+    reads = plain.plain_reads(parsed.traffic, day.date, 1, 70_300)
     for i, volume in parsed.volumes {
       var expected = Load {}
       for extent in volume.extents.start..volume.extents.end {

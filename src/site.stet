@@ -1,10 +1,12 @@
 // Reads the description of a site: its tiers, its budget, and its volumes with their traffic.
 import time { Date }
+import ./blocks { Span }
 import ./calendar { Horizon, MonthEndDays }
 import ./layout { Layout }
+import ./patch
 import ./statement { Mistake, Statement, Word }
 import ./tiers { Disks, Tier, Tiers }
-import ./traffic { Days, Span, Traffic, Workload }
+import ./traffic { Days, Traffic, Workload }
 
 pub data Pin { extents: Span, tier: Tier, line: Int }
 
@@ -123,8 +125,8 @@ fn Draft.add_workload(edit self, edit line: Statement) {
   volume = @volumes.last() else fail line.mistake("reads has to follow a volume")
   mean_reads = line.value.amount()
   @mean_reads += mean_reads.ceil()
-  if @mean_reads > F64(traffic.max_mean_reads) {
-    fail line.mistake("a volume's reads can add up to at most {traffic.max_mean_reads}")
+  if @mean_reads > F64(patch.max_mean_reads) {
+    fail line.mistake("a volume's reads can add up to at most {patch.max_mean_reads}")
   }
 
   var workload = Workload {

@@ -1,19 +1,12 @@
 // Simulates a day's random reads. They depend only on the workloads, the seed and the date, so runs
 // that plan differently see the same traffic.
+import parallel
 import time { Date }
+import ./blocks { Span, block_size }
 import ./calendar { MonthEndDays }
-import ./history { Reads }
-
-// A run of extents, from `start` up to but not including `end`.
-pub data Span { start: Size, end: Size } where start < end
-
-pub fn Span.size(self) -> Int { @end - @start }
+import ./patch { BlockReads, Patch, Rates }
 
 pub type Days = every_day | weekdays | month_end
-
-// No extent gets more than five times its workload's mean, rounded up. So this is the most that the
-// means of one extent's workloads may add up to.
-pub const max_mean_reads = history.max_daily_reads / 5
 
 pub data Workload {
   volume: Span,
@@ -27,41 +20,82 @@ pub data Workload {
 
 pub data Traffic { workloads: List<Workload>, start: Date, month_end: MonthEndDays }
 
-// Fractions are whole numbers with this many bits after the point.
-const point = 16
-const one = 1 << point
+// The traffic for one seed, with what's the same every day worked out once.
+pub type Simulation { traffic: Traffic, seed: u64, backgrounds: List<Rates?> }
 
-const chunk_size = 1 << 15
+pub fn Simulation.new(traffic: Traffic, seed: u64) -> Simulation {
+  var chosen = List.filled(traffic.workloads.size, false), first = 0
+  for workloads in traffic.workloads.chunks_by(workload => workload.volume) {
+    if find_background(workloads) is some(i) { chosen[first + i] = true }
+    first += workloads.size
+  }
 
-// A part of a workload that doesn't wrap, on one day.
-data Patch { extents: Span, mean: u64, popularity_salt: u64, luck_salt: u64 }
-
-pub fn Traffic.fill(self, date: Date, seed: u64, edit reads: [Reads]) {
-  patches = @patches(date, seed)
-  reads.parallel_chunks(chunk_size, (start, edit chunk) => {
-    chunk.fill(0)
-    for patch in patches {
-      for extent in max(patch.extents.start, start)..min(patch.extents.end, start + chunk.size) {
-        chunk[extent - start] += patch.reads(extent)
-      }
-    }
+  backgrounds = parallel.filled_by(chosen.size, i => {
+    workload = traffic.workloads[i]
+    if chosen[i] { Rates(workload.patch(i, seed, 0, workload.spans(0)[0])) } else { none }
   })
+
+  Simulation { traffic, seed, backgrounds }
 }
 
-fn Traffic.patches(self, date: Date, seed: u64) -> List<Patch> {
-  day = time.days_between(@start, date)
-  var patches = List<Patch>()
-  for i, workload in @workloads {
-    if not workload.is_active(date, @month_end) { continue }
-    mean = (workload.mean_reads * F64(one)).round().to_int() else panic("a mean is in range")
-    popularity_salt = mix(mix(seed) +% u64(i))
-    luck_salt = mix(popularity_salt +% u64(day))
+// A volume's background is its widest workload that's faint and stays in one place.
+fn find_background(workloads: [Workload]) -> Int? {
+  widths = workloads.map(workload => {
+    is_steady = workload.drift == 0 and workload.mean_reads <= F64(patch.max_faint_mean)
+    if is_steady { workload.extents.size() } else { 0 }
+  })
+
+  widest = try widths.find_max_by(width => width)
+  if widths[widest] > 0 { widest } else { none }
+}
+
+data Source { patch: Patch, workload: Size, volume: Span }
+
+// The workloads that are active on one day, in the order of their volumes.
+pub type Today { sources: List<Source> }
+
+pub fn Simulation.on(self, date: Date) -> Today {
+  day = time.days_between(@traffic.start, date)
+  var sources = List<Source>()
+  for i, workload in @traffic.workloads {
+    if not workload.is_active(date, @traffic.month_end) { continue }
     for extents in workload.spans(day) {
-      patches.push(Patch { extents, mean: u64(mean), popularity_salt, luck_salt })
+      patch = workload.patch(i, @seed, day, extents)
+      sources.push(Source { patch, workload: i, volume: workload.volume })
     }
   }
 
-  patches
+  Today { sources }
+}
+
+// Returns the part of the day's traffic that touches these extents.
+pub fn Today.near(self, extents: Span) -> Today {
+  first = @sources.partition_point(source => source.volume.end <= extents.start)
+  end = @sources.partition_point(source => source.volume.start < extents.end)
+  Today { sources: @sources[first..end].filter(source => source.patch.extents.overlaps(extents)) }
+}
+
+// Simulates the reads of the block that begins with extent `start`.
+pub fn Simulation.fill(self, today: Today, start: Size, edit reads: BlockReads) {
+  block = Span { start, end: start + block_size }
+  reads.clear()
+  for source in today.sources {
+    if source.patch.extents.overlaps(block) and @backgrounds[source.workload] is some(rates) {
+      reads.add_faint(start, source.patch, rates)
+    }
+  }
+
+  for source in today.sources {
+    if source.patch.extents.overlaps(block) and @backgrounds[source.workload] is none {
+      reads.add(start, source.patch)
+    }
+  }
+}
+
+fn Workload.patch(self, number: Int, seed: u64, day: Int, extents: Span) -> Patch {
+  popularity_salt = patch.mix(patch.mix(seed) +% u64(number))
+  luck_salt = patch.mix(popularity_salt +% u64(day))
+  Patch { extents, mean: patch.mean_of(@mean_reads), popularity_salt, luck_salt }
 }
 
 fn Workload.is_active(self, date: Date, month_end: MonthEndDays) -> Bool {
@@ -80,24 +114,4 @@ fn Workload.spans(self, day: Int) -> List<Span> {
   end = start + @extents.size()
   if end <= @volume.end { return [Span { start, end }] }
   [Span { start, end: @volume.end }, Span { start: @volume.start, end: end - @volume.size() }]
-}
-
-// An extent has a lasting popularity of 0 to 4, and each day's luck of 0.8 to 1.2. Both average 1.
-inline fn Patch.reads(self, extent: Int) -> u32 {
-  draw = mix(@popularity_salt +% u64(extent)) % one
-  popularity = (4 * draw * draw * draw) >> (2 * point)
-  dice = mix(@luck_salt +% u64(extent))
-  luck = (4 * one + 2 * (dice % one)) / 5
-  exact = (@mean * ((popularity * luck) >> point)) >> point
-
-  // Rounding at random keeps the mean of a workload that has less than one read a day.
-  u32((exact + (dice >> (64 - point))) >> point)
-}
-
-// SplitMix64's step, which makes each bit of its input affect all of its output.
-inline fn mix(input: u64) -> u64 {
-  var x = input +% 0x9e37_79b9_7f4a_7c15
-  x = (x ^ (x >> 30)) *% 0xbf58_476d_1ce4_e5b9
-  x = (x ^ (x >> 27)) *% 0x94d0_49bb_1331_11eb
-  x ^ (x >> 31)
 }

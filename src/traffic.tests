@@ -1,4 +1,6 @@
 import ./helpers { date }
+import ./history { Reads }
+import ./plain
 
 fn everywhere(size: Size, mean_reads: F64) -> Workload {
   Workload {
@@ -8,15 +10,27 @@ fn everywhere(size: Size, mean_reads: F64) -> Workload {
   }
 }
 
-// 2027-01-01 is a Friday.
+// 2027-01-01 is a Friday. Every answer is also compared with the plain version's.
 fn reads_on(day: Str, workloads: List<Workload>, seed: u64 = 1) -> List<Reads> {
-  var reads = List.filled(workloads[0].volume.end, Reads(7))
-  Traffic { workloads, start: date("2027-01-01"), month_end: 3 }.fill(date(day), seed, edit reads)
+  traffic = Traffic { workloads, start: date("2027-01-01"), month_end: 3 }
+  size = workloads[workloads.size - 1].volume.end
+  simulation = Simulation(traffic, seed)
+  today = simulation.on(date(day))
+  var reads = List<Reads>(), block = BlockReads()
+  for start in 0..size by block_size {
+    simulation.fill(today.near(Span { start, end: start + block_size }), start, edit block)
+    block.widen()
+    reads.extend(block.wide)
+  }
+
+  expect reads[size..].all(n => n == 0)
+  reads.truncate(size)
+  expect reads.map(n => Int(n)) == plain.plain_reads(traffic, date(day), seed, size)
   reads
 }
 
 test "a workload has its mean, however large or small, and no extent gets five times that" {
-  mean = each(0.25, 40.0, F64(max_mean_reads))
+  mean = each(0.25, 40.0, F64(patch.max_mean_reads))
   reads = reads_on("2027-01-01", [everywhere(100_000, mean)])
   expect 0.98 < F64(reads.sum(n => Int(n))) / 100_000.0 / mean < 1.02
   expect reads.all(n => F64(n) < 5.0 * mean.ceil())
@@ -59,4 +73,14 @@ test "a drifting workload wraps around its own volume, and adds to the others" {
     expect reads.map(n => if n > 0 { "x" } else { "." }).join("") == picture
     expect reads_on("2027-01-{day}", [drifting, drifting]).sum() > reads.sum()
   }
+}
+
+test "neighbors that share a block or a row keep their own backgrounds" (seed: u64, cut: u8) {
+  ends = [0, 1 + Int(cut), 2040 + Int(cut), 2041 + Int(cut), 4200]
+  workloads = List.filled_by(4, i => {
+    volume = Span { start: ends[i], end: ends[i + 1] }
+    Workload { ..everywhere(volume.size(), 3.0 - F64(i) * 0.9), volume }
+  })
+
+  expect reads_on("2027-01-05", workloads, seed).size == 4200
 }

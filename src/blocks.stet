@@ -1,0 +1,12 @@
+// A day's work is done a block of extents at a time, so that it stays in the processor's nearest
+// cache. A block is made of rows, and a row's extents are the lanes of a vector.
+
+pub const lanes = 32
+pub const rows_per_block = 64
+pub const block_size = lanes * rows_per_block
+
+// A run of extents, from `start` up to but not including `end`.
+pub data Span { start: Size, end: Size } where start < end
+
+pub fn Span.size(self) -> Int { @end - @start }
+pub fn Span.overlaps(self, other: Span) -> Bool { @start < other.end and other.start < @end }

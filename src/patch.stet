@@ -1,0 +1,205 @@
+// Turns one workload into each extent's reads for a day. `Patch.reads` is the rule, and the rest
+// gets the same answers faster for faint traffic, which is what most extents have.
+import masks
+import ./blocks { Span, block_size, lanes, rows_per_block }
+import ./history { FaintReads, Reads }
+
+// Fractions are whole numbers with this many bits after the point.
+const point = 16
+const one = 1 << point
+
+// No extent gets more than five times its workload's mean, rounded up. So this is the most that the
+// means of one extent's workloads may add up to.
+pub const max_mean_reads = history.max_daily_reads / 5
+
+pub type Mean = u64 where it <= max_mean_reads * one
+
+pub fn mean_of(reads: F64) -> Mean {
+  Mean((reads * F64(one)).round().to_int() else panic("a mean is in range"))
+}
+
+// A part of a workload that doesn't wrap, on one day.
+pub data Patch { extents: Span, mean: Mean, popularity_salt: u64, luck_salt: u64 }
+
+// An extent has a lasting popularity of 0 to 4, and each day's luck of 0.8 to 1.2. Both average 1.
+inline fn Patch.reads(self, extent: Size) -> u32 {
+  dice = mix(@luck_salt +% u64(extent))
+  luck = fifth(4 * one + 2 * (dice % one))
+  exact = (@mean * ((@popularity(extent) * luck) >> point)) >> point
+
+  // Rounding at random keeps the mean of a workload that has less than one read a day.
+  u32((exact + (dice >> (64 - point))) >> point)
+}
+
+inline fn Patch.popularity(self, extent: Size) -> u64 {
+  draw = mix(@popularity_salt +% u64(extent)) % one
+  (draw * draw * draw) >> (2 * point - 2)
+}
+
+// Vectors can't divide, and this is exact for any 32-bit number.
+inline fn fifth(n: u64) -> u64 { (n * 0xcccc_cccd) >> 34 }
+
+const golden: u64 = 0x9e37_79b9_7f4a_7c15
+const first_factor: u64 = 0xbf58_476d_1ce4_e5b9
+const second_factor: u64 = 0x94d0_49bb_1331_11eb
+
+// SplitMix64's step, which makes each bit of its input affect all of its output.
+pub inline fn mix(input: u64) -> u64 {
+  var x = input +% golden
+  x = (x ^ (x >> 30)) *% first_factor
+  x = (x ^ (x >> 27)) *% second_factor
+  x ^ (x >> 31)
+}
+
+// A faint workload's reads fit in 16 bits, with 12 of them after the point.
+pub const max_faint_mean = 3
+const faint_point = 12
+
+// An extent's reads on its unluckiest day, rounded down. It gets up to half as many again.
+type Rate = u16 where it <= (max_faint_mean << faint_point) * 4 * 4 / 5
+
+// A faint patch's rates, which last from day to day. A row of zeros is added at each end.
+pub type Rates { padded: List<Rate> }
+
+pub fn Rates.new(patch: Patch) -> Rates {
+  size = patch.extents.size()
+  var padded = List.filled(size + 2 * lanes, Rate(0))
+  padded[lanes..lanes + size].parallel_chunks(1 << 16, (at, edit rates) => {
+    patch.write_rates(patch.extents.start + at, edit rates)
+  })
+
+  Rates { padded }
+}
+
+simd fn Patch.write_rates(self, first: Size, edit rates: [Rate]) {
+  require @mean <= max_faint_mean * one
+
+  for i in 0..rates.size {
+    rates[i] = Rate(fifth((@mean * @popularity(first + i)) >> (2 * point - faint_point - 2)))
+  }
+}
+
+// One block's reads on one day. They stay in 16 bits as long as all of its traffic is faint.
+pub type BlockReads {
+  padded: [FaintReads; lanes + block_size + lanes] = [0; lanes + block_size + lanes],
+  pub readonly wide: [Reads; block_size] = [0; block_size],
+  pub readonly is_wide: Bool = false,
+}
+
+pub fn BlockReads.new() -> BlockReads { BlockReads {} }
+
+pub simd fn BlockReads.clear(edit self) {
+  for i in 0..@padded.size { @padded[i] = 0 }
+  @is_wide = false
+}
+
+// Moves the reads to `wide`, if they aren't there yet.
+pub simd fn BlockReads.widen(edit self) {
+  if @is_wide { return }
+  for at in 0..block_size by lanes {
+    for k in 0..lanes { @wide[at + k] = Reads(@padded[lanes + at + k]) }
+  }
+
+  @is_wide = true
+}
+
+// Adds a patch's reads, for the block that begins with extent `start`.
+pub simd fn BlockReads.add(edit self, start: Size, patch: Patch) {
+  @widen()
+  var at = max(patch.extents.start - start, 0)
+  end = min(patch.extents.end - start, block_size)
+  while at + 16 <= end {
+    var row = [u32(0); 16]
+    for k in 0..16 { row[k] = patch.reads(start + at + k) }
+    for k in 0..16 { @wide[at + k] += row[k] }
+    at += 16
+  }
+
+  for i in at..end { @wide[i] += patch.reads(start + i) }
+}
+
+// The same for a faint patch. These have to be added first, and can't overlap one another.
+pub fn BlockReads.add_faint(edit self, start: Size, patch: Patch, rates: Rates) {
+  require not @is_wide
+
+  // Rows begin where the input of `mix` is a multiple of 32, so they stick out into the padding.
+  first = max(patch.extents.start, start)
+  end = min(patch.extents.end, start + block_size)
+  var at = first - Int((patch.luck_salt +% golden +% u64(first)) % lanes)
+  while at < end {
+    input = patch.luck_salt +% golden +% u64.wrap(at)
+    rows = min((end - at).ceil_div(lanes), ((1 << 30) - Int(input % (1 << 30))) / lanes)
+    size = rows * lanes
+    from = lanes + at - patch.extents.start
+    edit reads = @padded[lanes + at - start..][..size]
+    estimate_reads(input, rates.padded[from..from + size], edit reads, lane => {
+      if first <= at + lane < end { FaintReads(patch.reads(at + lane)) } else { none }
+    })
+
+    at += size
+  }
+}
+
+inline fn high_half(a: u16, b: u16) -> u16 { u16((u32(a) * u32(b)) >> 16) }
+
+const max_rows = rows_per_block + 1
+
+// Works in 16 bits, and asks `exact` about the one extent in a thousand that's too close to call.
+// `input` is what `mix` has after its first addition. Only its low 30 bits may differ among the
+// rows.
+simd fn estimate_reads(
+  input: u64,
+  rates: [Rate],
+  edit reads: [FaintReads],
+  exact: fn(Int) -> FaintReads?,
+) {
+  require rates.size == reads.size, reads.size <= max_rows * lanes
+
+  // A row's inputs differ only in their low five bits, so its first products in `mix` are one
+  // product for the row plus one for each lane.
+  top = input >> 30
+  var by_lane = [u64(0); lanes], doubts = [u32(0); max_rows]
+  for k in 0..lanes { by_lane[k] = (u64(k) ^ (top % lanes)) *% first_factor }
+  for row in 0..reads.size / lanes {
+    at = row * lanes
+    by_row = ((input +% u64(at)) ^ (top - top % lanes)) *% first_factor
+    var mixed = [u64(0); lanes], low = [u32(0); lanes], high = [u32(0); lanes]
+    for k in 0..lanes {
+      x = by_row +% by_lane[k]
+      mixed[k] = (x ^ (x >> 27)) *% second_factor
+    }
+
+    for k in 0..lanes { low[k] = u32.wrap(mixed[k]) }
+    for k in 0..lanes { high[k] = u32(mixed[k] >> 32) }
+
+    // These are bits 1 to 15 of the dice, and its top 16.
+    var luck = [u16(0); lanes], rounding = [u16(0); lanes], sums = [u16(0); lanes]
+    for k in 0..lanes { luck[k] = u16.wrap(low[k] ^ (high[k] <<% 1)) >> 1 }
+    for k in 0..lanes { rounding[k] = u16(high[k] >> 16) }
+
+    // The bits dropped here are worth less than 4, and those that `Patch.reads` drops less than 1.
+    // So the true sum is from 1 below this to 3 above, which matters only near a whole number.
+    for k in 0..lanes {
+      rate = rates[at + k]
+      sums[k] = rate + high_half(rate, luck[k]) + (rounding[k] >> (16 - faint_point))
+    }
+
+    for k in 0..lanes { reads[at + k] = max(reads[at + k], sums[k] >> faint_point) }
+    doubts[row] = masks.bitmask_x32(k => (sums[k] + 3) % (1 << faint_point) < 4)
+  }
+
+  var doubtful_rows = masks.bitmask_x64(row => doubts[row] != 0)
+  loop {
+    // With no bit left, this is the row that the mask has no room for.
+    row = masks.first_set_bit(doubtful_rows)
+    var doubtful = u64(doubts[row])
+    while doubtful != 0 {
+      lane = row * lanes + masks.first_set_bit(doubtful)
+      if exact(lane) is some(n) { reads[lane] = n }
+      doubtful = masks.clear_first_set_bit(doubtful)
+    }
+
+    if doubtful_rows == 0 { return }
+    doubtful_rows = masks.clear_first_set_bit(doubtful_rows)
+  }
+}
