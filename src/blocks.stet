@@ -10,3 +10,10 @@ pub data Span { start: Size, end: Size } where start < end
 
 pub fn Span.size(self) -> Int { @end - @start }
 pub fn Span.overlaps(self, other: Span) -> Bool { @start < other.end and other.start < @end }
+
+// Has a bit for each extent of a row that's in the span.
+pub inline fn Span.mask(self, row: Int) -> u32 {
+  first = (@start - row * lanes).clamp(0, lanes)
+  end = (@end - row * lanes).clamp(0, lanes)
+  u32((u64(1) << end) - (u64(1) << first))
+}

@@ -1,5 +1,6 @@
 import time { Date }
-import ./tiers { Disks, Tiers }
+import ./layout { Layout }
+import ./tiers { Disks, Tier, Tiers }
 
 // Tiers whose reads take 1, 4 and 10 microseconds.
 pub fn small_tiers(slots: [u32; 3], copy_us: u8 = 0, spare: u32 = 0) -> Tiers {
@@ -11,3 +12,18 @@ pub fn small_tiers(slots: [u32; 3], copy_us: u8 = 0, spare: u32 = 0) -> Tiers {
 }
 
 pub fn date(text: Str) -> Date { Date.parse(text) else panic("a test has a bad date") }
+
+pub fn tiers_of(layout: Layout) -> List<Tier> { List.filled_by(layout.size, i => layout.tier(i)) }
+
+// What a layout knows about one extent.
+pub data Place { tier: Tier, is_pinned: Bool }
+
+pub fn layout_of_places(places: [Place], tiers: Tiers) -> Layout {
+  var layout = Layout(tiers)
+  for place in places { layout.add(1, place.tier, place.is_pinned) }
+  layout
+}
+
+pub fn places_of(layout: Layout) -> List<Place> {
+  List.filled_by(layout.size, i => Place { tier: layout.tier(i), is_pinned: layout.is_pinned(i) })
+}

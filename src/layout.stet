@@ -1,115 +1,90 @@
-// Which slot of which tier holds each extent. Nothing outside this module can change that.
+// Which tier holds each extent. Nothing outside this module can change that.
+import ./blocks { Span, block_size, lanes, rows_per_block }
 import ./tiers { Extent, Tier, Tiers }
 
-pub data Place { tier: Tier, slot: u32, is_pinned: Bool }
+// A bit for each extent of a row, so that a vector can use it as a mask. An extent that's neither
+// fast nor middling is slow. Those that are pinned or don't exist aren't movable.
+pub data Row { fast: u32 = 0, middling: u32 = 0, movable: u32 = 0 }
 
-// One tier's empty slots: those in `vacated`, and all from `untouched` on. So a huge tier that is
-// mostly empty takes no memory.
-type EmptySlots { capacity: u32, untouched: u32 = 0, vacated: List<u32> = [] }
-  claim @untouched <= @capacity
-  claim every slot in @vacated { slot < @untouched }
-  claim every i in 0..@vacated.size {
-    every j in 0..i { @vacated[i] != @vacated[j] }
+pub inline fn Row.on(self, tier: Tier) -> u32 {
+  match tier {
+    :fast => @fast
+    :middling => @middling
+    :slow => ~(@fast | @middling)
   }
-
-spec fn EmptySlots.is_taken(self, slot: u32) -> Bool {
-  slot < @untouched and not @vacated.has(slot)
 }
 
-fn EmptySlots.count(self) -> Int { Int(@capacity) - Int(@untouched) + @vacated.size }
-
-fn EmptySlots.occupy(edit self) -> u32 {
-  require @count() > 0
-  claim not (old self).is_taken(result) and @is_taken(result)
-  claim every slot: u32 {
-    if (old self).is_taken(slot) { @is_taken(slot) }
-  }
-
-  claim @capacity == old @capacity and @count() == (old self).count() - 1
-
-  if @vacated.pop() is some(slot) { return slot }
-  @untouched += 1
-  @untouched - 1
+inline fn Row.put(edit self, extents: u32, tier: Tier) {
+  @fast = (@fast & ~extents) | if tier is :fast { extents } else { 0 }
+  @middling = (@middling & ~extents) | if tier is :middling { extents } else { 0 }
 }
 
-fn EmptySlots.vacate(edit self, slot: u32) {
-  proved require @is_taken(slot)
-  claim every other: u32 {
-    if other != slot and (old self).is_taken(other) { @is_taken(other) }
-  }
+inline fn bit_of(extent: Size) -> u32 { u32(1) << (extent % lanes) }
 
-  claim @capacity == old @capacity and @count() == (old self).count() + 1
-
-  @vacated.push(slot)
+pub type Layout {
+  pub readonly size: Size = 0,
+  pub readonly slots: [u32; 3],
+  pub readonly held: [u32; 3] = [0; 3],
+  rows: List<Row> = [],            // for a whole number of blocks
+  has_held: List<[Bool; 3]> = [],  // for each block, the tiers that any of its extents has been on
 }
-
-pub type Layout { pub readonly places: List<Place>, empty: [EmptySlots; 3] }
   // No tier overflows.
-  claim every tier: Tier { @held(tier) <= @slots(tier) }
-  claim every place in @places { place.slot < @slots(place.tier) }
+  claim every tier: Tier { @held[Int(tier)] <= @slots[Int(tier)] }
 
-  // No two extents share a slot.
-  claim every i, a in @places {
-    every j, b in @places {
-      if i != j and a.tier == b.tier { a.slot != b.slot }
-    }
-  }
-
-  // The record of empty slots agrees with the places.
-  claim every tier: Tier { @held(tier) + @empty[Int(tier)].count() == @slots(tier) }
-  claim every place in @places { @empty[Int(place.tier)].is_taken(place.slot) }
-
-  // A pinned extent keeps its place, no extent is lost, and no tier grows.
-  claim every method {
-    @places.size >= (old @places).size
-      and every i, place in old @places {
-        if place.is_pinned { @places[i] == place }
-      }
-      and every tier: Tier { @slots(tier) == (old self).slots(tier) }
-  }
-
-pub spec fn Layout.held(self, tier: Tier) -> Int { @places.count(place => place.tier == tier) }
-pub spec fn Layout.slots(self, tier: Tier) -> Int { @empty[Int(tier)].capacity }
+  // No extent is lost, and no tier grows.
+  claim every method { @size >= old @size and @slots == old @slots }
 
 pub fn Layout.new(tiers: Tiers) -> Layout {
-  claim result.places.is_empty()
-  claim every tier: Tier { result.slots(tier) == tiers.of(tier).slots }
+  claim result.size == 0
+  claim every tier: Tier { result.slots[Int(tier)] == tiers.of(tier).slots }
 
-  Layout {
-    places: [],
-    empty: [
-      EmptySlots { capacity: tiers.fast.slots },
-      EmptySlots { capacity: tiers.middling.slots },
-      EmptySlots { capacity: tiers.slow.slots },
-    ],
-  }
+  Layout { slots: [tiers.fast.slots, tiers.middling.slots, tiers.slow.slots] }
 }
 
 // Returns how many of a tier's slots are empty.
-pub fn Layout.room(self, tier: Tier) -> Int {
-  claim result == @slots(tier) - @held(tier)
+pub fn Layout.room(self, tier: Tier) -> Int { Int(@slots[Int(tier)]) - @held[Int(tier)] }
 
-  @empty[Int(tier)].count()
+pub inline fn Layout.tier(self, extent: Size) -> Tier {
+  row = @rows[extent / lanes]
+  if row.fast & bit_of(extent) != 0 { return :fast }
+  if row.middling & bit_of(extent) != 0 { :middling } else { :slow }
 }
 
-// Adds an extent, which gets the next number.
-pub fn Layout.add(edit self, tier: Tier, is_pinned: Bool) {
-  require @room(tier) > 0
-  claim @places.size == (old @places).size + 1 and @places[..@places.size - 1] == old @places
-  claim @places.last() is some(added) and added.tier == tier and added.is_pinned == is_pinned
-
-  slot = @empty[Int(tier)].occupy()
-  @places.push(Place { tier, slot, is_pinned })
+pub fn Layout.is_pinned(self, extent: Size) -> Bool {
+  @rows[extent / lanes].movable & bit_of(extent) == 0
 }
 
-// Copies an extent to an empty slot, and only then frees the one that it was in.
-pub fn Layout.move(edit self, extent: Extent, to: Tier) {
-  require extent < @places.size, not @places[extent].is_pinned, @room(to) > 0
-  claim @places[extent].tier == to and not @places[extent].is_pinned
-  claim @places == (old @places).with_item_at(extent, @places[extent])
+// Adds some extents, which get the next numbers.
+pub fn Layout.add(edit self, count: Size, tier: Tier, is_pinned: Bool) {
+  require 0 < count <= @room(tier)
+  claim @size == old @size + count
 
-  from = @places[extent]
-  slot = @empty[Int(to)].occupy()
-  @empty[Int(from.tier)].vacate(from.slot)
-  @places[extent] = Place { tier: to, slot, is_pinned: false }
+  end = @size + count
+  @has_held.grow_to(end.ceil_div(block_size), [false; 3])
+  @rows.grow_to(@has_held.size * rows_per_block, Row {})
+  for row in @size / lanes..end.ceil_div(lanes) {
+    extents = Span { start: @size, end }.mask(row)
+    @rows[row].put(extents, tier)
+    if not is_pinned { @rows[row].movable |= extents }
+    @has_held[row / rows_per_block][Int(tier)] = true
+  }
+
+  @held[Int(tier)] += u32(count)
+  @size = end
+}
+
+// The extent takes room on its new tier before it gives up its old room.
+pub inline fn Layout.move(edit self, extent: Extent, from: Tier, to: Tier) {
+  require extent < @size, not @is_pinned(extent), @room(to) > 0
+  claim @size == old @size
+
+  edit row = @rows[extent / lanes]
+  if row.on(from) & bit_of(extent) == 0 {
+    panic("a move was priced from a tier that its extent isn't on")
+  }
+
+  row.put(bit_of(extent), to)
+  @has_held[extent / block_size][Int(to)] = true
+  @held[Int(to)] += 1
+  @held[Int(from)] -= 1
 }

@@ -1,6 +1,7 @@
 // Lists every copy of every night, in order, as tab-separated lines.
 import ./replay { Day }
 import ./site { Site, Volume }
+import ./slots { Slots }
 import ./tiers { Extent }
 
 pub const heading = [
@@ -8,21 +9,25 @@ pub const heading = [
   "to_slot",
 ].join("\t") + "\n"
 
-// The saving and the cost are the whole exchange's, and are repeated for each of its copies.
-pub fn write<E>(day: Day, site: Site, add: fn([u8]) fails E) fails E {
+pub type Listing { slots: Slots }
+
+pub fn Listing.new(site: Site) -> Listing { Listing { slots: Slots(site) } }
+
+// Every day has to be written, in order. The saving and the cost are the whole exchange's, and are
+// repeated for each of its copies.
+pub fn Listing.write<E>(edit self, day: Day, site: Site, add: fn([u8]) fails E) fails E {
   date = "{day.date}"
-  var done = 0, line = ""
+  var line = ""
   for i, exchange in day.plan.exchanges {
-    for step in day.plan.steps[done..done + exchange.moves.size] {
-      volume = volume_of(step.extent, site)
+    for move in exchange.moves.all() {
+      (from_slot, to_slot) = @slots.move(move.extent, move.from, move.to)
+      volume = volume_of(move.extent, site)
       line.clear()
       line.add("{date}\t{i + 1}\t{exchange.saving}\t{exchange.cost}\t")
-      line.add("{volume.name}\t{step.extent - volume.extents.start}\t")
-      line.add("{step.from.tier.name}\t{step.from.slot}\t{step.to.tier.name}\t{step.to.slot}\n")
+      line.add("{volume.name}\t{move.extent - volume.extents.start}\t")
+      line.add("{move.from.name}\t{from_slot}\t{move.to.name}\t{to_slot}\n")
       add(line)
     }
-
-    done += exchange.moves.size
   }
 }
 

@@ -2,7 +2,7 @@
 import cli
 import io
 import time { Date }
-import ./listing
+import ./listing { Listing }
 import ./replay { Day, Settings }
 import ./report { Summary }
 import ./site { Site }
@@ -58,7 +58,8 @@ fn main() -> u8 {
 
     io.save_or_print(plan_file.path(), add => {
       add(listing.heading)
-      print_replay(described, settings, last, day => listing.write(day, described, add))
+      var copies = Listing(described)
+      print_replay(described, settings, last, day => copies.write(day, described, add))
     })
   } catch e {
     return io.report(exit_plan_not_saved, "tierplan: {e}")

@@ -1,5 +1,5 @@
 // A night's plan: exchanges that are each worth their cost, within a budget of copies.
-import ./layout { Layout, Place }
+import ./layout { Layout }
 import ./tiers { Extent, Score, Tier, Tiers }
 
 pub data Move { extent: Extent, from: Tier, to: Tier }
@@ -48,54 +48,29 @@ pub inline fn Exchange.if_worthwhile(moves: Moves, scores: [Score], tiers: Tiers
   if saving > cost { Exchange { moves, saving, cost } } else { none }
 }
 
-// A move that has been given its slots.
-pub data Step { extent: Extent, from: Place, to: Place }
-
-spec fn Step.move(self) -> Move { Move { extent: @extent, from: @from.tier, to: @to.tier } }
-
-// `steps` has the moves of all the exchanges, in order.
 pub type Plan {
   pub readonly budget: Size,
-  pub readonly exchanges: List<Exchange>,
-  pub readonly steps: List<Step>,
+  pub readonly exchanges: List<Exchange> = [],
+  pub readonly copies: Size = 0,
 }
-  claim @steps.size <= @budget
-  claim @steps.map(step => step.move()) == @exchanges.flat_map(exchange => exchange.moves.all())
+  claim @copies <= @budget
+  claim @copies == @exchanges.sum(exchange => exchange.moves.size)
 
 pub fn Plan.new(budget: Size) -> Plan {
-  claim result.budget == budget and result.steps.is_empty()
+  claim result.budget == budget and result.exchanges.is_empty()
 
-  Plan { budget, exchanges: [], steps: [] }
+  Plan { budget }
 }
 
-pub fn Plan.copies_left(self) -> Int { @budget - @steps.size }
-
-pub spec fn Plan.moves(self, extent: Int) -> Bool {
-  any step in @steps { step.extent == extent }
-}
+pub fn Plan.copies_left(self) -> Int { @budget - @copies }
 
 // Adds an exchange to the plan, and makes its moves in the layout.
 pub fn Plan.carry_out(edit self, exchange: Exchange, edit layout: Layout) {
   proved require exchange.moves.size <= @copies_left()
   claim @budget == old @budget and @exchanges == old @exchanges + [exchange]
-  claim layout.places.size == (old layout.places).size
-  claim every i, place in old layout.places {
-    if place.is_pinned { layout.places[i] == place }
-  }
+  claim layout.size == old layout.size
 
-  claim every i, place in old layout.places {
-    if (old self).moves(i) or layout.places[i] != place { @moves(i) }
-  }
-
-  for move in exchange.moves.all() {
-    from = layout.places[move.extent]
-    if from.tier != move.from {
-      panic("a move was priced from a tier that its extent isn't on")
-    }
-
-    layout.move(move.extent, move.to)
-    @steps.push(Step { extent: move.extent, from, to: layout.places[move.extent] })
-  }
-
+  for move in exchange.moves.all() { layout.move(move.extent, move.from, move.to) }
+  @copies += exchange.moves.size
   @exchanges.push(exchange)
 }

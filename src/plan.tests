@@ -1,4 +1,4 @@
-import ./helpers { small_tiers }
+import ./helpers { small_tiers, tiers_of }
 
 // Extent 0 leaves the fast tier for the slow one, and extent 1 takes its place.
 fn trade() -> Moves {
@@ -22,14 +22,12 @@ test "the largest score and delay don't overflow" {
     == 4_294_967_295 * 59_999_999
 }
 
-test "an exchange is carried out a slot at a time, and charged to the budget" {
+test "an exchange is carried out a copy at a time, and charged to the budget" {
   tiers = small_tiers([1, 0, 2])
   var layout = Layout(tiers), plan = Plan(5)
-  layout.add(:fast, false)
-  layout.add(:slow, false)
+  layout.add(1, :fast, false)
+  layout.add(1, :slow, false)
   plan.carry_out(Exchange.if_worthwhile(trade(), [0, 1], tiers) else panic("it pays"), edit layout)
   expect plan.copies_left() == 3
-  expect plan.steps.map(step => (step.extent, step.from.slot, step.to.slot))
-    == [(0, 0, 1), (1, 0, 0)]
-  expect layout.places.map(place => place.tier) == [:slow, :fast]
+  expect tiers_of(layout) == [:slow, :fast]
 }

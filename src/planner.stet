@@ -8,19 +8,13 @@ import ./tiers { Extent, Score, Tier, Tiers }
 
 // Leaves the layout as it will be in the morning.
 pub fn plan_night(edit layout: Layout, scores: [Score], tiers: Tiers, budget: Size) -> Plan {
-  require scores.size == layout.places.size
-  claim result.steps.size <= budget
+  require scores.size == layout.size
+  claim result.copies <= budget
   claim every exchange in result.exchanges { exchange.is_priced_by(scores, tiers) }
-  claim layout.places.size == (old layout.places).size
-  claim every i, place in old layout.places {
-    if place.is_pinned { layout.places[i] == place }
-  }
-
-  // The plan leaves out nothing that moves.
-  claim every i, place in old layout.places { layout.places[i] == place or result.moves(i) }
+  claim layout.size == old layout.size
 
   // A night moves at most `budget` extents, so it never needs more from one list.
-  var queues = Queues { ranking: ranking.rank(layout.places, scores, budget) }
+  var queues = Queues { ranking: ranking.rank(layout, scores, budget) }
   var plan = Plan(budget)
   while best_exchange(queues, layout, scores, tiers, plan.copies_left()) is some(exchange) {
     plan.carry_out(exchange, edit layout)
@@ -82,11 +76,11 @@ inline fn Queues.moves_along(self, route: Route) -> Moves? {
 // A middling extent can be in two lists, so this looks at the layout, and not at the last exchange.
 fn Queues.drop_moved(edit self, layout: Layout) {
   for i, tier in Tier.all {
-    while @first(:busiest(tier)) is some(extent) and layout.places[extent].tier != tier {
+    while @first(:busiest(tier)) is some(extent) and layout.tier(extent) != tier {
       @busiest_at[i] += 1
     }
 
-    while @first(:idlest(tier)) is some(extent) and layout.places[extent].tier != tier {
+    while @first(:idlest(tier)) is some(extent) and layout.tier(extent) != tier {
       @idlest_at[i] += 1
     }
   }

@@ -1,10 +1,9 @@
 import random
-import ./helpers { small_tiers }
-import ./layout { Place }
+import ./helpers { Place, places_of, small_tiers }
 
 fn layout_of(tiers: Tiers, homes: [Tier], pinned: [Int] = []) -> Layout {
   var layout = Layout(tiers)
-  for i, tier in homes { layout.add(tier, pinned.has(i)) }
+  for i, tier in homes { layout.add(1, tier, pinned.has(i)) }
   layout
 }
 
@@ -89,24 +88,23 @@ fn delay(places: [Place], case: Case) -> Int {
 test "a plan can be followed step by step, and every exchange leaves the site better off" {
   for seed in 0..1500 {
     case = random_case(seed)
-    var layout = copy case.layout, places = copy case.layout.places, done = 0
+    var layout = copy case.layout, places = places_of(case.layout), done = 0
     plan = plan_night(edit layout, case.scores, case.tiers, case.budget)
     for exchange in plan.exchanges {
       before = delay(places, case)
       var cost = 0
-      for step in plan.steps[done..done + exchange.moves.size] {
-        expect places[step.extent] == step.from and not step.from.is_pinned
-        expect step.to.slot < case.tiers.of(step.to.tier).slots
-        expect not places.any(place => (place.tier, place.slot) == (step.to.tier, step.to.slot))
-        places[step.extent] = step.to
-        cost += case.tiers.of(step.from.tier).copy_us + case.tiers.of(step.to.tier).copy_us
+      for move in exchange.moves.all() {
+        expect places[move.extent] == Place { tier: move.from, is_pinned: false }
+        expect places.count(place => place.tier == move.to) < case.tiers.of(move.to).slots
+        places[move.extent].tier = move.to
+        cost += case.tiers.of(move.from).copy_us + case.tiers.of(move.to).copy_us
       }
 
       expect delay(places, case) + cost < before
       done += exchange.moves.size
     }
 
-    expect done <= case.budget and places == layout.places
+    expect done == plan.copies and done <= case.budget and places == places_of(layout)
     for tier in Tier.all {
       expect layout.room(tier) >= min(case.layout.room(tier), case.tiers.of(tier).spare)
     }
@@ -119,8 +117,8 @@ test "a plan can be followed step by step, and every exchange leaves the site be
 fn best_gain(layout: Layout, case: Case, copies_left: Int) -> Int {
   options = Tier.all.map(from => {
     var choices: List<Move?> = [none]
-    for i, place in layout.places {
-      if place.tier != from or place.is_pinned or place != case.layout.places[i] { continue }
+    for i, place in places_of(layout) {
+      if place.tier != from or place.is_pinned or place.tier != case.layout.tier(i) { continue }
       for to in Tier.all.filter(to => to != from) {
         choices.push(Move { extent: Extent(i), from, to })
       }
@@ -177,7 +175,7 @@ test "each exchange is the best that's left, and the night ends only when none i
     for exchange in plan_night(edit morning, case.scores, case.tiers, case.budget).exchanges {
       expect (exchange.saving - exchange.cost) * 6 / exchange.moves.size
         == best_gain(layout, case, copies_left)
-      for move in exchange.moves.all() { layout.move(move.extent, move.to) }
+      for move in exchange.moves.all() { layout.move(move.extent, move.from, move.to) }
       copies_left -= exchange.moves.size
     }
 
@@ -193,10 +191,10 @@ test "with steady traffic and free copies, the nights end with the busiest exten
     var scores = List.filled_by(199, i => Score(i + 1))
     rng.shuffle(edit scores)
     for _ in 0..20 { _ = plan_night(edit layout, scores, tiers, 9) }
-    expect plan_night(edit layout, scores, tiers, 9).steps.is_empty()
+    expect plan_night(edit layout, scores, tiers, 9).exchanges.is_empty()
     for i, score in scores {
       expected: Tier = if score > 189 { :fast } else if score > 159 { :middling } else { :slow }
-      expect layout.places[i].tier == expected
+      expect layout.tier(i) == expected
     }
   }
 }

@@ -3,7 +3,7 @@
 import parallel
 import sorted
 import sorted/numbers
-import ./layout { Place }
+import ./layout { Layout }
 import ./tiers { Extent, Score, Tier }
 
 const part_count = 8
@@ -14,13 +14,13 @@ const part_count = 8
 pub data Ranking { busiest: [List<Extent>; 3], idlest: [List<Extent>; 3] }
 
 // Returns the first `limit` extents of each list.
-pub fn rank(places: [Place], scores: [Score], limit: Size) -> Ranking {
-  require places.size == scores.size
+pub fn rank(layout: Layout, scores: [Score], limit: Size) -> Ranking {
+  require layout.size == scores.size
 
   parts = parallel.filled_by(part_count, part => {
-    start = places.size * part / part_count
-    end = places.size * (part + 1) / part_count
-    sift(places[start..end], scores[start..end], start, limit)
+    start = scores.size * part / part_count
+    end = scores.size * (part + 1) / part_count
+    sift(layout, scores[start..end], start, limit)
   })
 
   (busiest, idlest) = parallel.both_complete(
@@ -63,16 +63,15 @@ fn keep_least(edit keys: List<Key>, count: Size) -> Key {
 
 data Shortlists { busiest: [Shortlist; 3], idlest: [Shortlist; 3] }
 
-fn sift(places: [Place], scores: [Score], first_extent: Size, limit: Size) -> Shortlists {
-  require places.size == scores.size
-
+fn sift(layout: Layout, scores: [Score], first_extent: Size, limit: Size) -> Shortlists {
   var busiest = [Shortlist(0), Shortlist(limit), Shortlist(limit)]
   var idlest = [Shortlist(limit), Shortlist(limit), Shortlist(0)]
-  for i, place in places {
-    if place.is_pinned { continue }
+  for i in 0..scores.size {
+    if layout.is_pinned(first_extent + i) { continue }
+    tier = layout.tier(first_extent + i)
     extent = u64(Extent(first_extent + i))
-    busiest[Int(place.tier)].offer((u64(~scores[i]) << 32) | extent)
-    idlest[Int(place.tier)].offer((u64(scores[i]) << 32) | extent)
+    busiest[Int(tier)].offer((u64(~scores[i]) << 32) | extent)
+    idlest[Int(tier)].offer((u64(scores[i]) << 32) | extent)
   }
 
   Shortlists { busiest, idlest }

@@ -1,4 +1,5 @@
 import random
+import ./helpers { Place, layout_of_places, small_tiers }
 
 // The plain version sorts everything.
 fn plain_rank(places: [Place], scores: [Score], limit: Size) -> Ranking {
@@ -26,7 +27,8 @@ fn plain_list(places: [Place], tier: Tier, limit: Size, key: fn(Int) -> Int) -> 
 test "it agrees with a full sort" (extents: List<(Place, Score)>, limit: u8) {
   places = extents.map(extent => extent.0)
   scores = extents.map(extent => extent.1)
-  expect rank(places, scores, limit) == plain_rank(places, scores, limit)
+  expect rank(layout_of_places(places, small_tiers([9999; 3])), scores, limit)
+    == plain_rank(places, scores, limit)
 }
 
 type Shape = rising | falling | tied | few_values | scattered
@@ -36,7 +38,7 @@ test "it agrees when the bar has to rise many times" {
   limit = each(0, 1, 7, 200, 5000)
   var rng = random.new(1)
   places = List.filled_by(4000, _ => {
-    Place { tier: Tier.all[rng.below(3)], slot: 0, is_pinned: rng.below(10) == 0 }
+    Place { tier: Tier.all[rng.below(3)], is_pinned: rng.below(10) == 0 }
   })
 
   scores = List.filled_by(places.size, i => match shape {
@@ -47,5 +49,6 @@ test "it agrees when the bar has to rise many times" {
     :scattered => Score(rng.below(1 << 32))
   })
 
-  expect rank(places, scores, limit) == plain_rank(places, scores, limit)
+  expect rank(layout_of_places(places, small_tiers([9999; 3])), scores, limit)
+    == plain_rank(places, scores, limit)
 }

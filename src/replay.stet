@@ -8,7 +8,7 @@ import ./patch { BlockReads }
 import ./plan { Plan }
 import ./planner
 import ./site { Site }
-import ./tiers { Score, Tier }
+import ./tiers { Score }
 import ./traffic { Simulation }
 
 const block_size = 1 << 15
@@ -53,35 +53,28 @@ type Replay {
   simulation: Simulation,
   layout: Layout,
   history: History,
-  starting_tiers: List<Tier>,
+  starting_layout: Layout,
   reads: List<Reads>,
   scores: List<Score>,
 }
-  // From one day to the next, a pinned extent keeps its place and no tier grows.
-  claim every method {
-    @layout.places.size == (old @layout.places).size
-      and every i, place in old @layout.places {
-        if place.is_pinned { @layout.places[i] == place }
-      }
-      and every tier: Tier { @layout.slots(tier) == (old @layout).slots(tier) }
-  }
+  // From one day to the next, no extent is lost.
+  claim every method { @layout.size == old @layout.size }
 
 fn Replay.new(site: Site, settings: Settings) -> Replay {
   layout = site.starting_layout()
-  size = layout.places.size
-  starting_tiers = layout.places.map(place => place.tier)
+  size = layout.size
   Replay {
     simulation: Simulation(site.traffic, settings.seed),
     layout,
     history: History(size, if settings.remembers_peaks { site.traffic.month_end } else { 0 }),
-    starting_tiers,
+    starting_layout: layout,
     reads: List.filled(size, Reads(0)),
     scores: List.filled(size, Score(0)),
   }
 }
 
 fn Replay.night_before(edit self, date: Date, site: Site, budget: u32) -> Plan {
-  claim result.steps.size <= budget
+  claim result.copies <= budget
   claim every exchange in result.exchanges { exchange.is_priced_by(@scores, site.tiers) }
 
   @history.score(@history.outlook(date, site.horizon), edit @scores)
@@ -123,10 +116,10 @@ fn Replay.tally(self, extents: Span, outlook: Outlook) -> Tally {
 fn Replay.tally_block(self, extents: Span, outlook: Outlook) -> Tally {
   var actual = [0; 3], predicted = [0; 3], unmoved = [0; 3]
   for extent in extents.start..extents.end {
-    tier = Int(@layout.places[extent].tier)
+    tier = Int(@layout.tier(extent))
     actual[tier] += @reads[extent]
     predicted[tier] += @history.predict(extent, outlook)
-    unmoved[Int(@starting_tiers[extent])] += @reads[extent]
+    unmoved[Int(@starting_layout.tier(extent))] += @reads[extent]
   }
 
   Tally { actual: load_of(actual), predicted: load_of(predicted), unmoved: load_of(unmoved) }

@@ -1,7 +1,8 @@
 import random
 import ./helpers { date }
-import ./listing
+import ./listing { Listing }
 import ./plain { PlainDay, plain_days }
+import ./tiers { Tier }
 
 // The fast tier fits either the shop or the ledger, and a night can trade only a fifth of it.
 const contested = """
@@ -52,14 +53,14 @@ test "without the memory of peaks, it lingers after month's end, and isn't ready
 test "a busy volume that's pinned to the slow tier stays there" {
   for day in days_of(contested, "2027-02-05") {
     expect day.by_volume[2].actual == day.by_volume[2].unmoved
-    expect day.plan.steps.size <= 40
+    expect day.plan.copies <= 40
   }
 }
 
 test "the first night has nothing to go on" {
   [first, second] = days_of(contested, "2027-01-02") else panic("two days were replayed")
-  expect first.plan.steps.is_empty() and first.by_volume[0].predicted.reads() == 0
-  expect second.plan.steps.size == 40
+  expect first.plan.copies == 0 and first.by_volume[0].predicted.reads() == 0
+  expect second.plan.copies == 40
   expect second.by_volume[0].predicted.reads()
     == first.by_volume[0].actual.reads() * history.parts_per_read
 }
@@ -69,12 +70,15 @@ test "a tally counts each read once, where its extent is that day" {
   parsed = site.parse(text)
   var layout = parsed.starting_layout()
   for day in days_of(text, "2027-01-03") {
-    for step in day.plan.steps { layout.move(step.extent, step.to.tier) }
+    for exchange in day.plan.exchanges {
+      for move in exchange.moves.all() { layout.move(move.extent, move.from, move.to) }
+    }
+
     reads = plain.plain_reads(parsed.traffic, day.date, 1, 70_300)
     for i, volume in parsed.volumes {
       var expected = Load {}
       for extent in volume.extents.start..volume.extents.end {
-        expected.by_tier[Int(layout.places[extent].tier)] += reads[extent]
+        expected.by_tier[Int(layout.tier(extent))] += reads[extent]
       }
 
       expect day.by_volume[i].actual == expected
@@ -87,10 +91,10 @@ fn expect_plain_answers(text: Str, days: Int, seed: u64 = 1, remembers_peaks: Bo
   parsed = site.parse(text)
   settings = Settings { seed, budget: parsed.budget, remembers_peaks }
   last = parsed.traffic.start.plus_days(days - 1) else panic("the date is in range")
-  var found = List<PlainDay>()
+  var found = List<PlainDay>(), lister = Listing(parsed)
   run(parsed, settings, last, day => {
     var copies = List<u8>()
-    listing.write(day, parsed, bytes => copies.extend(bytes))
+    lister.write(day, parsed, bytes => copies.extend(bytes))
     found.push(PlainDay { copies: copies.utf8_lossy(), by_volume: day.by_volume })
   })
 

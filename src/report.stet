@@ -34,7 +34,7 @@ pub fn row(day: Day, site: Site) -> Text {
   mark = if calendar.is_month_end(day.date, site.traffic.month_end) { "*" } else { "" }
   line("{day.date}{mark}", column => match column {
     :exchanges => day.plan.exchanges.size.with_commas()
-    :copies => day.plan.steps.size.with_commas()
+    :copies => day.plan.copies.with_commas()
     :reads => total.actual.reads().text().with_commas()
     :fast => share(total.actual, :fast)
     :middling => share(total.actual, :middling)
@@ -99,7 +99,7 @@ pub fn Summary.add(edit self, day: Day, site: Site) {
     @whole_site.add(tally, is_month_end)
   }
 
-  @copies += day.plan.steps.size
+  @copies += day.plan.copies
   for exchange in day.plan.exchanges { @copying_us += exchange.cost }
 }
 

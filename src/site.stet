@@ -36,27 +36,38 @@ pub fn parse(text: Str) -> Site {
   draft.finish()
 }
 
+pub fn Site.extents(self) -> Size { @volumes[@volumes.size - 1].extents.end }
+
 pub fn Site.starting_layout(self) -> Layout {
-  claim every tier: Tier { result.slots(tier) == @tiers.of(tier).slots }
+  claim every tier: Tier { result.slots[Int(tier)] == @tiers.of(tier).slots }
 
   var layout = Layout(@tiers)
-  for volume in @volumes {
-    volume.each_run((size, tier, is_pinned) => for _ in 0..size { layout.add(tier, is_pinned) })
-  }
-
+  for run in @runs() { layout.add(run.extents.size(), run.tier, run.is_pinned) }
   layout
 }
 
-// Visits, in order, each run of extents that start out alike.
-fn Volume.each_run(self, visit: fn(Int, Tier, Bool)) {
-  var at = @extents.start
-  for pin in @pins {
-    visit(pin.extents.start - at, @tier, false)
-    visit(pin.extents.size(), pin.tier, true)
-    at = pin.extents.end
+// Extents of one volume that start out alike.
+pub data Run { volume: Size, extents: Span, tier: Tier, is_pinned: Bool }
+
+// Returns all of the extents, in order.
+pub fn Site.runs(self) -> List<Run> {
+  var runs = List<Run>()
+  for i, volume in @volumes {
+    var at = volume.extents.start
+    for pin in volume.pins {
+      if at < pin.extents.start { runs.push(volume.unpinned(i, at, pin.extents.start)) }
+      runs.push(Run { volume: i, extents: pin.extents, tier: pin.tier, is_pinned: true })
+      at = pin.extents.end
+    }
+
+    if at < volume.extents.end { runs.push(volume.unpinned(i, at, volume.extents.end)) }
   }
 
-  visit(@extents.end - at, @tier, false)
+  runs
+}
+
+fn Volume.unpinned(self, number: Size, start: Size, end: Size) -> Run {
+  Run { volume: number, extents: Span { start, end }, tier: @tier, is_pinned: false }
 }
 
 // What the lines so far have said.
@@ -214,10 +225,7 @@ fn missing(keyword: Str) -> Mistake { Mistake { line: none, message: "there's no
 
 fn Site.check_fit(self) {
   var held = [0; 3]
-  for volume in @volumes {
-    volume.each_run((size, tier, _) => { held[Int(tier)] += size })
-  }
-
+  for run in @runs() { held[Int(run.tier)] += run.extents.size() }
   for i, tier in Tier.all {
     slots = @tiers.of(tier).slots
     if held[i] > slots {

@@ -1,4 +1,4 @@
-import ./helpers { date }
+import ./helpers { date, places_of }
 
 // The lines that a test adds start at line 6.
 const head = """
@@ -40,7 +40,7 @@ test "every part of a site file is read" {
 }
 
 test "pinned extents start on their own tier" {
-  places = parse(whole).starting_layout().places
+  places = places_of(parse(whole).starting_layout())
   expect places.map(place => place.tier.name + if place.is_pinned { "!" } else { "" }).join(" ")
     == "middling middling slow fast! fast! slow slow! slow"
 }
@@ -108,11 +108,13 @@ test "a damaged file is either refused, or has a layout" (position: u16, byte: u
   var bytes = copy whole.bytes
   bytes[Int(position) % bytes.size] = byte
   site = parse(bytes.utf8_lossy()) catch _ { return }
-  expect site.starting_layout().places.size == site.volumes.sum(volume => volume.extents.size())
+  expect site.starting_layout().size == site.volumes.sum(volume => volume.extents.size())
 }
 
 test "a volume can have very many pins, in any order" {
   var text = head.replace("slots=20", "slots=60000") + "volume a extents=60000\n"
   for i in reverse 0..30_000 { text.add("pin slow extents={2 * i}\n") }
-  for i, place in parse(text).starting_layout().places { expect place.is_pinned == (i % 2 == 0) }
+  for i, place in places_of(parse(text).starting_layout()) {
+    expect place.is_pinned == (i % 2 == 0)
+  }
 }
