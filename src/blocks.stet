@@ -5,6 +5,11 @@ pub const lanes = 32
 pub const rows_per_block = 64
 pub const block_size = lanes * rows_per_block
 
+pub type RowNumber = Int where 0 <= it < rows_per_block
+
+// Multiplies by a fraction in 65,536ths, which is one instruction for a row.
+pub inline fn high_half(a: u16, b: u16) -> u16 { u16((u32(a) * u32(b)) >> 16) }
+
 // A run of extents, from `start` up to but not including `end`.
 pub data Span { start: Size, end: Size } where start < end
 
@@ -16,4 +21,9 @@ pub inline fn Span.mask(self, row: Int) -> u32 {
   first = (@start - row * lanes).clamp(0, lanes)
   end = (@end - row * lanes).clamp(0, lanes)
   u32((u64(1) << end) - (u64(1) << first))
+}
+
+// Returns the part that's in the block which begins with extent `start`, counted from there.
+pub fn Span.in_block(self, start: Size) -> Span {
+  Span { start: max(@start - start, 0), end: min(@end - start, block_size) }
 }

@@ -2,9 +2,11 @@
 //
 // Ordinary days feed a moving average. Month-end days are kept apart, as a peak above that average,
 // or they would be forgotten by the time that they come again.
+//
+// This module has what's the same for every extent. The sums themselves are done a block at a time,
+// by faint.stet where they fit in 16 bits, and otherwise by busy.stet.
 import time { Date }
 import ./calendar { Horizon, MonthEndDays }
-import ./tiers { Score }
 
 // One extent's random reads in one day. The limit lets all that's remembered fit in 16 bytes.
 pub const max_daily_reads = 50_000_000
@@ -18,76 +20,51 @@ pub type FaintReads = u16 where it <= max_faint_reads
 pub const parts_per_read = 64
 
 // Each ordinary day makes up this fraction of the average, once there have been that many.
-const averaged_days = 8
+pub const averaged_days = 8
 
-const chunk_size = 1 << 15
+// How much of the average a day makes up, in 256ths.
+pub type Weight = Int where 0 < it <= 256
 
-type Memory {
-  usual: u32 = 0,        // the reads of an ordinary day, in parts
-  so_far: u32 = 0,       // all the reads of a month's end that's under way
-  last_peak: u32 = 0,    // how many more reads than usual the last month's end had
-  peak_before: u32 = 0,  // the same, a month earlier
-}
+// How a day's reads are taken in.
+pub type Lesson =
+  | early(Weight)  // an ordinary day, of the first few
+  | ordinary
+  | month_end
+  | last_day(MonthEndDays)  // ends a month's end, of which this many days were seen
 
 pub type History {
   month_end: MonthEndDays,
-  memories: List<Memory>,
   ordinary_days: Size = 0,
-  month_end_days_seen: Size = 0,  // in a month's end that's under way
+  month_end_days_seen: MonthEndDays = 0,  // in a month's end that's under way
 }
 
-pub fn History.new(extents: Size, month_end: MonthEndDays) -> History {
-  History { month_end, memories: List.filled(extents, Memory {}) }
-}
+pub fn History.new(month_end: MonthEndDays) -> History { History { month_end } }
 
-// Takes in one day's reads. The days have to come in order, with none left out.
-pub fn History.observe(edit self, date: Date, reads: [Reads]) {
-  require reads.size == @memories.size
-
+// The days have to come in order, with none left out.
+pub fn History.pass(edit self, date: Date) -> Lesson {
   if not calendar.is_month_end(date, @month_end) {
     @ordinary_days += 1
-    weight = 256 / min(@ordinary_days, averaged_days)
-    update(edit @memories, reads, (edit memory, today) => {
-      memory.usual = u32((memory.usual * (256 - weight) + today * parts_per_read * weight) >> 8)
-    })
-
-    return
+    return if @ordinary_days < averaged_days { :early(256 / @ordinary_days) } else { :ordinary }
   }
 
   @month_end_days_seen += 1
-  seen = @month_end_days_seen
-  is_last_day = calendar.days_left_in_month(date) == 1
-  update(edit @memories, reads, (edit memory, today) => {
-    memory.so_far += u32(today)
-    if is_last_day {
-      last_peak = u32(memory.peak_so_far(seen) / parts_per_read)
-      memory = Memory { usual: memory.usual, last_peak, peak_before: memory.last_peak }
-    }
-  })
-
-  if is_last_day { @month_end_days_seen = 0 }
+  if calendar.days_left_in_month(date) > 1 { return :month_end }
+  :last_day(replace(edit @month_end_days_seen, 0))
 }
 
-inline fn update(edit memories: [Memory], reads: [Reads], change: pure fn(edit Memory, Int)) {
-  memories.parallel_chunks(chunk_size, (start, edit chunk) => {
-    for i, today in reads[start..start + chunk.size] { change(edit chunk[i], today) }
-  })
+// What a prediction needs from the calendar. An extent is expected to get its usual reads on each
+// of the days. If any of them is at month's end, it also gets the larger of these:
+// - What's left of the peak that it remembers, spread over the days to come. That peak is the mean
+//   of the last two, so one that has come once is half believed.
+// - The peak so far, at the pace of the days seen. So one that's under way counts even if it's new.
+pub data Outlook {
+  days: Horizon,
+  month_end_days: MonthEndDays,  // how many of those days are at month's end
+  seen: MonthEndDays,            // how many days of that month's end have passed
+  to_come: MonthEndDays,         // and how many are still to come, even if they aren't among `days`
 }
 
-// In parts of a read.
-inline fn Memory.peak_so_far(self, days: Int) -> Int {
-  max(Int(@so_far) * parts_per_read - @usual * days, 0)
-}
-
-// What a prediction needs from the calendar, which is the same for every extent.
-pub type Outlook {
-  days: Int,
-  month_end_days: Int,  // how many of those days are at month's end
-  seen: Int,            // how many days of that month's end have passed
-  to_come: Int,         // and how many are still to come, whether or not they're among `days`
-}
-
-// `tomorrow` is the day after the last one observed.
+// `tomorrow` is the day after the last one passed.
 pub fn History.outlook(self, tomorrow: Date, days: Horizon) -> Outlook {
   Outlook {
     days,
@@ -95,30 +72,4 @@ pub fn History.outlook(self, tomorrow: Date, days: Horizon) -> Outlook {
     seen: @month_end_days_seen,
     to_come: min(calendar.days_left_in_month(tomorrow), @month_end),
   }
-}
-
-// Returns the reads that an extent is expected to get, in parts.
-pub inline fn History.predict(self, extent: Int, outlook: Outlook) -> Int {
-  memory = @memories[extent]
-  usual = memory.usual * outlook.days
-  if outlook.month_end_days == 0 { return usual }
-
-  // A peak that has come once is half believed, and one that has come twice running is believed.
-  remembered = (Int(memory.last_peak) + memory.peak_before) * parts_per_read / 2
-  so_far = memory.peak_so_far(outlook.seen)
-  still_due = (remembered - so_far) * outlook.month_end_days / outlook.to_come
-  if outlook.seen == 0 { return usual + still_due }
-
-  // A peak that's under way is expected to keep its pace, even if it's new.
-  usual + max(still_due, so_far * outlook.month_end_days / outlook.seen)
-}
-
-pub fn History.score(self, outlook: Outlook, edit scores: [Score]) {
-  require scores.size == @memories.size
-
-  scores.parallel_chunks(chunk_size, (start, edit chunk) => {
-    for i in 0..chunk.size {
-      chunk[i] = Score(@predict(start + i, outlook) / parts_per_read)
-    }
-  })
 }

@@ -1,4 +1,17 @@
+import random
+import ./blocks { block_size }
+import ./busy { Busy }
+import ./faint { Faint }
 import ./helpers { date }
+import ./memories { Memories }
+import ./plain { PlainHistory }
+import ./tiers { Score }
+
+fn scores_of(memories: Memories, outlook: Outlook) -> [Score; block_size] {
+  var scores = [Score(0); block_size]
+  memories.score(outlook, edit scores)
+  scores
+}
 
 // Watches one extent from `first` until the night before `tomorrow`, and scores the days ahead.
 fn score_after(
@@ -8,11 +21,13 @@ fn score_after(
   reads_on: fn(Date) -> Reads,
   month_end: MonthEndDays = 3,
 ) -> Score {
-  var history = History(1, month_end), scores = [Score(0)]
+  var history = History(month_end), block = Box.of(Busy {})
   dates = date(first).through(date(tomorrow))
-  for day in dates[..dates.size - 1] { history.observe(day, [reads_on(day)]) }
-  history.score(history.outlook(date(tomorrow), days), edit scores)
-  scores[0]
+  for day in dates[..dates.size - 1] {
+    block.observe(history.pass(day), [reads_on(day); block_size])
+  }
+
+  scores_of(:busy(block), history.outlook(date(tomorrow), days))[0]
 }
 
 // 10 reads a day, and 1,000 more on the last three days of the given months.
@@ -83,10 +98,47 @@ test "the most reads that are allowed don't overflow a score" {
   }
 }
 
-test "each extent has its own memory, across chunks" {
-  reads = List.filled_by(2 * chunk_size + 3, i => Reads(i))
-  var history = History(reads.size, 3), scores = List.filled(reads.size, Score(0))
-  history.observe(date("2027-01-01"), reads)
-  history.score(history.outlook(date("2027-01-02"), 2), edit scores)
-  expect scores == reads.map(n => 2 * n)
+test "each extent has its own memory" {
+  var history = History(3), block = Box.of(Busy {}), reads = [Reads(0); block_size]
+  for i in 0..block_size { reads[i] = Reads(i) }
+  block.observe(history.pass(date("2027-01-01")), reads)
+  expect scores_of(:busy(block), history.outlook(date("2027-01-02"), 2))[..]
+    == reads.map(n => 2 * n)
+}
+
+// Some extents always get the most, some get it only at month's end, and the rest vary.
+fn any_reads(edit rng: random.Rng, most: Int, is_month_end: Bool) -> List<Int> {
+  List.filled_by(block_size, i => match i % 8 {
+    0 => most
+    1 => if is_month_end { most } else { 0 }
+    2 => if is_month_end { rng.below(most + 1) } else { rng.below(2) }
+    else => rng.below(most + 1)
+  })
+}
+
+test "both widths predict exactly what the plain version does" {
+  set_time_limit(120s)
+  month_end: MonthEndDays = each(1, 3, 5, 6, 7)
+  var rng = random.new(month_end), history = History(month_end)
+  var narrow = Box.of(Faint {}), plain_narrow = PlainHistory(block_size, month_end)
+  var wide = Box.of(Busy {}), plain_wide = PlainHistory(block_size, month_end)
+  for day in date("2027-01-20").through(date("2027-03-31")) {
+    for days in [1, rng.between(2, 21)] {
+      outlook = history.outlook(day, days)
+      var found = List<Int>()
+      narrow.predict(outlook, (_, parts) => for n in parts { found.push(n) })
+      wide.predict(outlook, (_, parts) => found.extend(parts))
+      expect found == plain_narrow.predictions(day, days) + plain_wide.predictions(day, days)
+    }
+
+    lesson = history.pass(day)
+    few = any_reads(edit rng, max_faint_reads, calendar.is_month_end(day, month_end))
+    many = any_reads(edit rng, max_daily_reads, calendar.is_month_end(day, month_end))
+    var reads = [Reads(0); block_size]
+    for i, n in many { reads[i] = Reads(n) }
+    narrow.observe(lesson, few.map(n => FaintReads(n)))
+    wide.observe(lesson, reads)
+    plain_narrow.observe(day, few)
+    plain_wide.observe(day, many)
+  }
 }

@@ -54,6 +54,15 @@ pub fn Layout.is_pinned(self, extent: Size) -> Bool {
   @rows[extent / lanes].movable & bit_of(extent) == 0
 }
 
+// One block's part of a layout.
+pub data BlockLayout { rows: [Row], has_held: [Bool; 3] } where rows.size == rows_per_block
+
+pub inline fn BlockLayout.is_all_slow(self) -> Bool { not @has_held[0] and not @has_held[1] }
+
+pub inline fn Layout.block(self, block: Size) -> BlockLayout {
+  BlockLayout { rows: @rows.chunk(block, rows_per_block), has_held: @has_held[block] }
+}
+
 // Adds some extents, which get the next numbers.
 pub fn Layout.add(edit self, count: Size, tier: Tier, is_pinned: Bool) {
   require 0 < count <= @room(tier)

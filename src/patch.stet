@@ -1,7 +1,7 @@
 // Turns one workload into each extent's reads for a day. `Patch.reads` is the rule, and the rest
 // gets the same answers faster for faint traffic, which is what most extents have.
 import masks
-import ./blocks { Span, block_size, lanes, rows_per_block }
+import ./blocks { Span, block_size, high_half, lanes, rows_per_block }
 import ./history { FaintReads, Reads }
 
 // Fractions are whole numbers with this many bits after the point.
@@ -93,6 +93,8 @@ pub simd fn BlockReads.clear(edit self) {
   @is_wide = false
 }
 
+pub inline fn BlockReads.faint(self) -> [FaintReads] { @padded[lanes..lanes + block_size] }
+
 // Moves the reads to `wide`, if they aren't there yet.
 pub simd fn BlockReads.widen(edit self) {
   if @is_wide { return }
@@ -139,8 +141,6 @@ pub fn BlockReads.add_faint(edit self, start: Size, patch: Patch, rates: Rates) 
     at += size
   }
 }
-
-inline fn high_half(a: u16, b: u16) -> u16 { u16((u32(a) * u32(b)) >> 16) }
 
 const max_rows = rows_per_block + 1
 

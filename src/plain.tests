@@ -2,9 +2,10 @@
 // at a time, sorts everything every night, and shares none of the real one's arithmetic.
 import time { Date }
 import ./calendar
-import ./replay { Settings, Tally }
+import ./replay { Settings }
 import ./routes { Passenger, Route }
 import ./site { Site }
+import ./tally { Tally }
 import ./tiers { Tier, Tiers }
 import ./traffic { Traffic, Workload }
 

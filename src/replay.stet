@@ -1,40 +1,19 @@
 // Lives through a site's nights and days. The planner sees only the traffic of days that are over.
 import parallel
 import time { Date }
-import ./blocks { Span }
-import ./history { History, Outlook, Reads }
+import ./blocks { Span, block_size }
+import ./history { History, Lesson, Outlook }
 import ./layout { Layout }
+import ./memories { Memories }
 import ./patch { BlockReads }
 import ./plan { Plan }
 import ./planner
-import ./site { Site }
+import ./site { Run, Site }
+import ./tally { BlockDay, Tally }
 import ./tiers { Score }
-import ./traffic { Simulation }
-
-const block_size = 1 << 15
+import ./traffic { Simulation, Today }
 
 pub data Settings { seed: u64, budget: u32, remembers_peaks: Bool }
-
-// Random reads, by the tier that serves them.
-pub data Load { by_tier: [i128; 3] = [0; 3] }
-
-pub fn Load.reads(self) -> i128 { @by_tier[0] + @by_tier[1] + @by_tier[2] }
-
-fn Load.add(edit self, other: Load) {
-  for i in 0..3 { @by_tier[i] += other.by_tier[i] }
-}
-
-pub data Tally {
-  actual: Load = Load {},
-  predicted: Load = Load {},  // what was expected the night before, in parts of a read
-  unmoved: Load = Load {},    // the same reads, had no extent ever been moved
-}
-
-pub fn Tally.add(edit self, other: Tally) {
-  @actual.add(other.actual)
-  @predicted.add(other.predicted)
-  @unmoved.add(other.unmoved)
-}
 
 // A day, and the plan that was carried out in the night before it.
 pub data Day { date: Date, plan: Plan, by_volume: List<Tally> }
@@ -48,28 +27,26 @@ pub fn run<E>(site: Site, settings: Settings, last: Date, visit: fn(Day) fails E
   }
 }
 
-// Each list has an item for each extent, and is reused from day to day.
+// How many blocks a core takes at a time.
+const batch_size = 32
+
 type Replay {
   simulation: Simulation,
+  runs: List<Run>,
   layout: Layout,
   history: History,
-  starting_layout: Layout,
-  reads: List<Reads>,
+  memories: List<Memories>,  // for each block
   scores: List<Score>,
 }
-  // From one day to the next, no extent is lost.
-  claim every method { @layout.size == old @layout.size }
 
 fn Replay.new(site: Site, settings: Settings) -> Replay {
-  layout = site.starting_layout()
-  size = layout.size
   Replay {
     simulation: Simulation(site.traffic, settings.seed),
-    layout,
-    history: History(size, if settings.remembers_peaks { site.traffic.month_end } else { 0 }),
-    starting_layout: layout,
-    reads: List.filled(size, Reads(0)),
-    scores: List.filled(size, Score(0)),
+    runs: site.runs(),
+    layout: site.starting_layout(),
+    history: History(if settings.remembers_peaks { site.traffic.month_end } else { 0 }),
+    memories: parallel.filled_by(site.extents().ceil_div(block_size), _ => Memories()),
+    scores: List.filled(site.extents(), Score(0)),
   }
 }
 
@@ -77,52 +54,72 @@ fn Replay.night_before(edit self, date: Date, site: Site, budget: u32) -> Plan {
   claim result.copies <= budget
   claim every exchange in result.exchanges { exchange.is_priced_by(@scores, site.tiers) }
 
-  @history.score(@history.outlook(date, site.horizon), edit @scores)
+  outlook = @history.outlook(date, site.horizon)
+  @scores.parallel_chunks(block_size, (start, edit chunk) => {
+    var scores = [Score(0); block_size]
+    @memories[start / block_size].score(outlook, edit scores)
+    chunk.copy_from(scores[..chunk.size])
+  })
+
   planner.plan_night(edit @layout, @scores, site.tiers, budget)
+}
+
+// What every block needs to live through one day.
+data Daytime {
+  simulation: read Simulation,
+  traffic: Today,
+  runs: [Run],
+  layout: read Layout,
+  outlook: Outlook,
+  lesson: Lesson,
 }
 
 // Returns a tally for each volume.
 fn Replay.day(edit self, date: Date, site: Site) -> List<Tally> {
-  today = @simulation.on(date)
-  @reads.parallel_chunks(block_size, (start, edit chunk) => {
-    nearby = today.near(Span { start, end: start + chunk.size })
-    var reads = BlockReads()
-    for at in 0..chunk.size by blocks.block_size {
-      @simulation.fill(nearby, start + at, edit reads)
-      size = min(blocks.block_size, chunk.size - at)
-      reads.widen()
-      chunk[at..at + size].copy_from(reads.wide[..size])
-    }
+  outlook = @history.outlook(date, 1)
+  lesson = @history.pass(date)
+  traffic = @simulation.on(date)
+  day = Daytime { simulation: @simulation, traffic, runs: @runs, layout: @layout, outlook, lesson }
+  batches = @memories.size.ceil_div(batch_size)
+  bounds = List.filled_by(batches + 1, i => min(i * batch_size, @memories.size))
+  parts = parallel.map_parts(edit @memories, bounds, (i, edit batch) => {
+    day.live_through(i * batch_size, edit batch)
   })
 
-  outlook = @history.outlook(date, 1)
-  by_volume = parallel.map(site.volumes, volume => @tally(volume.extents, outlook))
-  @history.observe(date, @reads)
+  var by_volume = List.filled(site.volumes.size, Tally {})
+  for part in parts {
+    for i, tally in part.tallies { by_volume[part.first_volume + i].add(tally) }
+  }
+
   by_volume
 }
 
-fn Replay.tally(self, extents: Span, outlook: Outlook) -> Tally {
-  parts = parallel.filled_by(extents.size().ceil_div(block_size), block => {
-    start = extents.start + block * block_size
-    @tally_block(Span { start, end: min(start + block_size, extents.end) }, outlook)
-  })
+data Part { first_volume: Size, tallies: List<Tally> }
 
-  var total = Tally {}
-  for block in parts { total.add(block) }
-  total
-}
+// Each block is finished before the next is begun, so its reads never leave the cache.
+fn Daytime.live_through(self, first_block: Size, edit batch: [Memories]) -> Part {
+  extents = Span { start: first_block * block_size, end: (first_block + batch.size) * block_size }
+  traffic = @traffic.near(extents)
+  var next_run = @runs.partition_point(run => run.extents.end <= extents.start)
+  var part = Part { first_volume: @runs[next_run].volume, tallies: [] }, reads = BlockReads()
+  for i, edit memories in batch {
+    start = extents.start + i * block_size
+    @simulation.fill(traffic, start, edit reads)
+    memories.match_width(edit reads)
+    block = BlockDay { layout: @layout.block(first_block + i), reads, memories, outlook: @outlook }
+    for run in @runs[next_run..] {
+      if run.extents.start >= start + block_size { break }
+      part.tallies.grow_to(run.volume - part.first_volume + 1, Tally {})
+      part.tallies[run.volume - part.first_volume].count(
+        block,
+        run.extents.in_block(start),
+        run.tier,
+      )
+      if run.extents.end <= start + block_size { next_run += 1 }
+    }
 
-// A block is small enough for its sums to fit in Ints.
-fn Replay.tally_block(self, extents: Span, outlook: Outlook) -> Tally {
-  var actual = [0; 3], predicted = [0; 3], unmoved = [0; 3]
-  for extent in extents.start..extents.end {
-    tier = Int(@layout.tier(extent))
-    actual[tier] += @reads[extent]
-    predicted[tier] += @history.predict(extent, outlook)
-    unmoved[Int(@starting_layout.tier(extent))] += @reads[extent]
+    memories.observe(@lesson, edit reads)
   }
 
-  Tally { actual: load_of(actual), predicted: load_of(predicted), unmoved: load_of(unmoved) }
+  part
 }
-
-fn load_of(sums: [Int; 3]) -> Load { Load { by_tier: [sums[0], sums[1], sums[2]] } }

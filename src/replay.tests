@@ -2,6 +2,7 @@ import random
 import ./helpers { date }
 import ./listing { Listing }
 import ./plain { PlainDay, plain_days }
+import ./tally { Load }
 import ./tiers { Tier }
 
 // The fast tier fits either the shop or the ledger, and a night can trade only a fifth of it.
@@ -161,4 +162,16 @@ test "and of sites with thousands of extents" {
   seed = each(0..4)
   var rng = random.new(seed)
   expect_plain_answers(any_site(edit rng, 5000), 42, u64(seed))
+}
+
+test "a faint block keeps its history when a burst widens it, even during month's end" {
+  set_time_limit(120s)
+  text = contested.replace("slots=400", "slots=9000") + """
+
+    volume wide extents=6000
+      reads 2.9
+      reads 800 extents=2000-2010 from=2027-02-27
+    """
+
+  expect_plain_answers(text.replace("2027-01-01", "2027-01-27"), 34)
 }

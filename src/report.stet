@@ -1,8 +1,9 @@
 // Words a replay for the terminal: a row for each day, and then a summary.
 import unicode
 import ./calendar
-import ./replay { Day, Load, Tally }
+import ./replay { Day }
 import ./site { Site }
+import ./tally { Load, Tally }
 import ./tiers { Tier, Tiers }
 
 // Rows are printed as their days end, so the widths can't depend on the numbers.

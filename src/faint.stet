@@ -1,0 +1,93 @@
+// The history of a block that has only had faint traffic, in five bytes for each extent.
+import ./blocks { RowNumber, block_size, high_half, lanes, rows_per_block }
+import ./calendar { MonthEndDays }
+import ./history { FaintReads, Lesson, Outlook, averaged_days, max_faint_reads, parts_per_read }
+
+pub type Usual = u16 where it <= max_faint_reads * parts_per_read
+type Peak = u8 where it <= max_peak
+const max_peak = max_faint_reads * calendar.max_month_end_days
+
+// The fields mean what a busy block's do.
+pub data Faint {
+  usual: [Usual; block_size] = [0; block_size],
+  so_far: [Peak; block_size] = [0; block_size],
+  last_peak: [Peak; block_size] = [0; block_size],
+  peak_before: [Peak; block_size] = [0; block_size],
+}
+
+pub simd fn Faint.observe(edit self, lesson: Lesson, reads: [FaintReads]) {
+  require reads.size == block_size
+
+  match lesson {
+    :early(weight) => for i in 0..block_size {
+      today = u32(reads[i]) * parts_per_read
+      @usual[i] = Usual((@usual[i] * u32(256 - weight) + today * u32(weight)) >> 8)
+    }
+    :ordinary => for at in 0..block_size by lanes {
+      var sums = [u16(0); lanes]
+      for k in 0..lanes {
+        sums[k] = @usual[at + k] * (averaged_days - 1) + reads[at + k] * parts_per_read
+      }
+
+      for k in 0..lanes { @usual[at + k] = sums[k] / averaged_days }
+    }
+    :month_end => for i in 0..block_size { @so_far[i] += u8(reads[i]) }
+    :last_day(seen) => for i in 0..block_size {
+      @peak_before[i] = @last_peak[i]
+      @last_peak[i] = Peak(excess(@so_far[i] + u8(reads[i]), @usual[i], seen) / parts_per_read)
+      @so_far[i] = 0
+    }
+  }
+}
+
+// How far some days' reads are above the usual, in parts.
+inline fn excess(reads: u8, usual: Usual, days: MonthEndDays) -> u16 {
+  (u16(reads) * parts_per_read).saturating_sub(usual * u16(days))
+}
+
+// Vectors can't divide, so a ratio of days is a whole number plus 65,536ths, rounded up. For a
+// peak, that's too high by less than a seventh, which never reaches the next whole number.
+data Ratio { whole: u16 where it <= calendar.max_month_end_days, fraction: u16 }
+
+inline fn Ratio.new(days: MonthEndDays, out_of: MonthEndDays) -> Ratio {
+  scaled = (days << 16).ceil_div(max(out_of, 1))
+  Ratio { whole: u16(scaled >> 16), fraction: u16.wrap(scaled) }
+}
+
+inline fn Ratio.of(self, peak: u16) -> u16 { peak * @whole + high_half(peak, @fraction) }
+
+// Passes on the reads that each row's extents are expected to get, in parts.
+pub inline fn Faint.predict(self, outlook: Outlook, visit: fn(RowNumber, [u16; lanes])) {
+  days = u16(outlook.days)
+  var parts = [u16(0); lanes]
+  if outlook.month_end_days == 0 {
+    for row in 0..rows_per_block {
+      for k in 0..lanes { parts[k] = @usual[row * lanes + k] * days }
+      visit(row, parts)
+    }
+
+    return
+  }
+
+  due = Ratio(outlook.month_end_days, outlook.to_come)
+  pace = Ratio(outlook.month_end_days, outlook.seen)
+  for row in 0..rows_per_block {
+    at = row * lanes
+    var remembered = [u16(0); lanes]
+    for k in 0..lanes {
+      remembered[k] = u16(@last_peak[at + k] + @peak_before[at + k]) * (parts_per_read / 2)
+    }
+
+    if outlook.seen == 0 {
+      for k in 0..lanes { parts[k] = due.of(remembered[k]) }
+    } else {
+      for k in 0..lanes {
+        so_far = excess(@so_far[at + k], @usual[at + k], outlook.seen)
+        parts[k] = max(due.of(remembered[k].saturating_sub(so_far)), pace.of(so_far))
+      }
+    }
+
+    for k in 0..lanes { parts[k] += @usual[at + k] * days }
+    visit(row, parts)
+  }
+}

@@ -1,0 +1,41 @@
+// One block's history. It starts out faint, and is widened on the first day that needs it.
+import ./blocks { block_size, lanes }
+import ./busy { Busy }
+import ./faint { Faint }
+import ./history { Lesson, Outlook, parts_per_read }
+import ./patch { BlockReads }
+import ./tiers { Score }
+
+pub type Memories = faint(Box<Faint>) | busy(Box<Busy>)
+
+pub fn Memories.new() -> Memories { :faint(Box.of(Faint {})) }
+
+// Makes the history and a day's reads as wide as each other.
+pub fn Memories.match_width(edit self, edit reads: BlockReads) {
+  if reads.is_wide and self is :faint(narrow) {
+    var wide = Box.of(Busy {})
+    wide.copy_from(narrow)
+    self = :busy(wide)
+  }
+
+  if self is :busy(_) { reads.widen() }
+}
+
+pub fn Memories.observe(edit self, lesson: Lesson, edit reads: BlockReads) {
+  @match_width(edit reads)
+  match edit self {
+    :faint(block) => block.observe(lesson, reads.faint())
+    :busy(block) => block.observe(lesson, reads.wide)
+  }
+}
+
+pub simd fn Memories.score(self, outlook: Outlook, edit scores: [Score; block_size]) {
+  match self {
+    :faint(block) => block.predict(outlook, (row, parts) => {
+      for k in 0..lanes { scores[row * lanes + k] = parts[k] / parts_per_read }
+    })
+    :busy(block) => block.predict(outlook, (at, parts) => {
+      for k in 0..busy.width { scores[at + k] = Score(parts[k] / parts_per_read) }
+    })
+  }
+}
