@@ -1,6 +1,7 @@
 import time { Date }
 import ./layout { Layout }
-import ./tiers { Disks, Tier, Tiers }
+import ./plan { Exchange }
+import ./tiers { Disks, Extent, Tier, Tiers }
 
 // Tiers whose reads take 1, 4 and 10 microseconds.
 pub fn small_tiers(slots: [u32; 3], copy_us: u8 = 0, spare: u32 = 0) -> Tiers {
@@ -26,4 +27,15 @@ pub fn layout_of_places(places: [Place], tiers: Tiers) -> Layout {
 
 pub fn places_of(layout: Layout) -> List<Place> {
   List.filled_by(layout.size, i => Place { tier: layout.tier(i), is_pinned: layout.is_pinned(i) })
+}
+
+pub data Move { extent: Extent, from: Tier, to: Tier }
+
+pub fn moves_of(exchange: Exchange) -> List<Move> {
+  legs = exchange.legs()
+  List.filled_by(legs.size, i => Move {
+    extent: exchange.extents[i],
+    from: legs[i].from,
+    to: legs[i].to,
+  })
 }

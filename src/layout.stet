@@ -82,6 +82,8 @@ pub fn Layout.add(edit self, count: Size, tier: Tier, is_pinned: Bool) {
   @size = end
 }
 
+pub inline fn Layout.prefetch(self, extent: Extent) { @rows.prefetch(extent / lanes) }
+
 // The extent takes room on its new tier before it gives up its old room.
 pub inline fn Layout.move(edit self, extent: Extent, from: Tier, to: Tier) {
   require extent < @size, not @is_pinned(extent), @room(to) > 0

@@ -19,13 +19,14 @@ pub fn Listing.write<E>(edit self, day: Day, site: Site, add: fn([u8]) fails E) 
   date = "{day.date}"
   var line = ""
   for i, exchange in day.plan.exchanges {
-    for move in exchange.moves.all() {
-      (from_slot, to_slot) = @slots.move(move.extent, move.from, move.to)
-      volume = volume_of(move.extent, site)
+    for k, leg in exchange.legs() {
+      extent = exchange.extents[k]
+      (from_slot, to_slot) = @slots.move(extent, leg.from, leg.to)
+      volume = volume_of(extent, site)
       line.clear()
       line.add("{date}\t{i + 1}\t{exchange.saving}\t{exchange.cost}\t")
-      line.add("{volume.name}\t{move.extent - volume.extents.start}\t")
-      line.add("{move.from.name}\t{from_slot}\t{move.to.name}\t{to_slot}\n")
+      line.add("{volume.name}\t{extent - volume.extents.start}\t")
+      line.add("{leg.from.name}\t{from_slot}\t{leg.to.name}\t{to_slot}\n")
       add(line)
     }
   }

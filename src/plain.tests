@@ -2,8 +2,9 @@
 // at a time, sorts everything every night, and shares none of the real one's arithmetic.
 import time { Date }
 import ./calendar
+import ./queues { Passenger }
 import ./replay { Settings }
-import ./routes { Passenger, Route }
+import ./routes { Route }
 import ./site { Site }
 import ./tally { Tally }
 import ./tiers { Tier, Tiers }
@@ -168,10 +169,7 @@ fn Disks.queue(self, tier: Tier, key: fn(Int) -> Int) -> List<Int> {
 }
 
 fn queue_number(passenger: Passenger) -> Int {
-  match passenger {
-    :busiest(tier) => Int(tier)
-    :idlest(tier) => 3 + Int(tier)
-  }
+  Int(passenger.tier) + if passenger.is_busiest { 0 } else { 3 }
 }
 
 data Choice { route: Route, extents: List<Int>, saving: Int, cost: Int }

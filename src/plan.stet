@@ -1,51 +1,90 @@
 // A night's plan: exchanges that are each worth their cost, within a budget of copies.
 import ./layout { Layout }
-import ./tiers { Extent, Score, Tier, Tiers }
+import ./routes { Leg, RouteNumber }
+import ./tiers { Extent, Score, Tiers }
 
-pub data Move { extent: Extent, from: Tier, to: Tier }
+// Up to three moves that are judged together, since one may lose a little to make room for another.
+// Each leg of the route has an extent. The saving and the cost are in microseconds.
+pub type Exchange {
+  pub readonly saving: Int,
+  pub readonly cost: u32,
+  pub readonly extents: [Extent; 3],
+  pub readonly route: RouteNumber,
+}
+  claim @saving > @cost
 
-// Up to three moves, in the order that they're made.
-pub data Moves { items: [Move; 3], size: Int where 1 <= it <= 3 }
+pub inline fn Exchange.legs(self) -> [Leg] { routes.all[@route].legs }
 
-pub fn Moves.all(self) -> [Move] { @items[..@size] }
+// The read delay that a route is predicted to save. A move to a slower tier counts against it.
+spec fn saving_of(legs: [Leg], scores: [Score; 3], tiers: Tiers) -> Int {
+  delay_saved(legs, 0, tiers) * scores[0]
+    + delay_saved(legs, 1, tiers) * scores[1]
+    + delay_saved(legs, 2, tiers) * scores[2]
+}
 
-// Moves that are judged together, since one may lose a little to make room for another. The saving
-// and the cost are in microseconds.
-pub type Exchange { pub readonly moves: Moves, pub readonly saving: Int, pub readonly cost: Int }
-  claim @saving > @cost >= 0
-
-// The read delay that some moves are predicted to save. A move to a slower tier counts against it.
-spec fn saving_of(moves: [Move], scores: [Score], tiers: Tiers) -> Int {
-  moves.sum(move => {
-    (tiers.of(move.from).read_us - tiers.of(move.to).read_us) * (scores.get(move.extent) else 0)
-  })
+spec fn delay_saved(legs: [Leg], i: Int, tiers: Tiers) -> Int {
+  if legs.get(i) is some(leg) { tiers.of(leg.from).read_us - tiers.of(leg.to).read_us } else { 0 }
 }
 
 // Each move reads its extent from one tier, and writes it to another.
-spec fn cost_of(moves: [Move], tiers: Tiers) -> Int {
-  moves.sum(move => tiers.of(move.from).copy_us + tiers.of(move.to).copy_us)
+spec fn cost_of(legs: [Leg], tiers: Tiers) -> Int {
+  legs.sum(leg => tiers.of(leg.from).copy_us + tiers.of(leg.to).copy_us)
 }
 
-pub spec fn Exchange.is_priced_by(self, scores: [Score], tiers: Tiers) -> Bool {
-  @saving == saving_of(@moves.all(), scores, tiers) and @cost == cost_of(@moves.all(), tiers)
-}
+type DelaySaved = Int where -tiers.max_micros <= it <= tiers.max_micros
 
-pub inline fn Exchange.if_worthwhile(moves: Moves, scores: [Score], tiers: Tiers) -> Exchange? {
-  claim (result is not none)
-    == (saving_of(moves.all(), scores, tiers) > cost_of(moves.all(), tiers))
-  claim if result is some(exchange) {
-    exchange.moves == moves and exchange.is_priced_by(scores, tiers)
+// What a route saves for each read of each leg's extent, and what it costs.
+pub type Price {
+  pub readonly route: RouteNumber,
+  pub readonly copies: Int where 1 <= it <= 3,
+  per_read: [DelaySaved; 3],
+  cost: u32,
+}
+  claim @copies == routes.all[@route].legs.size
+
+pub spec fn Price.is_set_by(self, tiers: Tiers) -> Bool {
+  @cost == cost_of(routes.all[@route].legs, tiers) and every i in 0..3 {
+    @per_read[i] == delay_saved(routes.all[@route].legs, i, tiers)
   }
+}
 
-  var saving = 0, cost = 0
-  for move in moves.all() {
-    from = tiers.of(move.from)
-    to = tiers.of(move.to)
-    saving += (from.read_us - to.read_us) * scores[move.extent]
+pub fn Price.new(route: RouteNumber, tiers: Tiers) -> Price {
+  claim result.route == route and result.is_set_by(tiers)
+
+  legs = routes.all[route].legs
+  var per_read = [DelaySaved(0); 3], cost = 0
+  for i, leg in legs {
+    (from, to) = (tiers.of(leg.from), tiers.of(leg.to))
+    per_read[i] = from.read_us - to.read_us
     cost += from.copy_us + to.copy_us
   }
 
-  if saving > cost { Exchange { moves, saving, cost } } else { none }
+  Price { route, copies: legs.size, per_read, cost: u32(cost) }
+}
+
+inline fn Price.saving(self, scores: [Score; 3]) -> Int {
+  @per_read[0] * scores[0] + @per_read[1] * scores[1] + @per_read[2] * scores[2]
+}
+
+// The saving less the cost.
+pub inline fn Price.gain(self, scores: [Score; 3]) -> Int { @saving(scores) - @cost }
+
+pub inline fn Price.if_worthwhile(self, extents: [Extent; 3], scores: [Score; 3]) -> Exchange? {
+  claim every tiers: Tiers {
+    legs = routes.all[@route].legs
+    if @is_set_by(tiers) {
+      (result is not none) == (saving_of(legs, scores, tiers) > cost_of(legs, tiers))
+        and if result is some(exchange) {
+          exchange.saving == saving_of(legs, scores, tiers)
+            and exchange.cost == cost_of(legs, tiers)
+        }
+    }
+  }
+
+  claim if result is some(exchange) { exchange.route == @route and exchange.extents == extents }
+
+  saving = @saving(scores)
+  if saving > @cost { Exchange { saving, cost: @cost, extents, route: @route } } else { none }
 }
 
 pub type Plan {
@@ -54,7 +93,8 @@ pub type Plan {
   pub readonly copies: Size = 0,
 }
   claim @copies <= @budget
-  claim @copies == @exchanges.sum(exchange => exchange.moves.size)
+  claim @copies == @exchanges.sum(exchange => exchange.legs().size)
+  claim every method { @budget == old @budget }
 
 pub fn Plan.new(budget: Size) -> Plan {
   claim result.budget == budget and result.exchanges.is_empty()
@@ -64,13 +104,25 @@ pub fn Plan.new(budget: Size) -> Plan {
 
 pub fn Plan.copies_left(self) -> Int { @budget - @copies }
 
-// Adds an exchange to the plan, and makes its moves in the layout.
-pub fn Plan.carry_out(edit self, exchange: Exchange, edit layout: Layout) {
-  proved require exchange.moves.size <= @copies_left()
-  claim @budget == old @budget and @exchanges == old @exchanges + [exchange]
-  claim layout.size == old layout.size
+pub inline fn Plan.add(edit self, exchange: Exchange) {
+  require exchange.legs().size <= @copies_left()
+  claim @exchanges == old @exchanges + [exchange]
 
-  for move in exchange.moves.all() { layout.move(move.extent, move.from, move.to) }
-  @copies += exchange.moves.size
+  @copies += exchange.legs().size
   @exchanges.push(exchange)
+}
+
+// Extents are scattered, so their places are fetched this many exchanges before they're needed.
+pub const lookahead = 16
+
+pub fn Plan.carry_out(self, edit layout: Layout) {
+  claim layout.size == old layout.size and layout.slots == old layout.slots
+
+  for i, exchange in @exchanges {
+    if @exchanges.get(i + lookahead) is some(later) {
+      for extent in later.extents { layout.prefetch(extent) }
+    }
+
+    for k, leg in exchange.legs() { layout.move(exchange.extents[k], leg.from, leg.to) }
+  }
 }

@@ -1,5 +1,6 @@
 import random
-import ./helpers { Place, places_of, small_tiers }
+import ./helpers { Move, Place, moves_of, places_of, small_tiers }
+import ./tiers { Extent, Tier }
 
 fn layout_of(tiers: Tiers, homes: [Tier], pinned: [Int] = []) -> Layout {
   var layout = Layout(tiers)
@@ -12,7 +13,7 @@ fn night(tiers: Tiers, homes: [Tier], scores: [Score], budget: Size, pinned: [In
   var layout = layout_of(tiers, homes, pinned)
   plan = plan_night(edit layout, scores, tiers, budget)
   plan.exchanges
-    .map(exchange => exchange.moves.all().map(move => "{move.extent} to {move.to.name}").join(", "))
+    .map(exchange => moves_of(exchange).map(move => "{move.extent} to {move.to.name}").join(", "))
     .join("; ")
 }
 
@@ -93,7 +94,7 @@ test "a plan can be followed step by step, and every exchange leaves the site be
     for exchange in plan.exchanges {
       before = delay(places, case)
       var cost = 0
-      for move in exchange.moves.all() {
+      for move in moves_of(exchange) {
         expect places[move.extent] == Place { tier: move.from, is_pinned: false }
         expect places.count(place => place.tier == move.to) < case.tiers.of(move.to).slots
         places[move.extent].tier = move.to
@@ -101,7 +102,8 @@ test "a plan can be followed step by step, and every exchange leaves the site be
       }
 
       expect delay(places, case) + cost < before
-      done += exchange.moves.size
+      expect exchange.saving == before - delay(places, case) and exchange.cost == cost
+      done += exchange.legs().size
     }
 
     expect done == plan.copies and done <= case.budget and places == places_of(layout)
@@ -173,10 +175,10 @@ test "each exchange is the best that's left, and the night ends only when none i
     case = random_case(seed)
     var morning = copy case.layout, layout = copy case.layout, copies_left = case.budget
     for exchange in plan_night(edit morning, case.scores, case.tiers, case.budget).exchanges {
-      expect (exchange.saving - exchange.cost) * 6 / exchange.moves.size
+      expect (exchange.saving - exchange.cost) * 6 / exchange.legs().size
         == best_gain(layout, case, copies_left)
-      for move in exchange.moves.all() { layout.move(move.extent, move.from, move.to) }
-      copies_left -= exchange.moves.size
+      for move in moves_of(exchange) { layout.move(move.extent, move.from, move.to) }
+      copies_left -= exchange.legs().size
     }
 
     expect best_gain(layout, case, copies_left) == 0

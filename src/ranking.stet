@@ -4,17 +4,13 @@ import parallel
 import sorted
 import sorted/numbers
 import ./layout { Layout }
-import ./tiers { Extent, Score, Tier }
+import ./queues { Key, Passenger, Queue, Queues }
+import ./tiers { Extent, Score }
 
 const part_count = 8
 
-// Both are indexed by tier, and have the best candidate first, with ties going to the lower extent.
-// They leave out pinned extents, and the fast tier's busiest and the slow tier's idlest, which have
-// nowhere to go.
-pub data Ranking { busiest: [List<Extent>; 3], idlest: [List<Extent>; 3] }
-
 // Returns the first `limit` extents of each list.
-pub fn rank(layout: Layout, scores: [Score], limit: Size) -> Ranking {
+pub fn rank(layout: Layout, scores: [Score], limit: Size) -> Queues {
   require layout.size == scores.size
 
   parts = parallel.filled_by(part_count, part => {
@@ -23,20 +19,17 @@ pub fn rank(layout: Layout, scores: [Score], limit: Size) -> Ranking {
     sift(layout, scores[start..end], start, limit)
   })
 
-  (busiest, idlest) = parallel.both_complete(
-    () => for_each_tier(tier => merge(parts, part => part.busiest[tier].keys, limit)),
-    () => for_each_tier(tier => merge(parts, part => part.idlest[tier].keys, limit)),
-  )
+  lists = parallel.map(Passenger.all, passenger => {
+    merge(parts, part => part[Int(passenger)].keys, limit)
+  })
 
-  Ranking { busiest, idlest }
+  [
+    Queue { keys: lists[0] },
+    Queue { keys: lists[1] },
+    Queue { keys: lists[2] },
+    Queue { keys: lists[3] },
+  ]
 }
-
-fn for_each_tier(list_of: fn(Int) -> List<Extent>) -> [List<Extent>; 3] {
-  [list_of(0), list_of(1), list_of(2)]
-}
-
-// A key has an extent in its low half and its rank in the high half, so the least key is the best.
-type Key = u64
 
 // Holds the least `limit` of the keys that it's offered, and perhaps as many again.
 type Shortlist { limit: Size, keys: List<Key> = [], bar: Key }
@@ -61,26 +54,26 @@ fn keep_least(edit keys: List<Key>, count: Size) -> Key {
   bar
 }
 
-data Shortlists { busiest: [Shortlist; 3], idlest: [Shortlist; 3] }
+type Shortlists = [Shortlist; 4]
 
 fn sift(layout: Layout, scores: [Score], first_extent: Size, limit: Size) -> Shortlists {
-  var busiest = [Shortlist(0), Shortlist(limit), Shortlist(limit)]
-  var idlest = [Shortlist(limit), Shortlist(limit), Shortlist(0)]
-  for i in 0..scores.size {
-    if layout.is_pinned(first_extent + i) { continue }
-    tier = layout.tier(first_extent + i)
-    extent = u64(Extent(first_extent + i))
-    busiest[Int(tier)].offer((u64(~scores[i]) << 32) | extent)
-    idlest[Int(tier)].offer((u64(scores[i]) << 32) | extent)
+  var lists = [Shortlist(limit), Shortlist(limit), Shortlist(limit), Shortlist(limit)]
+  for i, score in scores {
+    extent = Extent(first_extent + i)
+    if layout.is_pinned(extent) { continue }
+    tier = layout.tier(extent)
+    for passenger in Passenger.all {
+      if passenger.tier == tier { lists[Int(passenger)].offer(passenger.key(extent, score)) }
+    }
   }
 
-  Shortlists { busiest, idlest }
+  lists
 }
 
-fn merge(parts: [Shortlists], keys_of: fn(Shortlists) -> [Key], limit: Size) -> List<Extent> {
+fn merge(parts: [Shortlists], keys_of: fn(Shortlists) -> [Key], limit: Size) -> List<Key> {
   var keys = List<Key>()
   for part in parts { keys.extend(keys_of(part)) }
   if keys.size > limit { _ = keep_least(edit keys, limit) }
   numbers.sort_u64s(edit keys)
-  keys.map(key => u32.wrap(key))
+  keys
 }

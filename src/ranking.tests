@@ -1,20 +1,15 @@
 import random
 import ./helpers { Place, layout_of_places, small_tiers }
+import ./tiers { Tier }
 
 // The plain version sorts everything.
-fn plain_rank(places: [Place], scores: [Score], limit: Size) -> Ranking {
-  Ranking {
-    busiest: [
-      [],
-      plain_list(places, :middling, limit, i => -Int(scores[i])),
-      plain_list(places, :slow, limit, i => -Int(scores[i])),
-    ],
-    idlest: [
-      plain_list(places, :fast, limit, i => Int(scores[i])),
-      plain_list(places, :middling, limit, i => Int(scores[i])),
-      [],
-    ],
-  }
+fn plain_rank(places: [Place], scores: [Score], limit: Size) -> List<List<Extent>> {
+  [
+    plain_list(places, :middling, limit, i => -Int(scores[i])),
+    plain_list(places, :slow, limit, i => -Int(scores[i])),
+    plain_list(places, :fast, limit, i => Int(scores[i])),
+    plain_list(places, :middling, limit, i => Int(scores[i])),
+  ]
 }
 
 fn plain_list(places: [Place], tier: Tier, limit: Size, key: fn(Int) -> Int) -> List<Extent> {
@@ -24,11 +19,15 @@ fn plain_list(places: [Place], tier: Tier, limit: Size, key: fn(Int) -> Int) -> 
   movable.sorted_by(key).first_items(limit).map(i => Extent(i))
 }
 
+fn ranked(places: [Place], scores: [Score], limit: Size) -> List<List<Extent>> {
+  lines = rank(layout_of_places(places, small_tiers([9999; 3])), scores, limit)
+  lines.map(queue => queue.keys.map(key => queues.extent_of(key)))
+}
+
 test "it agrees with a full sort" (extents: List<(Place, Score)>, limit: u8) {
   places = extents.map(extent => extent.0)
   scores = extents.map(extent => extent.1)
-  expect rank(layout_of_places(places, small_tiers([9999; 3])), scores, limit)
-    == plain_rank(places, scores, limit)
+  expect ranked(places, scores, limit) == plain_rank(places, scores, limit)
 }
 
 type Shape = rising | falling | tied | few_values | scattered
@@ -49,6 +48,5 @@ test "it agrees when the bar has to rise many times" {
     :scattered => Score(rng.below(1 << 32))
   })
 
-  expect rank(layout_of_places(places, small_tiers([9999; 3])), scores, limit)
-    == plain_rank(places, scores, limit)
+  expect ranked(places, scores, limit) == plain_rank(places, scores, limit)
 }

@@ -52,7 +52,6 @@ fn Replay.new(site: Site, settings: Settings) -> Replay {
 
 fn Replay.night_before(edit self, date: Date, site: Site, budget: u32) -> Plan {
   claim result.copies <= budget
-  claim every exchange in result.exchanges { exchange.is_priced_by(@scores, site.tiers) }
 
   outlook = @history.outlook(date, site.horizon)
   @scores.parallel_chunks(block_size, (start, edit chunk) => {

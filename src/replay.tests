@@ -1,5 +1,5 @@
 import random
-import ./helpers { date }
+import ./helpers { date, moves_of }
 import ./listing { Listing }
 import ./plain { PlainDay, plain_days }
 import ./tally { Load }
@@ -72,7 +72,7 @@ test "a tally counts each read once, where its extent is that day" {
   var layout = parsed.starting_layout()
   for day in days_of(text, "2027-01-03") {
     for exchange in day.plan.exchanges {
-      for move in exchange.moves.all() { layout.move(move.extent, move.from, move.to) }
+      for move in moves_of(exchange) { layout.move(move.extent, move.from, move.to) }
     }
 
     reads = plain.plain_reads(parsed.traffic, day.date, 1, 70_300)

@@ -2,14 +2,13 @@
 //
 // The first copy goes into that slot, and each later one into the slot that the copy before it
 // left. So a route is the path of the empty slot through the tiers.
-import ./layout { Layout }
+import ./queues { Passenger }
 import ./tiers { Tier, Tiers }
-
-// Which extent a leg carries: a busy one that's on its way up, or an idle one on its way down.
-pub type Passenger = busiest(Tier) | idlest(Tier)
 
 pub data Leg { passenger: Passenger, from: Tier, to: Tier }
 pub data Route { legs: List<Leg> } where 1 <= legs.size <= 3
+
+pub type RouteNumber = u8 where it < all.size
 
 // Where two routes are worth the same, the earlier is taken.
 pub const all: List<Route> = [
@@ -51,7 +50,7 @@ fn path(stops: [Tier]) -> Route {
   Route {
     legs: List.filled_by(stops.size - 1, i => {
       (from, to) = (stops[i + 1], stops[i])
-      Leg { passenger: if Int(to) < Int(from) { :busiest(from) } else { :idlest(from) }, from, to }
+      Leg { passenger: if Int(to) < Int(from) { busiest(from) } else { idlest(from) }, from, to }
     }),
   }
 }
@@ -59,16 +58,49 @@ fn path(stops: [Tier]) -> Route {
 fn detour(upper: Tier, lower: Tier, through: Tier) -> Route {
   Route {
     legs: [
-      Leg { passenger: :idlest(upper), from: upper, to: through },
-      Leg { passenger: :busiest(lower), from: lower, to: upper },
-      Leg { passenger: :idlest(upper), from: through, to: lower },
+      Leg { passenger: idlest(upper), from: upper, to: through },
+      Leg { passenger: busiest(lower), from: lower, to: upper },
+      Leg { passenger: idlest(upper), from: through, to: lower },
     ],
   }
 }
 
+fn busiest(tier: Tier) -> Passenger {
+  if tier is :slow { :busiest_slow } else { :busiest_middling }
+}
+
+fn idlest(tier: Tier) -> Passenger {
+  if tier is :fast { :idlest_fast } else { :idlest_middling }
+}
+
+pub fn Route.has_same_legs(self, other: Route) -> Bool {
+  @legs.size == other.legs.size and @legs.all(leg => other.legs.has(leg))
+}
+
+// How many empty slots each tier has.
+pub type Room = [Int; 3]
+
+// The tiers where the empty slot is before the route, and after it.
+inline fn Route.ends(self) -> (Tier, Tier) { (@legs[0].to, @legs[@legs.size - 1].from) }
+
 // A route may borrow one of a tier's spare slots, but only if it gives it back.
-pub fn Route.is_open(self, layout: Layout, tiers: Tiers) -> Bool {
-  start = @legs[0].to
-  gives_it_back = @legs[@legs.size - 1].from == start
-  layout.room(start) > if gives_it_back { 0 } else { Int(tiers.of(start).spare) }
+pub fn Route.is_open(self, room: Room, tiers: Tiers) -> Bool {
+  (start, end) = @ends()
+  room[Int(start)] > if start == end { 0 } else { Int(tiers.of(start).spare) }
+}
+
+pub inline fn Route.use(self, edit room: Room, times: Int) {
+  (start, end) = @ends()
+  room[Int(start)] -= times
+  room[Int(end)] += times
+}
+
+// How often an open route can be used before that closes it, or opens another.
+pub inline fn Route.uses_until_change(self, room: Room, tiers: Tiers) -> Int {
+  (start, end) = @ends()
+  if start == end { return Int.max_value() }
+  until_closed = room[Int(start)] - tiers.of(start).spare
+  if room[Int(end)] == 0 { return 1 }
+  short_of_spare = tiers.of(end).spare - room[Int(end)]
+  if short_of_spare >= 0 { min(until_closed, short_of_spare + 1) } else { until_closed }
 }
