@@ -1,7 +1,9 @@
 import time { Date }
+import ./blocks { block_size }
 import ./layout { Layout }
 import ./plan { Exchange }
-import ./tiers { Disks, Extent, Tier, Tiers }
+import ./ranking { BlockScores, Survey }
+import ./tiers { Disks, Extent, Score, Tier, Tiers }
 
 // Tiers whose reads take 1, 4 and 10 microseconds.
 pub fn small_tiers(slots: [u32; 3], copy_us: u8 = 0, spare: u32 = 0) -> Tiers {
@@ -38,4 +40,25 @@ pub fn moves_of(exchange: Exchange) -> List<Move> {
     from: legs[i].from,
     to: legs[i].to,
   })
+}
+
+// A block's scores are narrow if they fit.
+pub fn score_from(all: [Score], block: Size, edit scores: BlockScores) {
+  own = all.chunk_up_to(block, block_size)
+  scores = BlockScores { is_wide: own.any(score => score > u16.max_value()) }
+  for i, score in own {
+    if scores.is_wide { scores.wide[i] = score } else { scores.narrow[i] = u16(score) }
+  }
+}
+
+// Each survey has two blocks.
+pub fn surveys_of(layout: Layout, all: [Score]) -> List<Survey> {
+  var surveys = List<Survey>(), scores = BlockScores {}
+  for block in 0..layout.size.ceil_div(block_size) {
+    if block % 2 == 0 { surveys.push(Survey(block)) }
+    score_from(all, block, edit scores)
+    surveys[block / 2].add(layout.block(block), scores)
+  }
+
+  surveys
 }

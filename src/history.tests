@@ -5,12 +5,13 @@ import ./faint { Faint }
 import ./helpers { date }
 import ./memories { Memories }
 import ./plain { PlainHistory }
+import ./ranking { BlockScores }
 import ./tiers { Score }
 
 fn scores_of(memories: Memories, outlook: Outlook) -> [Score; block_size] {
-  var scores = [Score(0); block_size]
+  var scores = BlockScores {}
   memories.score(outlook, edit scores)
-  scores
+  scores.wide
 }
 
 // Watches one extent from `first` until the night before `tomorrow`, and scores the days ahead.

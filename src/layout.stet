@@ -14,6 +14,9 @@ pub inline fn Row.on(self, tier: Tier) -> u32 {
   }
 }
 
+// The extents that could leave a tier.
+pub inline fn Row.waiting(self, tier: Tier) -> u32 { @on(tier) & @movable }
+
 inline fn Row.put(edit self, extents: u32, tier: Tier) {
   @fast = (@fast & ~extents) | if tier is :fast { extents } else { 0 }
   @middling = (@middling & ~extents) | if tier is :middling { extents } else { 0 }

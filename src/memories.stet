@@ -1,9 +1,10 @@
 // One block's history. It starts out faint, and is widened on the first day that needs it.
-import ./blocks { block_size, lanes }
+import ./blocks { lanes }
 import ./busy { Busy }
 import ./faint { Faint }
 import ./history { Lesson, Outlook, parts_per_read }
 import ./patch { BlockReads }
+import ./ranking { BlockScores }
 import ./tiers { Score }
 
 pub type Memories = faint(Box<Faint>) | busy(Box<Busy>)
@@ -29,13 +30,14 @@ pub fn Memories.observe(edit self, lesson: Lesson, edit reads: BlockReads) {
   }
 }
 
-pub simd fn Memories.score(self, outlook: Outlook, edit scores: [Score; block_size]) {
+pub simd fn Memories.score(self, outlook: Outlook, edit scores: BlockScores) {
+  scores.is_wide = self is :busy(_)
   match self {
     :faint(block) => block.predict(outlook, (row, parts) => {
-      for k in 0..lanes { scores[row * lanes + k] = parts[k] / parts_per_read }
+      for k in 0..lanes { scores.narrow[row * lanes + k] = parts[k] / parts_per_read }
     })
     :busy(block) => block.predict(outlook, (at, parts) => {
-      for k in 0..busy.width { scores[at + k] = Score(parts[k] / parts_per_read) }
+      for k in 0..busy.width { scores.wide[at + k] = Score(parts[k] / parts_per_read) }
     })
   }
 }

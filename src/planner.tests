@@ -1,6 +1,6 @@
 import random
 import ./helpers { Move, Place, moves_of, places_of, small_tiers }
-import ./tiers { Extent, Tier }
+import ./tiers { Extent, Score }
 
 fn layout_of(tiers: Tiers, homes: [Tier], pinned: [Int] = []) -> Layout {
   var layout = Layout(tiers)
@@ -8,10 +8,21 @@ fn layout_of(tiers: Tiers, homes: [Tier], pinned: [Int] = []) -> Layout {
   layout
 }
 
+fn plan_for(edit layout: Layout, scores: [Score], tiers: Tiers, budget: Size) -> Plan {
+  surveys = helpers.surveys_of(layout, scores)
+  plan_night(
+    edit layout,
+    surveys,
+    (block, edit out) => helpers.score_from(scores, block, edit out),
+    tiers,
+    budget,
+  )
+}
+
 // Plans a night, and describes its exchanges.
 fn night(tiers: Tiers, homes: [Tier], scores: [Score], budget: Size, pinned: [Int] = []) -> Text {
   var layout = layout_of(tiers, homes, pinned)
-  plan = plan_night(edit layout, scores, tiers, budget)
+  plan = plan_for(edit layout, scores, tiers, budget)
   plan.exchanges
     .map(exchange => moves_of(exchange).map(move => "{move.extent} to {move.to.name}").join(", "))
     .join("; ")
@@ -90,7 +101,7 @@ test "a plan can be followed step by step, and every exchange leaves the site be
   for seed in 0..1500 {
     case = random_case(seed)
     var layout = copy case.layout, places = places_of(case.layout), done = 0
-    plan = plan_night(edit layout, case.scores, case.tiers, case.budget)
+    plan = plan_for(edit layout, case.scores, case.tiers, case.budget)
     for exchange in plan.exchanges {
       before = delay(places, case)
       var cost = 0
@@ -174,7 +185,7 @@ test "each exchange is the best that's left, and the night ends only when none i
   for seed in 0..600 {
     case = random_case(seed)
     var morning = copy case.layout, layout = copy case.layout, copies_left = case.budget
-    for exchange in plan_night(edit morning, case.scores, case.tiers, case.budget).exchanges {
+    for exchange in plan_for(edit morning, case.scores, case.tiers, case.budget).exchanges {
       expect (exchange.saving - exchange.cost) * 6 / exchange.legs().size
         == best_gain(layout, case, copies_left)
       for move in moves_of(exchange) { layout.move(move.extent, move.from, move.to) }
@@ -192,11 +203,27 @@ test "with steady traffic and free copies, the nights end with the busiest exten
   for _ in 0..2 {
     var scores = List.filled_by(199, i => Score(i + 1))
     rng.shuffle(edit scores)
-    for _ in 0..20 { _ = plan_night(edit layout, scores, tiers, 9) }
-    expect plan_night(edit layout, scores, tiers, 9).exchanges.is_empty()
+    for _ in 0..20 { _ = plan_for(edit layout, scores, tiers, 9) }
+    expect plan_for(edit layout, scores, tiers, 9).exchanges.is_empty()
     for i, score in scores {
       expected: Tier = if score > 189 { :fast } else if score > 159 { :middling } else { :slow }
       expect layout.tier(i) == expected
     }
   }
+}
+
+test "a night draws up more of a queue if the sample promised too short a one" {
+  tiers = small_tiers([20_001, 0, 40_000], spare: 1)
+  var layout = layout_of(tiers, List.filled(30_000, Tier.slow))
+  var scores = List.filled_by(layout.size, i => Score(1 + i))
+  ranking = Ranking(helpers.surveys_of(layout, scores))
+
+  // With these at the head of the queue, the sample's stretches hold almost nothing.
+  for key in ranking.samples[Int(queues.Passenger.busiest_slow)] {
+    scores[queues.extent_of(key)] += 100_000
+  }
+
+  expected = List.filled_by(scores.size, i => Extent(i)).sorted_by(i => -Int(scores[i]))
+  plan = plan_for(edit layout, scores, tiers, 3000)
+  expect plan.exchanges.map(exchange => exchange.extents[0]) == expected[..3000]
 }

@@ -1,43 +1,60 @@
 import random
-import ./helpers { Place, layout_of_places, small_tiers }
+import ./helpers { Place, layout_of_places, score_from, small_tiers, surveys_of }
 import ./tiers { Tier }
 
 // The plain version sorts everything.
-fn plain_rank(places: [Place], scores: [Score], limit: Size) -> List<List<Extent>> {
+fn plain_rank(places: [Place], scores: [Score]) -> List<List<Extent>> {
   [
-    plain_list(places, :middling, limit, i => -Int(scores[i])),
-    plain_list(places, :slow, limit, i => -Int(scores[i])),
-    plain_list(places, :fast, limit, i => Int(scores[i])),
-    plain_list(places, :middling, limit, i => Int(scores[i])),
+    plain_list(places, :middling, i => -Int(scores[i])),
+    plain_list(places, :slow, i => -Int(scores[i])),
+    plain_list(places, :fast, i => Int(scores[i])),
+    plain_list(places, :middling, i => Int(scores[i])),
   ]
 }
 
-fn plain_list(places: [Place], tier: Tier, limit: Size, key: fn(Int) -> Int) -> List<Extent> {
+fn plain_list(places: [Place], tier: Tier, key: fn(Int) -> Int) -> List<Extent> {
   movable = List
     .filled_by(places.size, i => i)
     .filter(i => places[i].tier == tier and not places[i].is_pinned)
-  movable.sorted_by(key).first_items(limit).map(i => Extent(i))
+  movable.sorted_by(key).map(i => Extent(i))
 }
 
-fn ranked(places: [Place], scores: [Score], limit: Size) -> List<List<Extent>> {
-  lines = rank(layout_of_places(places, small_tiers([9999; 3])), scores, limit)
-  lines.map(queue => queue.keys.map(key => queues.extent_of(key)))
+// Draws up every queue to its end, `step` samples at a time.
+fn ranked(places: [Place], scores: [Score], step: Size) -> List<List<Extent>> {
+  layout = layout_of_places(places, small_tiers([99_999; 3]))
+  surveys = surveys_of(layout, scores)
+  var ranking = Ranking(surveys), lists: List<List<Extent>> = [[], [], [], []], more = [step; 4]
+  while more.any(n => n > 0) {
+    lines = ranking.draw_up(
+      more,
+      surveys,
+      layout,
+      (block, edit out) => score_from(scores, block, edit out),
+    )
+    for i, queue in lines {
+      lists[i].append(queue.keys.map(key => queues.extent_of(key)))
+      if queue.is_complete { more[i] = 0 }
+    }
+  }
+
+  lists
 }
 
-test "it agrees with a full sort" (extents: List<(Place, Score)>, limit: u8) {
+test "it agrees with a full sort" (extents: List<(Place, Score)>) {
   places = extents.map(extent => extent.0)
   scores = extents.map(extent => extent.1)
-  expect ranked(places, scores, limit) == plain_rank(places, scores, limit)
+  expect ranked(places, scores, 1) == plain_rank(places, scores)
 }
 
-type Shape = rising | falling | tied | few_values | scattered
+type Shape = rising | falling | tied | few_values | scattered | narrow_and_wide
 
-test "it agrees when the bar has to rise many times" {
+test "it agrees when a queue is drawn up in many stretches" {
   shape = each(Shape.all)
-  limit = each(0, 1, 7, 200, 5000)
+  step = each(1, 3, 200)
   var rng = random.new(1)
-  places = List.filled_by(4000, _ => {
-    Place { tier: Tier.all[rng.below(3)], is_pinned: rng.below(10) == 0 }
+  places = List.filled_by(15_000, i => {
+    tier: Tier = if i / block_size == 3 { :slow } else { Tier.all[rng.below(3)] }
+    Place { tier, is_pinned: rng.below(10) == 0 }
   })
 
   scores = List.filled_by(places.size, i => match shape {
@@ -46,7 +63,8 @@ test "it agrees when the bar has to rise many times" {
     :tied => 0
     :few_values => Score(rng.below(4))
     :scattered => Score(rng.below(1 << 32))
+    :narrow_and_wide => Score(65_533 + rng.below(3) + i / block_size % 2 * 2)
   })
 
-  expect ranked(places, scores, limit) == plain_rank(places, scores, limit)
+  expect ranked(places, scores, step) == plain_rank(places, scores)
 }

@@ -8,9 +8,9 @@ import ./memories { Memories }
 import ./patch { BlockReads }
 import ./plan { Plan }
 import ./planner
+import ./ranking { BlockScores, Survey }
 import ./site { Run, Site }
 import ./tally { BlockDay, Tally }
-import ./tiers { Score }
 import ./traffic { Simulation, Today }
 
 pub data Settings { seed: u64, budget: u32, remembers_peaks: Bool }
@@ -36,17 +36,29 @@ type Replay {
   layout: Layout,
   history: History,
   memories: List<Memories>,  // for each block
-  scores: List<Score>,
+  surveys: List<Survey>,     // for each batch, as of this evening
 }
 
 fn Replay.new(site: Site, settings: Settings) -> Replay {
+  layout = site.starting_layout()
+  block_count = layout.size.ceil_div(block_size)
+  unread = BlockScores {}
+  surveys = parallel.filled_by(block_count.ceil_div(batch_size), batch => {
+    var survey = Survey(batch * batch_size)
+    for block in batch * batch_size..min((batch + 1) * batch_size, block_count) {
+      survey.add(layout.block(block), unread)
+    }
+
+    survey
+  })
+
   Replay {
     simulation: Simulation(site.traffic, settings.seed),
     runs: site.runs(),
-    layout: site.starting_layout(),
+    layout,
     history: History(if settings.remembers_peaks { site.traffic.month_end } else { 0 }),
-    memories: parallel.filled_by(site.extents().ceil_div(block_size), _ => Memories()),
-    scores: List.filled(site.extents(), Score(0)),
+    memories: parallel.filled_by(block_count, _ => Memories()),
+    surveys,
   }
 }
 
@@ -54,13 +66,9 @@ fn Replay.night_before(edit self, date: Date, site: Site, budget: u32) -> Plan {
   claim result.copies <= budget
 
   outlook = @history.outlook(date, site.horizon)
-  @scores.parallel_chunks(block_size, (start, edit chunk) => {
-    var scores = [Score(0); block_size]
-    @memories[start / block_size].score(outlook, edit scores)
-    chunk.copy_from(scores[..chunk.size])
-  })
-
-  planner.plan_night(edit @layout, @scores, site.tiers, budget)
+  planner.plan_night(edit @layout, @surveys, (block, edit scores) => {
+    @memories[block].score(outlook, edit scores)
+  }, site.tiers, budget)
 }
 
 // What every block needs to live through one day.
@@ -71,14 +79,27 @@ data Daytime {
   layout: read Layout,
   outlook: Outlook,
   lesson: Lesson,
+  tonight: Outlook,
 }
 
 // Returns a tally for each volume.
 fn Replay.day(edit self, date: Date, site: Site) -> List<Tally> {
   outlook = @history.outlook(date, 1)
   lesson = @history.pass(date)
+
+  // The calendar's last day has no night after it, so any outlook will do.
+  tonight = @history.outlook(date.plus_days(1) else date, site.horizon)
   traffic = @simulation.on(date)
-  day = Daytime { simulation: @simulation, traffic, runs: @runs, layout: @layout, outlook, lesson }
+  day = Daytime {
+    simulation: @simulation,
+    traffic,
+    runs: @runs,
+    layout: @layout,
+    outlook,
+    lesson,
+    tonight,
+  }
+
   batches = @memories.size.ceil_div(batch_size)
   bounds = List.filled_by(batches + 1, i => min(i * batch_size, @memories.size))
   parts = parallel.map_parts(edit @memories, bounds, (i, edit batch) => {
@@ -86,21 +107,24 @@ fn Replay.day(edit self, date: Date, site: Site) -> List<Tally> {
   })
 
   var by_volume = List.filled(site.volumes.size, Tally {})
-  for part in parts {
+  @surveys.clear()
+  for part in take parts {
     for i, tally in part.tallies { by_volume[part.first_volume + i].add(tally) }
+    @surveys.push(part.survey)
   }
 
   by_volume
 }
 
-data Part { first_volume: Size, tallies: List<Tally> }
+data Part { first_volume: Size, tallies: List<Tally>, survey: Survey }
 
 // Each block is finished before the next is begun, so its reads never leave the cache.
 fn Daytime.live_through(self, first_block: Size, edit batch: [Memories]) -> Part {
   extents = Span { start: first_block * block_size, end: (first_block + batch.size) * block_size }
   traffic = @traffic.near(extents)
   var next_run = @runs.partition_point(run => run.extents.end <= extents.start)
-  var part = Part { first_volume: @runs[next_run].volume, tallies: [] }, reads = BlockReads()
+  var part = Part { first_volume: @runs[next_run].volume, tallies: [], survey: Survey(first_block) }
+  var reads = BlockReads(), scores = BlockScores {}
   for i, edit memories in batch {
     start = extents.start + i * block_size
     @simulation.fill(traffic, start, edit reads)
@@ -118,6 +142,8 @@ fn Daytime.live_through(self, first_block: Size, edit batch: [Memories]) -> Part
     }
 
     memories.observe(@lesson, edit reads)
+    memories.score(@tonight, edit scores)
+    part.survey.add(@layout.block(first_block + i), scores)
   }
 
   part
