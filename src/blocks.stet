@@ -5,8 +5,6 @@ pub const lanes = 32
 pub const rows_per_block = 64
 pub const block_size = lanes * rows_per_block
 
-pub type RowNumber = Int where 0 <= it < rows_per_block
-
 // Multiplies by a fraction in 65,536ths, which is one instruction for a row.
 pub inline fn high_half(a: u16, b: u16) -> u16 { u16((u32(a) * u32(b)) >> 16) }
 

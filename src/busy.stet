@@ -1,11 +1,12 @@
 // The history of a block with any amount of traffic, in 16 bytes for each extent.
-import ./blocks { block_size }
+import ./blocks { block_size, lanes }
 import ./calendar { MonthEndDays }
 import ./faint { Faint }
 import ./history { Lesson, Outlook, Reads, averaged_days, max_daily_reads, parts_per_read }
 
 type Usual = u32 where it <= max_daily_reads * parts_per_read
-type Peak = u32 where it <= max_daily_reads * calendar.max_month_end_days
+type Peak = u32 where it <= max_peak
+const max_peak = max_daily_reads * calendar.max_month_end_days
 
 pub data Busy {
   // The reads of an ordinary day, in parts.
@@ -29,7 +30,7 @@ pub simd fn Busy.copy_from(edit self, faint: Faint) {
 }
 
 // How many of this module's numbers are worked on at once.
-pub const width = 16
+const width = 16
 
 pub simd fn Busy.observe(edit self, lesson: Lesson, reads: [Reads; block_size]) {
   match lesson {
@@ -57,55 +58,61 @@ pub simd fn Busy.observe(edit self, lesson: Lesson, reads: [Reads; block_size]) 
   }
 }
 
-// Vectors can't divide whole numbers. But a float holds these exactly, and adding half of the least
-// fraction keeps a product that should be whole from falling just short.
-data Ratio { factor: F64, nudge: F64 }
+// Vectors can't divide, and multiply 32 bits at a time. So a peak, which is below 2^35, is split at
+// bit 18. What its high part gives in whole numbers is exact. The rest is in fractions of 2^28,
+// which are rounded up, but by too little to reach the next whole number.
+data Ratio { high_whole: u32, high_fraction: u32, low_fraction: u32 }
 
 inline fn Ratio.new(days: MonthEndDays, out_of: MonthEndDays) -> Ratio {
-  divisor = F64(max(out_of, 1))
-  Ratio { factor: F64(days) / divisor, nudge: 0.5 / divisor }
+  divisor = max(out_of, 1)
+  fraction = (1 << 28).ceil_div(divisor)
+  Ratio {
+    high_whole: u32((days << 18) / divisor),
+    high_fraction: u32((days << 18) % divisor * fraction),
+    low_fraction: u32(days * fraction),
+  }
 }
 
-inline fn Ratio.of(self, peak: F64) -> F64 { peak * @factor + @nudge }
+inline fn Ratio.of(self, peak: u64) -> u64 {
+  (high, low) = (peak >> 18, peak % (1 << 18))
+  high * @high_whole + ((high * @high_fraction + low * @low_fraction) >> 28)
+}
 
-const max_prediction = (1 << 38) - 1
-
-// Passes on the reads that extents are expected to get, in parts, with the first one's position.
-pub inline fn Busy.predict(self, outlook: Outlook, visit: fn(Int, [Int; width])) {
-  var parts = [0; width]
-  if outlook.month_end_days == 0 {
-    for at in 0..block_size by width {
-      for k in 0..width { parts[k] = Int(@usual[at + k]) * outlook.days }
-      visit(at, parts)
-    }
-
-    return
+// Passes `use` a function that gives the reads that an extent is expected to get, in parts. Each
+// case has its own, so that a loop over it does no more than the day calls for.
+pub inline fn Busy.predict<R>(self, outlook: Outlook, use: fn(fn(Int) -> u64) -> R) -> R {
+  (days, seen) = (u32(outlook.days), u32(outlook.seen))
+  if outlook.month_end_days == 0 { return use(i => @usual_for(i, days)) }
+  if seen == 0 and outlook.month_end_days == outlook.to_come {
+    return use(i => @usual_for(i, days) + @remembered(i))
   }
 
   due = Ratio(outlook.month_end_days, outlook.to_come)
+  if seen == 0 {
+    return use(i => @usual_for(i, days) + due.of(@remembered(i)))
+  }
+
   pace = Ratio(outlook.month_end_days, outlook.seen)
-  for at in 0..block_size by width {
-    var peaks = [0.0; width]
-    for k in 0..width {
-      peaks[k] = F64(@last_peak[at + k] + @peak_before[at + k]) * F64(parts_per_read / 2)
-    }
+  use(i => {
+    so_far = excess(u64(@so_far[i]) * parts_per_read, @usual_for(i, seen))
+    @usual_for(i, days) + max(due.of(excess(@remembered(i), so_far)), pace.of(so_far))
+  })
+}
 
-    if outlook.seen == 0 {
-      for k in 0..width { peaks[k] = due.of(peaks[k]) }
-    } else {
-      for k in 0..width {
-        excess =
-          F64(@so_far[at + k]) * F64(parts_per_read) - F64(@usual[at + k]) * F64(outlook.seen)
-        so_far = if excess > 0.0 { excess } else { 0.0 }
-        (left, paced) = (due.of(peaks[k] - so_far), pace.of(so_far))
-        peaks[k] = if left > paced { left } else { paced }
-      }
-    }
+inline fn Busy.usual_for(self, i: Int, days: u32) -> u64 { u64(@usual[i]) * u64(days) }
 
-    for k in 0..width {
-      parts[k] = Int(@usual[at + k]) * outlook.days + peaks[k].to_int_clamped(0, max_prediction)
-    }
+inline fn Busy.remembered(self, i: Int) -> u64 {
+  u64(@last_peak[i] + @peak_before[i]) * (parts_per_read / 2)
+}
 
-    visit(at, parts)
+inline fn excess(a: u64, b: u64) -> u64 { max(a, b) - b }
+
+pub inline fn Busy.prefetch(self, row: Int, needs_peaks: Bool) {
+  for at in 0..lanes by width {
+    @usual.prefetch(row * lanes + at)
+    if needs_peaks {
+      @last_peak.prefetch(row * lanes + at)
+      @peak_before.prefetch(row * lanes + at)
+    }
   }
 }

@@ -1,5 +1,5 @@
 // The history of a block that has only had faint traffic, in five bytes for each extent.
-import ./blocks { RowNumber, block_size, high_half, lanes, rows_per_block }
+import ./blocks { block_size, high_half, lanes }
 import ./calendar { MonthEndDays }
 import ./history { FaintReads, Lesson, Outlook, averaged_days, max_faint_reads, parts_per_read }
 
@@ -47,47 +47,37 @@ inline fn excess(reads: u8, usual: Usual, days: MonthEndDays) -> u16 {
 
 // Vectors can't divide, so a ratio of days is a whole number plus 65,536ths, rounded up. For a
 // peak, that's too high by less than a seventh, which never reaches the next whole number.
-data Ratio { whole: u16 where it <= calendar.max_month_end_days, fraction: u16 }
+data Ratio<most> { whole: u16 where it <= most, fraction: u16 }
 
-inline fn Ratio.new(days: MonthEndDays, out_of: MonthEndDays) -> Ratio {
+inline fn Ratio.new(days: MonthEndDays, out_of: MonthEndDays) -> Ratio<most> {
   scaled = (days << 16).ceil_div(max(out_of, 1))
   Ratio { whole: u16(scaled >> 16), fraction: u16.wrap(scaled) }
 }
 
 inline fn Ratio.of(self, peak: u16) -> u16 { peak * @whole + high_half(peak, @fraction) }
 
-// Passes on the reads that each row's extents are expected to get, in parts.
-pub inline fn Faint.predict(self, outlook: Outlook, visit: fn(RowNumber, [u16; lanes])) {
+// Passes `use` a function that gives the reads that an extent is expected to get, in parts. Each
+// case has its own, so that a loop over it does no more than the day calls for.
+pub inline fn Faint.predict<R>(self, outlook: Outlook, use: fn(fn(Int) -> u16) -> R) -> R {
   days = u16(outlook.days)
-  var parts = [u16(0); lanes]
-  if outlook.month_end_days == 0 {
-    for row in 0..rows_per_block {
-      for k in 0..lanes { parts[k] = @usual[row * lanes + k] * days }
-      visit(row, parts)
-    }
+  if outlook.month_end_days == 0 { return use(i => @usual[i] * days) }
+  due = Ratio<1>.new(outlook.month_end_days, outlook.to_come)
+  if outlook.seen == 0 { return use(i => @usual[i] * days + due.of(@remembered(i))) }
+  pace = Ratio<calendar.max_month_end_days>.new(outlook.month_end_days, outlook.seen)
+  use(i => {
+    so_far = excess(@so_far[i], @usual[i], outlook.seen)
+    @usual[i] * days + max(due.of(@remembered(i).saturating_sub(so_far)), pace.of(so_far))
+  })
+}
 
-    return
-  }
+inline fn Faint.remembered(self, i: Int) -> u16 {
+  (u16(@last_peak[i]) + u16(@peak_before[i])) * (parts_per_read / 2)
+}
 
-  due = Ratio(outlook.month_end_days, outlook.to_come)
-  pace = Ratio(outlook.month_end_days, outlook.seen)
-  for row in 0..rows_per_block {
-    at = row * lanes
-    var remembered = [u16(0); lanes]
-    for k in 0..lanes {
-      remembered[k] = u16(@last_peak[at + k] + @peak_before[at + k]) * (parts_per_read / 2)
-    }
-
-    if outlook.seen == 0 {
-      for k in 0..lanes { parts[k] = due.of(remembered[k]) }
-    } else {
-      for k in 0..lanes {
-        so_far = excess(@so_far[at + k], @usual[at + k], outlook.seen)
-        parts[k] = max(due.of(remembered[k].saturating_sub(so_far)), pace.of(so_far))
-      }
-    }
-
-    for k in 0..lanes { parts[k] += @usual[at + k] * days }
-    visit(row, parts)
+pub inline fn Faint.prefetch(self, row: Int, needs_peaks: Bool) {
+  @usual.prefetch(row * lanes)
+  if needs_peaks {
+    @last_peak.prefetch(row * lanes)
+    @peak_before.prefetch(row * lanes)
   }
 }

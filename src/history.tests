@@ -126,9 +126,8 @@ test "both widths predict exactly what the plain version does" {
   for day in date("2027-01-20").through(date("2027-03-31")) {
     for days in [1, rng.between(2, 21)] {
       outlook = history.outlook(day, days)
-      var found = List<Int>()
-      narrow.predict(outlook, (_, parts) => for n in parts { found.push(n) })
-      wide.predict(outlook, (_, parts) => found.extend(parts))
+      found = narrow.predict(outlook, parts => List.filled_by(block_size, i => Int(parts(i))))
+        + wide.predict(outlook, parts => List.filled_by(block_size, i => Int(parts(i))))
       expect found == plain_narrow.predictions(day, days) + plain_wide.predictions(day, days)
     }
 

@@ -62,6 +62,11 @@ pub data BlockLayout { rows: [Row], has_held: [Bool; 3] } where rows.size == row
 
 pub inline fn BlockLayout.is_all_slow(self) -> Bool { not @has_held[0] and not @has_held[1] }
 
+// Five rows fit in a cache line.
+pub inline fn BlockLayout.prefetch(self) {
+  for row in 0..rows_per_block by 5 { @rows.prefetch(row) }
+}
+
 pub inline fn Layout.block(self, block: Size) -> BlockLayout {
   BlockLayout { rows: @rows.chunk(block, rows_per_block), has_held: @has_held[block] }
 }

@@ -1,5 +1,5 @@
 // One block's history. It starts out faint, and is widened on the first day that needs it.
-import ./blocks { lanes }
+import ./blocks { block_size, lanes }
 import ./busy { Busy }
 import ./faint { Faint }
 import ./history { Lesson, Outlook, parts_per_read }
@@ -33,11 +33,30 @@ pub fn Memories.observe(edit self, lesson: Lesson, edit reads: BlockReads) {
 pub simd fn Memories.score(self, outlook: Outlook, edit scores: BlockScores) {
   scores.is_wide = self is :busy(_)
   match self {
-    :faint(block) => block.predict(outlook, (row, parts) => {
-      for k in 0..lanes { scores.narrow[row * lanes + k] = parts[k] / parts_per_read }
-    })
-    :busy(block) => block.predict(outlook, (at, parts) => {
-      for k in 0..busy.width { scores.wide[at + k] = Score(parts[k] / parts_per_read) }
-    })
+    :faint(block) => block.predict(
+      outlook,
+      parts => for at in 0..block_size by lanes {
+        var row = [u16(0); lanes]
+        for k in 0..lanes { row[k] = parts(at + k) }
+        for k in 0..lanes { scores.narrow[at + k] = row[k] / parts_per_read }
+      },
+    )
+    :busy(block) => block.predict(
+      outlook,
+      parts => for at in 0..block_size by 16 {
+        var row = [u64(0); 16]
+        for k in 0..16 { row[k] = parts(at + k) }
+        for k in 0..16 { scores.wide[at + k] = Score(row[k] / parts_per_read) }
+      },
+    )
+  }
+}
+
+// Passes `use` a function that starts to fetch a row, which can then arrive during other work.
+pub inline fn Memories.prefetch(self, needs_peaks: Bool, use: fn(fn(Int))) {
+  match self {
+    :faint(block) if needs_peaks => use(row => block.prefetch(row, true))
+    :faint(block) => use(row => block.prefetch(row, false))
+    :busy(block) => use(row => block.prefetch(row, needs_peaks))
   }
 }

@@ -3,6 +3,7 @@
 import masks
 import ./blocks { Span, block_size, high_half, lanes, rows_per_block }
 import ./history { FaintReads, Reads }
+import ./tiers { Extent }
 
 // Fractions are whole numbers with this many bits after the point.
 const point = 16
@@ -22,13 +23,13 @@ pub fn mean_of(reads: F64) -> Mean {
 pub data Patch { extents: Span, mean: Mean, popularity_salt: u64, luck_salt: u64 }
 
 // An extent has a lasting popularity of 0 to 4, and each day's luck of 0.8 to 1.2. Both average 1.
-inline fn Patch.reads(self, extent: Size) -> u32 {
+inline fn Patch.reads(self, extent: Size) -> u64 {
   dice = mix(@luck_salt +% u64(extent))
-  luck = fifth(4 * one + 2 * (dice % one))
+  luck = fifth(u32(4 * one + 2 * (dice % one)))
   exact = (@mean * ((@popularity(extent) * luck) >> point)) >> point
 
   // Rounding at random keeps the mean of a workload that has less than one read a day.
-  u32((exact + (dice >> (64 - point))) >> point)
+  (exact + (dice >> (64 - point))) >> point
 }
 
 inline fn Patch.popularity(self, extent: Size) -> u64 {
@@ -37,7 +38,7 @@ inline fn Patch.popularity(self, extent: Size) -> u64 {
 }
 
 // Vectors can't divide, and this is exact for any 32-bit number.
-inline fn fifth(n: u64) -> u64 { (n * 0xcccc_cccd) >> 34 }
+inline fn fifth(n: u32) -> u64 { (u64(n) * 0xcccc_cccd) >> 34 }
 
 const golden: u64 = 0x9e37_79b9_7f4a_7c15
 const first_factor: u64 = 0xbf58_476d_1ce4_e5b9
@@ -65,32 +66,52 @@ pub fn Rates.new(patch: Patch) -> Rates {
   size = patch.extents.size()
   var padded = List.filled(size + 2 * lanes, Rate(0))
   padded[lanes..lanes + size].parallel_chunks(1 << 16, (at, edit rates) => {
-    patch.write_rates(patch.extents.start + at, edit rates)
+    patch.write_rates(Extent(patch.extents.start + at), edit rates)
   })
 
   Rates { padded }
 }
 
-simd fn Patch.write_rates(self, first: Size, edit rates: [Rate]) {
-  require @mean <= max_faint_mean * one
+simd fn Patch.write_rates(self, first: Extent, edit rates: [Rate]) {
+  require @mean <= max_faint_mean * one, rates.size <= u32.max_value()
 
-  for i in 0..rates.size {
-    rates[i] = Rate(fifth((@mean * @popularity(first + i)) >> (2 * point - faint_point - 2)))
+  whole_rows = rates.size.round_down(8)
+  for at in 0..whole_rows by 8 {
+    var row = [u64(0); 8]
+    for k in 0..8 { row[k] = @rate(first + at + k) }
+    for k in 0..8 { rates[at + k] = Rate(row[k]) }
   }
+
+  for i in whole_rows..rates.size { rates[i] = Rate(@rate(first + i)) }
+}
+
+inline fn Patch.rate(self, extent: Size) -> u64 {
+  fifth(u32((@mean * @popularity(extent)) >> (2 * point - faint_point - 2)))
 }
 
 // One block's reads on one day. They stay in 16 bits as long as all of its traffic is faint.
 pub type BlockReads {
   padded: [FaintReads; lanes + block_size + lanes] = [0; lanes + block_size + lanes],
+  filled: Size = 0,  // how many of those are this block's so far
   pub readonly wide: [Reads; block_size] = [0; block_size],
   pub readonly is_wide: Bool = false,
 }
 
 pub fn BlockReads.new() -> BlockReads { BlockReads {} }
 
-pub simd fn BlockReads.clear(edit self) {
-  for i in 0..@padded.size { @padded[i] = 0 }
+// A block is simulated by `begin`, any `add_faint`, `end_faint`, and then any `add`.
+pub fn BlockReads.begin(edit self) {
+  @filled = 0
   @is_wide = false
+}
+
+pub fn BlockReads.end_faint(edit self) { @skip_to(block_size) }
+
+inline fn BlockReads.skip_to(edit self, position: Size) {
+  require @filled <= position <= block_size
+
+  if @filled < position { @padded[lanes + @filled..lanes + position].fill(0) }
+  @filled = position
 }
 
 pub inline fn BlockReads.faint(self) -> [FaintReads] { @padded[lanes..lanes + block_size] }
@@ -106,40 +127,64 @@ pub simd fn BlockReads.widen(edit self) {
 }
 
 // Adds a patch's reads, for the block that begins with extent `start`.
-pub simd fn BlockReads.add(edit self, start: Size, patch: Patch) {
+pub fn BlockReads.add(edit self, start: Size, patch: Patch) {
   @widen()
-  var at = max(patch.extents.start - start, 0)
-  end = min(patch.extents.end - start, block_size)
-  while at + 16 <= end {
-    var row = [u32(0); 16]
-    for k in 0..16 { row[k] = patch.reads(start + at + k) }
-    for k in 0..16 { @wide[at + k] += row[k] }
-    at += 16
-  }
-
-  for i in at..end { @wide[i] += patch.reads(start + i) }
+  within = patch.extents.in_block(start)
+  patch.add_reads(Extent(start + within.start), edit @wide[within.start..within.end])
 }
 
-// The same for a faint patch. These have to be added first, and can't overlap one another.
-pub fn BlockReads.add_faint(edit self, start: Size, patch: Patch, rates: Rates) {
+simd fn Patch.add_reads(self, first: Extent, edit reads: [Reads]) {
+  require reads.size <= block_size
+
+  whole_rows = reads.size.round_down(8)
+  for at in 0..whole_rows by 8 {
+    var row = [u64(0); 8]
+    for k in 0..8 { row[k] = @reads(first + at + k) + reads[at + k] }
+
+    // Testing the whole row at once lets it be stored as a vector.
+    if masks.bitmask_x16(k => k < 8 and row[k] > history.max_daily_reads) != 0 {
+      panic("a site's reads are limited when it's read")
+    }
+
+    for k in 0..8 { reads[at + k] = Reads(row[k]) }
+  }
+
+  for i in whole_rows..reads.size { reads[i] = Reads(@reads(first + i) + reads[i]) }
+}
+
+// The same for a faint patch. These have to come in order, and can't overlap.
+// `meanwhile` is called with each row's number, to prefetch what the caller needs next.
+pub inline fn BlockReads.add_faint(
+  edit self,
+  start: Size,
+  patch: Patch,
+  rates: Rates,
+  meanwhile: fn(Int),
+) {
   require not @is_wide
 
   // Rows begin where the input of `mix` is a multiple of 32, so they stick out into the padding.
   first = max(patch.extents.start, start)
   end = min(patch.extents.end, start + block_size)
   var at = first - Int((patch.luck_salt +% golden +% u64(first)) % lanes)
+  @skip_to(first - start)
+  var earlier = [FaintReads(0); lanes]
+  earlier.copy_from(@padded[@filled..][..lanes])
   while at < end {
     input = patch.luck_salt +% golden +% u64.wrap(at)
     rows = min((end - at).ceil_div(lanes), ((1 << 30) - Int(input % (1 << 30))) / lanes)
     size = rows * lanes
     from = lanes + at - patch.extents.start
     edit reads = @padded[lanes + at - start..][..size]
-    estimate_reads(input, rates.padded[from..from + size], edit reads, lane => {
+    estimate_reads(input, rates.padded[from..from + size], edit reads, meanwhile, lane => {
       if first <= at + lane < end { FaintReads(patch.reads(at + lane)) } else { none }
     })
 
     at += size
   }
+
+  @padded[@filled..][..lanes].copy_from(earlier)
+  @filled = end - start
 }
 
 const max_rows = rows_per_block + 1
@@ -151,6 +196,7 @@ simd fn estimate_reads(
   input: u64,
   rates: [Rate],
   edit reads: [FaintReads],
+  meanwhile: fn(Int),
   exact: fn(Int) -> FaintReads?,
 ) {
   require rates.size == reads.size, reads.size <= max_rows * lanes
@@ -162,20 +208,23 @@ simd fn estimate_reads(
   for k in 0..lanes { by_lane[k] = (u64(k) ^ (top % lanes)) *% first_factor }
   for row in 0..reads.size / lanes {
     at = row * lanes
+    rates.prefetch(at + block_size)
+    meanwhile(row)
     by_row = ((input +% u64(at)) ^ (top - top % lanes)) *% first_factor
-    var mixed = [u64(0); lanes], low = [u32(0); lanes], high = [u32(0); lanes]
+    var mixed = [u64(0); lanes], words = [u16(0); 4 * lanes]
     for k in 0..lanes {
       x = by_row +% by_lane[k]
       mixed[k] = (x ^ (x >> 27)) *% second_factor
     }
 
-    for k in 0..lanes { low[k] = u32.wrap(mixed[k]) }
-    for k in 0..lanes { high[k] = u32(mixed[k] >> 32) }
+    for k in 0..lanes {
+      for j in 0..4 { words[4 * k + j] = u16.wrap(mixed[k] >> (16 * j)) }
+    }
 
     // These are bits 1 to 15 of the dice, and its top 16.
     var luck = [u16(0); lanes], rounding = [u16(0); lanes], sums = [u16(0); lanes]
-    for k in 0..lanes { luck[k] = u16.wrap(low[k] ^ (high[k] <<% 1)) >> 1 }
-    for k in 0..lanes { rounding[k] = u16(high[k] >> 16) }
+    for k in 0..lanes { luck[k] = (words[4 * k] >> 1) ^ (words[4 * k + 2] & 0x7fff) }
+    for k in 0..lanes { rounding[k] = words[4 * k + 3] }
 
     // The bits dropped here are worth less than 4, and those that `Patch.reads` drops less than 1.
     // So the true sum is from 1 below this to 3 above, which matters only near a whole number.
@@ -184,8 +233,8 @@ simd fn estimate_reads(
       sums[k] = rate + high_half(rate, luck[k]) + (rounding[k] >> (16 - faint_point))
     }
 
-    for k in 0..lanes { reads[at + k] = max(reads[at + k], sums[k] >> faint_point) }
-    doubts[row] = masks.bitmask_x32(k => (sums[k] + 3) % (1 << faint_point) < 4)
+    for k in 0..lanes { reads[at + k] = sums[k] >> faint_point }
+    doubts[row] = masks.bitmask_x32(k => (sums[k] + 3) & ((1 << faint_point) - 4) == 0)
   }
 
   var doubtful_rows = masks.bitmask_x64(row => doubts[row] != 0)

@@ -2,8 +2,9 @@ fn expect_exact(patch: Patch) {
   rates = Rates(patch)
   var reads = BlockReads()
   for start in 0..patch.extents.end by block_size {
-    reads.clear()
-    reads.add_faint(start, patch, rates)
+    reads.begin()
+    reads.add_faint(start, patch, rates, _ => {})
+    reads.end_faint()
     reads.widen()
     for i, n in reads.wide {
       is_inside = patch.extents.start <= start + i < patch.extents.end

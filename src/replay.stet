@@ -125,11 +125,14 @@ fn Daytime.live_through(self, first_block: Size, edit batch: [Memories]) -> Part
   var next_run = @runs.partition_point(run => run.extents.end <= extents.start)
   var part = Part { first_volume: @runs[next_run].volume, tallies: [], survey: Survey(first_block) }
   var reads = BlockReads(), scores = BlockScores {}
+  needs_peaks = @outlook.month_end_days > 0 or @tonight.month_end_days > 0
   for i, edit memories in batch {
     start = extents.start + i * block_size
-    @simulation.fill(traffic, start, edit reads)
+    layout = @layout.block(first_block + i)
+    layout.prefetch()
+    memories.prefetch(needs_peaks, fetch => @simulation.fill(traffic, start, edit reads, fetch))
     memories.match_width(edit reads)
-    block = BlockDay { layout: @layout.block(first_block + i), reads, memories, outlook: @outlook }
+    block = BlockDay { layout, reads, memories, outlook: @outlook }
     for run in @runs[next_run..] {
       if run.extents.start >= start + block_size { break }
       part.tallies.grow_to(run.volume - part.first_volume + 1, Tally {})
@@ -143,7 +146,7 @@ fn Daytime.live_through(self, first_block: Size, edit batch: [Memories]) -> Part
 
     memories.observe(@lesson, edit reads)
     memories.score(@tonight, edit scores)
-    part.survey.add(@layout.block(first_block + i), scores)
+    part.survey.add(layout, scores)
   }
 
   part

@@ -1,8 +1,8 @@
 // Adds up a day's reads by the tier that serves them.
 import ./blocks { Span, block_size, lanes, rows_per_block }
 import ./busy { Busy }
-import ./faint { Faint, Usual }
-import ./history { FaintReads, Outlook, Reads }
+import ./faint { Faint }
+import ./history { Outlook }
 import ./layout { BlockLayout }
 import ./memories { Memories }
 import ./patch { BlockReads }
@@ -39,10 +39,8 @@ pub data BlockDay {
 
 // Adds some of a block's extents, which are counted from its start, and all began on one tier.
 pub fn Tally.count(edit self, day: BlockDay, extents: Span, starting_tier: Tier) {
-  is_usual = extents.size() == block_size and day.outlook.month_end_days == 0
   (actual, predicted) = match day.memories {
-    :faint(block) if is_usual => sum_faint(day.layout, day.reads.faint(), block.usual)
-    :faint(block) => sum_any_faint(day, block, extents)
+    :faint(block) => sum_faint(day, block, extents)
     :busy(block) => sum_busy(day, block, extents)
   }
 
@@ -51,109 +49,91 @@ pub fn Tally.count(edit self, day: BlockDay, extents: Span, starting_tier: Tier)
   @unmoved.by_tier[Int(starting_tier)] += actual.all
 }
 
-data Sums { all: Int, fast: Int = 0, middling: Int = 0 }
+data Sums { all: Int = 0, fast: Int = 0, middling: Int = 0 }
 
 fn Sums.load(self) -> Load {
   Load { by_tier: [@fast, @middling, @all - @fast - @middling] }
 }
 
-// The most common case, where each lane's sum fits in 16 bits.
-simd fn sum_faint(
-  layout: BlockLayout,
-  reads: [FaintReads],
-  usual: [Usual; block_size],
-) -> (Sums, Sums) {
-  require reads.size == block_size
-
-  (sum_small(layout, i => reads[i]), sum_small(layout, i => usual[i]))
-}
-
-inline fn sum_small(layout: BlockLayout, value: fn(Int) -> Usual) -> Sums {
-  var all = [u16(0); lanes], fast = [u16(0); lanes], middling = [u16(0); lanes]
-  if layout.is_all_slow() {
-    for row in 0..rows_per_block {
-      for k in 0..lanes { all[k] += value(row * lanes + k) }
-    }
-
-    return Sums { all: total(all) }
+simd fn sum_faint(day: BlockDay, block: Faint, extents: Span) -> (Sums, Sums) {
+  reads = day.reads.faint()
+  actual = sum<u16>(day.layout, extents, i => reads[i], total_of_narrow)
+  if day.outlook.month_end_days == 0 {
+    return (actual, sum<u16>(day.layout, extents, i => block.usual[i], total_of_narrow))
   }
 
-  for row in 0..rows_per_block {
-    on = layout.rows[row]
-    var values = [Usual(0); lanes]
-    for k in 0..lanes { values[k] = value(row * lanes + k) }
-    for k in 0..lanes { all[k] += values[k] }
-    for k in 0..lanes {
-      fast[k] += if (on.fast >> k) & 1 != 0 { values[k] } else { 0 }
-    }
-
-    for k in 0..lanes {
-      middling[k] += if (on.middling >> k) & 1 != 0 { values[k] } else { 0 }
-    }
-  }
-
-  Sums { all: total(all), fast: total(fast), middling: total(middling) }
+  (actual, block.predict(day.outlook, parts => sum<u32>(day.layout, extents, i => parts(i), total)))
 }
 
-inline fn total(sums: [u16; lanes]) -> Int {
+simd fn sum_busy(day: BlockDay, block: Busy, extents: Span) -> (Sums, Sums) {
+  actual = sum<u32>(day.layout, extents, i => day.reads.wide[i], total)
+  if day.outlook.month_end_days == 0 {
+    return (actual, sum<u64>(day.layout, extents, i => block.usual[i], total_of_wide))
+  }
+
+  (actual, block.predict(day.outlook, parts => sum<u64>(day.layout, extents, parts, total_of_wide)))
+}
+
+inline fn total_of_narrow(sums: [u16; lanes]) -> Int {
   var sum: u32 = 0
   for k in 0..lanes { sum += sums[k] }
   sum
 }
 
-// Sums that are under way, with room for any block's.
-data Lanes { all: [Int; 8] = [0; 8], fast: [Int; 8] = [0; 8], middling: [Int; 8] = [0; 8] }
+inline fn total(sums: [u32; lanes]) -> Int {
+  var sum: u64 = 0
+  for k in 0..lanes { sum += sums[k] }
+  Int(sum)
+}
 
-// Adds whichever of the `n` extents from `at` are among `extents`. They're all in one row.
-inline fn Lanes.add<n>(
-  edit self,
+inline fn total_of_wide(sums: [u64; lanes]) -> Int { Int(sums.sum()) }
+
+// Whole rows are added lane by lane, so a T needs room for 64 of the values.
+inline fn sum<T: Addable>(
   layout: BlockLayout,
   extents: Span,
-  at: Int,
-  value: fn(Int) -> Int,
-) {
-  on = layout.rows[at / lanes]
-  mask = extents.mask(at / lanes)
-  for part in 0..n / 8 {
-    shift = at % lanes + 8 * part
-    (all, fast, middling) = (mask >> shift, on.fast >> shift, on.middling >> shift)
-    var values = [0; 8]
-    for k in 0..8 {
-      values[k] = if (all >> k) & 1 != 0 { value(8 * part + k) } else { 0 }
+  value: fn(Int) -> T,
+  total_of: fn([T; lanes]) -> Int,
+) -> Sums {
+  require extents.end <= block_size
+
+  zero: T = 0
+  var all = [zero; lanes], fast = [zero; lanes], middling = [zero; lanes], values = [zero; lanes]
+  is_whole = extents.size() == block_size
+  if is_whole and layout.is_all_slow() {
+    for row in 0..rows_per_block {
+      for k in 0..lanes { all[k] += value(row * lanes + k) }
     }
 
-    for k in 0..8 { @all[k] +%= values[k] }
-    for k in 0..8 {
-      @fast[k] +%= if (fast >> k) & 1 != 0 { values[k] } else { 0 }
-    }
+    return Sums { all: total_of(all) }
+  }
 
-    for k in 0..8 {
-      @middling[k] +%= if (middling >> k) & 1 != 0 { values[k] } else { 0 }
+  if is_whole {
+    for row in 0..rows_per_block {
+      for k in 0..lanes { values[k] = value(row * lanes + k) }
+      for k in 0..lanes { all[k] += values[k] }
+      add_where(edit fast, values, layout.rows[row].fast)
+      add_where(edit middling, values, layout.rows[row].middling)
+    }
+  } else {
+    for row in extents.start / lanes..extents.end.ceil_div(lanes) {
+      mask = extents.mask(row)
+      for k in 0..lanes { values[k] = value(row * lanes + k) }
+      add_where(edit all, values, mask)
+      add_where(edit fast, values, mask & layout.rows[row].fast)
+      add_where(edit middling, values, mask & layout.rows[row].middling)
     }
   }
+
+  Sums { all: total_of(all), fast: total_of(fast), middling: total_of(middling) }
 }
 
-inline fn Lanes.sums(self) -> Sums {
-  Sums { all: @all.sum(), fast: @fast.sum(), middling: @middling.sum() }
-}
+inline fn add_where<T: Addable>(edit sums: [T; lanes], values: [T; lanes], mask: u32) {
+  zero: T = 0
+  var chosen = [zero; lanes]
+  for k in 0..lanes {
+    chosen[k] = if (mask >> k) & 1 != 0 { values[k] } else { zero }
+  }
 
-simd fn sum_any_faint(day: BlockDay, block: Faint, extents: Span) -> (Sums, Sums) {
-  reads = day.reads.faint()
-  var actual = Lanes {}, predicted = Lanes {}
-  block.predict(day.outlook, (row, parts) => {
-    actual.add<lanes>(day.layout, extents, row * lanes, k => reads[row * lanes + k])
-    predicted.add<lanes>(day.layout, extents, row * lanes, k => parts[k])
-  })
-
-  (actual.sums(), predicted.sums())
-}
-
-simd fn sum_busy(day: BlockDay, block: Busy, extents: Span) -> (Sums, Sums) {
-  var actual = Lanes {}, predicted = Lanes {}
-  block.predict(day.outlook, (at, parts) => {
-    actual.add<busy.width>(day.layout, extents, at, k => day.reads.wide[at + k])
-    predicted.add<busy.width>(day.layout, extents, at, k => parts[k])
-  })
-
-  (actual.sums(), predicted.sums())
+  for k in 0..lanes { sums[k] += chosen[k] }
 }

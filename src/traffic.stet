@@ -76,15 +76,22 @@ pub fn Today.near(self, extents: Span) -> Today {
 }
 
 // Simulates the reads of the block that begins with extent `start`.
-pub fn Simulation.fill(self, today: Today, start: Size, edit reads: BlockReads) {
+pub inline fn Simulation.fill(
+  self,
+  today: Today,
+  start: Size,
+  edit reads: BlockReads,
+  meanwhile: fn(Int),
+) {
   block = Span { start, end: start + block_size }
-  reads.clear()
+  reads.begin()
   for source in today.sources {
     if source.patch.extents.overlaps(block) and @backgrounds[source.workload] is some(rates) {
-      reads.add_faint(start, source.patch, rates)
+      reads.add_faint(start, source.patch, rates, meanwhile)
     }
   }
 
+  reads.end_faint()
   for source in today.sources {
     if source.patch.extents.overlaps(block) and @backgrounds[source.workload] is none {
       reads.add(start, source.patch)

@@ -18,7 +18,7 @@ fn reads_on(day: Str, workloads: List<Workload>, seed: u64 = 1) -> List<Reads> {
   today = simulation.on(date(day))
   var reads = List<Reads>(), block = BlockReads()
   for start in 0..size by block_size {
-    simulation.fill(today.near(Span { start, end: start + block_size }), start, edit block)
+    simulation.fill(today.near(Span { start, end: start + block_size }), start, edit block, _ => {})
     block.widen()
     reads.extend(block.wide)
   }
