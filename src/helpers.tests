@@ -2,7 +2,7 @@ import time { Date }
 import ./blocks { block_size }
 import ./layout { Layout }
 import ./plan { Exchange }
-import ./ranking { BlockScores, Survey }
+import ./survey { BlockScores, Survey }
 import ./tiers { Disks, Extent, Score, Tier, Tiers }
 
 // Tiers whose reads take 1, 4 and 10 microseconds.
@@ -52,10 +52,10 @@ pub fn score_from(all: [Score], block: Size, edit scores: BlockScores) {
 }
 
 // Each survey has two blocks.
-pub fn surveys_of(layout: Layout, all: [Score]) -> List<Survey> {
+pub fn surveys_of(layout: Layout, all: [Score], guesses: [u64; 4] = [0; 4]) -> List<Survey> {
   var surveys = List<Survey>(), scores = BlockScores {}
   for block in 0..layout.size.ceil_div(block_size) {
-    if block % 2 == 0 { surveys.push(Survey(block)) }
+    if block % 2 == 0 { surveys.push(Survey(block, guesses)) }
     score_from(all, block, edit scores)
     surveys[block / 2].add(layout.block(block), scores)
   }

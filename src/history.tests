@@ -5,7 +5,7 @@ import ./faint { Faint }
 import ./helpers { date }
 import ./memories { Memories }
 import ./plain { PlainHistory }
-import ./ranking { BlockScores }
+import ./survey { BlockScores }
 import ./tiers { Score }
 
 fn scores_of(memories: Memories, outlook: Outlook) -> [Score; block_size] {

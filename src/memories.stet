@@ -4,7 +4,7 @@ import ./busy { Busy }
 import ./faint { Faint }
 import ./history { Lesson, Outlook, parts_per_read }
 import ./patch { BlockReads }
-import ./ranking { BlockScores }
+import ./survey { BlockScores }
 import ./tiers { Score }
 
 pub type Memories = faint(Box<Faint>) | busy(Box<Busy>)

@@ -2,15 +2,21 @@
 import ./chooser
 import ./layout { Layout }
 import ./plan { Plan }
-import ./queues { Queue }
-import ./ranking { BlockScores, Ranking, Survey, sample_gap }
+import ./queues { Key, Queue }
+import ./ranking { Ranking }
 import ./routes { Room }
+import ./survey { BlockScores, Survey, sample_gap }
 import ./tiers { Tier, Tiers }
 
+// A guess is this many samples past where a queue was left the night before.
+const guess_margin = 10
+
 // Leaves the layout as it will be in the morning. The surveys cover all of its blocks, and `score`
-// gives a block's scores again.
+// gives a block's scores again. `guesses` has those that the surveys used, and is left with the
+// next.
 pub fn plan_night(
   edit layout: Layout,
+  edit guesses: [Key; 4],
   surveys: [Survey],
   score: pure fn(Size, edit BlockScores),
   tiers: Tiers,
@@ -21,31 +27,52 @@ pub fn plan_night(
 
   room = [layout.room(:fast), layout.room(:middling), layout.room(:slow)]
   var ranking = Ranking(surveys), depths = rehearse(ranking, room, tiers, budget)
-  var lines = ranking.draw_up(depths, surveys, layout, score)
+  ends = first_ends(ranking, depths, guesses)
+  var lines = ranking.draw_up(ends, surveys, layout, score)
   plan = chooser.choose(edit lines, room, tiers, budget, (passenger, edit queue) => {
-    var more = [Size(0); 4]
-    more[Int(passenger)] = depths[Int(passenger)]
-    depths[Int(passenger)] *= 2
-    rest = ranking.draw_up(more, surveys, layout, score)[Int(passenger)]
+    line = Int(passenger)
+    var further = copy ranking.ends
+    further[line] = ranking.key_past(line, further[line], margin(depths[line]))
+    depths[line] = min(4 * depths[line] + 4, layout.size)
+    rest = ranking.draw_up(further, surveys, layout, score)[line]
     queue.keys.extend(rest.keys)
     queue.is_complete = rest.is_complete
   })
+
+  for line, queue in lines {
+    guesses[line] = ranking.key_past(line, queue.keys.get(queue.next) else 0, guess_margin)
+  }
 
   plan.carry_out(edit layout)
   plan
 }
 
 // Plans the night for the sample alone, with the room and the budget scaled down to match. Returns
-// how many samples deep each queue is likely to be needed, with a margin for the sample's luck.
+// how many samples of each queue that takes.
 fn rehearse(ranking: Ranking, room: Room, tiers: Tiers, budget: Size) -> [Size; 4] {
-  var lines = [Queue {}, Queue {}, Queue {}, Queue {}], scaled = room, depths = [Size(0); 4]
-  for i, keys in ranking.samples { lines[i] = Queue { keys, is_complete: true } }
+  var lines = [Queue {}; 4], scaled = room
+  for line, keys in ranking.samples { lines[line] = Queue { keys, is_complete: true } }
   for i, tier in Tier.all {
     unused = max(room[i] - tiers.of(tier).spare, 0)
     scaled[i] += unused.ceil_div(sample_gap) - unused
   }
 
   _ = chooser.choose(edit lines, scaled, tiers, budget.ceil_div(sample_gap), (_, edit _) => {})
-  for i, queue in lines { depths[i] = queue.next + 2 * queue.next.isqrt() + 4 }
-  depths
+  [lines[0].next, lines[1].next, lines[2].next, lines[3].next]
+}
+
+// How many more samples to allow for the sample's luck.
+fn margin(depth: Size) -> Size { 2 * depth.isqrt() + 3 }
+
+// Stops at a guess that looks far enough, since that saves searching the blocks again.
+fn first_ends(ranking: Ranking, depths: [Size; 4], guesses: [Key; 4]) -> [Key; 4] {
+  var ends = [Key(0); 4]
+  for line, depth in depths {
+    ends[line] = ranking.key_past(line, 0, depth + margin(depth))
+    if guesses[line] >= ranking.key_past(line, 0, depth) {
+      ends[line] = min(ends[line], guesses[line])
+    }
+  }
+
+  ends
 }

@@ -9,9 +9,11 @@ fn layout_of(tiers: Tiers, homes: [Tier], pinned: [Int] = []) -> Layout {
 }
 
 fn plan_for(edit layout: Layout, scores: [Score], tiers: Tiers, budget: Size) -> Plan {
-  surveys = helpers.surveys_of(layout, scores)
+  var guesses = [Key(0); 4]
+  surveys = helpers.surveys_of(layout, scores, guesses)
   plan_night(
     edit layout,
+    edit guesses,
     surveys,
     (block, edit out) => helpers.score_from(scores, block, edit out),
     tiers,

@@ -1,6 +1,7 @@
 import random
+import ./blocks { block_size }
 import ./helpers { Place, layout_of_places, score_from, small_tiers, surveys_of }
-import ./tiers { Tier }
+import ./tiers { Extent, Score, Tier }
 
 // The plain version sorts everything.
 fn plain_rank(places: [Place], scores: [Score]) -> List<List<Extent>> {
@@ -19,38 +20,42 @@ fn plain_list(places: [Place], tier: Tier, key: fn(Int) -> Int) -> List<Extent> 
   movable.sorted_by(key).map(i => Extent(i))
 }
 
-// Draws up every queue to its end, `step` samples at a time.
-fn ranked(places: [Place], scores: [Score], step: Size) -> List<List<Extent>> {
+// Draws up every queue to its end, `step` samples at a time. The surveys' guesses are `guess`
+// samples along, or nothing.
+fn ranked(places: [Place], scores: [Score], step: Size, guess: Size?) -> List<List<Extent>> {
   layout = layout_of_places(places, small_tiers([99_999; 3]))
-  surveys = surveys_of(layout, scores)
-  var ranking = Ranking(surveys), lists: List<List<Extent>> = [[], [], [], []], more = [step; 4]
-  while more.any(n => n > 0) {
-    lines = ranking.draw_up(
-      more,
-      surveys,
-      layout,
-      (block, edit out) => score_from(scores, block, edit out),
-    )
-    for i, queue in lines {
-      lists[i].append(queue.keys.map(key => queues.extent_of(key)))
-      if queue.is_complete { more[i] = 0 }
-    }
+  var ranking = Ranking(surveys_of(layout, scores)), ends = [Key(0); 4], guesses = [Key(0); 4]
+  if guess is some(count) {
+    for line in 0..4 { guesses[line] = ranking.key_past(line, 0, count) }
   }
 
-  lists
+  surveys = surveys_of(layout, scores, guesses)
+  var lists: List<List<Extent>> = [[], [], [], []]
+  loop {
+    for line in 0..4 { ends[line] = ranking.key_past(line, ends[line], step) }
+    lines = ranking.draw_up(ends, surveys, layout, (block, edit out) => {
+      score_from(scores, block, edit out)
+    })
+
+    for i, queue in lines {
+      lists[i].append(queue.keys.map(key => queues.extent_of(key)))
+    }
+
+    if lines.all(queue => queue.is_complete) { return lists }
+  }
 }
 
-test "it agrees with a full sort" (extents: List<(Place, Score)>) {
+test "it agrees with a full sort" (extents: List<(Place, Score)>, guess: Size?) {
   places = extents.map(extent => extent.0)
   scores = extents.map(extent => extent.1)
-  expect ranked(places, scores, 1) == plain_rank(places, scores)
+  expect ranked(places, scores, 0, guess) == plain_rank(places, scores)
 }
 
 type Shape = rising | falling | tied | few_values | scattered | narrow_and_wide
 
 test "it agrees when a queue is drawn up in many stretches" {
   shape = each(Shape.all)
-  step = each(1, 3, 200)
+  (step, guess) = each((0, none), (0, some(2)), (2, some(200)), (200, some(0)))
   var rng = random.new(1)
   places = List.filled_by(15_000, i => {
     tier: Tier = if i / block_size == 3 { :slow } else { Tier.all[rng.below(3)] }
@@ -66,5 +71,5 @@ test "it agrees when a queue is drawn up in many stretches" {
     :narrow_and_wide => Score(65_533 + rng.below(3) + i / block_size % 2 * 2)
   })
 
-  expect ranked(places, scores, step) == plain_rank(places, scores)
+  expect ranked(places, scores, step, guess) == plain_rank(places, scores)
 }

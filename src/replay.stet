@@ -8,8 +8,9 @@ import ./memories { Memories }
 import ./patch { BlockReads }
 import ./plan { Plan }
 import ./planner
-import ./ranking { BlockScores, Survey }
+import ./queues { Key }
 import ./site { Run, Site }
+import ./survey { BlockScores, Survey }
 import ./tally { BlockDay, Tally }
 import ./traffic { Simulation, Today }
 
@@ -37,6 +38,7 @@ type Replay {
   history: History,
   memories: List<Memories>,  // for each block
   surveys: List<Survey>,     // for each batch, as of this evening
+  guesses: [Key; 4] = [0; 4],
 }
 
 fn Replay.new(site: Site, settings: Settings) -> Replay {
@@ -44,7 +46,7 @@ fn Replay.new(site: Site, settings: Settings) -> Replay {
   block_count = layout.size.ceil_div(block_size)
   unread = BlockScores {}
   surveys = parallel.filled_by(block_count.ceil_div(batch_size), batch => {
-    var survey = Survey(batch * batch_size)
+    var survey = Survey(batch * batch_size, [0; 4])
     for block in batch * batch_size..min((batch + 1) * batch_size, block_count) {
       survey.add(layout.block(block), unread)
     }
@@ -66,7 +68,7 @@ fn Replay.night_before(edit self, date: Date, site: Site, budget: u32) -> Plan {
   claim result.copies <= budget
 
   outlook = @history.outlook(date, site.horizon)
-  planner.plan_night(edit @layout, @surveys, (block, edit scores) => {
+  planner.plan_night(edit @layout, edit @guesses, @surveys, (block, edit scores) => {
     @memories[block].score(outlook, edit scores)
   }, site.tiers, budget)
 }
@@ -80,6 +82,7 @@ data Daytime {
   outlook: Outlook,
   lesson: Lesson,
   tonight: Outlook,
+  guesses: [Key; 4],
 }
 
 // Returns a tally for each volume.
@@ -98,6 +101,7 @@ fn Replay.day(edit self, date: Date, site: Site) -> List<Tally> {
     outlook,
     lesson,
     tonight,
+    guesses: @guesses,
   }
 
   batches = @memories.size.ceil_div(batch_size)
@@ -123,7 +127,12 @@ fn Daytime.live_through(self, first_block: Size, edit batch: [Memories]) -> Part
   extents = Span { start: first_block * block_size, end: (first_block + batch.size) * block_size }
   traffic = @traffic.near(extents)
   var next_run = @runs.partition_point(run => run.extents.end <= extents.start)
-  var part = Part { first_volume: @runs[next_run].volume, tallies: [], survey: Survey(first_block) }
+  var part = Part {
+    first_volume: @runs[next_run].volume,
+    tallies: [],
+    survey: Survey(first_block, @guesses),
+  }
+
   var reads = BlockReads(), scores = BlockScores {}
   needs_peaks = @outlook.month_end_days > 0 or @tonight.month_end_days > 0
   for i, edit memories in batch {
