@@ -18,7 +18,9 @@ pub fn choose(
 ) -> Plan {
   claim result.copies <= budget
 
-  var plan = Plan(budget), room = starting_room, offers = open_offers(room, tiers)
+  // Every exchange takes a busy extent up.
+  likely = Passenger.all.sum(it => if it.is_busiest { lines[Int(it)].keys.size } else { 0 })
+  var plan = Plan(budget, likely), room = starting_room, offers = open_offers(room, tiers)
   loop {
     var firsts: [Key?; 4] = [none; 4]
     for passenger in Passenger.all {

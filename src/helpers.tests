@@ -1,6 +1,6 @@
 import time { Date }
 import ./blocks { block_size }
-import ./layout { Layout }
+import ./layout { Layout, Moves }
 import ./plan { Exchange }
 import ./survey { BlockScores, Survey }
 import ./tiers { Disks, Extent, Score, Tier, Tiers }
@@ -61,4 +61,10 @@ pub fn surveys_of(layout: Layout, all: [Score], guesses: [u64; 4] = [0; 4]) -> L
   }
 
   surveys
+}
+
+pub fn make_move(edit layout: Layout, extent: Extent, from: Tier, to: Tier) {
+  var moves = Moves(layout)
+  moves.add(extent, from, to)
+  layout.make([moves])
 }

@@ -1,26 +1,14 @@
 // Which tier holds each extent. Nothing outside this module can change that.
+import parallel
 import ./blocks { Span, block_size, lanes, rows_per_block }
 import ./tiers { Extent, Tier, Tiers }
 
-// A bit for each extent of a row, so that a vector can use it as a mask. An extent that's neither
-// fast nor middling is slow. Those that are pinned or don't exist aren't movable.
-pub data Row { fast: u32 = 0, middling: u32 = 0, movable: u32 = 0 }
-
-pub inline fn Row.on(self, tier: Tier) -> u32 {
-  match tier {
-    :fast => @fast
-    :middling => @middling
-    :slow => ~(@fast | @middling)
-  }
-}
+// A bit for each extent of a row, so that a vector can use it as a mask. `on` is indexed by tier.
+// Extents that are pinned or don't exist aren't movable.
+pub data Row { on: [u32; 3] = [0; 3], movable: u32 = 0 }
 
 // The extents that could leave a tier.
-pub inline fn Row.waiting(self, tier: Tier) -> u32 { @on(tier) & @movable }
-
-inline fn Row.put(edit self, extents: u32, tier: Tier) {
-  @fast = (@fast & ~extents) | if tier is :fast { extents } else { 0 }
-  @middling = (@middling & ~extents) | if tier is :middling { extents } else { 0 }
-}
+pub inline fn Row.waiting(self, tier: Tier) -> u32 { @on[Int(tier)] & @movable }
 
 inline fn bit_of(extent: Size) -> u32 { u32(1) << (extent % lanes) }
 
@@ -45,15 +33,15 @@ pub fn Layout.new(tiers: Tiers) -> Layout {
 }
 
 // Returns how many of a tier's slots are empty.
-pub fn Layout.room(self, tier: Tier) -> Int { Int(@slots[Int(tier)]) - @held[Int(tier)] }
+pub inline fn Layout.room(self, tier: Tier) -> Int { Int(@slots[Int(tier)]) - @held[Int(tier)] }
 
 pub inline fn Layout.tier(self, extent: Size) -> Tier {
   row = @rows[extent / lanes]
-  if row.fast & bit_of(extent) != 0 { return :fast }
-  if row.middling & bit_of(extent) != 0 { :middling } else { :slow }
+  if row.on[0] & bit_of(extent) != 0 { return :fast }
+  if row.on[1] & bit_of(extent) != 0 { :middling } else { :slow }
 }
 
-pub fn Layout.is_pinned(self, extent: Size) -> Bool {
+pub inline fn Layout.is_pinned(self, extent: Size) -> Bool {
   @rows[extent / lanes].movable & bit_of(extent) == 0
 }
 
@@ -62,9 +50,9 @@ pub data BlockLayout { rows: [Row], has_held: [Bool; 3] } where rows.size == row
 
 pub inline fn BlockLayout.is_all_slow(self) -> Bool { not @has_held[0] and not @has_held[1] }
 
-// Five rows fit in a cache line.
+// Four rows fit in a cache line.
 pub inline fn BlockLayout.prefetch(self) {
-  for row in 0..rows_per_block by 5 { @rows.prefetch(row) }
+  for row in 0..rows_per_block by 4 { @rows.prefetch(row) }
 }
 
 pub inline fn Layout.block(self, block: Size) -> BlockLayout {
@@ -81,7 +69,7 @@ pub fn Layout.add(edit self, count: Size, tier: Tier, is_pinned: Bool) {
   @rows.grow_to(@has_held.size * rows_per_block, Row {})
   for row in @size / lanes..end.ceil_div(lanes) {
     extents = Span { start: @size, end }.mask(row)
-    @rows[row].put(extents, tier)
+    @rows[row].on[Int(tier)] |= extents
     if not is_pinned { @rows[row].movable |= extents }
     @has_held[row / rows_per_block][Int(tier)] = true
   }
@@ -90,20 +78,70 @@ pub fn Layout.add(edit self, count: Size, tier: Tier, is_pinned: Bool) {
   @size = end
 }
 
-pub inline fn Layout.prefetch(self, extent: Extent) { @rows.prefetch(extent / lanes) }
+data Move { extent: Extent, from: Tier, to: Tier }
 
-// The extent takes room on its new tier before it gives up its old room.
-pub inline fn Layout.move(edit self, extent: Extent, from: Tier, to: Tier) {
-  require extent < @size, not @is_pinned(extent), @room(to) > 0
+// Some moves in a row, sorted by the part of the layout that they change, so that cores can share
+// the work. Each extent takes room on its new tier before it gives up its old room.
+pub type Moves {
+  part_bits: PartBits,
+  by_part: List<List<Move>>,
+  growth: [Int; 3] = [0; 3],  // how many more extents each tier has after them
+  peak: [Int; 3] = [0; 3],    // and the most that it has at any step
+}
+
+// A part has 2 to this power of extents, which is at least a block.
+type PartBits = Int where 11 <= it <= 56
+
+fn Layout.part_bits(self) -> PartBits { max(@size.bit_width() - 4, 11) }
+
+pub fn Moves.new(layout: Layout) -> Moves {
+  part_bits = layout.part_bits()
+  Moves { part_bits, by_part: List.filled(layout.size.ceil_div(1 << part_bits), []) }
+}
+
+pub inline fn Moves.add(edit self, extent: Extent, from: Tier, to: Tier) {
+  @by_part[Int(extent) >> @part_bits].push(Move { extent, from, to })
+  @growth[Int(to)] += 1
+  @peak[Int(to)] = max(@peak[Int(to)], @growth[Int(to)])
+  @growth[Int(from)] -= 1
+}
+
+// Panics if a move finds its extent pinned or on another tier, or its new tier full.
+pub fn Layout.make(edit self, batches: [Moves]) {
+  require batches.all(moves => moves.part_bits == @part_bits())
   claim @size == old @size
 
-  edit row = @rows[extent / lanes]
-  if row.on(from) & bit_of(extent) == 0 {
-    panic("a move was priced from a tier that its extent isn't on")
+  for moves in batches {
+    for i in 0..3 {
+      held = @held[i] + moves.growth[i]
+      if max(held, @held[i] + moves.peak[i]) > @slots[i] { panic("a move found its tier full") }
+      @held[i] = u32(held)
+    }
   }
 
-  row.put(bit_of(extent), to)
-  @has_held[extent / block_size][Int(to)] = true
-  @held[Int(to)] += 1
-  @held[Int(from)] -= 1
+  part_size = 1 << @part_bits()
+  edit rows = @rows[..]
+  edit has_held = @has_held[..]
+  parallel.each_index(@size.ceil_div(part_size), part => {
+    edit own_rows = rows.chunk_up_to(part, part_size / lanes)
+    edit own_blocks = has_held.chunk_up_to(part, part_size / block_size)
+    for moves in batches {
+      make_in_part(moves.by_part[part], part * part_size, edit own_rows, edit own_blocks)
+    }
+  })
+}
+
+fn make_in_part(moves: [Move], start: Size, edit rows: [Row], edit has_held: [[Bool; 3]]) {
+  for i, move in moves {
+    if moves.get(i + 16) is some(later) { rows.prefetch((later.extent - start) >> 5) }
+    at = Size(move.extent - start)
+    edit row = rows[at / lanes]
+    if row.waiting(move.from) & bit_of(at) == 0 {
+      panic("a move's extent is pinned, or isn't on the tier that it was priced from")
+    }
+
+    row.on[Int(move.from)] &= ~bit_of(at)
+    row.on[Int(move.to)] |= bit_of(at)
+    has_held[at / block_size][Int(move.to)] = true
+  }
 }

@@ -1,5 +1,6 @@
 // A night's plan: exchanges that are each worth their cost, within a budget of copies.
-import ./layout { Layout }
+import parallel
+import ./layout { Layout, Moves }
 import ./routes { Leg, RouteNumber }
 import ./tiers { Extent, Score, Tiers }
 
@@ -91,15 +92,19 @@ pub type Plan {
   pub readonly budget: Size,
   pub readonly exchanges: List<Exchange> = [],
   pub readonly copies: Size = 0,
+  pub readonly cost: Int = 0,  // of all the exchanges
 }
   claim @copies <= @budget
   claim @copies == @exchanges.sum(exchange => exchange.legs().size)
   claim every method { @budget == old @budget }
 
-pub fn Plan.new(budget: Size) -> Plan {
+// Sets aside memory for `likely` exchanges.
+pub fn Plan.new(budget: Size, likely: Size = 0) -> Plan {
   claim result.budget == budget and result.exchanges.is_empty()
 
-  Plan { budget }
+  var exchanges = List<Exchange>()
+  exchanges.reserve(min(likely, budget))
+  Plan { budget, exchanges }
 }
 
 pub fn Plan.copies_left(self) -> Int { @budget - @copies }
@@ -109,20 +114,24 @@ pub inline fn Plan.add(edit self, exchange: Exchange) {
   claim @exchanges == old @exchanges + [exchange]
 
   @copies += exchange.legs().size
+  @cost += exchange.cost
   @exchanges.push(exchange)
 }
 
-// Extents are scattered, so their places are fetched this many exchanges before they're needed.
-pub const lookahead = 16
+// How many exchanges a core takes at a time.
+const batch_size = 4096
 
 pub fn Plan.carry_out(self, edit layout: Layout) {
   claim layout.size == old layout.size and layout.slots == old layout.slots
 
-  for i, exchange in @exchanges {
-    if @exchanges.get(i + lookahead) is some(later) {
-      for extent in later.extents { layout.prefetch(extent) }
+  batches = parallel.map(@exchanges.chunks(batch_size).list(), exchanges => {
+    var moves = Moves(layout)
+    for exchange in exchanges {
+      for k, leg in exchange.legs() { moves.add(exchange.extents[k], leg.from, leg.to) }
     }
 
-    for k, leg in exchange.legs() { layout.move(exchange.extents[k], leg.from, leg.to) }
-  }
+    moves
+  })
+
+  layout.make(batches)
 }

@@ -190,7 +190,10 @@ test "each exchange is the best that's left, and the night ends only when none i
     for exchange in plan_for(edit morning, case.scores, case.tiers, case.budget).exchanges {
       expect (exchange.saving - exchange.cost) * 6 / exchange.legs().size
         == best_gain(layout, case, copies_left)
-      for move in moves_of(exchange) { layout.move(move.extent, move.from, move.to) }
+      for move in moves_of(exchange) {
+        helpers.make_move(edit layout, move.extent, move.from, move.to)
+      }
+
       copies_left -= exchange.legs().size
     }
 

@@ -72,7 +72,9 @@ test "a tally counts each read once, where its extent is that day" {
   var layout = parsed.starting_layout()
   for day in days_of(text, "2027-01-03") {
     for exchange in day.plan.exchanges {
-      for move in moves_of(exchange) { layout.move(move.extent, move.from, move.to) }
+      for move in moves_of(exchange) {
+        helpers.make_move(edit layout, move.extent, move.from, move.to)
+      }
     }
 
     reads = plain.plain_reads(parsed.traffic, day.date, 1, 70_300)

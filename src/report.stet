@@ -101,7 +101,7 @@ pub fn Summary.add(edit self, day: Day, site: Site) {
   }
 
   @copies += day.plan.copies
-  for exchange in day.plan.exchanges { @copying_us += exchange.cost }
+  @copying_us += day.plan.cost
 }
 
 pub fn Summary.text(self, site: Site) -> Text {

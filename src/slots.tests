@@ -1,4 +1,5 @@
 import random
+import ./helpers
 
 const crowded = """
   start 2027-01-01
@@ -34,7 +35,7 @@ test "no copy overwrites an extent, or reads one from the wrong slot" (seed: u64
     extent = Extent(rng.below(layout.size))
     (from, to) = (layout.tier(extent), Tier.all[rng.below(3)])
     if layout.is_pinned(extent) or layout.room(to) == 0 { continue }
-    layout.move(extent, from, to)
+    helpers.make_move(edit layout, extent, from, to)
     (from_slot, to_slot) = slots.move(extent, from, to)
     expect to_slot < parsed.tiers.of(to).slots and not holders.has((to, to_slot))
     expect holders.swap_remove((from, from_slot)) == Int(extent)

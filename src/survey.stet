@@ -5,7 +5,7 @@ import ./blocks { block_size, lanes, rows_per_block }
 import ./layout { BlockLayout, Layout }
 import ./patch
 import ./queues { Key, Passenger }
-import ./tiers { Extent, Score }
+import ./tiers { Extent, Score, Tier }
 
 // One block's scores, in 16 bits unless `is_wide`.
 pub data BlockScores {
@@ -142,10 +142,10 @@ inline fn extremes<T: Ordered + Plain, n>(
     for row in 0..rows_per_block {
       for part in 0..lanes / n {
         at = row * lanes + part * n
-        raised = ~layout.rows[row].on(:slow) >> (part * n)
+        slow = layout.rows[row].on[Int(Tier.slow)] >> (part * n)
         for k in 0..n { highs[k] = max(highs[k], scores[at + k]) }
         for k in 0..n {
-          lows[k] = if (raised >> k) & 1 != 0 { min(lows[k], scores[at + k]) } else { lows[k] }
+          lows[k] = if (slow >> k) & 1 == 0 { min(lows[k], scores[at + k]) } else { lows[k] }
         }
       }
     }

@@ -112,16 +112,16 @@ inline fn sum<T: Addable>(
     for row in 0..rows_per_block {
       for k in 0..lanes { values[k] = value(row * lanes + k) }
       for k in 0..lanes { all[k] += values[k] }
-      add_where(edit fast, values, layout.rows[row].fast)
-      add_where(edit middling, values, layout.rows[row].middling)
+      add_where(edit fast, values, layout.rows[row].on[Int(Tier.fast)])
+      add_where(edit middling, values, layout.rows[row].on[Int(Tier.middling)])
     }
   } else {
     for row in extents.start / lanes..extents.end.ceil_div(lanes) {
       mask = extents.mask(row)
       for k in 0..lanes { values[k] = value(row * lanes + k) }
       add_where(edit all, values, mask)
-      add_where(edit fast, values, mask & layout.rows[row].fast)
-      add_where(edit middling, values, mask & layout.rows[row].middling)
+      add_where(edit fast, values, mask & layout.rows[row].on[Int(Tier.fast)])
+      add_where(edit middling, values, mask & layout.rows[row].on[Int(Tier.middling)])
     }
   }
 
