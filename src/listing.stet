@@ -1,37 +1,87 @@
 // Lists every copy of every night, in order, as tab-separated lines.
-import ./replay { Day }
-import ./site { Site, Volume }
+import time { Date }
+import ./blocks { block_size }
+import ./page { Label, Page, max_number_size, put_label, put_number }
+import ./plan { Plan }
+import ./site { Site }
 import ./slots { Slots }
-import ./tiers { Extent }
+import ./tiers { Extent, Tier }
 
 pub const heading = [
   "night_before", "exchange", "saving_us", "cost_us", "volume", "extent", "from", "from_slot", "to",
   "to_slot",
 ].join("\t") + "\n"
 
-pub type Listing { slots: Slots }
+data Named { name: Label, start: Size, end: Size }
 
-pub fn Listing.new(site: Site) -> Listing { Listing { slots: Slots(site) } }
+pub type Listing {
+  slots: Slots,
+  tiers: List<Label>,
+  volumes: List<Named>,
+  first_volumes: List<Size>,  // for each block
+}
 
-// Every day has to be written, in order. The saving and the cost are the whole exchange's, and are
-// repeated for each of its copies.
-pub fn Listing.write<E>(edit self, day: Day, site: Site, add: fn([u8]) fails E) fails E {
-  date = "{day.date}"
-  var line = ""
-  for i, exchange in day.plan.exchanges {
+pub fn Listing.new(site: Site) -> Listing {
+  volumes = site.volumes.map(volume => {
+    Named { name: Label(volume.name), start: volume.extents.start, end: volume.extents.end }
+  })
+
+  first_volumes = List.filled_by(site.extents().ceil_div(block_size), block => {
+    Size(volumes.partition_point(volume => volume.end <= block * block_size))
+  })
+
+  Listing {
+    slots: Slots(site),
+    tiers: Tier.all.map(tier => Label(tier.name)),
+    volumes,
+    first_volumes,
+  }
+}
+
+// Extents are scattered, so their slots are fetched this many exchanges before they're needed.
+const lookahead = 12
+
+// Every night has to be written, in order. The saving and the cost are the whole exchange's, and
+// are repeated for each of its copies.
+pub fn Listing.write(edit self, date: Date, plan: Plan, edit lines: Page) {
+  night = Label("{date}")
+  for i, exchange in plan.exchanges {
+    if plan.exchanges.get(i + lookahead) is some(later) {
+      for k in 0..later.legs().size { @slots.prefetch(later.extents[k]) }
+    }
+
+    shared_start = lines.size
+    var shared_size = 0
     for k, leg in exchange.legs() {
       extent = exchange.extents[k]
       (from_slot, to_slot) = @slots.move(extent, leg.from, leg.to)
-      volume = volume_of(extent, site)
-      line.clear()
-      line.add("{date}\t{i + 1}\t{exchange.saving}\t{exchange.cost}\t")
-      line.add("{volume.name}\t{extent - volume.extents.start}\t")
-      line.add("{leg.from.name}\t{from_slot}\t{leg.to.name}\t{to_slot}\n")
-      add(line)
+      volume = @volume_of(extent)
+      lines.add(night.size + volume.name.size + 8 * max_number_size, (edit out, start) => {
+        var at = start
+        if k == 0 {
+          at = put_label(edit out, at, night)
+          at = put_number(edit out, at, u64(i + 1))
+          at = put_number(edit out, at, u64(exchange.saving))
+          at = put_number(edit out, at, exchange.cost)
+          shared_size = at - start
+        } else {
+          for from in 0..shared_size by 16 { out.copy16(shared_start + from, at + from) }
+          at += shared_size
+        }
+
+        at = put_label(edit out, at, volume.name)
+        at = put_number(edit out, at, u64(extent - volume.start))
+        at = put_label(edit out, at, @tiers[Int(leg.from)])
+        at = put_number(edit out, at, from_slot)
+        at = put_label(edit out, at, @tiers[Int(leg.to)])
+        put_number(edit out, at, to_slot, '\n')
+      })
     }
   }
 }
 
-fn volume_of(extent: Extent, site: Site) -> read Volume {
-  site.volumes[site.volumes.partition_point(volume => volume.extents.end <= extent)]
+inline fn Listing.volume_of(self, extent: Extent) -> read Named {
+  later = @volumes[@first_volumes[extent / block_size]..]
+  if extent < later[0].end { return later[0] }
+  later[later.partition_point(volume => volume.end <= extent)]
 }

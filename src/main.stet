@@ -1,8 +1,10 @@
 // Reads the command line and the site file, and prints the replay as it goes.
 import cli
+import file_changes
+import file_details
 import io
 import time { Date }
-import ./listing { Listing }
+import ./listing
 import ./replay { Day, Settings }
 import ./report { Summary }
 import ./site { Site }
@@ -44,6 +46,7 @@ fn main() -> u8 {
     seed: options.seed,
     budget: options.budget else described.budget,
     remembers_peaks: not options.forget_peaks,
+    lists_copies: options.plan is not none,
   }
 
   plan_file = options.plan else {
@@ -56,10 +59,10 @@ fn main() -> u8 {
       return cli.report(cli.invalid("tierplan", "--plan would overwrite the site file"))
     }
 
+    if save_while_replaying(plan_file.path(), described, settings, last) { return 0 }
     io.save_or_print(plan_file.path(), add => {
       add(listing.heading)
-      var copies = Listing(described)
-      print_replay(described, settings, last, day => copies.write(day, described, add))
+      print_replay(described, settings, last, add)
     })
   } catch e {
     return io.report(exit_plan_not_saved, "tierplan: {e}")
@@ -68,14 +71,51 @@ fn main() -> u8 {
   0
 }
 
-fn print_replay<E>(site: Site, settings: Settings, last: Date, record: fn(Day) fails E) fails E {
-  var summary = Summary(site)
-  Console.print(report.heading())
+fn print_replay<E>(site: Site, settings: Settings, last: Date, save: fn([u8]) fails E) fails E {
+  var summary = begin_report(site)
   replay.run(site, settings, last, day => {
-    record(day)
-    Console.print(report.row(day, site))
-    summary.add(day, site)
+    save(day.copies.bytes())
+    report_day(day, site, edit summary)
   })
 
-  Console.print("\n{summary.text(site)}")
+  end_report(summary, site)
 }
+
+// Writes each night's copies while the next day is worked out. That needs an ordinary file, so for
+// anything else, such as a link or a pipe, it does nothing and returns false.
+fn save_while_replaying(path: Path, site: Site, settings: Settings, last: Date) -> Bool {
+  if is_link(path) { return false }
+  var has_begun = false
+  file_changes.save_by_writer(path, (edit out) => {
+    has_begun = true
+    out.add(listing.heading)
+    var summary = begin_report(site)
+    replay.run_ahead(site, settings, last, day => {
+      out.add(day.copies.bytes())
+      report_day(day, site, edit summary)
+    })
+
+    end_report(summary, site)
+  }) catch e {
+    if has_begun { fail e }
+  }
+
+  has_begun
+}
+
+fn is_link(path: Path) -> Bool {
+  _ = file_details.link_target(path) catch _ { return false }
+  true
+}
+
+fn begin_report(site: Site) -> Summary {
+  Console.print(report.heading())
+  Summary(site)
+}
+
+fn report_day(day: Day, site: Site, edit summary: Summary) {
+  Console.print(report.row(day, site))
+  summary.add(day, site)
+}
+
+fn end_report(summary: Summary, site: Site) { Console.print("\n{summary.text(site)}") }

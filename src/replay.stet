@@ -4,7 +4,9 @@ import time { Date }
 import ./blocks { Span, block_size }
 import ./history { History, Lesson, Outlook }
 import ./layout { Layout }
+import ./listing { Listing }
 import ./memories { Memories }
+import ./page { Page }
 import ./patch { BlockReads }
 import ./plan { Plan }
 import ./planner
@@ -14,24 +16,46 @@ import ./survey { BlockScores, Survey }
 import ./tally { BlockDay, Tally }
 import ./traffic { Simulation, Today }
 
-pub data Settings { seed: u64, budget: u32, remembers_peaks: Bool }
+pub data Settings { seed: u64, budget: u32, remembers_peaks: Bool, lists_copies: Bool = false }
 
 // A day, and the plan that was carried out in the night before it.
-pub data Day { date: Date, plan: Plan, by_volume: List<Tally> }
+pub data Day {
+  date: Date,
+  plan: Plan = Plan(0),
+  by_volume: List<Tally> = [],
+  copies: Page = Page(),  // the plan's lines, if the settings ask for them
+}
 
 // Calls `visit` for each day from the site's start to `last`.
 pub fn run<E>(site: Site, settings: Settings, last: Date, visit: fn(Day) fails E) fails E {
-  var replay = Replay(site, settings)
+  var replay = Replay(site, settings), day = Day { date: last }
   for date in site.traffic.start.through(last) {
-    plan = replay.night_before(date, site, settings.budget)
-    visit(Day { date, plan, by_volume: replay.day(date, site) })
+    replay.advance(date, site, edit day)
+    visit(day)
   }
+}
+
+// The same, but each day is worked out while the one before it is visited.
+pub fn run_ahead<E>(site: Site, settings: Settings, last: Date, visit: nonblocking fn(Day) fails E)
+    fails E {
+  dates = site.traffic.start.through(last)
+  var replay = Replay(site, settings), days = List.filled(2, Day { date: last })
+  _ = days.pipeline(
+    dates.size,
+    (i, edit day) => {
+      replay.advance(dates[i], site, edit day)
+      true
+    },
+    (_, edit day) => visit(day),
+  )
 }
 
 // How many blocks a core takes at a time.
 const batch_size = 32
 
 type Replay {
+  budget: u32,
+  listing: Listing?,
   simulation: Simulation,
   runs: List<Run>,
   layout: Layout,
@@ -55,6 +79,8 @@ fn Replay.new(site: Site, settings: Settings) -> Replay {
   })
 
   Replay {
+    budget: settings.budget,
+    listing: if settings.lists_copies { Listing(site) } else { none },
     simulation: Simulation(site.traffic, settings.seed),
     runs: site.runs(),
     layout,
@@ -64,13 +90,34 @@ fn Replay.new(site: Site, settings: Settings) -> Replay {
   }
 }
 
-fn Replay.night_before(edit self, date: Date, site: Site, budget: u32) -> Plan {
-  claim result.copies <= budget
+// Lives through a night and the day after it. `day` is reused for the sake of its memory.
+fn Replay.advance(edit self, date: Date, site: Site, edit day: Day) {
+  claim day.plan.copies <= old @budget
+
+  day.date = date
+  day.plan = Plan(0)
+  day.plan = @night_before(date, site)
+  var listing = @listing.take() else {
+    day.by_volume = @day(date, site)
+    return
+  }
+
+  day.copies.clear()
+  (day.by_volume, _) = parallel.both_complete(
+    () => @day(date, site),
+    () => listing.write(date, day.plan, edit day.copies),
+  )
+
+  @listing = listing
+}
+
+fn Replay.night_before(edit self, date: Date, site: Site) -> Plan {
+  claim result.copies <= old @budget
 
   outlook = @history.outlook(date, site.horizon)
   planner.plan_night(edit @layout, edit @guesses, @surveys, (block, edit scores) => {
     @memories[block].score(outlook, edit scores)
-  }, site.tiers, budget)
+  }, site.tiers, @budget)
 }
 
 // What every block needs to live through one day.

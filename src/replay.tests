@@ -1,6 +1,5 @@
 import random
 import ./helpers { date, moves_of }
-import ./listing { Listing }
 import ./plain { PlainDay, plain_days }
 import ./tally { Load }
 import ./tiers { Tier }
@@ -92,13 +91,11 @@ test "a tally counts each read once, where its extent is that day" {
 
 fn expect_plain_answers(text: Str, days: Int, seed: u64 = 1, remembers_peaks: Bool = true) {
   parsed = site.parse(text)
-  settings = Settings { seed, budget: parsed.budget, remembers_peaks }
+  settings = Settings { seed, budget: parsed.budget, remembers_peaks, lists_copies: true }
   last = parsed.traffic.start.plus_days(days - 1) else panic("the date is in range")
-  var found = List<PlainDay>(), lister = Listing(parsed)
+  var found = List<PlainDay>()
   run(parsed, settings, last, day => {
-    var copies = List<u8>()
-    lister.write(day, parsed, bytes => copies.extend(bytes))
-    found.push(PlainDay { copies: copies.utf8_lossy(), by_volume: day.by_volume })
+    found.push(PlainDay { copies: day.copies.bytes().utf8_lossy(), by_volume: day.by_volume })
   })
 
   expected = plain_days(parsed, settings, last)

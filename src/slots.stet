@@ -55,6 +55,10 @@ pub fn Slots.new(site: Site) -> Slots {
   Slots { empty, starts, by_block: List.filled(site.extents().ceil_div(block_size), []) }
 }
 
+pub inline fn Slots.prefetch(self, extent: Extent) {
+  @by_block[extent / block_size].prefetch(extent % block_size)
+}
+
 // Copies an extent to an empty slot, and only then frees the one that it was in. Returns both.
 pub inline fn Slots.move(edit self, extent: Extent, from: Tier, to: Tier) -> (u32, u32) {
   block = extent / block_size
