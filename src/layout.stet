@@ -10,6 +10,11 @@ pub data Row { on: [u32; 3] = [0; 3], movable: u32 = 0 }
 // The extents that could leave a tier.
 pub inline fn Row.waiting(self, tier: Tier) -> u32 { @on[Int(tier)] & @movable }
 
+pub inline fn Row.tier(self, lane: Size) -> Tier {
+  if @on[Int(Tier.fast)] & bit_of(lane) != 0 { return :fast }
+  if @on[Int(Tier.middling)] & bit_of(lane) != 0 { :middling } else { :slow }
+}
+
 inline fn bit_of(extent: Size) -> u32 { u32(1) << (extent % lanes) }
 
 pub type Layout {
@@ -35,13 +40,9 @@ pub fn Layout.new(tiers: Tiers) -> Layout {
 // Returns how many of a tier's slots are empty.
 pub inline fn Layout.room(self, tier: Tier) -> Int { Int(@slots[Int(tier)]) - @held[Int(tier)] }
 
-pub inline fn Layout.tier(self, extent: Size) -> Tier {
-  row = @rows[extent / lanes]
-  if row.on[0] & bit_of(extent) != 0 { return :fast }
-  if row.on[1] & bit_of(extent) != 0 { :middling } else { :slow }
-}
+pub fn Layout.tier(self, extent: Size) -> Tier { @rows[extent / lanes].tier(extent % lanes) }
 
-pub inline fn Layout.is_pinned(self, extent: Size) -> Bool {
+pub fn Layout.is_pinned(self, extent: Size) -> Bool {
   @rows[extent / lanes].movable & bit_of(extent) == 0
 }
 

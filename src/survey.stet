@@ -170,15 +170,15 @@ simd fn gather(
   bar = passenger.score(stretch.end - 1 - u64(start))
   var passed = [u32(0); rows_per_block]
   if scores.is_wide {
-    compare(scores.wide, bar, passenger.is_busiest, edit passed)
+    compare(scores.wide, bar, passenger, layout, edit passed)
   } else {
-    compare(scores.narrow, u16(min(bar, u16.max_value())), passenger.is_busiest, edit passed)
+    compare(scores.narrow, u16(min(bar, u16.max_value())), passenger, layout, edit passed)
   }
 
   var rows = masks.bitmask_x64(row => passed[row] != 0)
   while rows != 0 {
     row = masks.first_set_bit(rows)
-    var extents = u64(passed[row] & layout.rows[row].waiting(passenger.tier))
+    var extents = u64(passed[row])
     while extents != 0 {
       i = row * lanes + masks.first_set_bit(extents)
       key = passenger.key(start + u32(i), scores.at(i))
@@ -193,16 +193,19 @@ simd fn gather(
 inline fn compare<T: Ordered + Plain>(
   scores: [T; block_size],
   bar: T,
-  wants_higher: Bool,
+  passenger: Passenger,
+  layout: BlockLayout,
   edit passed: [u32; rows_per_block],
 ) {
-  if wants_higher {
+  if passenger.is_busiest {
     for row in 0..rows_per_block {
-      passed[row] = masks.bitmask_x32(k => scores[row * lanes + k] >= bar)
+      waiting = layout.rows[row].waiting(passenger.tier)
+      passed[row] = waiting & masks.bitmask_x32(k => scores[row * lanes + k] >= bar)
     }
   } else {
     for row in 0..rows_per_block {
-      passed[row] = masks.bitmask_x32(k => scores[row * lanes + k] <= bar)
+      waiting = layout.rows[row].waiting(passenger.tier)
+      passed[row] = waiting & masks.bitmask_x32(k => scores[row * lanes + k] <= bar)
     }
   }
 }

@@ -40,6 +40,12 @@ pub data BlockDay {
 // Adds some of a block's extents, which are counted from its start, and all began on one tier.
 pub fn Tally.count(edit self, day: BlockDay, extents: Span, starting_tier: Tier) {
   (actual, predicted) = match day.memories {
+    :faint(block) if extents.size() < 8 => block.predict(day.outlook, parts => {
+      sum_few(day.layout, extents, i => day.reads.faint()[i], i => parts(i))
+    })
+    :busy(block) if extents.size() < 8 => block.predict(day.outlook, parts => {
+      sum_few(day.layout, extents, i => day.reads.wide[i], i => Int(parts(i)))
+    })
     :faint(block) => sum_faint(day, block, extents)
     :busy(block) => sum_busy(day, block, extents)
   }
@@ -53,6 +59,29 @@ data Sums { all: Int = 0, fast: Int = 0, middling: Int = 0 }
 
 fn Sums.load(self) -> Load {
   Load { by_tier: [@fast, @middling, @all - @fast - @middling] }
+}
+
+// A site may have many tiny volumes or pins, for which vectors would only be slower.
+inline fn sum_few(
+  layout: BlockLayout,
+  extents: Span,
+  reads: fn(Int) -> Int,
+  parts: fn(Int) -> Int,
+) -> (Sums, Sums) {
+  var actual = Sums {}, predicted = Sums {}
+  for i in extents.start..extents.end {
+    tier = layout.rows[i / lanes].tier(i % lanes)
+    actual.add(reads(i), tier)
+    predicted.add(parts(i), tier)
+  }
+
+  (actual, predicted)
+}
+
+inline fn Sums.add(edit self, value: Int, tier: Tier) {
+  @all += value
+  if tier is :fast { @fast += value }
+  if tier is :middling { @middling += value }
 }
 
 simd fn sum_faint(day: BlockDay, block: Faint, extents: Span) -> (Sums, Sums) {

@@ -38,7 +38,8 @@ pub fn Simulation.new(traffic: Traffic, seed: u64) -> Simulation {
   Simulation { traffic, seed, backgrounds }
 }
 
-// A volume's background is its widest workload that's faint and stays in one place.
+// A volume's background is its widest workload that's faint and stays in one place. One that's
+// shorter than a row is quicker to work out directly.
 fn find_background(workloads: [Workload]) -> Int? {
   widths = workloads.map(workload => {
     is_steady = workload.drift == 0 and workload.mean_reads <= F64(patch.max_faint_mean)
@@ -46,7 +47,7 @@ fn find_background(workloads: [Workload]) -> Int? {
   })
 
   widest = try widths.find_max_by(width => width)
-  if widths[widest] > 0 { widest } else { none }
+  if widths[widest] >= blocks.lanes { widest } else { none }
 }
 
 data Source { patch: Patch, workload: Size, volume: Span }
@@ -70,9 +71,14 @@ pub fn Simulation.on(self, date: Date) -> Today {
 
 // Returns the part of the day's traffic that touches these extents.
 pub fn Today.near(self, extents: Span) -> Today {
-  first = @sources.partition_point(source => source.volume.end <= extents.start)
-  end = @sources.partition_point(source => source.volume.start < extents.end)
-  Today { sources: @sources[first..end].filter(source => source.patch.extents.overlaps(extents)) }
+  Today {
+    sources: @in_volumes_of(extents).filter(source => source.patch.extents.overlaps(extents)),
+  }
+}
+
+inline fn Today.in_volumes_of(self, extents: Span) -> [Source] {
+  later = @sources[@sources.partition_point(source => source.volume.end <= extents.start)..]
+  later[..later.partition_point(source => source.volume.start < extents.end)]
 }
 
 // Simulates the reads of the block that begins with extent `start`.
@@ -84,15 +90,16 @@ pub inline fn Simulation.fill(
   meanwhile: fn(Int),
 ) {
   block = Span { start, end: start + block_size }
+  sources = today.in_volumes_of(block)
   reads.begin()
-  for source in today.sources {
+  for source in sources {
     if source.patch.extents.overlaps(block) and @backgrounds[source.workload] is some(rates) {
       reads.add_faint(start, source.patch, rates, meanwhile)
     }
   }
 
   reads.end_faint()
-  for source in today.sources {
+  for source in sources {
     if source.patch.extents.overlaps(block) and @backgrounds[source.workload] is none {
       reads.add(start, source.patch)
     }
