@@ -6,7 +6,7 @@
 import ./plan { Plan, Price }
 import ./queues { Key, Passenger, Queue, Queues }
 import ./routes { Room, RouteNumber }
-import ./tiers { Tiers }
+import ./tiers { Score, Tiers }
 
 // Calls `extend` when it needs more of a queue that isn't complete.
 pub fn choose(
@@ -22,9 +22,11 @@ pub fn choose(
   likely = Passenger.all.sum(it => if it.is_busiest { lines[Int(it)].keys.size } else { 0 })
   var plan = Plan(budget, likely), room = starting_room, offers = open_offers(room, tiers)
   loop {
-    var firsts: [Key?; 4] = [none; 4]
-    for passenger in Passenger.all {
-      firsts[Int(passenger)] = first_in_line(edit lines, passenger, extend)
+    var firsts = Firsts {}
+    for line, passenger in Passenger.all {
+      key = first_in_line(edit lines, passenger, extend) else continue
+      firsts.scores[line] = passenger.score(key)
+      firsts.present |= u8(1) << line
     }
 
     (best, runner_up) = best_offer(offers, firsts, plan.copies_left()) else return plan
@@ -35,6 +37,9 @@ pub fn choose(
     if count == limit { offers = open_offers(room, tiers) }
   }
 }
+
+// The score at the head of each queue, and a bit for each queue that has one.
+data Firsts { scores: [Score; 4] = [0; 4], present: u8 = 0 }
 
 inline fn first_in_line(
   edit lines: Queues,
@@ -56,7 +61,7 @@ inline fn first_in_line(
 }
 
 // A route that's open. If it has fewer than three legs, its first passenger fills the other places.
-data Offer { price: Price, passengers: [Passenger; 3] }
+data Offer { price: Price, passengers: [Passenger; 3], needs: u8 }
 
 // Leaves out a route that makes the same moves as an earlier one, which would win every tie.
 fn open_offers(room: Room, tiers: Tiers) -> List<Offer> {
@@ -65,8 +70,13 @@ fn open_offers(room: Room, tiers: Tiers) -> List<Offer> {
     if not route.is_open(room, tiers) { continue }
     if offers.any(offer => routes.all[offer.price.route].has_same_legs(route)) { continue }
     var passengers = [route.legs[0].passenger; 3]
-    for k, leg in route.legs { passengers[k] = leg.passenger }
-    offers.push(Offer { price: Price(RouteNumber(i), tiers), passengers })
+    var needs: u8 = 0
+    for k, leg in route.legs {
+      passengers[k] = leg.passenger
+      needs |= u8(1) << Int(leg.passenger)
+    }
+
+    offers.push(Offer { price: Price(RouteNumber(i), tiers), passengers, needs })
   }
 
   offers
@@ -75,19 +85,18 @@ fn open_offers(room: Room, tiers: Tiers) -> List<Offer> {
 // The gain for each copy, times six so that it's a whole number.
 inline fn Offer.worth(self, gain: Int) -> Int { gain * [0, 6, 3, 2][@price.copies] }
 
-inline fn Offer.scores(self, keys: [Key; 3]) -> [u32; 3] {
+inline fn Offer.scores(self, keys: [Key; 3]) -> [Score; 3] {
   [@passengers[0].score(keys[0]), @passengers[1].score(keys[1]), @passengers[2].score(keys[2])]
 }
 
 // Returns the best offer's position, and what the next best is worth.
-inline fn best_offer(offers: [Offer], firsts: [Key?; 4], copies_left: Int) -> (Int, Int)? {
+inline fn best_offer(offers: [Offer], firsts: Firsts, copies_left: Int) -> (Int, Int)? {
   var best = 0, most = 0, runner_up = 0
   for i, offer in offers {
-    if offer.price.copies > copies_left { continue }
-    a = firsts[Int(offer.passengers[0])] else continue
-    b = firsts[Int(offer.passengers[1])] else continue
-    c = firsts[Int(offer.passengers[2])] else continue
-    worth = offer.worth(offer.price.gain(offer.scores([a, b, c])))
+    if offer.price.copies > copies_left or offer.needs & ~firsts.present != 0 { continue }
+    [a, b, c] = offer.passengers
+    scores = [firsts.scores[Int(a)], firsts.scores[Int(b)], firsts.scores[Int(c)]]
+    worth = offer.worth(offer.price.gain(scores))
     runner_up = max(runner_up, min(worth, most))
     best = if worth > most { i } else { best }
     most = max(most, worth)
