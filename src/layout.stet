@@ -107,10 +107,22 @@ pub inline fn Moves.add(edit self, extent: Extent, from: Tier, to: Tier) {
   @growth[Int(from)] -= 1
 }
 
+pub spec fn Layout.keeps_pins_of(self, before: Layout) -> Bool {
+  @rows.size == before.rows.size and every i, row in @rows { row.keeps_pins_of(before.rows[i]) }
+}
+
+spec fn Row.keeps_pins_of(self, before: Row) -> Bool {
+  @movable == before.movable and every t in 0..3 { @on[t] & ~@movable == before.on[t] & ~@movable }
+}
+
+spec fn Layout.count(self, tier: Tier) -> Int { @rows.sum(row => row.on[Int(tier)].count_ones()) }
+
 // Panics if a move finds its extent pinned or on another tier, or its new tier full.
 pub fn Layout.make(edit self, batches: [Moves]) {
   require batches.all(moves => moves.part_bits == @part_bits())
   claim @size == old @size
+  claim @keeps_pins_of(old self)
+  tested claim every tier: Tier { @held[Int(tier)] == @count(tier) }
 
   for moves in batches {
     for i in 0..3 {
@@ -132,17 +144,26 @@ pub fn Layout.make(edit self, batches: [Moves]) {
   })
 }
 
+inline fn Row.move(edit self, extent: u32, from: Tier, to: Tier) {
+  claim @keeps_pins_of(old self)
+
+  if extent & ~@waiting(from) != 0 {
+    panic("a move's extent is pinned, or isn't on the tier that it was priced from")
+  }
+
+  @on[Int(from)] &= ~extent
+  @on[Int(to)] |= extent
+}
+
 fn make_in_part(moves: [Move], start: Size, edit rows: [Row], edit has_held: [[Bool; 3]]) {
+  claim every i, row in rows { row.keeps_pins_of((old rows)[i]) }
+
   for i, move in moves {
+    invariant every k, row in rows { row.keeps_pins_of((old rows)[k]) }
+
     if moves.get(i + 16) is some(later) { rows.prefetch((later.extent - start) >> 5) }
     at = Size(move.extent - start)
-    edit row = rows[at / lanes]
-    if row.waiting(move.from) & bit_of(at) == 0 {
-      panic("a move's extent is pinned, or isn't on the tier that it was priced from")
-    }
-
-    row.on[Int(move.from)] &= ~bit_of(at)
-    row.on[Int(move.to)] |= bit_of(at)
+    rows[at / lanes].move(bit_of(at), move.from, move.to)
     has_held[at / block_size][Int(move.to)] = true
   }
 }

@@ -109,6 +109,10 @@ pub fn Plan.new(budget: Size, likely: Size = 0) -> Plan {
 
 pub fn Plan.copies_left(self) -> Int { @budget - @copies }
 
+pub spec fn Plan.moves(self, extent: Int) -> Bool {
+  any exchange in @exchanges { any k in 0..exchange.legs().size { exchange.extents[k] == extent } }
+}
+
 pub inline fn Plan.add(edit self, exchange: Exchange) {
   require exchange.legs().size <= @copies_left()
   claim @exchanges == old @exchanges + [exchange]
@@ -123,6 +127,7 @@ const batch_size = 4096
 
 pub fn Plan.carry_out(self, edit layout: Layout) {
   claim layout.size == old layout.size and layout.slots == old layout.slots
+  claim layout.keeps_pins_of(old layout)
 
   batches = parallel.map(@exchanges.chunks(batch_size).list(), exchanges => {
     var moves = Moves(layout)

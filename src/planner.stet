@@ -24,6 +24,12 @@ pub fn plan_night(
 ) -> Plan {
   claim result.copies <= budget
   claim layout.size == old layout.size and layout.slots == old layout.slots
+  claim layout.keeps_pins_of(old layout)
+
+  // The plan leaves out nothing that moves.
+  tested claim every extent in 0..layout.size {
+    layout.tier(extent) == (old layout).tier(extent) or result.moves(extent)
+  }
 
   room = [layout.room(:fast), layout.room(:middling), layout.room(:slow)]
   var ranking = Ranking(surveys), depths = rehearse(ranking, room, tiers, budget)

@@ -64,6 +64,10 @@ type Replay {
   surveys: List<Survey>,     // for each batch, as of this evening
   guesses: [Key; 4] = [0; 4],
 }
+  // From one day to the next, a pinned extent keeps its tier and no tier grows.
+  claim every method {
+    @layout.keeps_pins_of(old @layout) and @layout.slots == old @layout.slots
+  }
 
 fn Replay.new(site: Site, settings: Settings) -> Replay {
   layout = site.starting_layout()

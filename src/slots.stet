@@ -40,8 +40,13 @@ pub type Slots {
   starts: List<Start>,
   by_block: List<List<u32>>,  // empty until one of the block's extents moves
 }
+  claim every method { every tier: Tier { @capacity(tier) == (old self).capacity(tier) } }
+
+spec fn Slots.capacity(self, tier: Tier) -> Int { @empty[Int(tier)].capacity }
 
 pub fn Slots.new(site: Site) -> Slots {
+  claim every tier: Tier { result.capacity(tier) == site.tiers.of(tier).slots }
+
   var empty = [
     EmptySlots { capacity: site.tiers.fast.slots },
     EmptySlots { capacity: site.tiers.middling.slots },
@@ -61,6 +66,8 @@ pub inline fn Slots.prefetch(self, extent: Extent) {
 
 // Copies an extent to an empty slot, and only then frees the one that it was in. Returns both.
 pub inline fn Slots.move(edit self, extent: Extent, from: Tier, to: Tier) -> (u32, u32) {
+  claim result.0 < @capacity(from) and result.1 < @capacity(to)
+
   block = extent / block_size
   if @by_block[block].is_empty() { @by_block[block] = @starting_slots(block) }
   to_slot = @empty[Int(to)].occupy()
