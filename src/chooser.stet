@@ -61,6 +61,7 @@ inline fn first_in_line(
 }
 
 // A route that's open. If it has fewer than three legs, its first passenger fills the other places.
+// `needs` has a bit for each queue that it takes from.
 data Offer { price: Price, passengers: [Passenger; 3], needs: u8 }
 
 // Leaves out a route that makes the same moves as an earlier one, which would win every tie.

@@ -115,14 +115,18 @@ spec fn Row.keeps_pins_of(self, before: Row) -> Bool {
   @movable == before.movable and every t in 0..3 { @on[t] & ~@movable == before.on[t] & ~@movable }
 }
 
-spec fn Layout.count(self, tier: Tier) -> Int { @rows.sum(row => row.on[Int(tier)].count_ones()) }
+// No extent is on two tiers, and each tier's count is that of the extents on it.
+pub spec fn Layout.is_counted_right(self) -> Bool {
+  (every row in @rows {
+    row.on[0] & row.on[1] == 0 and (row.on[0] | row.on[1]) & row.on[2] == 0
+  }) and every t in 0..3 { @held[t] == @rows.sum(row => row.on[t].count_ones()) }
+}
 
 // Panics if a move finds its extent pinned or on another tier, or its new tier full.
 pub fn Layout.make(edit self, batches: [Moves]) {
   require batches.all(moves => moves.part_bits == @part_bits())
   claim @size == old @size
   claim @keeps_pins_of(old self)
-  tested claim every tier: Tier { @held[Int(tier)] == @count(tier) }
 
   for moves in batches {
     for i in 0..3 {
@@ -155,13 +159,14 @@ inline fn Row.move(edit self, extent: u32, from: Tier, to: Tier) {
   @on[Int(to)] |= extent
 }
 
+// Extents are scattered, so their rows are fetched this many moves before they're needed.
+const lookahead = 16
+
 fn make_in_part(moves: [Move], start: Size, edit rows: [Row], edit has_held: [[Bool; 3]]) {
   claim every i, row in rows { row.keeps_pins_of((old rows)[i]) }
 
   for i, move in moves {
-    invariant every k, row in rows { row.keeps_pins_of((old rows)[k]) }
-
-    if moves.get(i + 16) is some(later) { rows.prefetch((later.extent - start) >> 5) }
+    if moves.get(i + lookahead) is some(later) { rows.prefetch((later.extent - start) / lanes) }
     at = Size(move.extent - start)
     rows[at / lanes].move(bit_of(at), move.from, move.to)
     has_held[at / block_size][Int(move.to)] = true

@@ -190,8 +190,7 @@ pub inline fn BlockReads.add_faint(
 const max_rows = rows_per_block + 1
 
 // Works in 16 bits, and asks `exact` about the one extent in a thousand that's too close to call.
-// `input` is what `mix` has after its first addition. Only its low 30 bits may differ among the
-// rows.
+// `input` is what `mix` has after its first addition. The rows may differ only in its low 30 bits.
 simd fn estimate_reads(
   input: u64,
   rates: [Rate],

@@ -110,11 +110,13 @@ pub fn Plan.new(budget: Size, likely: Size = 0) -> Plan {
 pub fn Plan.copies_left(self) -> Int { @budget - @copies }
 
 pub spec fn Plan.moves(self, extent: Int) -> Bool {
-  any exchange in @exchanges { any k in 0..exchange.legs().size { exchange.extents[k] == extent } }
+  any exchange in @exchanges {
+    any k in 0..exchange.legs().size { exchange.extents[k] == extent }
+  }
 }
 
 pub inline fn Plan.add(edit self, exchange: Exchange) {
-  require exchange.legs().size <= @copies_left()
+  proved require exchange.legs().size <= @copies_left()
   claim @exchanges == old @exchanges + [exchange]
 
   @copies += exchange.legs().size
@@ -128,6 +130,7 @@ const batch_size = 4096
 pub fn Plan.carry_out(self, edit layout: Layout) {
   claim layout.size == old layout.size and layout.slots == old layout.slots
   claim layout.keeps_pins_of(old layout)
+  tested claim if (old layout).is_counted_right() { layout.is_counted_right() }
 
   batches = parallel.map(@exchanges.chunks(batch_size).list(), exchanges => {
     var moves = Moves(layout)

@@ -12,8 +12,8 @@ import ./tiers { Tier, Tiers }
 const guess_margin = 10
 
 // Leaves the layout as it will be in the morning. The surveys cover all of its blocks, and `score`
-// gives a block's scores again. `guesses` has those that the surveys used, and is left with the
-// next.
+// gives a block's scores again. `guesses` has the ones that the surveys used, and is changed to
+// those for the next day's.
 pub fn plan_night(
   edit layout: Layout,
   edit guesses: [Key; 4],

@@ -1,6 +1,5 @@
 // Finds each tier's busiest and idlest extents. A night moves only a few of the millions, so a
-// queue is drawn up a stretch at a time, and a sample of the extents says where a stretch should
-// end.
+// queue is drawn up a stretch at a time, and a sample of the extents says how long to make each.
 //
 // The sample affects only how much work is done. The queues are exact whatever it holds.
 import parallel

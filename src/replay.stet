@@ -60,9 +60,9 @@ type Replay {
   runs: List<Run>,
   layout: Layout,
   history: History,
-  memories: List<Memories>,  // for each block
-  surveys: List<Survey>,     // for each batch, as of this evening
-  guesses: [Key; 4] = [0; 4],
+  memories: List<Memories>,    // for each block
+  surveys: List<Survey>,       // for each batch, as of this evening
+  guesses: [Key; 4] = [0; 4],  // how far along each queue the surveys look
 }
   // From one day to the next, a pinned extent keeps its tier and no tier grows.
   claim every method {
@@ -99,7 +99,7 @@ fn Replay.advance(edit self, date: Date, site: Site, edit day: Day) {
   claim day.plan.copies <= old @budget
 
   day.date = date
-  day.plan = Plan(0)
+  day.plan = Plan(0)  // The old plan is freed before the new one is made.
   day.plan = @night_before(date, site)
   var listing = @listing.take() else {
     day.by_volume = @day(date, site)
@@ -171,6 +171,7 @@ fn Replay.day(edit self, date: Date, site: Site) -> List<Tally> {
   by_volume
 }
 
+// What a batch of blocks found. It has a tally for each volume that it touches.
 data Part { first_volume: Size, tallies: List<Tally>, survey: Survey }
 
 // Each block is finished before the next is begun, so its reads never leave the cache.
@@ -195,12 +196,9 @@ fn Daytime.live_through(self, first_block: Size, edit batch: [Memories]) -> Part
     block = BlockDay { layout, reads, memories, outlook: @outlook }
     for run in @runs[next_run..] {
       if run.extents.start >= start + block_size { break }
-      part.tallies.grow_to(run.volume - part.first_volume + 1, Tally {})
-      part.tallies[run.volume - part.first_volume].count(
-        block,
-        run.extents.in_block(start),
-        run.tier,
-      )
+      volume = run.volume - part.first_volume
+      part.tallies.grow_to(volume + 1, Tally {})
+      part.tallies[volume].count(block, run.extents.in_block(start), run.tier)
       if run.extents.end <= start + block_size { next_run += 1 }
     }
 

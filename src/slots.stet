@@ -40,7 +40,9 @@ pub type Slots {
   starts: List<Start>,
   by_block: List<List<u32>>,  // empty until one of the block's extents moves
 }
-  claim every method { every tier: Tier { @capacity(tier) == (old self).capacity(tier) } }
+  claim every method {
+    every tier: Tier { @capacity(tier) == (old self).capacity(tier) }
+  }
 
 spec fn Slots.capacity(self, tier: Tier) -> Int { @empty[Int(tier)].capacity }
 
