@@ -30,8 +30,10 @@ A summary for each volume follows the days.
 
 It exits with 2 for a bad command line or site file, and with 1 if the plan can't be saved.
 
-On four cores, a night and a day take about 0.2 s for 20 million extents and 200,000 copies, and
-1.3 s for 200 million. An extent takes about 32 bytes of memory.
+On four cores with AVX-512, 90 days of 20 million extents and 200,000 copies a night take about
+0.5 s and 215 MB, or 0.7 s and 310 MB with a plan of 400 MB. test/load.awk writes that site. With only
+AVX2 it takes about twice as long. An extent takes about 8 bytes if its only traffic is a background
+of up to 3 reads a day, and about 19 otherwise.
 
 ## The site file
 See [examples/department.site](examples/department.site). `#` starts a comment, and the parts in
@@ -53,25 +55,36 @@ Extents count from 0 in each volume. `extents=A` is just one, and with no `exten
 ## How it plans
 1. **Score** (src/history.stet). An extent's score is its expected reads over the horizon: a moving
    average of ordinary days, plus the mean of its last two month-end peaks if one is due.
-2. **Rank** (src/ranking.stet). One pass on all cores finds each tier's busiest and idlest extents.
-3. **Choose** (src/planner.stet). It keeps taking the exchange whose saving, less its cost, is the
+2. **Rank** (src/ranking.stet). Each tier's busiest and idlest extents wait in queues. The night is
+   rehearsed on a sample to see how much of each queue to sort, and more is sorted if it runs out.
+3. **Choose** (src/chooser.stet). It keeps taking the exchange whose saving, less its cost, is the
    most for each copy. That's greedy, so the night as a whole may not be the best possible.
 4. **Order** (src/routes.stet). An exchange is up to three copies. The first goes into an empty
    slot, and each later one into the slot just left, so one spare slot anywhere is enough.
 
+A day is one pass on all cores, over blocks of 2,048 extents (src/replay.stet). Each block's reads
+are simulated, tallied, remembered, scored and surveyed for the night while they're in the cache. A
+block with only faint traffic is worked on in 16 bits (src/faint.stet), and the answers are the same.
+
 ## What's proved, and what's tested
 Proved, for any layout and any scores:
-- No night makes more copies than the budget that it's given, and every extent that moves is in its
-  plan.
-- Every copy belongs to an exchange whose predicted saving is more than its cost. That each copy
-  starts from the tier that it was priced from is checked at run time.
+- No night's plan has more copies than the budget that it's given.
+- Every copy belongs to an exchange whose predicted saving is more than its cost, and an exchange's
+  saving and cost are those of its route for the scores that it's given. That it's given its own
+  extents' scores is only tested.
 
-Checked at run time, on every copy: its extent isn't pinned, and its tier has room. The program
-would panic rather than make such a copy. Given that check, it's proved that after every copy no
-tier holds more extents than it has slots, no two extents share a slot, and pinned extents are
-where they were. That the planner never asks for such a copy is only tested.
+Checked at run time, on every copy: its extent isn't pinned and is on the tier that it was priced
+from, and its new tier has room. The program would panic rather than make such a copy. Given those
+checks, it's proved that pinned extents stay on their tiers, that no tier's count of extents is
+more than its slots after a night, and that each slot found for a saved copy is one that its tier
+has. That the planner never asks for such a copy is only tested.
 
 Only tested:
+- That the counts of extents are right, at each copy and after the night, that no two extents share
+  a slot, and that every extent that moves is in the plan.
+- Whole replays, against a plain version that takes one extent at a time (src/plain.tests), on
+  generated sites. test/load.sh checks that 20 million extents give the same report and plan as
+  before the program was tuned.
 - The ranking, against a full sort, and the choice of each exchange, against a search of every
   candidate on small sites.
 - The scores, the traffic, the reports, and reading the site file, including which extents it pins.

@@ -1,0 +1,21 @@
+#!/bin/sh
+# An ordinary file is written beside the replay, and anything else in turn with it. Both get the
+# same plan, and a link stays a link.
+set -e
+
+cp "$(dirname "$0")/../examples/department.site" site
+replay() { "$PROGRAM" site --days 4 --plan "$1"; }
+
+replay file > report
+ln -s target link
+replay link | cmp - report
+test -L link
+cmp file target
+
+mkfifo pipe
+timeout 60 cat pipe > piped &
+replay pipe | cmp - report
+wait
+cmp file piped
+
+replay /dev/stdout | grep "$(printf '\t')" | cmp - file
