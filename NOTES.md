@@ -6,6 +6,9 @@ SPEC.md is a brief, so these are decisions that its owner may want to change.
 - **What does an exchange cost?** The time that its copies keep the disks busy: each one reads an
   extent from one tier and writes it to another. That is set against the read delay that the
   exchange is predicted to save over the next few days.
+- **What counts as one exchange, in rule 6?** Any one to three copies that keep the rules about
+  spare slots below. So a move that only empties a slot, for two full tiers to swap through, isn't
+  part of one, though that can cost a little less than their swap through the third tier.
 - **Where does the traffic come from?** It is simulated from a description of the site and a seed.
   No recorded trace is read. Only random reads are simulated, and they never queue.
 - **Which peaks recur?** Only those in a calendar month's last few days. A weekly rhythm is averaged

@@ -55,6 +55,13 @@ test "a detour has to pay for its extra copy" {
   expect night(small_tiers([1, 1, 1], copy_us: 9, spare: 1), homes, [0, 6], 9) == ""
 }
 
+test "a fast extent goes to the bottom for a middling one, if that beats swapping them" {
+  homes = [Tier.fast, :middling]
+  expect night(small_tiers([1, 1, 2], spare: 1), homes, [0, 9], 9) == "0 to slow, 1 to fast"
+  expect night(small_tiers([1, 1, 2], spare: 1), homes, [0, 9], 2) == "0 to slow, 1 to fast"
+  expect night(small_tiers([1, 2, 2], spare: 1), homes, [0, 9], 9) == "0 to middling, 1 to fast"
+}
+
 test "a pinned extent neither rises nor makes way" {
   homes = [Tier.fast, :fast, :slow, :slow]
   expect night(small_tiers([2, 0, 3]), homes, [0, 1, 9, 5], 9, pinned: [0, 2])
@@ -126,65 +133,72 @@ test "a plan can be followed step by step, and every exchange leaves the site be
   }
 }
 
-// The plain version of the choice, which knows nothing of rankings or routes. It tries every way to
-// send one, two or three extents from different tiers to others, and returns the best gain for six
-// copies, which is a whole number.
-fn best_gain(layout: Layout, case: Case, copies_left: Int) -> Int {
-  options = Tier.all.map(from => {
-    var choices: List<Move?> = [none]
-    for i, place in places_of(layout) {
-      if place.tier != from or place.is_pinned or place.tier != case.layout.tier(i) { continue }
-      for to in Tier.all.filter(to => to != from) {
-        choices.push(Move { extent: Extent(i), from, to })
-      }
-    }
+// The plain version of the choice, which knows nothing of rankings or routes. It tries every run of
+// one, two or three copies, of any extents to any tiers.
+data Search {
+  case: read Case,
+  room_before: Room,
+  room: Room,
+  homes: List<Tier?>,  // none for an extent that's pinned, or has been moved tonight
+  moves: List<Move> = [],
+}
 
-    choices
+// Returns the best gain for six copies, which is a whole number.
+fn best_gain(layout: Layout, case: Case, copies_left: Int) -> Int {
+  room = [layout.room(:fast), layout.room(:middling), layout.room(:slow)]
+  homes: List<Tier?> = List.filled_by(layout.size, i => {
+    if layout.is_pinned(i) or layout.tier(i) != case.layout.tier(i) { none } else { layout.tier(i) }
   })
 
-  var best = 0
-  for a in options[0] {
-    for b in options[1] {
-      for c in options[2] {
-        moves = [a, b, c].filter_map(move => move)
-        best = max(best, gain(moves, layout, case, copies_left) else 0)
-      }
+  var search = Search { case, room_before: room, room, homes }
+  search.best_with_more(min(copies_left, 3))
+}
+
+fn Search.best_with_more(edit self, copies: Int) -> Int {
+  var best = @gain() else 0
+  if copies == 0 { return best }
+  for extent in 0..@homes.size {
+    from = @homes[extent] else continue
+    for to in Tier.all {
+      if to == from or @room[Int(to)] == 0 { continue }
+      @shift(extent, from, to)
+      @moves.push(Move { extent: Extent(extent), from, to })
+      best = max(best, @best_with_more(copies - 1))
+      @moves.pop()
+      @shift(extent, to, from)
     }
   }
 
   best
 }
 
-// Returns none if the moves can't be made, or aren't of a kind that the planner looks for.
-fn gain(moves: [Move], layout: Layout, case: Case, copies_left: Int) -> Int? {
-  var net = 0, copies = moves.size, growth = [0; 3]
-  for move in moves {
-    (from, to) = (case.tiers.of(move.from), case.tiers.of(move.to))
-    net += (from.read_us - to.read_us) * case.scores[move.extent] - from.copy_us - to.copy_us
-    growth[Int(move.from)] -= 1
-    growth[Int(move.to)] += 1
-  }
+fn Search.shift(edit self, extent: Int, from: Tier, to: Tier) {
+  @homes[extent] = to
+  @room[Int(from)] += 1
+  @room[Int(to)] -= 1
+}
 
-  // Unused room is only filled from below, one slot at a time, and a chain starts at the bottom.
+// Returns none only if the moves break one of the rules about spare slots in NOTES.md.
+fn Search.gain(self) -> Int? {
   for i, tier in Tier.all {
-    if growth[i] > 0 and layout.room(tier) <= case.tiers.of(tier).spare { return none }
+    if @room[i] < min(@room_before[i], @case.tiers.of(tier).spare) { return none }
   }
 
-  if growth != [0, 0, 0] and moves.size > 1 and (moves.size > 2 or growth[2] != -1) { return none }
-  if moves.is_empty() or growth.has(2) { return none }
-
-  if moves.all(move => layout.room(move.to) == 0) {
-    third = try Tier.all.first_where(tier => layout.room(tier) > 0)
-    net -= 2 * case.tiers.of(third).copy_us
-    copies += 1
+  var net = 0
+  for move in @moves {
+    // Two full tiers swap through the third. Neither is emptied to make a slot for that.
+    is_swap = @moves.any(back => back.from == move.to and back.to == move.from)
+    if is_swap and @room_before[Int(move.from)] + @room_before[Int(move.to)] == 0 { return none }
+    (from, to) = (@case.tiers.of(move.from), @case.tiers.of(move.to))
+    net += (from.read_us - to.read_us) * @case.scores[move.extent] - from.copy_us - to.copy_us
   }
 
-  if copies <= copies_left { net * 6 / copies } else { none }
+  net * 6 / max(@moves.size, 1)
 }
 
 test "each exchange is the best that's left, and the night ends only when none is" {
   set_time_limit(120s)
-  for seed in 0..600 {
+  for seed in 0..4000 {
     case = random_case(seed)
     var morning = copy case.layout, layout = copy case.layout, copies_left = case.budget
     for exchange in plan_for(edit morning, case.scores, case.tiers, case.budget).exchanges {

@@ -44,6 +44,10 @@ pub const all: List<Route> = [
   detour(:fast, :middling, :slow),
   detour(:fast, :slow, :middling),
   detour(:middling, :slow, :fast),
+
+  // The slow tier has the room, so a fast extent goes to the bottom to let a middling one up. That
+  // can beat a swap if the swap needs a detour, or if the slow tier is the quicker to write to.
+  path([:slow, :fast, :middling]),
 ]
 
 fn path(stops: [Tier]) -> Route {
