@@ -1,6 +1,7 @@
 import time { Date }
 import ./blocks { block_size }
 import ./layout { Layout, Moves }
+import ./places { Move, Place }
 import ./plan { Exchange }
 import ./survey { BlockScores, Survey }
 import ./tiers { Disks, Extent, Score, Tier, Tiers }
@@ -18,9 +19,6 @@ pub fn date(text: Str) -> Date { Date.parse(text) else panic("a test has a bad d
 
 pub fn tiers_of(layout: Layout) -> List<Tier> { List.filled_by(layout.size, i => layout.tier(i)) }
 
-// What a layout knows about one extent.
-pub data Place { tier: Tier, is_pinned: Bool }
-
 pub fn layout_of_places(places: [Place], tiers: Tiers) -> Layout {
   var layout = Layout(tiers)
   for place in places { layout.add(1, place.tier, place.is_pinned) }
@@ -30,8 +28,6 @@ pub fn layout_of_places(places: [Place], tiers: Tiers) -> Layout {
 pub fn places_of(layout: Layout) -> List<Place> {
   List.filled_by(layout.size, i => Place { tier: layout.tier(i), is_pinned: layout.is_pinned(i) })
 }
-
-pub data Move { extent: Extent, from: Tier, to: Tier }
 
 pub fn moves_of(exchange: Exchange) -> List<Move> {
   legs = exchange.legs()
@@ -65,6 +61,6 @@ pub fn surveys_of(layout: Layout, all: [Score], guesses: [u64; 4] = [0; 4]) -> L
 
 pub fn make_move(edit layout: Layout, extent: Extent, from: Tier, to: Tier) {
   var moves = Moves(layout)
-  moves.add(extent, from, to)
+  moves.add(Move { extent, from, to })
   layout.make([moves])
 }

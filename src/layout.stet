@@ -1,6 +1,7 @@
 // Which tier holds each extent. Nothing outside this module can change that.
 import parallel
 import ./blocks { Span, block_size, lanes, rows_per_block }
+import ./places { Move }
 import ./tiers { Extent, Tier, Tiers }
 
 // A bit for each extent of a row, so that a vector can use it as a mask. `on` is indexed by tier.
@@ -79,32 +80,45 @@ pub fn Layout.add(edit self, count: Size, tier: Tier, is_pinned: Bool) {
   @size = end
 }
 
-data Move { extent: Extent, from: Tier, to: Tier }
-
 // Some moves in a row, sorted by the part of the layout that they change, so that cores can share
 // the work. Each extent takes room on its new tier before it gives up its old room.
 pub type Moves {
   part_bits: PartBits,
   by_part: List<List<Move>>,
-  growth: [Int; 3] = [0; 3],  // how many more extents each tier has after them
-  peak: [Int; 3] = [0; 3],    // and the most that it has at any step
+  growth: [Int; 3] = [0; 3],
+  peak: [Int; 3] = [0; 3],
+  pub readonly in_order: ProofOnly<List<Move>> = proof_only([]),
 }
+  claim every part, moves in @by_part {
+    moves == @in_order.filter(move => part_of(move.extent, @part_bits) == part)
+  }
+
+  claim every move in @in_order { part_of(move.extent, @part_bits) < @by_part.size }
+  claim every tier: Tier { @growth[Int(tier)] == places.growth(@in_order, tier) }
+  claim every tier: Tier { @peak[Int(tier)] == places.peak(@in_order, tier) }
 
 // A part has 2 to this power of extents, which is at least a block.
 type PartBits = Int where 11 <= it <= 56
 
 fn Layout.part_bits(self) -> PartBits { max(@size.bit_width() - 4, 11) }
 
+spec fn part_of(extent: Extent, part_bits: PartBits) -> Int { Int(extent) >> part_bits }
+
 pub fn Moves.new(layout: Layout) -> Moves {
+  claim result.in_order.is_empty()
+
   part_bits = layout.part_bits()
   Moves { part_bits, by_part: List.filled(layout.size.ceil_div(1 << part_bits), []) }
 }
 
-pub inline fn Moves.add(edit self, extent: Extent, from: Tier, to: Tier) {
-  @by_part[Int(extent) >> @part_bits].push(Move { extent, from, to })
-  @growth[Int(to)] += 1
-  @peak[Int(to)] = max(@peak[Int(to)], @growth[Int(to)])
-  @growth[Int(from)] -= 1
+pub inline fn Moves.add(edit self, move: Move) {
+  claim @in_order == old @in_order + [move]
+
+  @by_part[Int(move.extent) >> @part_bits].push(move)
+  @growth[Int(move.to)] += 1
+  @peak[Int(move.to)] = max(@peak[Int(move.to)], @growth[Int(move.to)])
+  @growth[Int(move.from)] -= 1
+  @in_order = proof_only(@in_order + [move])
 }
 
 pub spec fn Layout.keeps_pins_of(self, before: Layout) -> Bool {

@@ -1,6 +1,7 @@
 import sim
 import tasks
-import ./helpers { Place, places_of, small_tiers }
+import ./helpers { places_of, small_tiers }
+import ./places { Place }
 
 test "a layout agrees with a list of places" (runs: List<(u8, Place)>, moves: List<(u16, Tier)>) {
   var layout = Layout(small_tiers([100_000; 3])), places = List<Place>()
@@ -30,7 +31,7 @@ test "a tier's empty slots take no memory" {
 fn panics(layout: Layout, moves: [(Extent, Tier, Tier)]) -> Bool {
   _ = tasks.isolated(() => {
     var changed = copy layout, batch = Moves(layout)
-    for (extent, from, to) in moves { batch.add(extent, from, to) }
+    for (extent, from, to) in moves { batch.add(Move { extent, from, to }) }
     changed.make([batch])
   }) catch _ {
     return true

@@ -1,6 +1,7 @@
 // A night's plan: exchanges that are each worth their cost, within a budget of copies.
 import parallel
 import ./layout { Layout, Moves }
+import ./places { Move }
 import ./routes { Leg, RouteNumber }
 import ./tiers { Extent, Score, Tiers }
 
@@ -135,7 +136,9 @@ pub fn Plan.carry_out(self, edit layout: Layout) {
   batches = parallel.map(@exchanges.chunks(batch_size).list(), exchanges => {
     var moves = Moves(layout)
     for exchange in exchanges {
-      for k, leg in exchange.legs() { moves.add(exchange.extents[k], leg.from, leg.to) }
+      for k, leg in exchange.legs() {
+        moves.add(Move { extent: exchange.extents[k], from: leg.from, to: leg.to })
+      }
     }
 
     moves

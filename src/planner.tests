@@ -1,5 +1,6 @@
 import random
-import ./helpers { Move, Place, moves_of, places_of, small_tiers }
+import ./helpers { moves_of, places_of, small_tiers }
+import ./places { Move, Place }
 import ./tiers { Extent, Score }
 
 fn layout_of(tiers: Tiers, homes: [Tier], pinned: [Int] = []) -> Layout {

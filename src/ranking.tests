@@ -1,6 +1,7 @@
 import random
 import ./blocks { block_size }
-import ./helpers { Place, layout_of_places, score_from, small_tiers, surveys_of }
+import ./helpers { layout_of_places, score_from, small_tiers, surveys_of }
+import ./places { Place }
 import ./tiers { Extent, Score, Tier }
 
 // The plain version sorts everything.
