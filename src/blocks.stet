@@ -16,6 +16,10 @@ pub fn Span.overlaps(self, other: Span) -> Bool { @start < other.end and other.s
 
 // Has a bit for each extent of a row that's in the span.
 pub inline fn Span.mask(self, row: Int) -> u32 {
+  claim every lane in 0..lanes {
+    has_bit32(result, lane) == (@start <= row * lanes + lane < @end)
+  }
+
   first = (@start - row * lanes).clamp(0, lanes)
   end = (@end - row * lanes).clamp(0, lanes)
   u32((u64(1) << end) - (u64(1) << first))

@@ -7,6 +7,22 @@ pub data Move { extent: Extent, from: Tier, to: Tier }
 
 pub spec fn held(places: [Place], tier: Tier) -> Int { places.count(place => place.tier == tier) }
 
+pub spec fn alike(count: Int, place: Place) -> [Place] {
+  claim result.size == max(count, 0) and every each in result { each == place }
+  claim every tier: Tier {
+    held(result, tier) == if tier == place.tier { result.size } else { 0 }
+  }
+
+  if count <= 0 { [] } else { alike(count - 1, place) + [place] }
+}
+
+// Each pinned extent is where it was, and no other has become pinned.
+pub spec fn keeps_pins(before: [Place], after: [Place]) -> Bool {
+  after.size == before.size and every i, place in before {
+    if place.is_pinned { after[i] == place } else { not after[i].is_pinned }
+  }
+}
+
 // A move puts its extent on the tier that it names, and changes nothing else.
 pub spec fn after_moves(places: [Place], moves: [Move]) -> [Place] {
   claim result.size == places.size
@@ -69,5 +85,52 @@ pub proof fn counting_is_enough(places: [Place], moves: [Move], slots: [u32; 3])
     earlier = moves[..moves.size - 1]
     prove every n in 0..earlier.size { earlier[..n] == moves[..n] }
     counting_is_enough(places, earlier, slots)
+  }
+}
+
+pub proof fn one_after_another(places: [Place], first: [Move], then: [Move]) {
+  between = after_moves(places, first)
+  claim after_moves(places, first + then) == after_moves(between, then)
+  claim finds_each_extent(places, first + then)
+    == (finds_each_extent(places, first) and finds_each_extent(between, then))
+
+  if then.size > 0 {
+    earlier = then[..then.size - 1]
+    one_after_another(places, first, earlier)
+    prove (first + then)[..first.size + earlier.size] == first + earlier
+    one_more(places, first + earlier, then[earlier.size])
+    one_more(between, earlier, then[earlier.size])
+    prove first + then == (first + earlier) + [then[earlier.size]]
+    prove then == earlier + [then[earlier.size]]
+  }
+}
+
+pub proof fn one_more(places: [Place], moves: [Move], move: Move) {
+  is_found = after_moves(places, moves).get(move.extent)
+    == Place { tier: move.from, is_pinned: false }
+  claim finds_each_extent(places, moves + [move]) == (finds_each_extent(places, moves) and is_found)
+  claim if is_found {
+    after_moves(places, moves + [move])
+      == after_moves(places, moves)
+        .with_item_at(move.extent, Place { tier: move.to, is_pinned: false })
+  }
+
+  prove every n in 0..=moves.size { (moves + [move])[..n] == moves[..n] }
+  prove moves[..moves.size] == moves
+}
+
+// Only the extents that are named move, so the pinned ones don't.
+pub proof fn others_stay(places: [Place], moves: [Move]) {
+  require finds_each_extent(places, moves)
+  claim keeps_pins(places, after_moves(places, moves))
+  claim every i, place in places {
+    after_moves(places, moves)[i] == place or any move in moves { move.extent == i }
+  }
+
+  if moves.last() is some(move) {
+    earlier = moves[..moves.size - 1]
+    prove moves == earlier + [move]
+    one_more(places, earlier, move)
+    others_stay(places, earlier)
   }
 }

@@ -1,7 +1,7 @@
 // A night's plan: exchanges that are each worth their cost, within a budget of copies.
 import parallel
 import ./layout { Layout, Moves }
-import ./places { Move }
+import ./places { Move, Place }
 import ./routes { Leg, RouteNumber }
 import ./tiers { Extent, Score, Tiers }
 
@@ -16,6 +16,14 @@ pub type Exchange {
   claim @saving > @cost
 
 pub inline fn Exchange.legs(self) -> [Leg] { routes.all[@route].legs }
+
+pub spec fn Exchange.moves(self) -> [Move] {
+  range_list(0, @legs().size).map(k => {
+    Move { extent: @extents[k], from: @legs()[k].from, to: @legs()[k].to }
+  })
+}
+
+pub spec fn moves_of(exchanges: [Exchange]) -> [Move] { exchanges.flat_map(it => it.moves()) }
 
 // The read delay that a route is predicted to save. A move to a slower tier counts against it.
 spec fn saving_of(legs: [Leg], scores: [Score; 3], tiers: Tiers) -> Int {
@@ -110,10 +118,15 @@ pub fn Plan.new(budget: Size, likely: Size = 0) -> Plan {
 
 pub fn Plan.copies_left(self) -> Int { @budget - @copies }
 
-pub spec fn Plan.moves(self, extent: Int) -> Bool {
-  any exchange in @exchanges {
-    any k in 0..exchange.legs().size { exchange.extents[k] == extent }
-  }
+// Every copy, in order.
+pub spec fn Plan.moves(self) -> [Move] { moves_of(@exchanges) }
+
+// Making the copies in order leads from one set of places to the other, and each of them can be
+// made.
+pub spec fn Plan.leads(self, before: [Place], after: [Place], slots: [u32; 3]) -> Bool {
+  after == places.after_moves(before, @moves())
+    and places.finds_each_extent(before, @moves())
+    and places.never_overflows(before, @moves(), slots)
 }
 
 pub inline fn Plan.add(edit self, exchange: Exchange) {
@@ -129,20 +142,47 @@ pub inline fn Plan.add(edit self, exchange: Exchange) {
 const batch_size = 4096
 
 pub fn Plan.carry_out(self, edit layout: Layout) {
-  claim layout.size == old layout.size and layout.slots == old layout.slots
-  claim layout.keeps_pins_of(old layout)
-  tested claim if (old layout).is_counted_right() { layout.is_counted_right() }
+  claim @leads(old layout.places, layout.places, layout.slots)
+  claim layout.slots == old layout.slots
 
-  batches = parallel.map(@exchanges.chunks(batch_size).list(), exchanges => {
-    var moves = Moves(layout)
-    for exchange in exchanges {
-      for k, leg in exchange.legs() {
-        moves.add(Move { extent: exchange.extents[k], from: leg.from, to: leg.to })
-      }
-    }
-
-    moves
+  batches = parallel.filled_by(@exchanges.size.ceil_div(batch_size), i => {
+    batch_of(@exchanges.chunk_up_to(i, batch_size), layout)
   })
 
+  proof batches_cover(@exchanges, batches)
   layout.make(batches)
+}
+
+fn batch_of(exchanges: [Exchange], layout: Layout) -> Moves {
+  claim result.in_order == moves_of(exchanges)
+
+  var moves = Moves(layout)
+  for i, exchange in exchanges {
+    invariant moves.in_order == moves_of(exchanges[..i])
+
+    for k, leg in exchange.legs() {
+      invariant moves.in_order == moves_of(exchanges[..i]) + exchange.moves()[..k]
+
+      moves.add(Move { extent: exchange.extents[k], from: leg.from, to: leg.to })
+    }
+  }
+
+  moves
+}
+
+proof fn batches_cover(exchanges: [Exchange], batches: [Moves]) {
+  require every i, batch in batches {
+    i * batch_size < exchanges.size
+      and batch.in_order
+        == moves_of(exchanges[i * batch_size..min((i + 1) * batch_size, exchanges.size)])
+  }
+
+  claim layout.joined(batches)
+    == moves_of(exchanges[..min(batches.size * batch_size, exchanges.size)])
+
+  if batches.size > 0 {
+    batches_cover(exchanges, batches[..batches.size - 1])
+    (start, end) = ((batches.size - 1) * batch_size, min(batches.size * batch_size, exchanges.size))
+    prove exchanges[..end] == exchanges[..start] + exchanges[start..end]
+  }
 }

@@ -1,6 +1,7 @@
 // Plans a night: ranks the extents, chooses exchanges and carries them out.
 import ./chooser
 import ./layout { Layout }
+import ./places
 import ./plan { Plan }
 import ./queues { Key, Queue }
 import ./ranking { Ranking }
@@ -23,12 +24,13 @@ pub fn plan_night(
   budget: Size,
 ) -> Plan {
   claim result.copies <= budget
-  claim layout.size == old layout.size and layout.slots == old layout.slots
-  claim layout.keeps_pins_of(old layout)
+  claim layout.slots == old layout.slots
+  claim result.leads(old layout.places, layout.places, layout.slots)
+  claim places.keeps_pins(old layout.places, layout.places)
 
   // The plan leaves out nothing that moves.
-  tested claim every extent in 0..layout.size {
-    layout.tier(extent) == (old layout).tier(extent) or result.moves(extent)
+  claim every extent, place in old layout.places {
+    layout.places.get(extent) == place or any move in result.moves() { move.extent == extent }
   }
 
   room = [layout.room(:fast), layout.room(:middling), layout.room(:slow)]
@@ -50,6 +52,7 @@ pub fn plan_night(
   }
 
   plan.carry_out(edit layout)
+  proof places.others_stay(old layout.places, plan.moves())
   plan
 }
 

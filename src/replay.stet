@@ -8,6 +8,7 @@ import ./listing { Listing }
 import ./memories { Memories }
 import ./page { Page }
 import ./patch { BlockReads }
+import ./places
 import ./plan { Plan }
 import ./planner
 import ./queues { Key }
@@ -66,7 +67,7 @@ type Replay {
 }
   // From one day to the next, a pinned extent keeps its tier and no tier grows.
   claim every method {
-    @layout.keeps_pins_of(old @layout) and @layout.slots == old @layout.slots
+    places.keeps_pins(old @layout.places, @layout.places) and @layout.slots == old @layout.slots
   }
 
 fn Replay.new(site: Site, settings: Settings) -> Replay {
