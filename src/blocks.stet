@@ -12,13 +12,12 @@ pub inline fn high_half(a: u16, b: u16) -> u16 { u16((u32(a) * u32(b)) >> 16) }
 pub data Span { start: Size, end: Size } where start < end
 
 pub fn Span.size(self) -> Int { @end - @start }
+pub spec fn Span.has(self, extent: Int) -> Bool { @start <= extent < @end }
 pub fn Span.overlaps(self, other: Span) -> Bool { @start < other.end and other.start < @end }
 
 // Has a bit for each extent of a row that's in the span.
 pub inline fn Span.mask(self, row: Int) -> u32 {
-  claim every lane in 0..lanes {
-    has_bit32(result, lane) == (@start <= row * lanes + lane < @end)
-  }
+  claim every lane in 0..lanes { has_bit32(result, lane) == @has(row * lanes + lane) }
 
   first = (@start - row * lanes).clamp(0, lanes)
   end = (@end - row * lanes).clamp(0, lanes)

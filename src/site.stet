@@ -4,23 +4,60 @@ import ./blocks { Span }
 import ./calendar { Horizon, MonthEndDays }
 import ./layout { Layout }
 import ./patch
+import ./places { Place }
 import ./statement { Mistake, Statement, Word }
 import ./tiers { Disks, Tier, Tiers }
 import ./traffic { Days, Traffic, Workload }
 
 pub data Pin { extents: Span, tier: Tier, line: Int }
 
-// Its extents start on `tier`, apart from the pinned ones. In a Site, the pins are in order and
-// don't overlap.
+// Its extents start on `tier`, apart from the pinned ones.
 pub data Volume { name: Text, extents: Span, tier: Tier, pins: List<Pin> = [] }
 
-// The volumes follow one another from extent 0, and fit the tiers that they start on.
+// The volumes fit the tiers that they start on.
 pub type Site {
   pub readonly tiers: Tiers,
   pub readonly budget: u32,
   pub readonly horizon: Horizon,
   pub readonly volumes: List<Volume>,
   pub readonly traffic: Traffic,
+}
+  claim not @volumes.is_empty() and follow_one_another(@volumes)
+  claim every volume in @volumes { volume.holds_its_pins() and volume.has_pins_in_order() }
+
+spec fn follow_one_another(volumes: [Volume]) -> Bool {
+  every i, volume in volumes { volume.extents.start == end_of(volumes[..i]) }
+}
+
+spec fn end_of(volumes: [Volume]) -> Int { volumes.last()?.extents.end else 0 }
+
+spec fn Volume.holds_its_pins(self) -> Bool {
+  every pin in @pins {
+    @extents.start <= pin.extents.start and pin.extents.end <= @extents.end
+  }
+}
+
+spec fn Volume.has_pins_in_order(self) -> Bool {
+  every j, later in @pins {
+    every i in 0..j { @pins[i].extents.end <= later.extents.start }
+  }
+}
+
+// An extent that a pin names is pinned to that pin's tier. Any other is free, on the volume's.
+pub spec fn Volume.starts(self, extent: Int, place: Place?) -> Bool {
+  (every pin in @pins {
+    if pin.extents.has(extent) { place == Place { tier: pin.tier, is_pinned: true } }
+  })
+    and (place == Place { tier: @tier, is_pinned: false }
+      or any pin in @pins { pin.extents.has(extent) })
+}
+
+pub spec fn start_in(volumes: [Volume], places: [Place]) -> Bool {
+  places.size == end_of(volumes) and every volume in volumes {
+    every extent in volume.extents.start..volume.extents.end {
+      volume.starts(extent, places.get(extent))
+    }
+  }
 }
 
 const max_count = Int(u32.max_value())
@@ -40,30 +77,95 @@ pub fn Site.extents(self) -> Size { @volumes[@volumes.size - 1].extents.end }
 
 pub fn Site.starting_layout(self) -> Layout {
   claim every tier: Tier { result.slots[Int(tier)] == @tiers.of(tier).slots }
+  claim start_in(@volumes, result.places)
+  claim result.places == places_in(@runs())
 
+  runs = @runs()
   var layout = Layout(@tiers)
-  for run in @runs() { layout.add(run.extents.size(), run.tier, run.is_pinned) }
+  for i, run in runs {
+    invariant layout.places == places_in(runs[..i])
+
+    layout.add(run.extents.size(), run.tier, run.is_pinned)
+  }
+
   layout
 }
 
 // Extents of one volume that start out alike.
 pub data Run { volume: Size, extents: Span, tier: Tier, is_pinned: Bool }
 
+pub spec fn Run.place(self) -> Place { Place { tier: @tier, is_pinned: @is_pinned } }
+
+pub spec fn places_in(runs: [Run]) -> [Place] {
+  run = runs.last() else return []
+  places_in(runs[..runs.size - 1]) + places.alike(run.extents.end - run.extents.start, run.place())
+}
+
+// Each run begins where the ones before it end.
+pub spec fn leave_no_gap(runs: [Run]) -> Bool {
+  run = runs.last() else return true
+  leave_no_gap(runs[..runs.size - 1]) and run.extents.start == places_in(runs[..runs.size - 1]).size
+}
+
 // Returns all of the extents, in order.
 pub fn Site.runs(self) -> List<Run> {
+  claim leave_no_gap(result) and start_in(@volumes, places_in(result))
+
   var runs = List<Run>()
   for i, volume in @volumes {
-    var at = volume.extents.start
-    for pin in volume.pins {
-      if at < pin.extents.start { runs.push(volume.unpinned(i, at, pin.extents.start)) }
-      runs.push(Run { volume: i, extents: pin.extents, tier: pin.tier, is_pinned: true })
-      at = pin.extents.end
-    }
+    invariant leave_no_gap(runs) and start_in(@volumes[..i], places_in(runs))
 
-    if at < volume.extents.end { runs.push(volume.unpinned(i, at, volume.extents.end)) }
+    volume.add_runs(i, edit runs)
   }
 
   runs
+}
+
+fn Volume.add_runs(self, number: Size, edit runs: List<Run>) {
+  proved require @holds_its_pins() and @has_pins_in_order()
+  proved require leave_no_gap(runs) and places_in(runs).size == @extents.start
+  claim leave_no_gap(runs) and places_in(runs).size == @extents.end
+  claim every extent in 0..@extents.start {
+    places_in(runs).get(extent) == places_in(old runs).get(extent)
+  }
+
+  claim every extent in @extents.start..@extents.end {
+    @starts(extent, places_in(runs).get(extent))
+  }
+
+  var at = @extents.start
+  for i, pin in @pins {
+    invariant leave_no_gap(runs) and places_in(runs).size == at
+    invariant at == if i == 0 { @extents.start } else { @pins[i - 1].extents.end }
+    invariant every extent in 0..@extents.start {
+      places_in(runs).get(extent) == places_in(old runs).get(extent)
+    }
+
+    invariant every extent in @extents.start..at { @starts(extent, places_in(runs).get(extent)) }
+
+    if at < pin.extents.start { add_run(edit runs, @unpinned(number, at, pin.extents.start)) }
+    add_run(edit runs, Run {
+      volume: number,
+      extents: pin.extents,
+      tier: pin.tier,
+      is_pinned: true,
+    })
+
+    at = pin.extents.end
+  }
+
+  if at < @extents.end { add_run(edit runs, @unpinned(number, at, @extents.end)) }
+}
+
+fn add_run(edit runs: List<Run>, run: Run) {
+  proved require leave_no_gap(runs) and places_in(runs).size == run.extents.start
+  claim leave_no_gap(runs) and places_in(runs).size == run.extents.end
+  claim every extent in 0..run.extents.end {
+    places_in(runs).get(extent)
+      == if run.extents.has(extent) { run.place() } else { places_in(old runs).get(extent) }
+  }
+
+  runs.push(run)
 }
 
 fn Volume.unpinned(self, number: Size, start: Size, end: Size) -> Run {
@@ -82,6 +184,8 @@ type Draft {
   workloads: List<Workload> = [],
   mean_reads: F64 = 0.0,  // the total for the last volume, with each mean rounded up
 }
+  claim follow_one_another(@volumes)
+  claim every volume in @volumes { volume.holds_its_pins() }
 
 fn Draft.add(edit self, edit line: Statement) {
   match line.keyword {
@@ -170,6 +274,10 @@ fn Draft.add_pin(edit self, edit line: Statement) {
 }
 
 fn Volume.sort_pins(edit self) {
+  claim @extents == old @extents and is_permutation(@pins, old @pins)
+  claim if (old self).holds_its_pins() { @holds_its_pins() }
+  claim if succeeds { @has_pins_in_order() }
+
   @pins.sort_by_int(pin => pin.extents.start)
   for i in 1..@pins.size {
     if @pins[i].extents.start < @pins[i - 1].extents.end {
