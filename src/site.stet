@@ -1,4 +1,6 @@
 // Reads the description of a site: its tiers, its budget, and its volumes with their traffic.
+part site_terms, proofs/site
+
 import time { Date }
 import ./blocks { Span }
 import ./calendar { Horizon, MonthEndDays }
@@ -21,56 +23,32 @@ pub type Site {
   pub readonly horizon: Horizon,
   pub readonly volumes: List<Volume>,
   pub readonly traffic: Traffic,
+  pub readonly lines: ProofOnly<List<Statement?>>,  // those of its file
 }
+  // The pins are those of the file's pin lines.
+  claim are_pinned_by(@volumes, @lines)
+
   claim not @volumes.is_empty() and follow_one_another(@volumes)
   claim every volume in @volumes { volume.holds_its_pins() and volume.has_pins_in_order() }
-
-spec fn follow_one_another(volumes: [Volume]) -> Bool {
-  every i, volume in volumes { volume.extents.start == end_of(volumes[..i]) }
-}
-
-spec fn end_of(volumes: [Volume]) -> Int { volumes.last()?.extents.end else 0 }
-
-spec fn Volume.holds_its_pins(self) -> Bool {
-  every pin in @pins {
-    @extents.start <= pin.extents.start and pin.extents.end <= @extents.end
-  }
-}
-
-spec fn Volume.has_pins_in_order(self) -> Bool {
-  every j, later in @pins {
-    every i in 0..j { @pins[i].extents.end <= later.extents.start }
-  }
-}
-
-// An extent that a pin names is pinned to that pin's tier. Any other is free, on the volume's.
-pub spec fn Volume.starts(self, extent: Int, place: Place?) -> Bool {
-  (every pin in @pins {
-    if pin.extents.has(extent) { place == Place { tier: pin.tier, is_pinned: true } }
-  })
-    and (place == Place { tier: @tier, is_pinned: false }
-      or any pin in @pins { pin.extents.has(extent) })
-}
-
-pub spec fn start_in(volumes: [Volume], places: [Place]) -> Bool {
-  places.size == end_of(volumes) and every volume in volumes {
-    every extent in volume.extents.start..volume.extents.end {
-      volume.starts(extent, places.get(extent))
-    }
-  }
-}
 
 const max_count = Int(u32.max_value())
 
 pub fn parse(text: Str) -> Site {
-  var draft = Draft {}
-  for index, line in text.lines() {
-    var next = statement.parse(index + 1, line) else continue
-    draft.add(edit next)
-    next.finish()
+  claim if succeeds { are_read_from(result.lines, text.lines()) }
+
+  var draft = Draft {}, seen: ProofOnly<List<Statement?>> = proof_only([])
+  lines = text.lines()
+  for index, line in lines {
+    invariant are_read_from(seen, lines[..index]) and are_pinned_by(draft.volumes, seen)
+
+    found = statement.parse(index + 1, line)
+    spec before = draft.volumes
+    if found is some(given) { draft.add(given) }
+    proof one_more_line(before, draft.volumes, seen, found)
+    seen = proof_only(seen + [found])
   }
 
-  draft.finish()
+  draft.finish(seen)
 }
 
 pub fn Site.extents(self) -> Size { @volumes[@volumes.size - 1].extents.end }
@@ -187,7 +165,9 @@ type Draft {
   claim follow_one_another(@volumes)
   claim every volume in @volumes { volume.holds_its_pins() }
 
-fn Draft.add(edit self, edit line: Statement) {
+fn Draft.add(edit self, take line: Statement) {
+  claim if succeeds { takes_in(old @volumes, @volumes, line) }
+
   match line.keyword {
     "tier" | "volume" => @allow_once("{line.keyword} {line.value.text}", line)
     "reads" | "pin" => {}
@@ -205,6 +185,8 @@ fn Draft.add(edit self, edit line: Statement) {
     "pin" => @add_pin(edit line)
     else => fail line.mistake("a line can't start with {line.keyword}")
   }
+
+  line.finish()
 }
 
 fn Draft.allow_once(edit self, name: Str, line: Statement) {
@@ -266,6 +248,8 @@ fn Draft.add_workload(edit self, edit line: Statement) {
 }
 
 fn Draft.add_pin(edit self, edit line: Statement) {
+  claim if succeeds and old line.keyword == "pin" { takes_in(old @volumes, @volumes, old line) }
+
   edit volume = @volumes.last() else fail line.mistake("pin has to follow a volume")
   within = chosen_extents(edit line, volume)
   offset = volume.extents.start
@@ -289,6 +273,11 @@ fn Volume.sort_pins(edit self) {
 
 // Reads `extents=FIRST-LAST` or `extents=N`, which count from the start of the volume.
 fn chosen_extents(edit line: Statement, volume: Volume) -> Span {
+  claim if succeeds {
+    names_range((old line).option("extents"), result.start, result.end - 1, volume.extents.size())
+      and result.end <= volume.extents.size()
+  }
+
   size = volume.extents.size()
   word = line.optional("extents") else return Span { start: 0, end: size }
   (before, after) = word.text.cut('-')
@@ -305,7 +294,10 @@ fn tier_named(word: Word) -> Tier {
   Tier.from_name(word.text) else fail word.should_be("fast, middling or slow")
 }
 
-fn Draft.finish(edit self) -> Site {
+fn Draft.finish(edit self, lines: ProofOnly<List<Statement?>>) -> Site {
+  proved require are_pinned_by(@volumes, lines)
+  claim if succeeds { identical(result.lines, lines) }
+
   start = @start else fail missing("start")
   budget = @budget else fail missing("budget")
   fast = @disks.get(:fast) else fail missing("tier fast")
@@ -317,12 +309,14 @@ fn Draft.finish(edit self) -> Site {
   }
 
   for edit volume in @volumes { volume.sort_pins() }
+  proof order_is_ignored(old @volumes, @volumes, lines)
   site = Site {
     tiers: Tiers { fast, middling, slow },
     budget,
     horizon: @horizon,
     volumes: @volumes,
     traffic: Traffic { workloads: @workloads, start, month_end: @month_end },
+    lines,
   }
 
   site.check_fit()

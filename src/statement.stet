@@ -16,6 +16,8 @@ pub type Statement {
 
 // Returns none for a line that's blank or only a comment.
 pub fn parse(line: Int, text: Str) -> Statement? {
+  claim if succeeds and result is some(found) { found.line == line }
+
   words = text.cut('#').0.words().list()
   keyword = try words.first()
   value = words.get(1) else fail Mistake { line, message: "{keyword} needs a value" }
@@ -34,6 +36,9 @@ pub fn parse(line: Int, text: Str) -> Statement? {
 
   Statement { line, keyword, value: Word { line, name: keyword, text: value }, unread }
 }
+
+// The text of an option that hasn't been read yet.
+pub spec fn Statement.option(self, name: Str) -> Text? { @unread.get(name) }
 
 pub fn Statement.mistake(self, message: Str) -> Mistake { Mistake { line: @line, message } }
 
