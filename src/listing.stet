@@ -2,8 +2,9 @@
 import time { Date }
 import ./blocks { block_size }
 import ./page { Label, Page, max_number_size, put_label, put_number }
-import ./plan { Plan }
-import ./site { Site }
+import ./places { after_moves, finds_each_extent }
+import ./plan { Exchange, Plan, moves_of }
+import ./site { Site, places_in }
 import ./slots { Slots }
 import ./tiers { Extent, Tier }
 
@@ -15,13 +16,16 @@ pub const heading = [
 data Named { name: Label, start: Size, end: Size }
 
 pub type Listing {
-  slots: Slots,
+  pub readonly slots: Slots,
   tiers: List<Label>,
   volumes: List<Named>,
   first_volumes: List<Size>,  // for each block
 }
 
 pub fn Listing.new(site: Site) -> Listing {
+  claim result.slots.places == places_in(site.runs())
+  claim every tier: Tier { result.slots.capacity(tier) == site.tiers.of(tier).slots }
+
   volumes = site.volumes.map(volume => {
     Named { name: Label(volume.name), start: volume.extents.start, end: volume.extents.end }
   })
@@ -44,8 +48,13 @@ const lookahead = 12
 // Every night has to be written, in order. The saving and the cost are the whole exchange's, and
 // are repeated for each of its copies.
 pub fn Listing.write(edit self, date: Date, plan: Plan, edit lines: Page) {
+  proved require finds_each_extent(@slots.places, plan.moves())
+  claim @slots.places == after_moves(old @slots.places, plan.moves())
+
   night = Label("{date}")
   for i, exchange in plan.exchanges {
+    invariant @slots.places == after_moves(old @slots.places, moves_of(plan.exchanges[..i]))
+
     if plan.exchanges.get(i + lookahead) is some(later) {
       for k in 0..later.legs().size { @slots.prefetch(later.extents[k]) }
     }
@@ -53,6 +62,10 @@ pub fn Listing.write(edit self, date: Date, plan: Plan, edit lines: Page) {
     shared_start = lines.size
     var shared_size = 0
     for k, leg in exchange.legs() {
+      invariant @slots.places
+        == after_moves(old @slots.places, moves_of(plan.exchanges[..i]) + exchange.moves()[..k])
+
+      proof next_copy(old @slots.places, plan.exchanges, i, k)
       extent = exchange.extents[k]
       (from_slot, to_slot) = @slots.move(extent, leg.from, leg.to)
       volume = @volume_of(extent)
@@ -78,6 +91,25 @@ pub fn Listing.write(edit self, date: Date, plan: Plan, edit lines: Page) {
       })
     }
   }
+}
+
+proof fn next_copy(before: [places.Place], exchanges: [Exchange], i: Int, k: Int) {
+  require finds_each_extent(before, moves_of(exchanges))
+  require 0 <= i < exchanges.size, 0 <= k < exchanges[i].moves().size
+
+  own = exchanges[i].moves()
+  done = moves_of(exchanges[..i]) + own[..k]
+  claim after_moves(before, done).get(own[k].extent)
+    == places.Place { tier: own[k].from, is_pinned: false }
+  claim after_moves(before, moves_of(exchanges[..i]) + own[..k + 1])
+    == after_moves(before, done)
+      .with_item_at(own[k].extent, places.Place { tier: own[k].to, is_pinned: false })
+
+  prove exchanges == exchanges[..i] + [exchanges[i]] + exchanges[i + 1..]
+  prove moves_of(exchanges) == moves_of(exchanges[..i]) + own + moves_of(exchanges[i + 1..])
+  prove moves_of(exchanges)[..done.size] == done and moves_of(exchanges)[done.size] == own[k]
+  prove moves_of(exchanges[..i]) + own[..k + 1] == done + [own[k]]
+  places.one_more(before, done, own[k])
 }
 
 inline fn Listing.volume_of(self, extent: Extent) -> read Named {

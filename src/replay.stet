@@ -12,9 +12,10 @@ import ./places
 import ./plan { Plan }
 import ./planner
 import ./queues { Key }
-import ./site { Run, Site }
+import ./site { Run, Site, start_in }
 import ./survey { BlockScores, Survey }
 import ./tally { BlockDay, Tally }
+import ./tiers { Tier }
 import ./traffic { Simulation, Today }
 
 pub data Settings { seed: u64, budget: u32, remembers_peaks: Bool, lists_copies: Bool = false }
@@ -65,12 +66,20 @@ type Replay {
   surveys: List<Survey>,       // for each batch, as of this evening
   guesses: [Key; 4] = [0; 4],  // how far along each queue the surveys look
 }
+  // The slots that a saved plan names are kept for the same tiers as the layout has.
+  claim if @listing is some(listing) { listing.slots.places == @layout.places }
+
   // From one day to the next, a pinned extent keeps its tier and no tier grows.
   claim every method {
-    places.keeps_pins(old @layout.places, @layout.places) and @layout.slots == old @layout.slots
+    places.keeps_pins(old @layout.places, @layout.places)
+      and @layout.slots == old @layout.slots
+      and @budget == old @budget
   }
 
 fn Replay.new(site: Site, settings: Settings) -> Replay {
+  claim start_in(site.volumes, result.layout.places) and result.budget == settings.budget
+  claim every tier: Tier { result.layout.slots[Int(tier)] == site.tiers.of(tier).slots }
+
   layout = site.starting_layout()
   block_count = layout.size.ceil_div(block_size)
   unread = BlockScores {}
@@ -97,12 +106,15 @@ fn Replay.new(site: Site, settings: Settings) -> Replay {
 
 // Lives through a night and the day after it. `day` is reused for the sake of its memory.
 fn Replay.advance(edit self, date: Date, site: Site, edit day: Day) {
-  claim day.plan.copies <= old @budget
+  claim day.plan.copies <= @budget
+  claim day.plan.leads(old @layout.places, @layout.places, @layout.slots)
 
+  // The listing is a night behind the layout until it has been written.
+  behind = @listing.take()
   day.date = date
   day.plan = Plan(0)  // The old plan is freed before the new one is made.
   day.plan = @night_before(date, site)
-  var listing = @listing.take() else {
+  var listing = take behind else {
     day.by_volume = @day(date, site)
     return
   }
@@ -117,7 +129,9 @@ fn Replay.advance(edit self, date: Date, site: Site, edit day: Day) {
 }
 
 fn Replay.night_before(edit self, date: Date, site: Site) -> Plan {
-  claim result.copies <= old @budget
+  proved require @listing is none
+  claim result.copies <= @budget
+  claim result.leads(old @layout.places, @layout.places, @layout.slots)
 
   outlook = @history.outlook(date, site.horizon)
   planner.plan_night(edit @layout, edit @guesses, @surveys, (block, edit scores) => {
@@ -139,6 +153,8 @@ data Daytime {
 
 // Returns a tally for each volume.
 fn Replay.day(edit self, date: Date, site: Site) -> List<Tally> {
+  claim identical(@layout, old @layout)
+
   outlook = @history.outlook(date, 1)
   lesson = @history.pass(date)
 

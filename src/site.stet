@@ -81,8 +81,7 @@ pub spec fn places_in(runs: [Run]) -> [Place] {
 
 // Each run begins where the ones before it end.
 pub spec fn leave_no_gap(runs: [Run]) -> Bool {
-  run = runs.last() else return true
-  leave_no_gap(runs[..runs.size - 1]) and run.extents.start == places_in(runs[..runs.size - 1]).size
+  every i, run in runs { run.extents.start == places_in(runs[..i]).size }
 }
 
 // Returns all of the extents, in order.

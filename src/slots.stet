@@ -1,6 +1,7 @@
 // Which slot of its tier holds each extent. Only a saved plan names slots, so only it needs this.
-import ./blocks { block_size }
-import ./site { Run, Site }
+import ./blocks { Span, block_size }
+import ./places { Place }
+import ./site { Run, Site, places_in }
 import ./tiers { Extent, Tier }
 
 // One tier's empty slots: those in `vacated`, and all from `untouched` on. So a huge tier that is
@@ -8,11 +9,20 @@ import ./tiers { Extent, Tier }
 type EmptySlots { capacity: u32, untouched: u32 = 0, vacated: List<u32> = [] }
   claim @untouched <= @capacity
   claim every slot in @vacated { slot < @untouched }
+  claim @vacated.all_distinct(slot => slot)
+  claim every method { @capacity == old @capacity }
+
+spec fn EmptySlots.is_taken(self, slot: Int) -> Bool {
+  0 <= slot < @untouched and every empty in @vacated { empty != slot }
+}
 
 // The slot that was left last is the first to be used again.
 inline fn EmptySlots.occupy(edit self) -> u32 {
   require not @vacated.is_empty() or @untouched < @capacity
-  claim result < @capacity and @capacity == old @capacity
+  claim not (old self).is_taken(result) and @is_taken(result)
+  claim every slot: Int {
+    if (old self).is_taken(slot) { @is_taken(slot) }
+  }
 
   if @vacated.pop() is some(slot) { return slot }
   @untouched += 1
@@ -20,7 +30,10 @@ inline fn EmptySlots.occupy(edit self) -> u32 {
 }
 
 inline fn EmptySlots.vacate(edit self, slot: u32) {
-  require slot < @untouched
+  proved require @is_taken(slot)
+  claim every other: Int {
+    if other != slot and (old self).is_taken(other) { @is_taken(other) }
+  }
 
   @vacated.push(slot)
 }
@@ -28,38 +41,98 @@ inline fn EmptySlots.vacate(edit self, slot: u32) {
 // Returns the first of some slots that have never been used.
 fn EmptySlots.occupy_many(edit self, count: Size) -> u32 {
   require @untouched + count <= @capacity
+  claim every slot in Int(result)..result + count {
+    not (old self).is_taken(slot) and @is_taken(slot)
+  }
+
+  claim every slot: Int {
+    if (old self).is_taken(slot) { @is_taken(slot) }
+  }
 
   @untouched += u32(count)
   @untouched - u32(count)
 }
 
-data Start { run: Run, first_slot: u32 }
+// Extents that start in slots that follow one another.
+data Start { extents: Span, first_slot: u32 }
 
 pub type Slots {
   empty: [EmptySlots; 3],
-  starts: List<Start>,
+  starts: List<Start> = [],
   by_block: List<List<u32>>,  // empty until one of the block's extents moves
+  pub readonly places: ProofOnly<List<Place>> = proof_only([]),
+  pub readonly slots: ProofOnly<List<Int>> = proof_only([]),  // for each extent
 }
+  // No two extents share a slot.
+  claim @slots.size == @places.size
+  claim every i, a in @places {
+    every j, b in @places {
+      if i != j and a.tier == b.tier { @slots[i] != @slots[j] }
+    }
+  }
+
+  // No extent's slot is counted as empty, and so each is one that its tier has.
+  claim every i, place in @places { @empty[Int(place.tier)].is_taken(@slots[i]) }
+
+  // An extent's slot is in its block's list, or else it's the one that it started in.
+  claim every block, listed in @by_block { are_listed(listed, block, @slots) }
+  claim every start in @starts {
+    every extent in start.extents.start..start.extents.end {
+      is_listed(@by_block, extent)
+        or @slots.get(extent) == start.first_slot + extent - start.extents.start
+    }
+  }
+
+  claim every i, start in @starts { start.extents.start == end_of(@starts[..i]) }
+  claim end_of(@starts) == @slots.size
   claim every method {
     every tier: Tier { @capacity(tier) == (old self).capacity(tier) }
   }
 
-spec fn Slots.capacity(self, tier: Tier) -> Int { @empty[Int(tier)].capacity }
+pub spec fn Slots.capacity(self, tier: Tier) -> Int { @empty[Int(tier)].capacity }
+spec fn end_of(starts: [Start]) -> Int { starts.last()?.extents.end else 0 }
+
+spec fn is_listed(by_block: [List<u32>], extent: Int) -> Bool {
+  by_block.get(extent / block_size) is some(listed) and not listed.is_empty()
+}
+
+spec fn are_listed(listed: [u32], block: Int, slots: [Int]) -> Bool {
+  listed.size <= block_size
+    and every i, slot in listed { slots.get(block * block_size + i) == Int(slot) }
+}
 
 pub fn Slots.new(site: Site) -> Slots {
   claim every tier: Tier { result.capacity(tier) == site.tiers.of(tier).slots }
+  claim result.places == places_in(site.runs())
 
-  var empty = [
-    EmptySlots { capacity: site.tiers.fast.slots },
-    EmptySlots { capacity: site.tiers.middling.slots },
-    EmptySlots { capacity: site.tiers.slow.slots },
-  ]
+  var slots = Slots {
+    empty: [
+      EmptySlots { capacity: site.tiers.fast.slots },
+      EmptySlots { capacity: site.tiers.middling.slots },
+      EmptySlots { capacity: site.tiers.slow.slots },
+    ],
+    by_block: List.filled(site.extents().ceil_div(block_size), []),
+  }
 
-  starts = site.runs().map(run => {
-    Start { run, first_slot: empty[Int(run.tier)].occupy_many(run.extents.size()) }
-  })
+  runs = site.runs()
+  for i, run in runs {
+    invariant slots.places == places_in(runs[..i])
 
-  Slots { empty, starts, by_block: List.filled(site.extents().ceil_div(block_size), []) }
+    slots.add(run)
+  }
+
+  slots
+}
+
+fn Slots.add(edit self, run: Run) {
+  proved require run.extents.start == @places.size
+  claim @places == old @places + places.alike(run.extents.size(), run.place())
+
+  count = run.extents.size()
+  first_slot = @empty[Int(run.tier)].occupy_many(count)
+  @starts.push(Start { extents: run.extents, first_slot })
+  @places = proof_only(@places + places.alike(count, run.place()))
+  @slots = proof_only(@slots + range_list(first_slot, first_slot + count))
 }
 
 pub inline fn Slots.prefetch(self, extent: Extent) {
@@ -68,27 +141,44 @@ pub inline fn Slots.prefetch(self, extent: Extent) {
 
 // Copies an extent to an empty slot, and only then frees the one that it was in. Returns both.
 pub inline fn Slots.move(edit self, extent: Extent, from: Tier, to: Tier) -> (u32, u32) {
-  claim result.0 < @capacity(from) and result.1 < @capacity(to)
+  proved require @places.get(extent) == Place { tier: from, is_pinned: false }
+  claim result.0 == (old @slots)[extent] and result.0 < @capacity(from) and result.1 < @capacity(to)
+  claim @slots == (old @slots).with_item_at(extent, result.1)
+  claim @places == (old @places).with_item_at(extent, Place { tier: to, is_pinned: false })
+
+  // The copy overwrites no extent, not even its own.
+  claim every other, place in old @places { place.tier != to or (old @slots)[other] != result.1 }
 
   block = extent / block_size
-  if @by_block[block].is_empty() { @by_block[block] = @starting_slots(block) }
+  if @by_block[block].is_empty() { @list(block) }
   to_slot = @empty[Int(to)].occupy()
   from_slot = replace(edit @by_block[block][extent % block_size], to_slot)
   @empty[Int(from)].vacate(from_slot)
+  @places = proof_only(@places.with_item_at(extent, Place { tier: to, is_pinned: false }))
+  @slots = proof_only(@slots.with_item_at(extent, to_slot))
   (from_slot, to_slot)
 }
 
-fn Slots.starting_slots(self, block: Int) -> List<u32> {
+// Lists the slots that a block's extents start in.
+fn Slots.list(edit self, block: Size) {
+  require @by_block[block].is_empty()
+  claim @places == old @places and @slots == old @slots
+
   first = block * block_size
-  var slots = List<u32>()
-  slots.reserve_exact(block_size)
-  for start in @starts[@starts.partition_point(start => start.run.extents.end <= first)..] {
-    extents = start.run.extents
+  var listed = List<u32>()
+  listed.reserve_exact(block_size)
+  for i in @starts.partition_point(start => start.extents.end <= first)..@starts.size {
+    invariant are_listed(listed, block, @slots)
+    invariant first + listed.size == end_of(@starts[..i]).clamp(first, first + block_size)
+
+    Start { extents, first_slot } = @starts[i]
     if extents.start >= first + block_size { break }
     for extent in max(extents.start, first)..min(extents.end, first + block_size) {
-      slots.push(u32(start.first_slot + (extent - extents.start)))
+      invariant are_listed(listed, block, @slots) and first + listed.size == extent
+
+      listed.push(u32(first_slot + (extent - extents.start)))
     }
   }
 
-  slots
+  @by_block[block] = listed
 }
