@@ -3,33 +3,37 @@
 //
 // A route only gets worse as its queues are used up. So once it's the best, it stays the best for
 // as long as it beats what the runner-up was worth then, and the others needn't be priced again.
+import ./places { Move, growth, peak }
 import ./plan { Plan, Price }
-import ./queues { Key, Passenger, Queue, Queues }
+import ./queues { Key, Passenger, Queues }
 import ./routes { Room, RouteNumber }
-import ./tiers { Score, Tiers }
+import ./tiers { Score, Tier, Tiers }
 
-// Calls `extend` when it needs more of a queue that isn't complete.
-pub fn choose(
-  edit lines: Queues,
-  starting_room: Room,
-  tiers: Tiers,
-  budget: Size,
-  extend: fn(Passenger, edit Queue),
-) -> Plan {
-  claim result.copies <= budget
+// Adds exchanges to the plan, and takes their slots from `room`. Returns none when the plan is
+// finished, or else a queue that has to be drawn up further before this is called again.
+pub fn choose(edit plan: Plan, edit room: Room, edit lines: Queues, tiers: Tiers) -> Passenger? {
+  proved require plan.has_fitted(room)
+  claim plan.budget == old plan.budget
 
-  // Every exchange takes a busy extent up.
-  likely = Passenger.all.sum(it => if it.is_busiest { lines[Int(it)].keys.size } else { 0 })
-  var plan = Plan(budget, likely), room = starting_room, offers = open_offers(room, tiers)
+  // No copy goes into a full tier.
+  claim plan.has_fitted(room) and is_charged(old plan, plan, old room, room)
+
+  var offers = open_offers(room, tiers)
   loop {
+    invariant plan.has_fitted(room) and is_charged(old plan, plan, old room, room)
+    invariant are_open(offers, room, tiers)
+
     var firsts = Firsts {}
     for line, passenger in Passenger.all {
-      key = first_in_line(edit lines, passenger, extend) else continue
-      firsts.scores[line] = passenger.score(key)
-      firsts.present |= u8(1) << line
+      if first_in_line(edit lines, passenger) is some(key) {
+        firsts.scores[line] = passenger.score(key)
+        firsts.present |= u8(1) << line
+      } else if not lines[line].is_complete {
+        return passenger
+      }
     }
 
-    (best, runner_up) = best_offer(offers, firsts, plan.copies_left()) else return plan
+    (best, runner_up) = best_offer(offers, firsts, plan.copies_left()) else return none
     route = routes.all[offers[best].price.route]
     limit = route.uses_until_change(room, tiers)
     count = offers[best].take_while_best(edit lines, edit plan, limit, runner_up)
@@ -38,25 +42,24 @@ pub fn choose(
   }
 }
 
+// Each tier has lost as much room as the plan's new copies have made it grow.
+pub spec fn is_charged(before: Plan, after: Plan, room_before: Room, room_after: Room) -> Bool {
+  every tier: Tier {
+    room_after[Int(tier)] + growth(after.moves(), tier)
+      == room_before[Int(tier)] + growth(before.moves(), tier)
+  }
+}
+
 // The score at the head of each queue, and a bit for each queue that has one.
 data Firsts { scores: [Score; 4] = [0; 4], present: u8 = 0 }
 
-inline fn first_in_line(
-  edit lines: Queues,
-  passenger: Passenger,
-  extend: fn(Passenger, edit Queue),
-) -> Key? {
+inline fn first_in_line(edit lines: Queues, passenger: Passenger) -> Key? {
   moved_below = queues.moved_below(lines, passenger)
   edit queue = lines[Int(passenger)]
   loop {
-    if queue.keys.get(queue.next) is some(key) {
-      if queues.opposite(key) >= moved_below { return key }
-      queue.next += 1
-    } else if queue.is_complete {
-      return none
-    } else {
-      extend(passenger, edit queue)
-    }
+    key = try queue.keys.get(queue.next)
+    if queues.opposite(key) >= moved_below { return key }
+    queue.next += 1
   }
 }
 
@@ -64,8 +67,14 @@ inline fn first_in_line(
 // `needs` has a bit for each queue that it takes from.
 data Offer { price: Price, passengers: [Passenger; 3], needs: u8 }
 
+spec fn are_open(offers: [Offer], room: Room, tiers: Tiers) -> Bool {
+  every offer in offers { routes.all[offer.price.route].is_open(room, tiers) }
+}
+
 // Leaves out a route that makes the same moves as an earlier one, which would win every tie.
 fn open_offers(room: Room, tiers: Tiers) -> List<Offer> {
+  claim are_open(result, room, tiers)
+
   var offers = List<Offer>()
   for i, route in routes.all {
     if not route.is_open(room, tiers) { continue }
@@ -106,6 +115,18 @@ inline fn best_offer(offers: [Offer], firsts: Firsts, copies_left: Int) -> (Int,
   if most > 0 { (best, runner_up) } else { none }
 }
 
+// What some uses of the route do to the tiers. One that ends where it began needs just one slot.
+spec fn Offer.is_used(self, times: Int, before: [Move], after: [Move]) -> Bool {
+  route = routes.all[@price.route]
+  (start, end) = route.ends()
+  slots = if start == end { 1 } else { times }
+  every tier: Tier {
+    growth(after, tier) == growth(before, tier) + route.growth(tier, times)
+      and peak(after, tier)
+        <= max(peak(before, tier), growth(before, tier) + if tier == start { slots } else { 0 })
+  }
+}
+
 // Takes the first exchange on offer, and up to `limit` in all. Returns how many it took.
 fn Offer.take_while_best(
   self,
@@ -115,6 +136,7 @@ fn Offer.take_while_best(
   runner_up: Int,
 ) -> Int {
   claim plan.budget == old plan.budget
+  claim 0 <= result <= max(limit, 0) and @is_used(result, (old plan).moves(), plan.moves())
 
   [first, second, third] = @passengers
   starts = [lines[Int(first)].next, lines[Int(second)].next, lines[Int(third)].next]
@@ -129,6 +151,8 @@ fn Offer.take_while_best(
 
   var count = 0
   for i in 0..min(min(a.size, b.size), min(c.size, limit)) {
+    invariant count == i and @is_used(count, (old plan).moves(), plan.moves())
+
     keys = [a[i], b[i], c[i]]
     if @price.copies > plan.copies_left() { break }
     if queues.opposite(keys[0]) < moved_below[0]

@@ -187,6 +187,7 @@ pub inline fn Moves.add(edit self, move: Move) {
 // Panics if a move finds its extent pinned or on another tier, or its new tier full.
 pub fn Layout.make(edit self, batches: [Moves]) {
   require batches.all(moves => moves.part_bits == @part_bits() and moves.by_part.size == @parts())
+  proved require every tier: Tier { places.peak(joined(batches), tier) <= @room(tier) }
 
   // It's as if the moves were made one at a time, in order, and each of them could be.
   claim @places == after_moves(old @places, joined(batches))

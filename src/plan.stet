@@ -1,9 +1,9 @@
 // A night's plan: exchanges that are each worth their cost, within a budget of copies.
 import parallel
 import ./layout { Layout, Moves }
-import ./places { Move, Place }
-import ./routes { Leg, RouteNumber }
-import ./tiers { Extent, Score, Tiers }
+import ./places { Move, Place, growth, peak }
+import ./routes { Leg, Room, RouteNumber }
+import ./tiers { Extent, Score, Tier, Tiers }
 
 // Up to three moves that are judged together, since one may lose a little to make room for another.
 // Each leg of the route has an extent. The saving and the cost are in microseconds.
@@ -129,19 +129,52 @@ pub spec fn Plan.leads(self, before: [Place], after: [Place], slots: [u32; 3]) -
     and places.never_overflows(before, @moves(), slots)
 }
 
+// If the copies leave this much room, there was room for each one of them.
+pub spec fn Plan.has_fitted(self, room_left: Room) -> Bool {
+  every tier: Tier {
+    peak(@moves(), tier) <= room_left[Int(tier)] + growth(@moves(), tier)
+  }
+}
+
 pub inline fn Plan.add(edit self, exchange: Exchange) {
+  spec route = routes.all[exchange.route]
   proved require exchange.legs().size <= @copies_left()
   claim @exchanges == old @exchanges + [exchange]
+
+  // An exchange needs one empty slot, on the tier that its route starts from.
+  claim every tier: Tier {
+    before = (old self).moves()
+    growth(@moves(), tier) == growth(before, tier) + route.growth(tier, 1)
+      and peak(@moves(), tier)
+        == max(peak(before, tier), growth(before, tier) + Int(tier == route.ends().0))
+  } by {
+    one_slot_is_enough((old self).moves(), exchange, tier)
+  }
 
   @copies += exchange.legs().size
   @cost += exchange.cost
   @exchanges.push(exchange)
 }
 
+proof fn one_slot_is_enough(before: [Move], exchange: Exchange, tier: Tier) {
+  route = routes.all[exchange.route]
+  moves = exchange.moves()
+  claim growth(before + moves, tier) == growth(before, tier) + route.growth(tier, 1)
+  claim peak(before + moves, tier)
+    == max(peak(before, tier), growth(before, tier) + Int(tier == route.ends().0))
+
+  places.peak_of_both(before, moves, tier)
+  prove every n in 1..moves.size + 1 {
+    growth(moves[..n], tier) == Int(tier == moves[0].to) - Int(tier == moves[n - 1].from)
+      and peak(moves[..n], tier) == Int(tier == moves[0].to)
+  }
+}
+
 // How many exchanges a core takes at a time.
 const batch_size = 4096
 
 pub fn Plan.carry_out(self, edit layout: Layout) {
+  proved require every tier: Tier { peak(@moves(), tier) <= layout.room(tier) }
   claim @leads(old layout.places, layout.places, layout.slots)
   claim layout.slots == old layout.slots
 

@@ -3,7 +3,7 @@ import ./chooser
 import ./layout { Layout }
 import ./places
 import ./plan { Plan }
-import ./queues { Key, Queue }
+import ./queues { Key, Passenger, Queue }
 import ./ranking { Ranking }
 import ./routes { Room }
 import ./survey { BlockScores, Survey, sample_gap }
@@ -33,19 +33,28 @@ pub fn plan_night(
     layout.places.get(extent) == place or any move in result.moves() { move.extent == extent }
   }
 
-  room = [layout.room(:fast), layout.room(:middling), layout.room(:slow)]
+  var room = [layout.room(:fast), layout.room(:middling), layout.room(:slow)]
   var ranking = Ranking(surveys), depths = rehearse(ranking, room, tiers, budget)
   ends = first_ends(ranking, depths, guesses)
   var lines = ranking.draw_up(ends, surveys, layout, score)
-  plan = chooser.choose(edit lines, room, tiers, budget, (passenger, edit queue) => {
+
+  // Every exchange takes a busy extent up.
+  likely = Passenger.all.sum(it => if it.is_busiest { lines[Int(it)].keys.size } else { 0 })
+  var plan = Plan(budget, likely)
+  while chooser.choose(edit plan, edit room, edit lines, tiers) is some(passenger) {
+    invariant plan.has_fitted(room)
+    invariant every tier: Tier {
+      room[Int(tier)] + places.growth(plan.moves(), tier) == layout.room(tier)
+    }
+
     line = Int(passenger)
     var further = copy ranking.ends
     further[line] = ranking.key_past(line, further[line], margin(depths[line]))
     depths[line] = min(4 * depths[line] + 4, layout.size)
     rest = ranking.draw_up(further, surveys, layout, score)[line]
-    queue.keys.extend(rest.keys)
-    queue.is_complete = rest.is_complete
-  })
+    lines[line].keys.extend(rest.keys)
+    lines[line].is_complete = rest.is_complete
+  }
 
   for line, queue in lines {
     guesses[line] = ranking.key_past(line, queue.keys.get(queue.next) else 0, guess_margin)
@@ -59,6 +68,8 @@ pub fn plan_night(
 // Plans the night for the sample alone, with the room and the budget scaled down to match. Returns
 // how many samples of each queue that takes.
 fn rehearse(ranking: Ranking, room: Room, tiers: Tiers, budget: Size) -> [Size; 4] {
+  proved require every empty in room { empty >= 0 }
+
   var lines = [Queue {}; 4], scaled = room
   for line, keys in ranking.samples { lines[line] = Queue { keys, is_complete: true } }
   for i, tier in Tier.all {
@@ -66,7 +77,8 @@ fn rehearse(ranking: Ranking, room: Room, tiers: Tiers, budget: Size) -> [Size; 
     scaled[i] += unused.ceil_div(sample_gap) - unused
   }
 
-  _ = chooser.choose(edit lines, scaled, tiers, budget.ceil_div(sample_gap), (_, edit _) => {})
+  var plan = Plan(budget.ceil_div(sample_gap))
+  _ = chooser.choose(edit plan, edit scaled, edit lines, tiers)
   [lines[0].next, lines[1].next, lines[2].next, lines[3].next]
 }
 

@@ -6,7 +6,9 @@ import ./queues { Passenger }
 import ./tiers { Tier, Tiers }
 
 pub data Leg { passenger: Passenger, from: Tier, to: Tier }
-pub data Route { legs: List<Leg> } where 1 <= legs.size <= 3
+
+pub data Route { legs: List<Leg> }
+  where 1 <= legs.size <= 3, every i in 1..legs.size { legs[i].to == legs[i - 1].from }
 
 pub type RouteNumber = u8 where it < all.size
 
@@ -85,12 +87,18 @@ pub fn Route.has_same_legs(self, other: Route) -> Bool {
 pub type Room = [Int; 3]
 
 // The tiers where the empty slot is before the route, and after it.
-inline fn Route.ends(self) -> (Tier, Tier) { (@legs[0].to, @legs[@legs.size - 1].from) }
+pub inline fn Route.ends(self) -> (Tier, Tier) { (@legs[0].to, @legs[@legs.size - 1].from) }
 
 // A route may borrow one of a tier's spare slots, but only if it gives it back.
 pub fn Route.is_open(self, room: Room, tiers: Tiers) -> Bool {
   (start, end) = @ends()
   room[Int(start)] > if start == end { 0 } else { Int(tiers.of(start).spare) }
+}
+
+// How many more extents a tier has once the route has been used some times.
+pub spec fn Route.growth(self, tier: Tier, times: Int) -> Int {
+  (start, end) = @ends()
+  (if tier == start { times } else { 0 }) - (if tier == end { times } else { 0 })
 }
 
 pub inline fn Route.use(self, edit room: Room, times: Int) {
