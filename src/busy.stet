@@ -2,7 +2,7 @@
 import ./blocks { block_size, lanes }
 import ./calendar { MonthEndDays }
 import ./faint { Faint }
-import ./history { Lesson, Outlook, Reads, averaged_days, max_daily_reads, parts_per_read }
+import ./history { Lesson, Memory, Outlook, Reads, averaged_days, max_daily_reads, parts_per_read }
 
 type Usual = u32 where it <= max_daily_reads * parts_per_read
 type Peak = u32 where it <= max_peak
@@ -18,6 +18,17 @@ pub data Busy {
   // How many more reads than usual the last month's end had, and the one before it.
   last_peak: [Peak; block_size] = [0; block_size],
   peak_before: [Peak; block_size] = [0; block_size],
+}
+
+pub spec fn Busy.memory(self, i: Int) -> Memory {
+  require 0 <= i < block_size
+
+  Memory {
+    usual: @usual[i],
+    so_far: @so_far[i],
+    last_peak: @last_peak[i],
+    peak_before: @peak_before[i],
+  }
 }
 
 pub simd fn Busy.copy_from(edit self, faint: Faint) {
@@ -64,6 +75,12 @@ pub simd fn Busy.observe(edit self, lesson: Lesson, reads: [Reads; block_size]) 
 data Ratio { high_whole: u32, high_fraction: u32, low_fraction: u32 }
 
 inline fn Ratio.new(days: MonthEndDays, out_of: MonthEndDays) -> Ratio {
+  claim every peak in 0..=max_peak * parts_per_read {
+    result.exactly_of(peak) == history.share(peak, days, out_of)
+  } by {
+    cases days, out_of
+  }
+
   divisor = max(out_of, 1)
   fraction = (1 << 28).ceil_div(divisor)
   Ratio {
@@ -73,7 +90,14 @@ inline fn Ratio.new(days: MonthEndDays, out_of: MonthEndDays) -> Ratio {
   }
 }
 
+spec fn Ratio.exactly_of(self, peak: Int) -> Int {
+  (high, low) = (peak / (1 << 18), peak % (1 << 18))
+  high * @high_whole + (high * @high_fraction + low * @low_fraction) / (1 << 28)
+}
+
 inline fn Ratio.of(self, peak: u64) -> u64 {
+  claim result == @exactly_of(peak)
+
   (high, low) = (peak >> 18, peak % (1 << 18))
   high * @high_whole + ((high * @high_fraction + low * @low_fraction) >> 28)
 }

@@ -1,7 +1,9 @@
 // The history of a block that has only had faint traffic, in five bytes for each extent.
 import ./blocks { block_size, high_half, lanes }
 import ./calendar { MonthEndDays }
-import ./history { FaintReads, Lesson, Outlook, averaged_days, max_faint_reads, parts_per_read }
+import ./history {
+  FaintReads, Lesson, Memory, Outlook, averaged_days, max_faint_reads, parts_per_read,
+}
 
 pub type Usual = u16 where it <= max_faint_reads * parts_per_read
 type Peak = u8 where it <= max_peak
@@ -13,6 +15,17 @@ pub data Faint {
   so_far: [Peak; block_size] = [0; block_size],
   last_peak: [Peak; block_size] = [0; block_size],
   peak_before: [Peak; block_size] = [0; block_size],
+}
+
+pub spec fn Faint.memory(self, i: Int) -> Memory {
+  require 0 <= i < block_size
+
+  Memory {
+    usual: @usual[i],
+    so_far: @so_far[i],
+    last_peak: @last_peak[i],
+    peak_before: @peak_before[i],
+  }
 }
 
 pub simd fn Faint.observe(edit self, lesson: Lesson, reads: [FaintReads]) {
@@ -50,6 +63,12 @@ inline fn excess(reads: u8, usual: Usual, days: MonthEndDays) -> u16 {
 data Ratio<most> { whole: u16 where it <= most, fraction: u16 }
 
 inline fn Ratio.new(days: MonthEndDays, out_of: MonthEndDays) -> Ratio<most> {
+  claim every peak in 0..=max_peak * parts_per_read {
+    peak * result.whole + peak * result.fraction / 65_536 == history.share(peak, days, out_of)
+  } by {
+    cases days, out_of
+  }
+
   scaled = (days << 16).ceil_div(max(out_of, 1))
   Ratio { whole: u16(scaled >> 16), fraction: u16.wrap(scaled) }
 }

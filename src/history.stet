@@ -64,6 +64,28 @@ pub data Outlook {
   to_come: MonthEndDays,         // and how many are still to come, even if they aren't among `days`
 }
 
+// What's remembered of one extent. The fields mean what a busy block's do.
+pub spec data Memory { usual: Int, so_far: Int, last_peak: Int, peak_before: Int }
+
+// The reads that an extent is expected to get, by the rule above, in parts.
+pub spec fn Memory.expected(self, outlook: Outlook) -> Int {
+  usual = @usual * outlook.days
+  if outlook.month_end_days == 0 { return usual }
+  remembered = (@last_peak + @peak_before) * (parts_per_read / 2)
+  if outlook.seen == 0 {
+    return usual + share(remembered, outlook.month_end_days, outlook.to_come)
+  }
+
+  so_far = max(@so_far * parts_per_read - @usual * outlook.seen, 0)
+  still_due = share(max(remembered - so_far, 0), outlook.month_end_days, outlook.to_come)
+  usual + max(still_due, share(so_far, outlook.month_end_days, outlook.seen))
+}
+
+pub spec fn share(peak: Int, days: Int, out_of: Int) -> Int {
+  opaque
+  peak * days / max(out_of, 1)
+}
+
 // `tomorrow` is the day after the last one passed.
 pub fn History.outlook(self, tomorrow: Date, days: Horizon) -> Outlook {
   Outlook {

@@ -30,25 +30,49 @@ pub fn Memories.observe(edit self, lesson: Lesson, edit reads: BlockReads) {
   }
 }
 
+// An extent's score is the whole reads that it's expected to get.
+pub spec fn Memories.score_of(self, i: Int, outlook: Outlook) -> Int {
+  require 0 <= i < block_size
+
+  memory = match self {
+    :faint(block) => block.memory(i)
+    :busy(block) => block.memory(i)
+  }
+
+  memory.expected(outlook) / parts_per_read
+}
+
 pub simd fn Memories.score(self, outlook: Outlook, edit scores: BlockScores) {
+  claim every i in 0..block_size { scores.at(i) == @score_of(i, outlook) }
+
   scores.is_wide = self is :busy(_)
   match self {
-    :faint(block) => block.predict(
-      outlook,
-      parts => for at in 0..block_size by lanes {
-        var row = [u16(0); lanes]
-        for k in 0..lanes { row[k] = parts(at + k) }
-        for k in 0..lanes { scores.narrow[at + k] = row[k] / parts_per_read }
-      },
-    )
-    :busy(block) => block.predict(
-      outlook,
-      parts => for at in 0..block_size by 16 {
-        var row = [u64(0); 16]
-        for k in 0..16 { row[k] = parts(at + k) }
-        for k in 0..16 { scores.wide[at + k] = Score(row[k] / parts_per_read) }
-      },
-    )
+    :faint(block) => block.predict(outlook, parts => write_narrow(parts, edit scores.narrow))
+    :busy(block) => block.predict(outlook, parts => write_wide(parts, edit scores.wide))
+  }
+}
+
+inline fn write_narrow(parts: fn(Int) -> u16, edit scores: [u16; block_size]) {
+  claim every i in 0..block_size { scores[i] == parts(i) / parts_per_read }
+
+  for at in 0..block_size by lanes {
+    invariant every i in 0..at { scores[i] == parts(i) / parts_per_read }
+
+    var row = [u16(0); lanes]
+    for k in 0..lanes { row[k] = parts(at + k) }
+    for k in 0..lanes { scores[at + k] = row[k] / parts_per_read }
+  }
+}
+
+inline fn write_wide(parts: fn(Int) -> u64, edit scores: [Score; block_size]) {
+  claim every i in 0..block_size { scores[i] == parts(i) / parts_per_read }
+
+  for at in 0..block_size by 16 {
+    invariant every i in 0..at { scores[i] == parts(i) / parts_per_read }
+
+    var row = [u64(0); 16]
+    for k in 0..16 { row[k] = parts(at + k) }
+    for k in 0..16 { scores[at + k] = Score(row[k] / parts_per_read) }
   }
 }
 

@@ -14,7 +14,7 @@ pub data BlockScores {
   is_wide: Bool = false,
 }
 
-inline fn BlockScores.at(self, i: Int) -> Score {
+pub inline fn BlockScores.at(self, i: Int) -> Score {
   if @is_wide { @wide[i] } else { @narrow[i] }
 }
 
