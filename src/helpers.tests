@@ -3,7 +3,7 @@ import ./blocks { block_size }
 import ./layout { Layout, Moves }
 import ./places { Move, Place }
 import ./plan { Exchange }
-import ./survey { BlockScores, Survey }
+import ./survey { BlockScores, Scorer, Survey }
 import ./tiers { Disks, Extent, Score, Tier, Tiers }
 
 // Tiers whose reads take 1, 4 and 10 microseconds.
@@ -38,12 +38,20 @@ pub fn moves_of(exchange: Exchange) -> List<Move> {
   })
 }
 
-// A block's scores are narrow if they fit.
-pub fn score_from(all: [Score], block: Size, edit scores: BlockScores) {
-  own = all.chunk_up_to(block, block_size)
-  scores = BlockScores { is_wide: own.any(score => score > u16.max_value()) }
-  for i, score in own {
-    if scores.is_wide { scores.wide[i] = score } else { scores.narrow[i] = u16(score) }
+// A score for each extent. A block's are narrow if they fit.
+pub data GivenScores { all: [Score] }
+
+pub GivenScores is Scorer {
+  spec fn scores(self) -> [Int] {
+    range_list(0, @all.size.round_up(block_size)).map(extent => Int(@all.get(extent) else 0))
+  }
+
+  fn score_block(self, block: Size, edit scores: BlockScores) {
+    own = @all.chunk_up_to(block, block_size)
+    scores = BlockScores { is_wide: own.any(score => score > u16.max_value()) }
+    for i, score in own {
+      if scores.is_wide { scores.wide[i] = score } else { scores.narrow[i] = u16(score) }
+    }
   }
 }
 
@@ -51,8 +59,8 @@ pub fn score_from(all: [Score], block: Size, edit scores: BlockScores) {
 pub fn surveys_of(layout: Layout, all: [Score], guesses: [u64; 4] = [0; 4]) -> List<Survey> {
   var surveys = List<Survey>(), scores = BlockScores {}
   for block in 0..layout.size.ceil_div(block_size) {
-    if block % 2 == 0 { surveys.push(Survey(block, guesses)) }
-    score_from(all, block, edit scores)
+    if block % 2 == 0 { surveys.push(Survey(layout, block, guesses)) }
+    GivenScores { all }.score_block(block, edit scores)
     surveys[block / 2].add(layout.block(block), scores)
   }
 

@@ -88,6 +88,8 @@ pub inline fn BlockLayout.prefetch(self) {
 }
 
 pub inline fn Layout.block(self, block: Size) -> BlockLayout {
+  claim show(result.rows, block * rows_per_block, @places)
+
   BlockLayout { rows: @rows.chunk(block, rows_per_block), has_held: @has_held[block] }
 }
 

@@ -4,7 +4,7 @@ import ./busy { Busy }
 import ./faint { Faint }
 import ./history { Lesson, Outlook, parts_per_read }
 import ./patch { BlockReads }
-import ./survey { BlockScores }
+import ./survey { BlockScores, Scorer }
 import ./tiers { Score }
 
 pub type Memories = faint(Box<Faint>) | busy(Box<Busy>)
@@ -82,5 +82,20 @@ pub inline fn Memories.prefetch(self, needs_peaks: Bool, use: fn(fn(Int))) {
     :faint(block) if needs_peaks => use(row => block.prefetch(row, true))
     :faint(block) => use(row => block.prefetch(row, false))
     :busy(block) => use(row => block.prefetch(row, needs_peaks))
+  }
+}
+
+pub spec fn scores_of(blocks: [Memories], outlook: Outlook) -> [Int] {
+  range_list(0, blocks.size * block_size)
+    .map(extent => blocks[extent / block_size].score_of(extent % block_size, outlook))
+}
+
+// What's expected of every extent in the days after one night.
+pub data Forecast { blocks: [Memories], outlook: Outlook }
+
+pub Forecast is Scorer {
+  spec fn scores(self) -> [Int] { scores_of(@blocks, @outlook) }
+  fn score_block(self, block: Size, edit scores: BlockScores) {
+    @blocks[block].score(@outlook, edit scores)
   }
 }

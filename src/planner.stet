@@ -6,23 +6,23 @@ import ./plan { Plan }
 import ./queues { Key, Passenger, Queue }
 import ./ranking { Ranking }
 import ./routes { Room }
-import ./survey { BlockScores, Survey, sample_gap }
+import ./survey { Scorer, Survey, sample_gap }
 import ./tiers { Tier, Tiers }
 
 // A guess is this many samples past where a queue was left the night before.
 const guess_margin = 10
 
-// Leaves the layout as it will be in the morning. The surveys cover all of its blocks, and `score`
-// gives a block's scores again. `guesses` has the ones that the surveys used, and is changed to
-// those for the next day's.
+// Leaves the layout as it will be in the morning. Only surveyed extents move. `guesses` has the
+// ones that the surveys used, and is changed to those for the next day's.
 pub fn plan_night(
   edit layout: Layout,
   edit guesses: [Key; 4],
   surveys: [Survey],
-  score: pure fn(Size, edit BlockScores),
+  scorer: any Scorer,
   tiers: Tiers,
   budget: Size,
 ) -> Plan {
+  proved require every survey in surveys { survey.is_of(layout.places, scorer.scores()) }
   claim result.copies <= budget
   claim layout.slots == old layout.slots
   claim result.leads(old layout.places, layout.places, layout.slots)
@@ -36,7 +36,7 @@ pub fn plan_night(
   var room = [layout.room(:fast), layout.room(:middling), layout.room(:slow)]
   var ranking = Ranking(surveys), depths = rehearse(ranking, room, tiers, budget)
   ends = first_ends(ranking, depths, guesses)
-  var lines = ranking.draw_up(ends, surveys, layout, score)
+  var lines = ranking.draw_up(ends, surveys, layout, scorer)
 
   // Every exchange takes a busy extent up.
   likely = Passenger.all.sum(it => if it.is_busiest { lines[Int(it)].keys.size } else { 0 })
@@ -51,7 +51,7 @@ pub fn plan_night(
     var further = copy ranking.ends
     further[line] = ranking.key_past(line, further[line], margin(depths[line]))
     depths[line] = min(4 * depths[line] + 4, layout.size)
-    rest = ranking.draw_up(further, surveys, layout, score)[line]
+    rest = ranking.draw_up(further, surveys, layout, scorer)[line]
     lines[line].keys.extend(rest.keys)
     lines[line].is_complete = rest.is_complete
   }

@@ -1,5 +1,5 @@
 import random
-import ./helpers { moves_of, places_of, small_tiers }
+import ./helpers { GivenScores, moves_of, places_of, small_tiers }
 import ./places { Move, Place }
 import ./tiers { Extent, Score }
 
@@ -12,14 +12,7 @@ fn layout_of(tiers: Tiers, homes: [Tier], pinned: [Int] = []) -> Layout {
 fn plan_for(edit layout: Layout, scores: [Score], tiers: Tiers, budget: Size) -> Plan {
   var guesses = [Key(0); 4]
   surveys = helpers.surveys_of(layout, scores, guesses)
-  plan_night(
-    edit layout,
-    edit guesses,
-    surveys,
-    (block, edit out) => helpers.score_from(scores, block, edit out),
-    tiers,
-    budget,
-  )
+  plan_night(edit layout, edit guesses, surveys, GivenScores { all: scores }, tiers, budget)
 }
 
 // Plans a night, and describes its exchanges.

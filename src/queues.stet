@@ -1,4 +1,5 @@
 // The lines that extents wait in for a move, with the best candidate first.
+import ./places { Place }
 import ./tiers { Extent, Score, Tier }
 
 // Which extent a copy carries: a busy one that's on its way up, or an idle one on its way down. The
@@ -20,17 +21,32 @@ pub inline fn Passenger.flip(self) -> u32 {
 }
 
 pub inline fn Passenger.key(self, extent: Extent, score: Score) -> Key {
+  claim extent_of(result) == extent and @score(result) == score
+
   (u64(score ^ @flip()) << 32) | u64(extent)
 }
 
 pub inline fn Passenger.score(self, key: Key) -> Score { u32(key >> 32) ^ @flip() }
 pub inline fn extent_of(key: Key) -> Extent { u32.wrap(key) }
 
+// The key is that of an extent that's free to leave the passenger's tier, and has that extent's own
+// score. `scores` begins with extent `first`.
+pub spec fn Passenger.is_true(self, key: Key, places: [Place], scores: [Int], first: Int) -> Bool {
+  places.get(extent_of(key)) == Place { tier: @tier, is_pinned: false }
+    and scores.get(extent_of(key) - first) == Int(@score(key))
+}
+
 // The start of a line, in order. Those before `next` have been moved.
 pub data Queue { keys: List<Key> = [], next: Size = 0, is_complete: Bool = false }
 
 // These are indexed by passenger.
 pub type Queues = [Queue; 4]
+
+pub spec fn are_true(queues: Queues, places: [Place], scores: [Int]) -> Bool {
+  every passenger: Passenger {
+    every key in queues[Int(passenger)].keys { passenger.is_true(key, places, scores, 0) }
+  }
+}
 
 // A middling extent waits in two lines, whose ranks are opposite, and may have left by the other.
 // It has if its key there is below the one that this returns.

@@ -6,10 +6,12 @@ import parallel
 import sorted/numbers
 import ./layout { Layout }
 import ./queues { Key, Queue, Queues }
-import ./survey { BlockScores, Stretch, Survey }
+import ./survey { Scorer, Stretch, Survey }
 
 // No extent has this key, since none has the highest number.
 const past_all = u64.max_value()
+
+type Line = Int where 0 <= it < 4
 
 // The arrays are indexed by passenger.
 pub type Ranking {
@@ -33,15 +35,17 @@ pub fn Ranking.key_past(self, line: Int, from: Key, count: Size) -> Key {
   keys.get(keys.partition_point(key => key <= from) + count) else past_all
 }
 
-// Returns the next stretch of each queue, up to its new end. The layout and `score` have to be as
-// they were for the surveys.
+// Returns the next stretch of each queue, up to its new end.
 pub fn Ranking.draw_up(
   edit self,
   ends: [Key; 4],
   surveys: [Survey],
   layout: Layout,
-  score: pure fn(Size, edit BlockScores),
+  scorer: any Scorer,
 ) -> Queues {
+  proved require every survey in surveys { survey.is_of(layout.places, scorer.scores()) }
+  claim queues.are_true(result, layout.places, scorer.scores())
+
   var stretches = [Stretch {}; 4], lines = [Queue {}; 4]
   for line, end in ends {
     if end > @ends[line] {
@@ -49,13 +53,30 @@ pub fn Ranking.draw_up(
     }
   }
 
-  found = parallel.map(surveys, survey => survey.search(stretches, layout, score))
+  found = parallel.map(surveys, survey => survey.search(stretches, layout, scorer))
   lines.parallel_each((line, edit queue) => {
-    queue.keys.reserve(found.sum(lists => lists[line].size))
-    for lists in found { queue.keys.extend(lists[line]) }
-    numbers.sort_u64s(edit queue.keys)
-    queue.is_complete = @ends[line] == past_all
+    queue = Queue { keys: merged(found, line), is_complete: @ends[line] == past_all }
   })
 
   lines
+}
+
+// Sorts all that the surveys found for one queue.
+fn merged(found: [[List<Key>; 4]], line: Line) -> List<Key> {
+  claim every key in result {
+    any lists in found { lists[line].has(key) }
+  }
+
+  var keys = List<Key>()
+  keys.reserve(found.sum(lists => lists[line].size))
+  for lists in found {
+    invariant every key in keys {
+      any each in found { each[line].has(key) }
+    }
+
+    keys.extend(lists[line])
+  }
+
+  numbers.sort_u64s(edit keys)
+  keys
 }

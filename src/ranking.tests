@@ -1,6 +1,6 @@
 import random
 import ./blocks { block_size }
-import ./helpers { layout_of_places, score_from, small_tiers, surveys_of }
+import ./helpers { GivenScores, layout_of_places, small_tiers, surveys_of }
 import ./places { Place }
 import ./tiers { Extent, Score, Tier }
 
@@ -34,10 +34,7 @@ fn ranked(places: [Place], scores: [Score], step: Size, guess: Size?) -> List<Li
   var lists: List<List<Extent>> = [[], [], [], []]
   loop {
     for line in 0..4 { ends[line] = ranking.key_past(line, ends[line], step) }
-    lines = ranking.draw_up(ends, surveys, layout, (block, edit out) => {
-      score_from(scores, block, edit out)
-    })
-
+    lines = ranking.draw_up(ends, surveys, layout, GivenScores { all: scores })
     for i, queue in lines {
       lists[i].append(queue.keys.map(key => queues.extent_of(key)))
     }

@@ -5,7 +5,7 @@ import ./blocks { Span, block_size }
 import ./history { History, Lesson, Outlook }
 import ./layout { Layout }
 import ./listing { Listing }
-import ./memories { Memories }
+import ./memories { Forecast, Memories, scores_of }
 import ./page { Page }
 import ./patch { BlockReads }
 import ./places
@@ -15,7 +15,7 @@ import ./queues { Key }
 import ./site { Run, Site, start_in }
 import ./survey { BlockScores, Survey }
 import ./tally { BlockDay, Tally }
-import ./tiers { Tier }
+import ./tiers { Tier, Tiers }
 import ./traffic { Simulation, Today }
 
 pub data Settings { seed: u64, budget: u32, remembers_peaks: Bool, lists_copies: Bool = false }
@@ -62,10 +62,14 @@ type Replay {
   runs: List<Run>,
   layout: Layout,
   history: History,
-  memories: List<Memories>,    // for each block
-  surveys: List<Survey>,       // for each batch, as of this evening
+  memories: List<Memories>,  // for each block
+  tonight: Outlook,
+  surveys: List<Survey> = [],  // for each batch, from the end of a day until the night after it
   guesses: [Key; 4] = [0; 4],  // how far along each queue the surveys look
 }
+  // The surveys are never out of date.
+  claim every survey in @surveys { survey.is_of(@layout.places, scores_of(@memories, @tonight)) }
+
   // The slots that a saved plan names are kept for the same tiers as the layout has.
   claim if @listing is some(listing) { listing.slots.places == @layout.places }
 
@@ -81,26 +85,16 @@ fn Replay.new(site: Site, settings: Settings) -> Replay {
   claim every tier: Tier { result.layout.slots[Int(tier)] == site.tiers.of(tier).slots }
 
   layout = site.starting_layout()
-  block_count = layout.size.ceil_div(block_size)
-  unread = BlockScores {}
-  surveys = parallel.filled_by(block_count.ceil_div(batch_size), batch => {
-    var survey = Survey(batch * batch_size, [0; 4])
-    for block in batch * batch_size..min((batch + 1) * batch_size, block_count) {
-      survey.add(layout.block(block), unread)
-    }
-
-    survey
-  })
-
+  history = History(if settings.remembers_peaks { site.traffic.month_end } else { 0 })
   Replay {
     budget: settings.budget,
     listing: if settings.lists_copies { Listing(site) } else { none },
     simulation: Simulation(site.traffic, settings.seed),
     runs: site.runs(),
+    memories: parallel.filled_by(layout.size.ceil_div(block_size), _ => Memories()),
     layout,
-    history: History(if settings.remembers_peaks { site.traffic.month_end } else { 0 }),
-    memories: parallel.filled_by(block_count, _ => Memories()),
-    surveys,
+    history,
+    tonight: history.outlook(site.traffic.start, site.horizon),
   }
 }
 
@@ -113,7 +107,7 @@ fn Replay.advance(edit self, date: Date, site: Site, edit day: Day) {
   behind = @listing.take()
   day.date = date
   day.plan = Plan(0)  // The old plan is freed before the new one is made.
-  day.plan = @night_before(date, site)
+  day.plan = @night_before(site.tiers)
   var listing = take behind else {
     day.by_volume = @day(date, site)
     return
@@ -128,15 +122,15 @@ fn Replay.advance(edit self, date: Date, site: Site, edit day: Day) {
   @listing = listing
 }
 
-fn Replay.night_before(edit self, date: Date, site: Site) -> Plan {
+// Nothing has been surveyed before the first day, so nothing moves then.
+fn Replay.night_before(edit self, tiers: Tiers) -> Plan {
   proved require @listing is none
   claim result.copies <= @budget
   claim result.leads(old @layout.places, @layout.places, @layout.slots)
 
-  outlook = @history.outlook(date, site.horizon)
-  planner.plan_night(edit @layout, edit @guesses, @surveys, (block, edit scores) => {
-    @memories[block].score(outlook, edit scores)
-  }, site.tiers, @budget)
+  surveys = replace(edit @surveys, [])
+  forecast = Forecast { blocks: @memories, outlook: @tonight }
+  planner.plan_night(edit @layout, edit @guesses, surveys, forecast, tiers, @budget)
 }
 
 // What every block needs to live through one day.
@@ -172,15 +166,30 @@ fn Replay.day(edit self, date: Date, site: Site) -> List<Tally> {
     guesses: @guesses,
   }
 
-  batches = @memories.size.ceil_div(batch_size)
-  bounds = List.filled_by(batches + 1, i => min(i * batch_size, @memories.size))
-  parts = parallel.map_parts(edit @memories, bounds, (i, edit batch) => {
-    day.live_through(i * batch_size, edit batch)
+  var parts = List<Part?>.filled(@memories.size.ceil_div(batch_size), none)
+  edit memories = @memories[..]
+  parallel.each_index(parts.size, i => {
+    invariant every done in 0..i {
+      has_surveyed(parts[done], done, day.layout, memories, tonight)
+    }
+
+    edit batch = memories.chunk_up_to(i, batch_size)
+    parts[i] = day.live_through(i * batch_size, edit batch)
   })
 
+  prove every i, part in parts {
+    if part is some(it) {
+      it.survey.is_of(@layout.places, scores_of(@memories, tonight))
+    }
+  } by {
+    batch_has_own_scores(@memories, i, tonight)
+  }
+
   var by_volume = List.filled(site.volumes.size, Tally {})
+  @tonight = tonight
   @surveys.clear()
-  for part in take parts {
+  for found in take parts {
+    part = take found else panic("every batch was lived through")
     for i, tally in part.tallies { by_volume[part.first_volume + i].add(tally) }
     @surveys.push(part.survey)
   }
@@ -188,23 +197,56 @@ fn Replay.day(edit self, date: Date, site: Site) -> List<Tally> {
   by_volume
 }
 
+spec fn batch_of(memories: [Memories], number: Int) -> [Memories] {
+  require 0 <= number * batch_size <= memories.size
+
+  memories[number * batch_size..min((number + 1) * batch_size, memories.size)]
+}
+
+spec fn has_surveyed(
+  part: Part?,
+  number: Int,
+  layout: Layout,
+  memories: [Memories],
+  outlook: Outlook,
+) -> Bool {
+  0 <= number * batch_size <= memories.size
+    and part is some(Part { survey, .. })
+    and survey.first_block == number * batch_size
+    and survey.places == layout.places
+    and survey.scores == scores_of(batch_of(memories, number), outlook)
+}
+
+proof fn batch_has_own_scores(memories: [Memories], number: Int, outlook: Outlook) {
+  require 0 <= number * batch_size <= memories.size
+  claim every i, score in scores_of(batch_of(memories, number), outlook) {
+    scores_of(memories, outlook).get(number * batch_size * block_size + i) == score
+  }
+}
+
 // What a batch of blocks found. It has a tally for each volume that it touches.
 data Part { first_volume: Size, tallies: List<Tally>, survey: Survey }
 
 // Each block is finished before the next is begun, so its reads never leave the cache.
 fn Daytime.live_through(self, first_block: Size, edit batch: [Memories]) -> Part {
+  claim result.survey.first_block == first_block and result.survey.places == @layout.places
+  claim result.survey.scores == scores_of(batch, @tonight)
+
   extents = Span { start: first_block * block_size, end: (first_block + batch.size) * block_size }
   traffic = @traffic.near(extents)
   var next_run = @runs.partition_point(run => run.extents.end <= extents.start)
   var part = Part {
     first_volume: @runs[next_run].volume,
     tallies: [],
-    survey: Survey(first_block, @guesses),
+    survey: Survey(@layout, first_block, @guesses),
   }
 
   var reads = BlockReads(), scores = BlockScores {}
   needs_peaks = @outlook.month_end_days > 0 or @tonight.month_end_days > 0
   for i, edit memories in batch {
+    invariant part.survey.first_block == first_block and part.survey.places == @layout.places
+    invariant part.survey.scores == scores_of(batch[..i], @tonight)
+
     start = extents.start + i * block_size
     layout = @layout.block(first_block + i)
     layout.prefetch()

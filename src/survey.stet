@@ -2,9 +2,10 @@
 // can find the busiest and idlest without looking at them all again.
 import masks
 import ./blocks { block_size, lanes, rows_per_block }
-import ./layout { BlockLayout, Layout }
+import ./layout { BlockLayout, Layout, show }
 import ./patch
-import ./queues { Key, Passenger }
+import ./places { Place }
+import ./queues { Key, Passenger, extent_of }
 import ./tiers { Extent, Score, Tier }
 
 // One block's scores, in 16 bits unless `is_wide`.
@@ -16,6 +17,15 @@ pub data BlockScores {
 
 pub inline fn BlockScores.at(self, i: Int) -> Score {
   if @is_wide { @wide[i] } else { @narrow[i] }
+}
+
+// Gives a block's scores again, for a night that has to look past a shortlist.
+pub trait Scorer {
+  spec scores(self) -> [Int]  // for each extent
+
+  pure score_block(self, block: Size, edit scores: BlockScores) {
+    claim every i in 0..block_size { @scores().get(block * block_size + i) == Int(scores.at(i)) }
+  }
 }
 
 // One extent in this many is sampled.
@@ -35,28 +45,66 @@ const max_shortlist = 2048
 
 // Covers some blocks in a row. The arrays are indexed by passenger.
 pub type Survey {
-  first_block: Size,
+  pub readonly first_block: Size,
   bounds: List<Bounds> = [],
   shortlists: [Shortlist; 4],
   pub readonly samples: [List<Key>; 4] = [[], [], [], []],
+  pub readonly places: ProofOnly<List<Place>>,                 // of the whole layout
+  pub readonly scores: ProofOnly<List<Int>> = proof_only([]),  // of its own blocks' extents
+}
+  claim @scores.size == @bounds.size * block_size
+  claim every passenger: Passenger {
+    every key in @shortlists[Int(passenger)].keys {
+      passenger.is_true(key, @places, @scores, @first_block * block_size)
+    }
+  }
+
+// It was made from these places and scores.
+pub spec fn Survey.is_of(self, places: [Place], scores: [Int]) -> Bool {
+  @places == places
+    and every i, score in @scores { scores.get(@first_block * block_size + i) == score }
 }
 
 // `guesses` has a key for each queue that the night probably won't reach.
-pub fn Survey.new(first_block: Size, guesses: [Key; 4]) -> Survey {
+pub fn Survey.new(layout: Layout, first_block: Size, guesses: [Key; 4]) -> Survey {
+  claim result.first_block == first_block
+    and result.places == layout.places
+    and result.scores.is_empty()
+
   var shortlists = [Shortlist { end: 0 }; 4]
   for line, edit shortlist in shortlists { shortlist.end = guesses[line] }
-  Survey { first_block, shortlists }
+  Survey { first_block, shortlists, places: layout.places }
 }
 
 // Adds the next block.
 pub fn Survey.add(edit self, layout: BlockLayout, scores: BlockScores) {
+  proved require show(layout.rows, @first_block * rows_per_block + @scores.size / lanes, @places)
+  claim @first_block == old @first_block and @places == old @places
+  claim @scores == old @scores + range_list(0, block_size).map(i => Int(scores.at(i)))
+
+  @scores = proof_only(@scores + range_list(0, block_size).map(i => Int(scores.at(i))))
   start = Extent((@first_block + @bounds.size) * block_size)
   bounds = bounds_of(layout, scores)
   @bounds.push(bounds)
   for passenger in Passenger.all {
+    invariant every each: Passenger {
+      every key in @shortlists[Int(each)].keys {
+        each.is_true(key, @places, @scores, @first_block * block_size)
+      }
+    }
+
     edit shortlist = @shortlists[Int(passenger)]
     if not bounds.may_have(passenger, shortlist.end, start, layout) { continue }
     gather(passenger, Stretch { end: shortlist.end }, start, layout, scores, edit shortlist.keys)
+    proof found_is_true(
+      passenger,
+      start,
+      layout,
+      scores,
+      @places,
+      @scores,
+      @first_block * block_size,
+    )
     if shortlist.keys.size > max_shortlist { shortlist = Shortlist { end: 0 } }
   }
 
@@ -76,10 +124,15 @@ pub fn Survey.search(
   self,
   stretches: [Stretch; 4],
   layout: Layout,
-  score: pure fn(Size, edit BlockScores),
+  scorer: any Scorer,
 ) -> [List<Key>; 4] {
+  proved require @is_of(layout.places, scorer.scores())
+  claim are_true(result, layout.places, scorer.scores())
+
   var found: [List<Key>; 4] = [[], [], [], []], missing = stretches
   for line, stretch in stretches {
+    invariant are_true(found, layout.places, scorer.scores())
+
     if stretch.end > @shortlists[line].end { continue }
     found[line] = @shortlists[line].keys.filter(key => stretch.start <= key < stretch.end)
     missing[line] = Stretch {}
@@ -88,21 +141,67 @@ pub fn Survey.search(
   if missing.all(stretch => stretch.end == 0) { return found }
   var scores = BlockScores {}
   for i, bounds in @bounds {
+    invariant are_true(found, layout.places, scorer.scores())
+
     block = layout.block(@first_block + i)
     start = Extent((@first_block + i) * block_size)
     var is_scored = false
     for line, passenger in Passenger.all {
+      invariant are_true(found, layout.places, scorer.scores())
+      invariant if is_scored {
+        every k in 0..block_size { scorer.scores().get(start + k) == Int(scores.at(k)) }
+      }
+
       if not bounds.may_have(passenger, missing[line].end, start, block) { continue }
       if not replace(edit is_scored, true) {
         block.prefetch()
-        score(@first_block + i, edit scores)
+        scorer.score_block(@first_block + i, edit scores)
       }
 
       gather(passenger, missing[line], start, block, scores, edit found[line])
+      proof found_is_true(passenger, start, block, scores, layout.places, scorer.scores(), 0)
     }
   }
 
   found
+}
+
+pub spec fn are_true(found: [List<Key>; 4], places: [Place], scores: [Int]) -> Bool {
+  every passenger: Passenger {
+    every key in found[Int(passenger)] { passenger.is_true(key, places, scores, 0) }
+  }
+}
+
+// The key is that of a waiting extent in the block that begins with extent `start`.
+spec fn is_found(
+  key: Key,
+  passenger: Passenger,
+  start: Int,
+  layout: BlockLayout,
+  scores: BlockScores,
+) -> Bool {
+  i = extent_of(key) - start
+  0 <= i < block_size
+    and has_bit32(layout.rows[i / lanes].waiting(passenger.tier), i % lanes)
+    and passenger.score(key) == scores.at(i)
+}
+
+proof fn found_is_true(
+  passenger: Passenger,
+  start: Int,
+  layout: BlockLayout,
+  scores: BlockScores,
+  places: [Place],
+  all: [Int],
+  first: Int,
+) {
+  require start % lanes == 0, show(layout.rows, start / lanes, places)
+  require every i in 0..block_size { all.get(start - first + i) == Int(scores.at(i)) }
+  claim every key: Key {
+    if is_found(key, passenger, start, layout, scores) {
+      passenger.is_true(key, places, all, first)
+    }
+  }
 }
 
 // Whether the block that begins with extent `start` could have a key below `end`.
@@ -166,6 +265,9 @@ simd fn gather(
   scores: BlockScores,
   edit keys: List<Key>,
 ) {
+  claim (old keys).is_prefix_of(keys)
+  claim every n in old keys.size..keys.size { is_found(keys[n], passenger, start, layout, scores) }
+
   // No extent of this block with a worse score can come before the stretch's end.
   bar = passenger.score(stretch.end - 1 - u64(start))
   var passed = [u32(0); rows_per_block]
@@ -177,9 +279,23 @@ simd fn gather(
 
   var rows = masks.bitmask_x64(row => passed[row] != 0)
   while rows != 0 {
+    invariant (old keys).is_prefix_of(keys)
+    invariant every n in old keys.size..keys.size {
+      is_found(keys[n], passenger, start, layout, scores)
+    }
+
     row = masks.first_set_bit(rows)
     var extents = u64(passed[row])
     while extents != 0 {
+      invariant (old keys).is_prefix_of(keys)
+      invariant every n in old keys.size..keys.size {
+        is_found(keys[n], passenger, start, layout, scores)
+      }
+
+      invariant every k in 0..64 {
+        if has_bit(extents, k) { has_bit32(passed[row], k) }
+      }
+
       i = row * lanes + masks.first_set_bit(extents)
       key = passenger.key(start + u32(i), scores.at(i))
       if stretch.start <= key < stretch.end { keys.push(key) }
@@ -197,6 +313,8 @@ inline fn compare<T: Ordered + Plain>(
   layout: BlockLayout,
   edit passed: [u32; rows_per_block],
 ) {
+  claim every row, found in passed { found & ~layout.rows[row].waiting(passenger.tier) == 0 }
+
   if passenger.is_busiest {
     for row in 0..rows_per_block {
       waiting = layout.rows[row].waiting(passenger.tier)
