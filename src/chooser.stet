@@ -4,8 +4,8 @@
 // A route only gets worse as its queues are used up. So once it's the best, it stays the best for
 // as long as it beats what the runner-up was worth then, and the others needn't be priced again.
 import ./places { Move, growth, peak }
-import ./plan { Plan, Price }
-import ./queues { Key, Passenger, Queues }
+import ./plan { Exchange, Plan, Price, priced_by_own_scores }
+import ./queues { Evening, Key, Passenger, Queues }
 import ./routes { Room, RouteNumber }
 import ./tiers { Score, Tier, Tiers }
 
@@ -13,7 +13,8 @@ import ./tiers { Score, Tier, Tiers }
 // finished, or else a queue that has to be drawn up further before this is called again.
 pub fn choose(edit plan: Plan, edit room: Room, edit lines: Queues, tiers: Tiers) -> Passenger? {
   proved require plan.has_fitted(room)
-  claim plan.budget == old plan.budget
+  claim plan.budget == old plan.budget and have_same_keys(old lines, lines)
+  claim draws_on(old lines, old plan, plan, tiers)
 
   // No copy goes into a full tier.
   claim plan.has_fitted(room) and is_charged(old plan, plan, old room, room)
@@ -22,9 +23,12 @@ pub fn choose(edit plan: Plan, edit room: Room, edit lines: Queues, tiers: Tiers
   loop {
     invariant plan.has_fitted(room) and is_charged(old plan, plan, old room, room)
     invariant are_open(offers, room, tiers)
+    invariant have_same_keys(old lines, lines) and draws_on(old lines, old plan, plan, tiers)
 
     var firsts = Firsts {}
     for line, passenger in Passenger.all {
+      invariant have_same_keys(old lines, lines)
+
       if first_in_line(edit lines, passenger) is some(key) {
         firsts.scores[line] = passenger.score(key)
         firsts.present |= u8(1) << line
@@ -36,7 +40,7 @@ pub fn choose(edit plan: Plan, edit room: Room, edit lines: Queues, tiers: Tiers
     (best, runner_up) = best_offer(offers, firsts, plan.copies_left()) else return none
     route = routes.all[offers[best].price.route]
     limit = route.uses_until_change(room, tiers)
-    count = offers[best].take_while_best(edit lines, edit plan, limit, runner_up)
+    count = offers[best].take_while_best(edit lines, edit plan, limit, runner_up, proof_only(tiers))
     route.use(edit room, count)
     if count == limit { offers = open_offers(room, tiers) }
   }
@@ -50,10 +54,26 @@ pub spec fn is_charged(before: Plan, after: Plan, room_before: Room, room_after:
   }
 }
 
+pub spec fn have_same_keys(before: Queues, after: Queues) -> Bool {
+  every line in 0..4 { after[line].keys == before[line].keys }
+}
+
+// If the queues are true, each new exchange is priced by the tiers and its own extents' scores.
+pub spec fn draws_on(lines: Queues, before: Plan, after: Plan, tiers: Tiers) -> Bool {
+  every evening: Evening {
+    if queues.are_true(lines, evening.places, evening.scores)
+        and before.is_priced_by(evening.scores, tiers) {
+      after.is_priced_by(evening.scores, tiers)
+    }
+  }
+}
+
 // The score at the head of each queue, and a bit for each queue that has one.
 data Firsts { scores: [Score; 4] = [0; 4], present: u8 = 0 }
 
 inline fn first_in_line(edit lines: Queues, passenger: Passenger) -> Key? {
+  claim have_same_keys(old lines, lines)
+
   moved_below = queues.moved_below(lines, passenger)
   edit queue = lines[Int(passenger)]
   loop {
@@ -68,7 +88,9 @@ inline fn first_in_line(edit lines: Queues, passenger: Passenger) -> Key? {
 data Offer { price: Price, passengers: [Passenger; 3], needs: u8 }
 
 spec fn are_open(offers: [Offer], room: Room, tiers: Tiers) -> Bool {
-  every offer in offers { routes.all[offer.price.route].is_open(room, tiers) }
+  every offer in offers {
+    routes.all[offer.price.route].is_open(room, tiers) and offer.price.is_set_by(tiers)
+  }
 }
 
 // Leaves out a route that makes the same moves as an earlier one, which would win every tie.
@@ -134,8 +156,11 @@ fn Offer.take_while_best(
   edit plan: Plan,
   limit: Int,
   runner_up: Int,
+  tiers: ProofOnly<Tiers>,
 ) -> Int {
-  claim plan.budget == old plan.budget
+  proved require @price.is_set_by(tiers)
+  claim plan.budget == old plan.budget and have_same_keys(old lines, lines)
+  claim draws_on(old lines, old plan, plan, tiers)
   claim 0 <= result <= max(limit, 0) and @is_used(result, (old plan).moves(), plan.moves())
 
   [first, second, third] = @passengers
@@ -152,6 +177,7 @@ fn Offer.take_while_best(
   var count = 0
   for i in 0..min(min(a.size, b.size), min(c.size, limit)) {
     invariant count == i and @is_used(count, (old plan).moves(), plan.moves())
+    invariant draws_on(lines, old plan, plan, tiers)
 
     keys = [a[i], b[i], c[i]]
     if @price.copies > plan.copies_left() { break }
@@ -164,6 +190,14 @@ fn Offer.take_while_best(
     extents = [queues.extent_of(keys[0]), queues.extent_of(keys[1]), queues.extent_of(keys[2])]
     exchange = @price.if_worthwhile(extents, @scores(keys)) else break
     if i > 0 and @worth(exchange.saving - exchange.cost) <= runner_up { break }
+    prove every evening: Evening {
+      if queues.are_true(lines, evening.places, evening.scores) {
+        exchange.is_priced_by(evening.scores, tiers)
+      }
+    } by {
+      priced_by_own_scores(exchange, @scores(keys), evening.scores, tiers)
+    }
+
     plan.add(exchange)
     count += 1
   }

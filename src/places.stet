@@ -1,9 +1,17 @@
 // What it means to make some moves, one at a time, on a plain list with a place for each extent.
 // Claims about the real layout are in these words.
-import ./tiers { Extent, Tier }
+import ./tiers { Extent, Tier, Tiers }
 
 pub data Place { tier: Tier, is_pinned: Bool }
 pub data Move { extent: Extent, from: Tier, to: Tier }
+
+// The read delay that a move is predicted to save, which is negative if it's to a slower tier.
+pub spec fn Move.saving(self, scores: [Int], tiers: Tiers) -> Int {
+  (tiers.of(@from).read_us - tiers.of(@to).read_us) * (scores.get(@extent) else 0)
+}
+
+// A move reads its extent from one tier, and writes it to another.
+pub spec fn Move.cost(self, tiers: Tiers) -> Int { tiers.of(@from).copy_us + tiers.of(@to).copy_us }
 
 pub spec fn held(places: [Place], tier: Tier) -> Int { places.count(place => place.tier == tier) }
 

@@ -25,6 +25,12 @@ pub spec fn Exchange.moves(self) -> [Move] {
 
 pub spec fn moves_of(exchanges: [Exchange]) -> [Move] { exchanges.flat_map(it => it.moves()) }
 
+// Its saving and its cost are those of its own moves. `scores` has one for each extent.
+pub spec fn Exchange.is_priced_by(self, scores: [Int], tiers: Tiers) -> Bool {
+  @saving == @moves().sum(move => move.saving(scores, tiers))
+    and @cost == @moves().sum(move => move.cost(tiers))
+}
+
 // The read delay that a route is predicted to save. A move to a slower tier counts against it.
 spec fn saving_of(legs: [Leg], scores: [Score; 3], tiers: Tiers) -> Int {
   delay_saved(legs, 0, tiers) * scores[0]
@@ -97,6 +103,13 @@ pub inline fn Price.if_worthwhile(self, extents: [Extent; 3], scores: [Score; 3]
   if saving > @cost { Exchange { saving, cost: @cost, extents, route: @route } } else { none }
 }
 
+pub proof fn priced_by_own_scores(exchange: Exchange, own: [Score; 3], all: [Int], tiers: Tiers) {
+  require every k in 0..3 { all.get(exchange.extents[k]) == Int(own[k]) }
+  require exchange.saving == saving_of(exchange.legs(), own, tiers)
+  require exchange.cost == cost_of(exchange.legs(), tiers)
+  claim exchange.is_priced_by(all, tiers)
+}
+
 pub type Plan {
   pub readonly budget: Size,
   pub readonly exchanges: List<Exchange> = [],
@@ -120,6 +133,10 @@ pub fn Plan.copies_left(self) -> Int { @budget - @copies }
 
 // Every copy, in order.
 pub spec fn Plan.moves(self) -> [Move] { moves_of(@exchanges) }
+
+pub spec fn Plan.is_priced_by(self, scores: [Int], tiers: Tiers) -> Bool {
+  every exchange in @exchanges { exchange.is_priced_by(scores, tiers) }
+}
 
 // Making the copies in order leads from one set of places to the other, and each of them can be
 // made.

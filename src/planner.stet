@@ -3,7 +3,7 @@ import ./chooser
 import ./layout { Layout }
 import ./places
 import ./plan { Plan }
-import ./queues { Key, Passenger, Queue }
+import ./queues { Evening, Key, Passenger, Queue }
 import ./ranking { Ranking }
 import ./routes { Room }
 import ./survey { Scorer, Survey, sample_gap }
@@ -24,6 +24,7 @@ pub fn plan_night(
 ) -> Plan {
   proved require every survey in surveys { survey.is_of(layout.places, scorer.scores()) }
   claim result.copies <= budget
+  claim result.is_priced_by(scorer.scores(), tiers)
   claim layout.slots == old layout.slots
   claim result.leads(old layout.places, layout.places, layout.slots)
   claim places.keeps_pins(old layout.places, layout.places)
@@ -33,6 +34,7 @@ pub fn plan_night(
     layout.places.get(extent) == place or any move in result.moves() { move.extent == extent }
   }
 
+  spec evening = Evening { places: layout.places, scores: scorer.scores() }
   var room = [layout.room(:fast), layout.room(:middling), layout.room(:slow)]
   var ranking = Ranking(surveys), depths = rehearse(ranking, room, tiers, budget)
   ends = first_ends(ranking, depths, guesses)
@@ -42,7 +44,8 @@ pub fn plan_night(
   likely = Passenger.all.sum(it => if it.is_busiest { lines[Int(it)].keys.size } else { 0 })
   var plan = Plan(budget, likely)
   while chooser.choose(edit plan, edit room, edit lines, tiers) is some(passenger) {
-    invariant plan.has_fitted(room)
+    invariant queues.are_true(lines, evening.places, evening.scores)
+    invariant plan.has_fitted(room) and plan.is_priced_by(evening.scores, tiers)
     invariant every tier: Tier {
       room[Int(tier)] + places.growth(plan.moves(), tier) == layout.room(tier)
     }

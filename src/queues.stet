@@ -48,6 +48,9 @@ pub spec fn are_true(queues: Queues, places: [Place], scores: [Int]) -> Bool {
   }
 }
 
+// Where each extent is as a night begins, and its score.
+pub spec data Evening { places: List<Place>, scores: List<Int> }
+
 // A middling extent waits in two lines, whose ranks are opposite, and may have left by the other.
 // It has if its key there is below the one that this returns.
 pub inline fn moved_below(queues: Queues, passenger: Passenger) -> Key {

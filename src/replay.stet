@@ -101,6 +101,7 @@ fn Replay.new(site: Site, settings: Settings) -> Replay {
 // Lives through a night and the day after it. `day` is reused for the sake of its memory.
 fn Replay.advance(edit self, date: Date, site: Site, edit day: Day) {
   claim day.plan.copies <= @budget
+  claim day.plan.is_priced_by(scores_of(old @memories, old @tonight), site.tiers)
   claim day.plan.leads(old @layout.places, @layout.places, @layout.slots)
 
   // The listing is a night behind the layout until it has been written.
@@ -126,6 +127,7 @@ fn Replay.advance(edit self, date: Date, site: Site, edit day: Day) {
 fn Replay.night_before(edit self, tiers: Tiers) -> Plan {
   proved require @listing is none
   claim result.copies <= @budget
+  claim result.is_priced_by(scores_of(@memories, @tonight), tiers)
   claim result.leads(old @layout.places, @layout.places, @layout.slots)
 
   surveys = replace(edit @surveys, [])
