@@ -3,7 +3,7 @@
 //
 // A route only gets worse as its queues are used up. So once it's the best, it stays the best for
 // as long as it beats what the runner-up was worth then, and the others needn't be priced again.
-import ./places { Move, growth, peak }
+import ./places { Move, are_movable, growth, peak }
 import ./plan { Exchange, Plan, Price, priced_by_own_scores }
 import ./queues { Evening, Key, Passenger, Queues }
 import ./routes { Room, RouteNumber }
@@ -58,12 +58,14 @@ pub spec fn have_same_keys(before: Queues, after: Queues) -> Bool {
   every line in 0..4 { after[line].keys == before[line].keys }
 }
 
-// If the queues are true, each new exchange is priced by the tiers and its own extents' scores.
+// If the queues are true, each new exchange moves only unpinned extents, and is priced by the tiers
+// and those extents' own scores.
 pub spec fn draws_on(lines: Queues, before: Plan, after: Plan, tiers: Tiers) -> Bool {
   every evening: Evening {
     if queues.are_true(lines, evening.places, evening.scores)
+        and are_movable(evening.places, before.moves())
         and before.is_priced_by(evening.scores, tiers) {
-      after.is_priced_by(evening.scores, tiers)
+      are_movable(evening.places, after.moves()) and after.is_priced_by(evening.scores, tiers)
     }
   }
 }
@@ -192,7 +194,8 @@ fn Offer.take_while_best(
     if i > 0 and @worth(exchange.saving - exchange.cost) <= runner_up { break }
     prove every evening: Evening {
       if queues.are_true(lines, evening.places, evening.scores) {
-        exchange.is_priced_by(evening.scores, tiers)
+        are_movable(evening.places, exchange.moves())
+          and exchange.is_priced_by(evening.scores, tiers)
       }
     } by {
       priced_by_own_scores(exchange, @scores(keys), evening.scores, tiers)

@@ -186,10 +186,12 @@ pub inline fn Moves.add(edit self, move: Move) {
   @in_order = proof_only(@in_order + [move])
 }
 
-// Panics if a move finds its extent pinned or on another tier, or its new tier full.
+// Panics if a move finds its extent on another tier. It also panics for a pinned extent or a full
+// tier, but callers have to prove that they never ask for those.
 pub fn Layout.make(edit self, batches: [Moves]) {
   require batches.all(moves => moves.part_bits == @part_bits() and moves.by_part.size == @parts())
   proved require every tier: Tier { places.peak(joined(batches), tier) <= @room(tier) }
+  proved require places.are_movable(@places, joined(batches))
 
   // It's as if the moves were made one at a time, in order, and each of them could be.
   claim @places == after_moves(old @places, joined(batches))

@@ -41,6 +41,13 @@ pub spec fn after_moves(places: [Place], moves: [Move]) -> [Place] {
   before.with_item_at(move.extent, Place { ..place, tier: move.to })
 }
 
+// Each move is of an extent that exists, and isn't pinned.
+pub spec fn are_movable(places: [Place], moves: [Move]) -> Bool {
+  every move in moves {
+    places.get(move.extent) is some(Place { is_pinned: false, .. })
+  }
+}
+
 // Each move finds its extent on the tier that it starts from, and not pinned.
 pub spec fn finds_each_extent(places: [Place], moves: [Move]) -> Bool {
   every n, move in moves {

@@ -192,6 +192,7 @@ const batch_size = 4096
 
 pub fn Plan.carry_out(self, edit layout: Layout) {
   proved require every tier: Tier { peak(@moves(), tier) <= layout.room(tier) }
+  proved require places.are_movable(layout.places, @moves())
   claim @leads(old layout.places, layout.places, layout.slots)
   claim layout.slots == old layout.slots
 

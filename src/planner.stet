@@ -45,6 +45,7 @@ pub fn plan_night(
   var plan = Plan(budget, likely)
   while chooser.choose(edit plan, edit room, edit lines, tiers) is some(passenger) {
     invariant queues.are_true(lines, evening.places, evening.scores)
+    invariant places.are_movable(evening.places, plan.moves())
     invariant plan.has_fitted(room) and plan.is_priced_by(evening.scores, tiers)
     invariant every tier: Tier {
       room[Int(tier)] + places.growth(plan.moves(), tier) == layout.room(tier)
