@@ -13,6 +13,14 @@ pub spec fn Move.saving(self, scores: [Int], tiers: Tiers) -> Int {
 // A move reads its extent from one tier, and writes it to another.
 pub spec fn Move.cost(self, tiers: Tiers) -> Int { tiers.of(@from).copy_us + tiers.of(@to).copy_us }
 
+// The time that all of the expected reads would take.
+pub spec fn delay(places: [Place], scores: [Int], tiers: Tiers) -> Int {
+  place = places.last() else return 0
+  extent = places.size - 1
+  delay(places[..extent], scores, tiers)
+    + tiers.of(place.tier).read_us * (scores.get(extent) else 0)
+}
+
 pub spec fn held(places: [Place], tier: Tier) -> Int { places.count(place => place.tier == tier) }
 
 pub spec fn alike(count: Int, place: Place) -> [Place] {
@@ -147,5 +155,36 @@ pub proof fn others_stay(places: [Place], moves: [Move]) {
     prove moves == earlier + [move]
     one_more(places, earlier, move)
     others_stay(places, earlier)
+  }
+}
+
+// The moves' savings add up to the fall in the whole site's delay.
+pub proof fn savings_are_real(places: [Place], moves: [Move], scores: [Int], tiers: Tiers) {
+  require finds_each_extent(places, moves)
+  claim delay(after_moves(places, moves), scores, tiers)
+    == delay(places, scores, tiers) - moves.sum(move => move.saving(scores, tiers))
+
+  if moves.last() is some(move) {
+    earlier = moves[..moves.size - 1]
+    prove moves == earlier + [move]
+    one_more(places, earlier, move)
+    savings_are_real(places, earlier, scores, tiers)
+    saving_is_real(after_moves(places, earlier), move, scores, tiers)
+  }
+}
+
+proof fn saving_is_real(places: [Place], move: Move, scores: [Int], tiers: Tiers) {
+  require places.get(move.extent) == Place { tier: move.from, is_pinned: false }
+
+  moved = Place { tier: move.to, is_pinned: false }
+  after = places.with_item_at(move.extent, moved)
+  claim delay(after, scores, tiers) == delay(places, scores, tiers) - move.saving(scores, tiers)
+
+  last = places.size - 1
+  if move.extent < last {
+    saving_is_real(places[..last], move, scores, tiers)
+    prove after[..last] == places[..last].with_item_at(move.extent, moved)
+  } else {
+    prove after[..last] == places[..last]
   }
 }

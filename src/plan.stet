@@ -1,7 +1,7 @@
 // A night's plan: exchanges that are each worth their cost, within a budget of copies.
 import parallel
 import ./layout { Layout, Moves }
-import ./places { Move, Place, growth, peak }
+import ./places { Move, Place, delay, growth, peak }
 import ./routes { Leg, Room, RouteNumber }
 import ./tiers { Extent, Score, Tier, Tiers }
 
@@ -118,6 +118,8 @@ pub type Plan {
 }
   claim @copies <= @budget
   claim @copies == @exchanges.sum(exchange => exchange.legs().size)
+  claim @copies == moves_of(@exchanges).size
+  claim @cost == @exchanges.sum(exchange => exchange.cost)
   claim every method { @budget == old @budget }
 
 // Sets aside memory for `likely` exchanges.
@@ -144,6 +146,26 @@ pub spec fn Plan.leads(self, before: [Place], after: [Place], slots: [u32; 3]) -
   after == places.after_moves(before, @moves())
     and places.finds_each_extent(before, @moves())
     and places.never_overflows(before, @moves(), slots)
+}
+
+// A night that moves anything cuts the site's predicted delay by more than all its copies cost.
+pub spec fn Plan.pays(self, before: [Place], after: [Place], scores: [Int], tiers: Tiers) -> Bool {
+  @cost == @moves().sum(move => move.cost(tiers))
+    and (@copies == 0 or delay(after, scores, tiers) + @cost < delay(before, scores, tiers))
+}
+
+pub proof fn gains_add_up(exchanges: [Exchange], scores: [Int], tiers: Tiers) {
+  require every exchange in exchanges { exchange.is_priced_by(scores, tiers) }
+
+  cost = exchanges.sum(exchange => exchange.cost)
+  claim moves_of(exchanges).sum(move => move.cost(tiers)) == cost
+  claim moves_of(exchanges).sum(move => move.saving(scores, tiers)) >= cost + exchanges.size
+
+  if exchanges.last() is some(exchange) {
+    earlier = exchanges[..exchanges.size - 1]
+    prove exchanges == earlier + [exchange]
+    gains_add_up(earlier, scores, tiers)
+  }
 }
 
 // If the copies leave this much room, there was room for each one of them.

@@ -2,7 +2,7 @@
 import ./chooser
 import ./layout { Layout }
 import ./places
-import ./plan { Plan }
+import ./plan { Plan, gains_add_up }
 import ./queues { Evening, Key, Passenger, Queue }
 import ./ranking { Ranking }
 import ./routes { Room }
@@ -25,6 +25,7 @@ pub fn plan_night(
   proved require every survey in surveys { survey.is_of(layout.places, scorer.scores()) }
   claim result.copies <= budget
   claim result.is_priced_by(scorer.scores(), tiers)
+  claim result.pays(old layout.places, layout.places, scorer.scores(), tiers)
   claim layout.slots == old layout.slots
   claim result.leads(old layout.places, layout.places, layout.slots)
   claim places.keeps_pins(old layout.places, layout.places)
@@ -66,6 +67,8 @@ pub fn plan_night(
 
   plan.carry_out(edit layout)
   proof places.others_stay(old layout.places, plan.moves())
+  proof places.savings_are_real(old layout.places, plan.moves(), evening.scores, tiers)
+  proof gains_add_up(plan.exchanges, evening.scores, tiers)
   plan
 }
 
