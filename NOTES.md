@@ -6,9 +6,11 @@ SPEC.md is a brief, so these are decisions that its owner may want to change.
 - **What does an exchange cost?** The time that its copies keep the disks busy: each one reads an
   extent from one tier and writes it to another. That is set against the read delay that the
   exchange is predicted to save over the next few days.
-- **What counts as one exchange, in rule 6?** Any one to three copies that keep the rules about
-  spare slots below. So a move that only empties a slot, for two full tiers to swap through, isn't
-  part of one, though that can cost a little less than their swap through the third tier.
+- **What counts as one exchange, in rule 6?** Any one to three copies that fill no spare slot for
+  good, with one exception. Two tiers with no empty slot swap through the third, as a rule below
+  says. Sending some other extent to the third tier for good, and swapping through the slot that it
+  left, counts as two exchanges, and each has to pay. Judged as one, it would now and then gain
+  more (21 of 151,000 choices on small random sites). src/planner.tests has an example.
 - **Where does the traffic come from?** It is simulated from a description of the site and a seed.
   No recorded trace is read. Only random reads are simulated, and they never queue.
 - **Which peaks recur?** Only those in a calendar month's last few days. A weekly rhythm is averaged

@@ -172,7 +172,7 @@ fn Search.shift(edit self, extent: Int, from: Tier, to: Tier) {
   @room[Int(to)] -= 1
 }
 
-// Returns none only if the moves break one of the rules about spare slots in NOTES.md.
+// Returns none only if the moves fill a spare slot for good.
 fn Search.gain(self) -> Int? {
   for i, tier in Tier.all {
     if @room[i] < min(@room_before[i], @case.tiers.of(tier).spare) { return none }
@@ -180,9 +180,6 @@ fn Search.gain(self) -> Int? {
 
   var net = 0
   for move in @moves {
-    // Two full tiers swap through the third. Neither is emptied to make a slot for that.
-    is_swap = @moves.any(back => back.from == move.to and back.to == move.from)
-    if is_swap and @room_before[Int(move.from)] + @room_before[Int(move.to)] == 0 { return none }
     (from, to) = (@case.tiers.of(move.from), @case.tiers.of(move.to))
     net += (from.read_us - to.read_us) * @case.scores[move.extent] - from.copy_us - to.copy_us
   }
@@ -207,6 +204,19 @@ test "each exchange is the best that's left, and the night ends only when none i
 
     expect best_gain(layout, case, copies_left) == 0
   }
+}
+
+// This is an open question in NOTES.md. None of the cases above has it, but about one random case
+// in 8,000 does, such as 9815.
+test "two full tiers swap through the third, even where emptying a slot first would gain more" {
+  var tiers = small_tiers([1, 2, 1])
+  tiers.slow.copy_us = 5
+  homes = [Tier.fast, :middling, :middling]
+  case = Case { tiers, layout: layout_of(tiers, homes), scores: [10, 0, 30], budget: 3 }
+  expect night(tiers, homes, case.scores, 3) == "0 to slow, 2 to fast, 0 to middling"
+
+  // That gains 50, and "1 to slow, 0 to middling, 2 to fast" would gain 55.
+  expect best_gain(case.layout, case, 3) == 55 * 6 / 3
 }
 
 test "with steady traffic and free copies, the nights end with the busiest extents on top" {
