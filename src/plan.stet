@@ -223,6 +223,7 @@ pub fn Plan.carry_out(self, edit layout: Layout) {
   })
 
   proof batches_cover(@exchanges, batches)
+  // allow(slow-guard): it looks at each batch once, and a batch has thousands of moves
   layout.make(batches)
 }
 
