@@ -23,12 +23,9 @@ pub fn choose(edit plan: Plan, edit room: Room, edit lines: Queues, tiers: Tiers
   loop {
     invariant plan.has_fitted(room) and is_charged(old plan, plan, old room, room)
     invariant are_open(offers, room, tiers)
-    invariant have_same_keys(old lines, lines) and draws_on(old lines, old plan, plan, tiers)
 
     var firsts = Firsts {}
     for line, passenger in Passenger.all {
-      invariant have_same_keys(old lines, lines)
-
       if first_in_line(edit lines, passenger) is some(key) {
         firsts.scores[line] = passenger.score(key)
         firsts.present |= u8(1) << line

@@ -65,8 +65,6 @@ data Ratio<most> { whole: u16 where it <= most, fraction: u16 }
 inline fn Ratio.new(days: MonthEndDays, out_of: MonthEndDays) -> Ratio<most> {
   claim every peak in 0..=max_peak * parts_per_read {
     peak * result.whole + peak * result.fraction / 65_536 == history.share(peak, days, out_of)
-  } by {
-    cases days, out_of
   }
 
   scaled = (days << 16).ceil_div(max(out_of, 1))

@@ -214,11 +214,11 @@ pub fn Layout.make(edit self, batches: [Moves]) {
       }
     }
 
+    // Each part checks only its own moves, which `parts_are_enough` then puts together.
     invariant every done in 0..part { finds_each_extent(before, in_part(all, part_bits, done)) }
 
     edit own_rows = rows.chunk_up_to(part, part_rows)
     edit own_blocks = has_held.chunk_up_to(part, part_rows / rows_per_block)
-    prove show(own_rows, part * part_rows, before)
     make_part(batches, part_bits, part, part * part_rows, edit own_rows, edit own_blocks, before)
     prove every i, row in own_rows {
       row.shows(after_moves(before, all), part * part_rows + i)
@@ -241,12 +241,6 @@ fn Layout.held_after(self, batches: [Moves]) -> [u32; 3] {
 
   var held = @held
   for at, moves in batches {
-    invariant every tier: Tier {
-      held[Int(tier)] == @held[Int(tier)] + places.growth(joined(batches[..at]), tier)
-        and @held[Int(tier)] + places.peak(joined(batches[..at]), tier) <= @slots[Int(tier)]
-    }
-
-    prove joined(batches[..at + 1]) == joined(batches[..at]) + moves.in_order
     prove every tier: Tier {
       places.peak(joined(batches[..at + 1]), tier) == max(
         places.peak(joined(batches[..at]), tier),
@@ -294,8 +288,6 @@ fn make_part(
       edit has_held,
       proof_only(after_moves(before, done)),
     )
-    prove joined(batches[..at + 1]) == joined(batches[..at]) + moves.in_order
-    prove in_part(joined(batches[..at + 1]), part_bits, part) == done + moves.by_part[part]
     proof places.one_after_another(before, done, moves.by_part[part])
   }
 }

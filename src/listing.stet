@@ -106,10 +106,7 @@ proof fn next_copy(before: [places.Place], exchanges: [Exchange], i: Int, k: Int
       .with_item_at(own[k].extent, places.Place { tier: own[k].to, is_pinned: false })
 
   prove exchanges == exchanges[..i] + [exchanges[i]] + exchanges[i + 1..]
-  prove moves_of(exchanges) == moves_of(exchanges[..i]) + own + moves_of(exchanges[i + 1..])
   prove moves_of(exchanges)[..done.size] == done and moves_of(exchanges)[done.size] == own[k]
-  prove moves_of(exchanges[..i]) + own[..k + 1] == done + [own[k]]
-  places.one_more(before, done, own[k])
 }
 
 inline fn Listing.volume_of(self, extent: Extent) -> read Named {

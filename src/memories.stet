@@ -68,8 +68,6 @@ inline fn write_wide(parts: fn(Int) -> u64, edit scores: [Score; block_size]) {
   claim every i in 0..block_size { scores[i] == parts(i) / parts_per_read }
 
   for at in 0..block_size by 16 {
-    invariant every i in 0..at { scores[i] == parts(i) / parts_per_read }
-
     var row = [u64(0); 16]
     for k in 0..16 { row[k] = parts(at + k) }
     for k in 0..16 { scores[at + k] = Score(row[k] / parts_per_read) }

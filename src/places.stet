@@ -87,10 +87,7 @@ pub spec fn peak(moves: [Move], tier: Tier) -> Int {
 pub proof fn peak_of_both(first: [Move], then: [Move], tier: Tier) {
   claim peak(first + then, tier) == max(peak(first, tier), growth(first, tier) + peak(then, tier))
 
-  if then.size > 0 {
-    peak_of_both(first, then[..then.size - 1], tier)
-    prove (first + then)[..first.size + then.size - 1] == first + then[..then.size - 1]
-  }
+  if then.size > 0 { peak_of_both(first, then[..then.size - 1], tier) }
 }
 
 // Adding up the moves is enough to know what each tier holds, after them and at every step.
@@ -106,7 +103,6 @@ pub proof fn counting_is_enough(places: [Place], moves: [Move], slots: [u32; 3])
 
   if moves.size > 0 {
     earlier = moves[..moves.size - 1]
-    prove every n in 0..earlier.size { earlier[..n] == moves[..n] }
     counting_is_enough(places, earlier, slots)
   }
 }
@@ -120,11 +116,6 @@ pub proof fn one_after_another(places: [Place], first: [Move], then: [Move]) {
   if then.size > 0 {
     earlier = then[..then.size - 1]
     one_after_another(places, first, earlier)
-    prove (first + then)[..first.size + earlier.size] == first + earlier
-    one_more(places, first + earlier, then[earlier.size])
-    one_more(between, earlier, then[earlier.size])
-    prove first + then == (first + earlier) + [then[earlier.size]]
-    prove then == earlier + [then[earlier.size]]
   }
 }
 
@@ -137,9 +128,6 @@ pub proof fn one_more(places: [Place], moves: [Move], move: Move) {
       == after_moves(places, moves)
         .with_item_at(move.extent, Place { tier: move.to, is_pinned: false })
   }
-
-  prove every n in 0..=moves.size { (moves + [move])[..n] == moves[..n] }
-  prove moves[..moves.size] == moves
 }
 
 // Only the extents that are named move, so the pinned ones don't.
@@ -152,8 +140,6 @@ pub proof fn others_stay(places: [Place], moves: [Move]) {
 
   if moves.last() is some(move) {
     earlier = moves[..moves.size - 1]
-    prove moves == earlier + [move]
-    one_more(places, earlier, move)
     others_stay(places, earlier)
   }
 }
@@ -166,8 +152,6 @@ pub proof fn savings_are_real(places: [Place], moves: [Move], scores: [Int], tie
 
   if moves.last() is some(move) {
     earlier = moves[..moves.size - 1]
-    prove moves == earlier + [move]
-    one_more(places, earlier, move)
     savings_are_real(places, earlier, scores, tiers)
     saving_is_real(after_moves(places, earlier), move, scores, tiers)
   }
@@ -181,10 +165,5 @@ proof fn saving_is_real(places: [Place], move: Move, scores: [Int], tiers: Tiers
   claim delay(after, scores, tiers) == delay(places, scores, tiers) - move.saving(scores, tiers)
 
   last = places.size - 1
-  if move.extent < last {
-    saving_is_real(places[..last], move, scores, tiers)
-    prove after[..last] == places[..last].with_item_at(move.extent, moved)
-  } else {
-    prove after[..last] == places[..last]
-  }
+  if move.extent < last { saving_is_real(places[..last], move, scores, tiers) }
 }

@@ -163,7 +163,6 @@ pub proof fn gains_add_up(exchanges: [Exchange], scores: [Int], tiers: Tiers) {
 
   if exchanges.last() is some(exchange) {
     earlier = exchanges[..exchanges.size - 1]
-    prove exchanges == earlier + [exchange]
     gains_add_up(earlier, scores, tiers)
   }
 }
@@ -223,6 +222,7 @@ pub fn Plan.carry_out(self, edit layout: Layout) {
   })
 
   proof batches_cover(@exchanges, batches)
+
   // allow(slow-guard): it looks at each batch once, and a batch has thousands of moves
   layout.make(batches)
 }
@@ -254,9 +254,5 @@ proof fn batches_cover(exchanges: [Exchange], batches: [Moves]) {
   claim layout.joined(batches)
     == moves_of(exchanges[..min(batches.size * batch_size, exchanges.size)])
 
-  if batches.size > 0 {
-    batches_cover(exchanges, batches[..batches.size - 1])
-    (start, end) = ((batches.size - 1) * batch_size, min(batches.size * batch_size, exchanges.size))
-    prove exchanges[..end] == exchanges[..start] + exchanges[start..end]
-  }
+  if batches.size > 0 { batches_cover(exchanges, batches[..batches.size - 1]) }
 }

@@ -69,13 +69,7 @@ fn merged(found: [[List<Key>; 4]], line: Line) -> List<Key> {
 
   var keys = List<Key>()
   keys.reserve(found.sum(lists => lists[line].size))
-  for lists in found {
-    invariant every key in keys {
-      any each in found { each[line].has(key) }
-    }
-
-    keys.extend(lists[line])
-  }
+  for lists in found { keys.extend(lists[line]) }
 
   numbers.sort_u64s(edit keys)
   keys

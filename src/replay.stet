@@ -246,7 +246,6 @@ fn Daytime.live_through(self, first_block: Size, edit batch: [Memories]) -> Part
   var reads = BlockReads(), scores = BlockScores {}
   needs_peaks = @outlook.month_end_days > 0 or @tonight.month_end_days > 0
   for i, edit memories in batch {
-    invariant part.survey.first_block == first_block and part.survey.places == @layout.places
     invariant part.survey.scores == scores_of(batch[..i], @tonight)
 
     start = extents.start + i * block_size

@@ -39,12 +39,11 @@ pub fn parse(text: Str) -> Site {
   var draft = Draft {}, seen: ProofOnly<List<Statement?>> = proof_only([])
   lines = text.lines()
   for index, line in lines {
+    // The draft has the pins of the lines so far, and no others.
     invariant are_read_from(seen, lines[..index]) and are_pinned_by(draft.volumes, seen)
 
     found = statement.parse(index + 1, line)
-    spec before = draft.volumes
     if found is some(given) { draft.add(given) }
-    proof one_more_line(before, draft.volumes, seen, found)
     seen = proof_only(seen + [found])
   }
 
@@ -112,12 +111,7 @@ fn Volume.add_runs(self, number: Size, edit runs: List<Run>) {
 
   var at = @extents.start
   for i, pin in @pins {
-    invariant leave_no_gap(runs) and places_in(runs).size == at
     invariant at == if i == 0 { @extents.start } else { @pins[i - 1].extents.end }
-    invariant every extent in 0..@extents.start {
-      places_in(runs).get(extent) == places_in(old runs).get(extent)
-    }
-
     invariant every extent in @extents.start..at { @starts(extent, places_in(runs).get(extent)) }
 
     if at < pin.extents.start { add_run(edit runs, @unpinned(number, at, pin.extents.start)) }

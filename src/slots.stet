@@ -168,7 +168,6 @@ fn Slots.list(edit self, block: Size) {
   var listed = List<u32>()
   listed.reserve_exact(block_size)
   for i in @starts.partition_point(start => start.extents.end <= first)..@starts.size {
-    invariant are_listed(listed, block, @slots)
     invariant first + listed.size == end_of(@starts[..i]).clamp(first, first + block_size)
 
     Start { extents, first_slot } = @starts[i]

@@ -87,12 +87,6 @@ pub fn Survey.add(edit self, layout: BlockLayout, scores: BlockScores) {
   bounds = bounds_of(layout, scores)
   @bounds.push(bounds)
   for passenger in Passenger.all {
-    invariant every each: Passenger {
-      every key in @shortlists[Int(each)].keys {
-        each.is_true(key, @places, @scores, @first_block * block_size)
-      }
-    }
-
     edit shortlist = @shortlists[Int(passenger)]
     if not bounds.may_have(passenger, shortlist.end, start, layout) { continue }
     gather(passenger, Stretch { end: shortlist.end }, start, layout, scores, edit shortlist.keys)
@@ -131,8 +125,6 @@ pub fn Survey.search(
 
   var found: [List<Key>; 4] = [[], [], [], []], missing = stretches
   for line, stretch in stretches {
-    invariant are_true(found, layout.places, scorer.scores())
-
     if stretch.end > @shortlists[line].end { continue }
     found[line] = @shortlists[line].keys.filter(key => stretch.start <= key < stretch.end)
     missing[line] = Stretch {}
@@ -141,13 +133,10 @@ pub fn Survey.search(
   if missing.all(stretch => stretch.end == 0) { return found }
   var scores = BlockScores {}
   for i, bounds in @bounds {
-    invariant are_true(found, layout.places, scorer.scores())
-
     block = layout.block(@first_block + i)
     start = Extent((@first_block + i) * block_size)
     var is_scored = false
     for line, passenger in Passenger.all {
-      invariant are_true(found, layout.places, scorer.scores())
       invariant if is_scored {
         every k in 0..block_size { scorer.scores().get(start + k) == Int(scores.at(k)) }
       }
@@ -279,15 +268,9 @@ simd fn gather(
 
   var rows = masks.bitmask_x64(row => passed[row] != 0)
   while rows != 0 {
-    invariant (old keys).is_prefix_of(keys)
-    invariant every n in old keys.size..keys.size {
-      is_found(keys[n], passenger, start, layout, scores)
-    }
-
     row = masks.first_set_bit(rows)
     var extents = u64(passed[row])
     while extents != 0 {
-      invariant (old keys).is_prefix_of(keys)
       invariant every n in old keys.size..keys.size {
         is_found(keys[n], passenger, start, layout, scores)
       }

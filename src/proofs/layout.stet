@@ -9,8 +9,6 @@ proof fn own_part_is_enough(before: [Place], moves: [Move], part_bits: PartBits,
   if moves.last() is some(move) {
     earlier = moves[..moves.size - 1]
     own_part_is_enough(before, earlier, part_bits, extent)
-    in_part_of_one_more(earlier, move, part_bits)
-    prove moves == earlier + [move]
   }
 }
 
@@ -43,7 +41,7 @@ proof fn row_of_part(
   prove every lane in 0..lanes {
     row.shows_at(lane, after_moves(before, moves).get(number * lanes + lane))
   } by {
-    prove part_of(number * lanes + lane, part_bits) == part by { cases part_bits }
+    prove part_of(number * lanes + lane, part_bits) == part
     own_part_is_enough(before, moves, part_bits, number * lanes + lane)
   }
 }
@@ -61,6 +59,5 @@ proof fn parts_are_enough(before: [Place], moves: [Move], part_bits: PartBits, p
     places.one_more(before, in_part(earlier, part_bits, own), move)
     parts_are_enough(before, earlier, part_bits, parts)
     own_part_is_enough(before, earlier, part_bits, move.extent)
-    places.one_more(before, earlier, move)
   }
 }

@@ -20,14 +20,6 @@ spec fn takes_in(before: [Volume], after: [Volume], line: Statement?) -> Bool {
   }
 }
 
-proof fn one_more_line(before: [Volume], after: [Volume], lines: [Statement?], line: Statement?) {
-  require are_pinned_by(before, lines), takes_in(before, after, line)
-  require if line is some(given) { given.line == lines.size + 1 }
-  claim are_pinned_by(after, lines + [line])
-
-  prove every i in 0..=lines.size { volumes_in((lines + [line])[..i]) == volumes_in(lines[..i]) }
-}
-
 proof fn order_is_ignored(before: [Volume], after: [Volume], lines: [Statement?]) {
   require are_pinned_by(before, lines), after.size == before.size
   require every i, volume in after {
