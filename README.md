@@ -67,25 +67,37 @@ are simulated, tallied, remembered, scored and surveyed for the night while they
 block with only faint traffic is worked on in 16 bits (src/faint.stet), and the answers are the same.
 
 ## What's proved, and what's tested
-Proved, for any layout and any scores:
-- No night's plan has more copies than the budget that it's given.
-- Every copy belongs to an exchange whose predicted saving is more than its cost, and an exchange's
-  saving and cost are those of its route for the scores that it's given. That it's given its own
-  extents' scores is only tested.
+Proved, for every night of any replay (`Replay.advance` and `plan_night`, in the words of
+src/places.stet):
+- **No tier overflows at any step.** Each copy finds an empty slot while its extent still has the
+  old one, and a tier's count is that of the extents on it. The planner never asks to copy into a
+  full tier.
+- **No two extents share a slot,** so no copy overwrites one. Each copy reads its extent's own slot,
+  and writes one that its new tier has. Slots are worked out only for `--plan`.
+- **No night makes more copies than the budget** that the replay is given.
+- **Every exchange is predicted to save more than it costs.** Both numbers are those of its own
+  moves, by the site's tiers and its own extents' scores, and a score is what the rule in
+  src/history.stet gives for what's remembered of that extent. So a night that moves anything cuts
+  the whole site's predicted delay by more than its copies cost.
+- **Pinned extents stay where they're pinned.** The starting layout pins the extents that the file's
+  `pin` lines name, on the tiers that they name, and no others. The planner never asks to move one.
+- **The plan is all that happens.** The morning's layout is what making its copies one at a time
+  would give. Each puts its extent on the tier that it names and changes no other, so every extent
+  that moves is in the plan. Adding extents to a layout leaves the earlier ones alone.
 
-Checked at run time, on every copy: its extent isn't pinned and is on the tier that it was priced
-from, and its new tier has room. The program would panic rather than make such a copy. Given those
-checks, it's proved that pinned extents stay on their tiers, that no tier's count of extents is
-more than its slots after a night, and that each slot found for a saved copy is one that its tier
-has. That the planner never asks for such a copy is only tested.
+Checked at run time, on every copy: its extent is on the tier that it was priced from. The program
+would panic rather than make the copy, and the proofs about the layout, the slots and the site's
+delay rely on that check. Only an extent in two of one night's exchanges could fail it, and that the
+planner never chooses one twice is only tested. Nor is it proved that nothing else panics.
 
-Only tested:
-- That the counts of extents are right, at each copy and after the night, that no two extents share
-  a slot, and that every extent that moves is in the plan.
+A planner that moved nothing would pass these proofs. These are only tested:
+- That each exchange is the best that's left, and that a night ends only when none pays, against a
+  search of every run of up to three copies on small sites. NOTES.md has the one known exception.
+- That the queues are in order and leave no extent out, against a full sort.
+- The traffic, what's remembered of it, and which days a score looks ahead to.
+- Splitting the site file's lines into words, reading all but its `pin` lines, and the command line.
+- The text of the reports and of the saved plan. test/audit.sh follows a plan for five million
+  extents, copy by copy.
 - Whole replays, against a plain version that takes one extent at a time (src/plain.tests), on
   generated sites. test/load.sh checks that 20 million extents give the same report and plan as
   before the program was tuned.
-- The ranking, against a full sort, and the choice of each exchange, against a search of every
-  candidate on small sites.
-- The scores, the traffic, the reports, and reading the site file, including which extents it pins.
-- The saved plan. test/audit.sh follows one for five million extents, copy by copy.
