@@ -1,5 +1,7 @@
 // These tests run the real main on a simulated machine.
-import server/scenarios { CommandResult, read_file, run_command, write_file }
+import server/scenarios {
+  CommandResult, check_all_or_nothing, check_concurrent, read_file, run_command, write_file,
+}
 
 const small_site = """
   start 2027-01-28
@@ -99,4 +101,15 @@ test "a plan that can't be saved is reported, and never replaces the site file" 
     expect run_command("site --plan ./site").exit_code == 2
     expect read_file("site") == small_site
   })
+}
+
+test "whatever fails, the plan is the old one or the whole new one" with scenarios {
+  with_tool(() => {
+    write_file("out", "last night's plan")
+    check_all_or_nothing("site --days 3 --plan out")
+  })
+}
+
+test "two runs that save the same plan leave one or the other" with scenarios {
+  with_tool(() => check_concurrent("site --days 3 --plan out", "site --days 2 --plan out"))
 }
