@@ -45,6 +45,11 @@ test "steady traffic is predicted from its first day, and month's end adds nothi
   expect week_from(tomorrow, []) == 70
 }
 
+test "steady traffic isn't taken for a peak when the replay starts at month's end" {
+  tomorrow = each("2027-02-26", "2027-03-29")
+  expect score_after("2027-01-29", tomorrow, 7, _ => 100) == 700
+}
+
 test "a peak is half believed after one month's end, and believed after two" {
   expect week_from("2027-01-28", [1, 2]) == 70
   expect week_from("2027-02-25", [1, 2]) == 70 + 1500
