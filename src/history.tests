@@ -147,3 +147,37 @@ test "both widths predict exactly what the plain version does" {
     plain_wide.observe(day, many)
   }
 }
+
+// This doesn't depend on how the rest is predicted, so the plain version can't share a mistake with
+// it. Until an ordinary day has been seen, nothing tells steady reads from a peak.
+test "whatever the start, steady reads add just themselves to any prediction" (
+  seed: u64,
+  month_end: MonthEndDays,
+) {
+  set_time_limit(120s)
+  var rng = random.new(seed), history = History(month_end), has_seen_ordinary_day = false
+  var narrow = Box.of(Faint {}), wide = Box.of(Busy {})
+  first = date("2028-01-22").plus_days(rng.below(42)) else panic("the date is in range")
+  last = first.plus_days(70) else panic("the date is in range")
+  (few, many) = (rng.between(1, 7), rng.between(1, max_daily_reads / 2))
+  for day in first.through(last) {
+    outlook = history.outlook(day, rng.between(1, 21))
+    if has_seen_ordinary_day {
+      expect narrow.predict(outlook, parts => Int(parts(1)) - Int(parts(0)))
+        == few * outlook.days * parts_per_read
+      expect wide.predict(outlook, parts => Int(parts(1)) - Int(parts(0)))
+        == many * outlook.days * parts_per_read
+    }
+
+    // Extent 1 gets whatever extent 0 does, and the steady reads too.
+    var narrow_reads = [FaintReads(0); block_size], wide_reads = [Reads(0); block_size]
+    narrow_reads[0] = FaintReads(rng.below(max_faint_reads - few + 1))
+    narrow_reads[1] = FaintReads(narrow_reads[0] + few)
+    wide_reads[0] = Reads(rng.below(max_daily_reads - many + 1))
+    wide_reads[1] = Reads(wide_reads[0] + many)
+    lesson = history.pass(day)
+    narrow.observe(lesson, narrow_reads)
+    wide.observe(lesson, wide_reads)
+    if not calendar.is_month_end(day, month_end) { has_seen_ordinary_day = true }
+  }
+}
