@@ -45,6 +45,10 @@ const width = 16
 
 pub simd fn Busy.observe(edit self, lesson: Lesson, reads: [Reads; block_size]) {
   match lesson {
+    :first(opening_days) => for i in 0..block_size {
+      @usual[i] = reads[i] * parts_per_read
+      @last_peak[i] = Peak(max(Int(@last_peak[i]) - Int(reads[i]) * opening_days, 0))
+    }
     :early(weight) => for i in 0..block_size {
       today = u64(reads[i] * parts_per_read)
       @usual[i] = Usual((@usual[i] * u64(256 - weight) + today * u64(weight)) >> 8)

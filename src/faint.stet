@@ -32,6 +32,10 @@ pub simd fn Faint.observe(edit self, lesson: Lesson, reads: [FaintReads]) {
   require reads.size == block_size
 
   match lesson {
+    :first(opening_days) => for i in 0..block_size {
+      @usual[i] = reads[i] * parts_per_read
+      @last_peak[i] = Peak(excess(@last_peak[i], @usual[i], opening_days) / parts_per_read)
+    }
     :early(weight) => for i in 0..block_size {
       today = u32(reads[i]) * parts_per_read
       @usual[i] = Usual((@usual[i] * u32(256 - weight) + today * u32(weight)) >> 8)

@@ -25,9 +25,11 @@ pub const averaged_days = 8
 // How much of the average a day makes up, in 256ths.
 pub type Weight = Int where 0 < it <= 256
 
-// How a day's reads are taken in.
+// How a day's reads are taken in. A month's end that comes before any ordinary day has no average
+// to be measured against, so the first ordinary day takes its own reads out of that peak.
 pub type Lesson =
-  | early(Weight)  // an ordinary day, of the first few
+  | first(MonthEndDays)  // the first ordinary day, which came after this many of month's end
+  | early(Weight)        // an ordinary day, of the next few
   | ordinary
   | month_end
   | last_day(MonthEndDays)  // ends a month's end, of which this many days were seen
@@ -35,6 +37,7 @@ pub type Lesson =
 pub type History {
   month_end: MonthEndDays,
   ordinary_days: Size = 0,
+  opening_days: MonthEndDays = 0,         // of month's end, before the first ordinary day
   month_end_days_seen: MonthEndDays = 0,  // in a month's end that's under way
 }
 
@@ -44,10 +47,12 @@ pub fn History.new(month_end: MonthEndDays) -> History { History { month_end } }
 pub fn History.pass(edit self, date: Date) -> Lesson {
   if not calendar.is_month_end(date, @month_end) {
     @ordinary_days += 1
+    if @ordinary_days == 1 { return :first(@opening_days) }
     return if @ordinary_days < averaged_days { :early(256 / @ordinary_days) } else { :ordinary }
   }
 
   @month_end_days_seen += 1
+  if @ordinary_days == 0 { @opening_days = @month_end_days_seen }
   if calendar.days_left_in_month(date) > 1 { return :month_end }
   :last_day(replace(edit @month_end_days_seen, 0))
 }

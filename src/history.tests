@@ -50,6 +50,10 @@ test "steady traffic isn't taken for a peak when the replay starts at month's en
   expect score_after("2027-01-29", tomorrow, 7, _ => 100) == 700
 }
 
+test "a real peak is still remembered when the replay starts with it" {
+  expect score_after("2027-01-29", "2027-02-25", 7, day => closing_books(day, [1, 2])) == 70 + 1500
+}
+
 test "a peak is half believed after one month's end, and believed after two" {
   expect week_from("2027-01-28", [1, 2]) == 70
   expect week_from("2027-02-25", [1, 2]) == 70 + 1500

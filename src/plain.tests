@@ -86,6 +86,7 @@ data Memory { usual: Int = 0, so_far: Int = 0, last_peak: Int = 0, peak_before: 
 pub type PlainHistory {
   month_end: calendar.MonthEndDays,
   memories: List<Memory>,
+  days: Int = 0,
   ordinary_days: Int = 0,
   seen: Int = 0,
 }
@@ -95,11 +96,16 @@ pub fn PlainHistory.new(extents: Size, month_end: calendar.MonthEndDays) -> Plai
 }
 
 pub fn PlainHistory.observe(edit self, date: Date, reads: [Int]) {
+  earlier_days = @days
+  @days += 1
   if not calendar.is_month_end(date, @month_end) {
     @ordinary_days += 1
     weight = 256 / min(@ordinary_days, 8)
     for i, edit memory in @memories {
       memory.usual = (memory.usual * (256 - weight) + reads[i] * 64 * weight) >> 8
+      if @ordinary_days == 1 {
+        memory.last_peak = max(memory.last_peak - reads[i] * earlier_days, 0)
+      }
     }
 
     return
