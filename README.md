@@ -78,7 +78,8 @@ src/places.stet):
 - **Every exchange is predicted to save more than it costs.** Both numbers are those of its own
   moves, by the site's tiers and its own extents' scores, and a score is what the rule in
   src/history.stet gives for what's remembered of that extent. So a night that moves anything cuts
-  the whole site's predicted delay by more than its copies cost.
+  the whole site's predicted delay over the horizon by more than its copies cost. The report's
+  `predicted` is for the next day alone, and can rise while a night prepares for month's end.
 - **Pinned extents stay where they're pinned.** The starting layout pins the extents that the file's
   `pin` lines name, on the tiers that they name, and no others. The planner never asks to move one.
 - **The plan is all that happens.** The morning's layout is what making its copies one at a time
@@ -93,11 +94,14 @@ planner never chooses one twice is only tested. Nor is it proved that nothing el
 A planner that moved nothing would pass these proofs. These are only tested:
 - That each exchange is the best that's left, and that a night ends only when none pays, against a
   search of every run of up to three copies on small sites. NOTES.md has the one known exception.
+- That spare slots are never filled for good.
 - That the queues are in order and leave no extent out, against a full sort.
-- The traffic, what's remembered of it, and which days a score looks ahead to.
+- The traffic, what's remembered of it, and which days a score looks ahead to. So the proofs don't
+  say that a prediction is any good, or that a month-end workload is expected back.
 - Splitting the site file's lines into words, reading all but its `pin` lines, and the command line.
-- The text of the reports and of the saved plan. test/audit.sh follows a plan for five million
-  extents, copy by copy.
+- The reports' numbers, and the text of the reports and of the saved plan. test/audit.sh follows a
+  plan for five million extents, copy by copy.
+- That a plan is saved whole or not at all, despite a kill, a power cut or a failing disk.
 - Whole replays, against a plain version that takes one extent at a time (src/plain.tests), on
   generated sites. test/load.sh checks that 20 million extents give the same report and plan as
   before the program was tuned.
