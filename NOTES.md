@@ -11,8 +11,8 @@ SPEC.md is a brief, so these are decisions that its owner may want to change.
   says. Sending some other extent to the third tier for good, and swapping through the slot that it
   left, counts as two exchanges, and each has to pay. Judged as one, it can gain more, and
   src/planner.tests has an example. That's common if two tiers have `spare=0`. With that on the
-  example site's fast and middling tiers, it would be 9% of the exchanges, and would save 2% of the
-  copies and 0.03% of the delay. Spare slots on either tier avoid it.
+  example site's fast and middling tiers, it would be 8% of the exchanges, and would save 2% of the
+  copies and 0.03% of the delay. An empty slot on either tier avoids it.
 - **Where does the traffic come from?** It is simulated from a description of the site and a seed.
   No recorded trace is read. Only random reads are simulated, and they never queue.
 - **Which peaks recur?** Only those in a calendar month's last few days. A weekly rhythm is averaged
