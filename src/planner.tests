@@ -134,17 +134,18 @@ data Search {
   room_before: Room,
   room: Room,
   homes: List<Tier?>,  // none for an extent that's pinned, or has been moved tonight
+  allows_exception: Bool,
   moves: List<Move> = [],
 }
 
 // Returns the best gain for six copies, which is a whole number.
-fn best_gain(layout: Layout, case: Case, copies_left: Int) -> Int {
+fn best_gain(layout: Layout, case: Case, copies_left: Int, allows_exception: Bool = true) -> Int {
   room = [layout.room(:fast), layout.room(:middling), layout.room(:slow)]
   homes: List<Tier?> = List.filled_by(layout.size, i => {
     if layout.is_pinned(i) or layout.tier(i) != case.layout.tier(i) { none } else { layout.tier(i) }
   })
 
-  var search = Search { case, room_before: room, room, homes }
+  var search = Search { case, room_before: room, room, homes, allows_exception }
   search.best_with_more(min(copies_left, 3))
 }
 
@@ -172,8 +173,20 @@ fn Search.shift(edit self, extent: Int, from: Tier, to: Tier) {
   @room[Int(to)] -= 1
 }
 
-// Returns none only if the moves fill a spare slot for good.
+// Rule 6's exception: an extent leaves one of two full tiers for the third, and two others swap
+// between the full ones through the slot that it left.
+fn Search.is_exception(self) -> Bool {
+  [away, there, back] = @moves else return false
+  (emptied, other) = (away.from, there.from)
+  @room_before[Int(emptied)] == 0
+    and @room_before[Int(other)] == 0
+    and (there.to, back.from, back.to) == (emptied, emptied, other)
+    and back.extent != there.extent
+}
+
+// Returns none only if the moves fill a spare slot for good, or are the exception.
 fn Search.gain(self) -> Int? {
+  if @allows_exception and @is_exception() { return none }
   for i, tier in Tier.all {
     if @room[i] < min(@room_before[i], @case.tiers.of(tier).spare) { return none }
   }
@@ -189,7 +202,9 @@ fn Search.gain(self) -> Int? {
 
 test "each exchange is the best that's left, and the night ends only when none is" {
   set_time_limit(120s)
-  for seed in 0..4000 {
+
+  // About one case in 8,000 needs the exception, such as 9815.
+  for seed in 0..10_000 {
     case = random_case(seed)
     var morning = copy case.layout, layout = copy case.layout, copies_left = case.budget
     for exchange in plan_for(edit morning, case.scores, case.tiers, case.budget).exchanges {
@@ -206,8 +221,6 @@ test "each exchange is the best that's left, and the night ends only when none i
   }
 }
 
-// This is an open question in NOTES.md. None of the cases above has it, but about one random case
-// in 8,000 does, such as 9815.
 test "two full tiers swap through the third, even where emptying a slot first would gain more" {
   var tiers = small_tiers([1, 2, 1])
   tiers.slow.copy_us = 5
@@ -216,7 +229,8 @@ test "two full tiers swap through the third, even where emptying a slot first wo
   expect night(tiers, homes, case.scores, 3) == "0 to slow, 2 to fast, 0 to middling"
 
   // That gains 50, and "1 to slow, 0 to middling, 2 to fast" would gain 55.
-  expect best_gain(case.layout, case, 3) == 55 * 6 / 3
+  expect best_gain(case.layout, case, 3) == 50 * 6 / 3
+  expect best_gain(case.layout, case, 3, allows_exception: false) == 55 * 6 / 3
 }
 
 test "with steady traffic and free copies, the nights end with the busiest extents on top" {
