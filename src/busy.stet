@@ -45,9 +45,10 @@ const width = 16
 
 pub simd fn Busy.observe(edit self, lesson: Lesson, reads: [Reads; block_size]) {
   match lesson {
-    :first(opening_days) => for i in 0..block_size {
+    :first(opening) => for i in 0..block_size {
       @usual[i] = reads[i] * parts_per_read
-      @last_peak[i] = Peak(max(Int(@last_peak[i]) - Int(reads[i]) * opening_days, 0))
+      @last_peak[i] = Peak(max(Int(@last_peak[i]) - Int(reads[i]) * opening.last_peak, 0))
+      @peak_before[i] = Peak(max(Int(@peak_before[i]) - Int(reads[i]) * opening.peak_before, 0))
     }
     :early(weight) => for i in 0..block_size {
       today = u64(reads[i] * parts_per_read)

@@ -32,9 +32,11 @@ pub simd fn Faint.observe(edit self, lesson: Lesson, reads: [FaintReads]) {
   require reads.size == block_size
 
   match lesson {
-    :first(opening_days) => for i in 0..block_size {
+    :first(opening) => for i in 0..block_size {
       @usual[i] = reads[i] * parts_per_read
-      @last_peak[i] = Peak(excess(@last_peak[i], @usual[i], opening_days) / parts_per_read)
+      @last_peak[i] = Peak(excess(@last_peak[i], @usual[i], opening.last_peak) / parts_per_read)
+      @peak_before[i] =
+        Peak(excess(@peak_before[i], @usual[i], opening.peak_before) / parts_per_read)
     }
     :early(weight) => for i in 0..block_size {
       today = u32(reads[i]) * parts_per_read

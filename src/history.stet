@@ -28,33 +28,53 @@ pub type Weight = Int where 0 < it <= 256
 // How a day's reads are taken in. A month's end that comes before any ordinary day has no average
 // to be measured against, so the first ordinary day takes its own reads out of that peak.
 pub type Lesson =
-  | first(MonthEndDays)  // the first ordinary day, which came after this many of month's end
-  | early(Weight)        // an ordinary day, of the next few
+  | first(Opening)  // the first ordinary day
+  | early(Weight)   // an ordinary day, of the next few
   | ordinary
   | month_end
   | last_day(MonthEndDays)  // ends a month's end, of which this many days were seen
 
+// How many days each remembered peak was seen for, before the first ordinary day. There can be two
+// such peaks if the days between them were skipped.
+pub data Opening { last_peak: MonthEndDays = 0, peak_before: MonthEndDays = 0 }
+
 pub type History {
   month_end: MonthEndDays,
+  pub readonly latest: Date? = none,  // the last day that was seen
   ordinary_days: Size = 0,
-  opening_days: MonthEndDays = 0,         // of month's end, before the first ordinary day
+  opening: Opening = Opening {},
   month_end_days_seen: MonthEndDays = 0,  // in a month's end that's under way
 }
 
 pub fn History.new(month_end: MonthEndDays) -> History { History { month_end } }
 
-// The days have to come in order, with none left out.
+// The days have to come in order. If any are left out, call `skip_to` first.
 pub fn History.pass(edit self, date: Date) -> Lesson {
+  @latest = date
   if not calendar.is_month_end(date, @month_end) {
     @ordinary_days += 1
-    if @ordinary_days == 1 { return :first(@opening_days) }
+    if @ordinary_days == 1 { return :first(@opening) }
     return if @ordinary_days < averaged_days { :early(256 / @ordinary_days) } else { :ordinary }
   }
 
   @month_end_days_seen += 1
-  if @ordinary_days == 0 { @opening_days = @month_end_days_seen }
-  if calendar.days_left_in_month(date) > 1 { return :month_end }
-  :last_day(replace(edit @month_end_days_seen, 0))
+  if calendar.days_left_in_month(date) > 1 { :month_end } else { @end_month() }
+}
+
+// Leaves out the days before `date`. If a month's end was under way and its last day is among them,
+// this returns the lesson that ends it, which has to be taken in with no reads.
+pub fn History.skip_to(edit self, date: Date) -> Lesson? {
+  if @month_end_days_seen == 0 or @latest?.year_month() == date.year_month() { return none }
+  @end_month()
+}
+
+fn History.end_month(edit self) -> Lesson {
+  seen = replace(edit @month_end_days_seen, 0)
+  if @ordinary_days == 0 {
+    @opening = Opening { last_peak: seen, peak_before: @opening.last_peak }
+  }
+
+  :last_day(seen)
 }
 
 // What a prediction needs from the calendar. An extent is expected to get its usual reads on each
@@ -65,7 +85,7 @@ pub fn History.pass(edit self, date: Date) -> Lesson {
 pub data Outlook {
   days: Horizon,
   month_end_days: MonthEndDays,  // how many of those days are at month's end
-  seen: MonthEndDays,            // how many days of that month's end have passed
+  seen: MonthEndDays,            // how many days of that month's end have been seen
   to_come: MonthEndDays,         // and how many are still to come, even if they aren't among `days`
 }
 
@@ -91,7 +111,7 @@ pub spec fn share(peak: Int, days: Int, out_of: Int) -> Int {
   peak * days / max(out_of, 1)
 }
 
-// `tomorrow` is the day after the last one passed.
+// `tomorrow` is the day after the last one passed or skipped.
 pub fn History.outlook(self, tomorrow: Date, days: Horizon) -> Outlook {
   Outlook {
     days,

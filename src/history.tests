@@ -94,6 +94,36 @@ test "with no month's end, a peak is only averaged in" {
   expect score_after("2027-01-01", "2027-03-28", 7, day => closing_books(day, [1, 2]), 0) < 150
 }
 
+// The same extent, seen only on these days of 2027, with a peak at each month's end.
+fn week_after_seeing(days: Str, tomorrow: Str) -> Score {
+  var history = History(3), block = Box.of(Busy {})
+  for day in days.words().map(day => date("2027-{day}")) {
+    if history.skip_to(day) is some(lesson) { block.observe(lesson, [0; block_size]) }
+    block.observe(history.pass(day), [closing_books(day, [day.month]); block_size])
+  }
+
+  scores_of(:busy(block), history.outlook(date("2027-{tomorrow}"), 7))[0]
+}
+
+test "skipped days teach nothing" { expect week_after_seeing("01-01 01-20", "01-21") == 70 }
+
+test "a month's end that's partly skipped is remembered from the days seen, even without its last" {
+  seen = each("01-29 01-30", "01-29 01-31", "01-30 01-31")
+  expect week_after_seeing("01-28 {seen} 02-24", "02-25") == 70 + 2000 / 2
+}
+
+test "a month's end that's wholly skipped leaves the peaks alone" {
+  expect week_after_seeing("01-28 01-29 01-30 01-31 05-27", "05-28") == 70 + 3000 / 2
+}
+
+test "two month ends are kept apart, even with no day seen between them" {
+  expect week_after_seeing("01-28 01-29 01-30 02-26 03-29 04-26", "04-27") == 70 + 1000
+}
+
+test "steady reads are taken out of both peaks that came before any ordinary day" {
+  expect week_after_seeing("01-29 01-30 02-26 03-27", "03-28") == 70 + (2000 + 1000) / 2
+}
+
 test "the most reads that are allowed don't overflow a score" {
   is_only_at_month_end = each(false, true)
   tomorrow = each("2027-01-27", "2027-02-01", "2027-03-25", "2027-03-26", "2027-03-31")
@@ -157,6 +187,7 @@ test "both widths predict exactly what the plain version does" {
 test "whatever the start, steady reads add just themselves to any prediction" (
   seed: u64,
   month_end: MonthEndDays,
+  skips_days: Bool,
 ) {
   set_time_limit(120s)
   var rng = random.new(seed), history = History(month_end), has_seen_ordinary_day = false
@@ -165,6 +196,13 @@ test "whatever the start, steady reads add just themselves to any prediction" (
   last = first.plus_days(70) else panic("the date is in range")
   (few, many) = (rng.between(1, 7), rng.between(1, max_daily_reads / 2))
   for day in first.through(last) {
+    odds = if calendar.is_month_end(day, month_end) { 2 } else { 15 }
+    if skips_days and rng.below(odds) > 0 { continue }
+    if history.skip_to(day) is some(lesson) {
+      narrow.observe(lesson, [FaintReads(0); block_size])
+      wide.observe(lesson, [0; block_size])
+    }
+
     outlook = history.outlook(day, rng.between(1, 21))
     if has_seen_ordinary_day {
       expect narrow.predict(outlook, parts => Int(parts(1)) - Int(parts(0)))

@@ -86,7 +86,7 @@ data Memory { usual: Int = 0, so_far: Int = 0, last_peak: Int = 0, peak_before: 
 pub type PlainHistory {
   month_end: calendar.MonthEndDays,
   memories: List<Memory>,
-  days: Int = 0,
+  days: List<Date> = [],
   ordinary_days: Int = 0,
   seen: Int = 0,
 }
@@ -96,15 +96,17 @@ pub fn PlainHistory.new(extents: Size, month_end: calendar.MonthEndDays) -> Plai
 }
 
 pub fn PlainHistory.observe(edit self, date: Date, reads: [Int]) {
-  earlier_days = @days
-  @days += 1
+  days_by_month =
+    @days.chunks_by(day => day.year_month()).map(days => days.size).reversed() + [0, 0]
+  @days.push(date)
   if not calendar.is_month_end(date, @month_end) {
     @ordinary_days += 1
     weight = 256 / min(@ordinary_days, 8)
     for i, edit memory in @memories {
       memory.usual = (memory.usual * (256 - weight) + reads[i] * 64 * weight) >> 8
       if @ordinary_days == 1 {
-        memory.last_peak = max(memory.last_peak - reads[i] * earlier_days, 0)
+        memory.last_peak = max(memory.last_peak - reads[i] * days_by_month[0], 0)
+        memory.peak_before = max(memory.peak_before - reads[i] * days_by_month[1], 0)
       }
     }
 
@@ -113,7 +115,16 @@ pub fn PlainHistory.observe(edit self, date: Date, reads: [Int]) {
 
   @seen += 1
   for i, edit memory in @memories { memory.so_far += reads[i] }
-  if calendar.days_left_in_month(date) > 1 { return }
+  if calendar.days_left_in_month(date) == 1 { @remember_peaks() }
+}
+
+// A month's end is remembered from the days seen, even without its last.
+pub fn PlainHistory.skip_to(edit self, date: Date) {
+  last = @days.last() else return
+  if @seen > 0 and date > last.year_month().last_day() { @remember_peaks() }
+}
+
+fn PlainHistory.remember_peaks(edit self) {
   for edit memory in @memories {
     last_peak = max(memory.so_far * 64 - memory.usual * @seen, 0) / 64
     memory = Memory { usual: memory.usual, last_peak, peak_before: memory.last_peak }
