@@ -1,8 +1,10 @@
 import time { Date }
 import ./blocks { block_size }
 import ./layout { Layout, Moves }
+import ./measured { Measured, Parser }
 import ./places { Move, Place }
 import ./plan { Exchange }
+import ./site { Site }
 import ./survey { BlockScores, Scorer, Survey }
 import ./tiers { Disks, Extent, Score, Tier, Tiers }
 
@@ -16,6 +18,12 @@ pub fn small_tiers(slots: [u32; 3], copy_us: u8 = 0, spare: u32 = 0) -> Tiers {
 }
 
 pub fn date(text: Str) -> Date { Date.parse(text) else panic("a test has a bad date") }
+
+pub fn measured_from(text: [u8], site: Site) -> Measured {
+  var parser = Parser(site)
+  for line in text.split('\n') { parser.add_line(line) }
+  parser.finish()
+}
 
 pub fn tiers_of(layout: Layout) -> List<Tier> { List.filled_by(layout.size, i => layout.tier(i)) }
 

@@ -116,6 +116,17 @@ inline fn BlockReads.skip_to(edit self, position: Size) {
 
 pub inline fn BlockReads.faint(self) -> [FaintReads] { @padded[lanes..lanes + block_size] }
 
+// Takes reads that aren't simulated. None of them is above `most`.
+pub inline fn BlockReads.set(edit self, most: Int, count: fn(Int) -> u32) {
+  @filled = block_size
+  @is_wide = most > history.max_faint_reads
+  if @is_wide {
+    for i in 0..block_size { @wide[i] = Reads(count(i)) }
+  } else {
+    for i in 0..block_size { @padded[lanes + i] = FaintReads(count(i)) }
+  }
+}
+
 // Moves the reads to `wide`, if they aren't there yet.
 pub simd fn BlockReads.widen(edit self) {
   if @is_wide { return }

@@ -273,14 +273,19 @@ fn chosen_extents(edit line: Statement, volume: Volume) -> Span {
 
   size = volume.extents.size()
   word = line.optional("extents") else return Span { start: 0, end: size }
-  (before, after) = word.text.cut('-')
+  parse_range(word.text, size) else fail word.should_be("a range within 0-{size - 1}")
+}
+
+// Reads `FIRST-LAST` or `N`, in a volume of this size.
+pub fn parse_range(text: Str, size: Int) -> Span? {
+  (before, after) = text.cut('-')
   if before.to_int() is some(first)
       and (after else before).to_int() is some(last)
       and 0 <= first <= last < size {
     return Span { start: first, end: last + 1 }
   }
 
-  fail word.should_be("a range within 0-{size - 1}")
+  none
 }
 
 fn tier_named(word: Word) -> Tier {
