@@ -1,8 +1,10 @@
 // Which slot of its tier holds each extent. Only a saved plan names slots, so only it needs this.
 import ./blocks { Span, block_size }
+import ./layout { Layout }
 import ./places { Place }
 import ./site { Run, Site, places_in }
 import ./tiers { Extent, Tier }
+import ./whereabouts { Damaged, Whereabouts }
 
 // One tier's empty slots: those in `vacated`, and all from `untouched` on. So a huge tier that is
 // mostly empty takes no memory.
@@ -51,6 +53,25 @@ fn EmptySlots.occupy_many(edit self, count: Size) -> u32 {
 
   @untouched += u32(count)
   @untouched - u32(count)
+}
+
+// Fails unless each slot that the tier has used is either one extent's or vacated.
+fn EmptySlots.resume(tier: Tier, saved: Whereabouts, layout: Layout) -> EmptySlots {
+  (capacity, vacated) = (layout.slots[Int(tier)], saved.vacated[Int(tier)])
+  untouched = layout.held[Int(tier)] + vacated.size
+  if untouched > capacity { fail Damaged {} }
+  var is_seen = List.filled(untouched, false)
+  for slot in vacated { see_once(edit is_seen, slot) }
+  for extent, slot in saved.slots {
+    if layout.tier(extent) == tier { see_once(edit is_seen, slot) }
+  }
+
+  EmptySlots { capacity, untouched: u32(untouched), vacated }
+}
+
+inline fn see_once(edit is_seen: [Bool], slot: u32) {
+  if is_seen.get(slot) != false { fail Damaged {} }
+  is_seen[slot] = true
 }
 
 // Extents that start in slots that follow one another.
@@ -122,6 +143,39 @@ pub fn Slots.new(site: Site) -> Slots {
   }
 
   slots
+}
+
+// Goes on from an earlier run. Every block is listed, so its one start is never looked at.
+pub fn Slots.resume(saved: Whereabouts, layout: Layout) -> Slots {
+  if saved.slots.size != layout.size { fail Damaged {} }
+  Slots {
+    empty: [
+      EmptySlots.resume(:fast, saved, layout),
+      EmptySlots.resume(:middling, saved, layout),
+      EmptySlots.resume(:slow, saved, layout),
+    ],
+    starts: [Start { extents: Span { start: 0, end: layout.size }, first_slot: 0 }],
+    by_block: List.filled_by(layout.size.ceil_div(block_size), block => {
+      copy saved.slots.chunk_up_to(block, block_size)
+    }),
+    places: layout.places,
+    slots: proof_only(saved.slots.map(slot => Int(slot))),
+  }
+}
+
+pub fn Slots.whereabouts(take self, layout: Layout) -> Whereabouts {
+  for block in 0..@by_block.size {
+    if @by_block[block].is_empty() { @list(block) }
+  }
+
+  Whereabouts {
+    tiers: List.filled_by(layout.size, extent => layout.tier(extent)),
+    slots: List.filled_by(
+      layout.size,
+      extent => @by_block[extent / block_size][extent % block_size],
+    ),
+    vacated: [@empty[0].vacated, @empty[1].vacated, @empty[2].vacated],
+  }
 }
 
 fn Slots.add(edit self, run: Run) {

@@ -1,0 +1,58 @@
+// Where every extent is, as plain lists that can be saved between runs. Pins aren't part of it,
+// since they may come and go.
+import ./layout { Layout }
+import ./places { Move }
+import ./site { Site }
+import ./statement { Mistake }
+import ./tiers { Tier }
+
+pub data Whereabouts {
+  tiers: List<Tier>,        // for each extent
+  slots: List<u32>,         // for each extent
+  vacated: [List<u32>; 3],  // each tier's slots that were used and are empty, the latest last
+}
+
+// What was saved can't have come from this program.
+pub data Damaged {}
+
+// Takes back a plan's last copies, which weren't made. Each one left its old slot at the end of
+// `vacated`. The slot that it would have written is again the next to be used.
+pub fn Whereabouts.take_back(edit self, copies: [Move]) {
+  for move in reverse copies {
+    if @tiers.get(move.extent) != move.to { fail Damaged {} }
+    edit slot = @slots.get(move.extent) else fail Damaged {}
+    old_slot = @vacated[Int(move.from)].pop() else fail Damaged {}
+    @vacated[Int(move.to)].push(replace(edit slot, old_slot))
+    @tiers[move.extent] = move.from
+  }
+}
+
+// Adds the site's pins, and refuses one whose extent is on another tier.
+pub fn Whereabouts.layout(self, site: Site) -> Layout {
+  if @tiers.size != site.extents() { fail Damaged {} }
+  var layout = Layout(site.tiers)
+  for run in site.runs() {
+    while layout.size < run.extents.end {
+      rest = @tiers[layout.size..run.extents.end]
+      tier = rest[0]
+      if run.is_pinned and tier != run.tier {
+        fail misplaced(site.volumes[run.volume], layout.size, tier)
+      }
+
+      count = rest.find_where(other => other != tier) else rest.size
+      if count > layout.room(tier) { fail Damaged {} }
+      layout.add(count, tier, run.is_pinned)
+    }
+  }
+
+  layout
+}
+
+fn misplaced(volume: site.Volume, extent: Size, tier: Tier) -> Mistake {
+  pin = volume.pins.first_where(pin => extent < pin.extents.end) else panic("the extent is pinned")
+  name = "{volume.name} extent {extent - volume.extents.start}"
+  Mistake {
+    line: pin.line,
+    message: "{name} is now on the {tier.name} tier, so it can't be pinned to {pin.tier.name}",
+  }
+}

@@ -1,0 +1,73 @@
+import random
+import ./helpers { places_of }
+import ./slots { Slots }
+import ./tiers { Extent }
+
+const two_blocks = """
+  start 2027-01-01
+  budget 0
+  tier fast slots=3 read_us=1 copy_us=0
+  tier middling slots=4 read_us=2 copy_us=0
+  tier slow slots=4000000000 read_us=3 copy_us=0
+  volume a extents=2046
+  volume b extents=4 tier=middling
+
+  """
+
+fn resumed(found: Whereabouts, parsed: Site) -> Slots { Slots.resume(found, found.layout(parsed)) }
+
+fn starting(parsed: Site) -> Whereabouts { Slots(parsed).whereabouts(parsed.starting_layout()) }
+
+test "copies that are taken back leave the slots as if they'd never been planned" (seed: u64) {
+  parsed = site.parse(two_blocks)
+  var rng = random.new(seed), layout = parsed.starting_layout(), slots = Slots(parsed)
+  var moves = List<Move>(), used = List<(u32, u32)>(), earlier = starting(parsed)
+  done = rng.below(31)
+  while moves.size < 30 {
+    extent = Extent(rng.between(2040, 2049))
+    (from, to) = (layout.tier(extent), Tier.all[rng.below(3)])
+    if from == to or layout.room(to) == 0 { continue }
+    helpers.make_move(edit layout, extent, from, to)
+    moves.push(Move { extent, from, to })
+    used.push(slots.move(extent, from, to))
+    if moves.size == done { earlier = slots.whereabouts(layout) }
+  }
+
+  var found = slots.whereabouts(layout)
+  found.take_back(moves[done..])
+  expect found.tiers == earlier.tiers and found.slots == earlier.slots
+  slots = resumed(found, parsed)
+  for i in done..30 {
+    expect slots.move(moves[i].extent, moves[i].from, moves[i].to) == used[i]
+  }
+}
+
+test "a pin is accepted only where its extents are now" {
+  var found = starting(site.parse(two_blocks))
+  found.tiers[2048] = :fast
+  places = places_of(found.layout(site.parse(two_blocks + "pin fast extents=2")))
+  expect places.map(place => place.tier) == found.tiers
+  expect places[2048].is_pinned and places.count(place => place.is_pinned) == 1
+  expect found.layout(
+    site.parse(two_blocks + "pin middling extents=0\npin middling extents=1-3")
+  ) fails Mistake {
+    line: some(9),
+    message: "b extent 2 is now on the fast tier, so it can't be pinned to middling",
+  }
+}
+
+test "whereabouts that can't be true are refused" {
+  parsed = site.parse(two_blocks)
+  var found = starting(parsed)
+  match each(0..7) {
+    0 => found.slots[1] = 0
+    1 => found.slots[2049] = 4
+    2 => found.vacated[Int(Tier.slow)].push(7)
+    3 => found.vacated[Int(Tier.middling)].push(4)
+    4 => found.tiers[0] = :middling
+    5 => found.tiers.truncate(5)
+    else => found.slots.truncate(5)
+  }
+
+  expect resumed(found, parsed) fails Damaged {}
+}
