@@ -13,10 +13,11 @@ import ./plan { Plan }
 import ./planner
 import ./queues { Key }
 import ./site { Run, Site, start_in }
+import ./source { Source }
 import ./survey { BlockScores, Survey }
 import ./tally { BlockDay, Tally }
 import ./tiers { Tier, Tiers }
-import ./traffic { Simulation, Today }
+import ./traffic { Simulation }
 
 pub data Settings { seed: u64, budget: u32, remembers_peaks: Bool, lists_copies: Bool = false }
 
@@ -30,9 +31,10 @@ pub data Day {
 
 // Calls `visit` for each day from the site's start to `last`.
 pub fn run<E>(site: Site, settings: Settings, last: Date, visit: fn(Day) fails E) fails E {
+  simulation = Simulation(site.traffic, settings.seed)
   var replay = Replay(site, settings), day = Day { date: last }
   for date in site.traffic.start.through(last) {
-    replay.advance(date, site, edit day)
+    replay.advance(date, site, simulation, edit day)
     visit(day)
   }
 }
@@ -41,11 +43,12 @@ pub fn run<E>(site: Site, settings: Settings, last: Date, visit: fn(Day) fails E
 pub fn run_ahead<E>(site: Site, settings: Settings, last: Date, visit: nonblocking fn(Day) fails E)
     fails E {
   dates = site.traffic.start.through(last)
+  simulation = Simulation(site.traffic, settings.seed)
   var replay = Replay(site, settings), days = List.filled(2, Day { date: last })
   _ = days.pipeline(
     dates.size,
     (i, edit day) => {
-      replay.advance(dates[i], site, edit day)
+      replay.advance(dates[i], site, simulation, edit day)
       true
     },
     (_, edit day) => visit(day),
@@ -58,7 +61,6 @@ const batch_size = 32
 type Replay {
   budget: u32,
   listing: Listing?,
-  simulation: Simulation,
   runs: List<Run>,
   layout: Layout,
   history: History,
@@ -89,7 +91,6 @@ fn Replay.new(site: Site, settings: Settings) -> Replay {
   Replay {
     budget: settings.budget,
     listing: if settings.lists_copies { Listing(site) } else { none },
-    simulation: Simulation(site.traffic, settings.seed),
     runs: site.runs(),
     memories: parallel.filled_by(layout.size.ceil_div(block_size), _ => Memories()),
     layout,
@@ -99,7 +100,7 @@ fn Replay.new(site: Site, settings: Settings) -> Replay {
 }
 
 // Lives through a night and the day after it. `day` is reused for the sake of its memory.
-fn Replay.advance(edit self, date: Date, site: Site, edit day: Day) {
+fn Replay.advance(edit self, date: Date, site: Site, simulation: Simulation, edit day: Day) {
   claim day.plan.copies <= @budget
   claim day.plan.is_priced_by(scores_of(old @memories, old @tonight), site.tiers)
   claim day.plan.leads(old @layout.places, @layout.places, @layout.slots)
@@ -109,14 +110,15 @@ fn Replay.advance(edit self, date: Date, site: Site, edit day: Day) {
   day.date = date
   day.plan = Plan(0)  // The old plan is freed before the new one is made.
   day.plan = @night_before(site.tiers)
+  source: Source = :simulated(simulation, simulation.on(date))
   var listing = take behind else {
-    day.by_volume = @day(date, site)
+    day.by_volume = @day(date, site, source)
     return
   }
 
   day.copies.clear()
   (day.by_volume, _) = parallel.both_complete(
-    () => @day(date, site),
+    () => @day(date, site, source),
     () => listing.write(date, day.plan, edit day.copies),
   )
 
@@ -137,8 +139,7 @@ fn Replay.night_before(edit self, tiers: Tiers) -> Plan {
 
 // What every block needs to live through one day.
 data Daytime {
-  simulation: read Simulation,
-  traffic: Today,
+  source: read Source,
   runs: [Run],
   layout: read Layout,
   outlook: Outlook,
@@ -148,7 +149,7 @@ data Daytime {
 }
 
 // Returns a tally for each volume.
-fn Replay.day(edit self, date: Date, site: Site) -> List<Tally> {
+fn Replay.day(edit self, date: Date, site: Site, source: Source) -> List<Tally> {
   claim identical(@layout, old @layout)
 
   outlook = @history.outlook(date, 1)
@@ -156,10 +157,8 @@ fn Replay.day(edit self, date: Date, site: Site) -> List<Tally> {
 
   // The calendar's last day has no night after it, so any outlook will do.
   tonight = @history.outlook(date.plus_days(1) else date, site.horizon)
-  traffic = @simulation.on(date)
   day = Daytime {
-    simulation: @simulation,
-    traffic,
+    source,
     runs: @runs,
     layout: @layout,
     outlook,
@@ -235,7 +234,7 @@ fn Daytime.live_through(self, first_block: Size, edit batch: [Memories]) -> Part
   claim result.survey.scores == scores_of(batch, @tonight)
 
   extents = Span { start: first_block * block_size, end: (first_block + batch.size) * block_size }
-  traffic = @traffic.near(extents)
+  source = @source.near(extents)
   var next_run = @runs.partition_point(run => run.extents.end <= extents.start)
   var part = Part {
     first_volume: @runs[next_run].volume,
@@ -251,7 +250,7 @@ fn Daytime.live_through(self, first_block: Size, edit batch: [Memories]) -> Part
     start = extents.start + i * block_size
     layout = @layout.block(first_block + i)
     layout.prefetch()
-    memories.prefetch(needs_peaks, fetch => @simulation.fill(traffic, start, edit reads, fetch))
+    memories.prefetch(needs_peaks, fetch => source.fill(start, edit reads, fetch))
     memories.match_width(edit reads)
     block = BlockDay { layout, reads, memories, outlook: @outlook }
     for run in @runs[next_run..] {
