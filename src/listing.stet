@@ -4,7 +4,7 @@ import ./blocks { block_size }
 import ./page { Label, Page, max_number_size, put_label, put_number }
 import ./places { after_moves, finds_each_extent }
 import ./plan { Exchange, Plan, moves_of }
-import ./site { Site, places_in }
+import ./site { Site }
 import ./slots { Slots }
 import ./tiers { Extent, Tier }
 
@@ -22,9 +22,8 @@ pub type Listing {
   first_volumes: List<Size>,  // for each block
 }
 
-pub fn Listing.new(site: Site) -> Listing {
-  claim result.slots.places == places_in(site.runs())
-  claim every tier: Tier { result.slots.capacity(tier) == site.tiers.of(tier).slots }
+pub fn Listing.new(site: Site, take slots: Slots) -> Listing {
+  claim identical(result.slots, slots)
 
   volumes = site.volumes.map(volume => {
     Named { name: Label(volume.name), start: volume.extents.start, end: volume.extents.end }
@@ -34,12 +33,7 @@ pub fn Listing.new(site: Site) -> Listing {
     Size(volumes.partition_point(volume => volume.end <= block * block_size))
   })
 
-  Listing {
-    slots: Slots(site),
-    tiers: Tier.all.map(tier => Label(tier.name)),
-    volumes,
-    first_volumes,
-  }
+  Listing { slots, tiers: Tier.all.map(tier => Label(tier.name)), volumes, first_volumes }
 }
 
 // Extents are scattered, so their slots are fetched this many exchanges before they're needed.

@@ -6,7 +6,7 @@ import ./patch { BlockReads }
 import ./site { Site }
 import ./statement { Mistake, Word }
 
-pub type Measured { pub readonly date: Date, blocks: List<Counts> }
+pub type Measured { pub readonly date: Date, pub readonly date_line: Int, blocks: List<Counts> }
 
 // Gives the reads of the block that begins with extent `start`.
 pub fn Measured.fill(self, start: Size, edit reads: BlockReads) {
@@ -43,6 +43,7 @@ pub type Parser {
   volumes: Map<Text, Span>,
   blocks: List<Counts>,
   date: Date? = none,
+  date_line: Int = 0,
   line: Int = 0,
 }
 
@@ -62,6 +63,7 @@ pub fn Parser.add_line(edit self, line: [u8]) {
   if @date is none {
     ("day", some(date), none) = (first, second, third) else fail @mistake("expected day DATE")
     @date = @word("day", date).date()
+    @date_line = @line
   } else {
     (some(range), some(count), none) =
       (second, third, fourth) else fail @mistake("expected VOLUME A COUNT or VOLUME A-B COUNT")
@@ -93,5 +95,5 @@ fn Parser.word(self, name: Str, text: Str) -> Word { Word { line: @line, name, t
 
 pub fn Parser.finish(take self) -> Measured {
   date = @date else fail Mistake { line: none, message: "there's no day line" }
-  Measured { date, blocks: take @blocks }
+  Measured { date, date_line: @date_line, blocks: take @blocks }
 }

@@ -22,24 +22,80 @@ pub fn plain_days(site: Site, settings: Settings, last: Date) -> List<PlainDay> 
     scores = past.predictions(date, site.horizon).map(parts => parts / 64)
     copies = disks.night(site, date, scores, settings.budget)
     reads = plain_reads(site.traffic, date, settings.seed, starting_tiers.size)
-    predicted = past.predictions(date, 1)
-    by_volume = site.volumes.map(volume => {
-      var tally = Tally {}
-      for extent in volume.extents.start..volume.extents.end {
-        tier = Int(disks.places[extent].tier)
-        tally.actual.by_tier[tier] += reads[extent]
-        tally.predicted.by_tier[tier] += predicted[extent]
-        tally.unmoved.by_tier[Int(starting_tiers[extent])] += reads[extent]
-      }
-
-      tally
-    })
-
+    by_volume = disks.tallies(site, starting_tiers, reads, past.predictions(date, 1))
     past.observe(date, reads)
     days.push(PlainDay { copies, by_volume })
   }
 
   days
+}
+
+// Real nights. The disks change only by the copies that were made, as the plan's lines give them.
+pub type PlainNights { disks: Disks, past: PlainHistory, plan: Text = "" }
+
+pub fn PlainNights.new(site: Site) -> PlainNights {
+  PlainNights {
+    disks: starting_disks(site),
+    past: PlainHistory(site.extents(), site.traffic.month_end),
+  }
+}
+
+// Makes the plan's first copies, and returns how many exchanges that began.
+pub fn PlainNights.make_copies(edit self, site: Site, count: Size) -> Int {
+  var exchanges = Set<Text>()
+  for line in @plan.lines()[..count] {
+    [_, exchange, _, _, name, number, from, from_slot, to, to_slot] =
+      line.words().list() else panic("a line has ten fields")
+    volume = site.volumes.first_where(it => it.name == name) else panic("the volume exists")
+    extent = volume.extents.start + (number.to_int() else panic("an extent is a number"))
+    tier = Tier.from_name(to) else panic("the tier exists")
+    was = @disks.places[extent]
+    slot = @disks.occupy(tier)
+    expect "{was.tier.name} {was.slot} {slot}" == "{from} {from_slot} {to_slot}"
+    expect slot < site.tiers.of(tier).slots
+    expect not @disks.places.any(place => place.tier == tier and place.slot == slot)
+    @disks.vacated[Int(was.tier)].push(was.slot)
+    @disks.places[extent] = Place { tier, slot, is_pinned: false }
+    exchanges.add(exchange)
+  }
+
+  exchanges.size
+}
+
+pub fn PlainNights.tier(self, extent: Int) -> Tier { @disks.places[extent].tier }
+
+// Here `copies` is for the night after the day.
+pub fn PlainNights.run(edit self, site: Site, date: Date, reads: [Int]) -> PlainDay {
+  start = starting_disks(site).places
+  for i, edit place in @disks.places { place.is_pinned = start[i].is_pinned }
+  @past.skip_to(date)
+  by_volume = @disks.tallies(site, start.map(it => it.tier), reads, @past.predictions(date, 1))
+  @past.observe(date, reads)
+  tomorrow = date.plus_days(1) else panic("the date is in range")
+  scores = @past.predictions(tomorrow, site.horizon).map(parts => parts / 64)
+  var on_paper = copy @disks
+  @plan = on_paper.night(site, tomorrow, scores, site.budget)
+  PlainDay { copies: @plan, by_volume }
+}
+
+fn Disks.tallies(
+  self,
+  site: Site,
+  starting_tiers: [Tier],
+  reads: [Int],
+  predicted: [Int],
+) -> List<Tally> {
+  site.volumes.map(volume => {
+    var tally = Tally {}
+    for extent in volume.extents.start..volume.extents.end {
+      tier = Int(@places[extent].tier)
+      tally.actual.by_tier[tier] += reads[extent]
+      tally.predicted.by_tier[tier] += predicted[extent]
+      tally.unmoved.by_tier[Int(starting_tiers[extent])] += reads[extent]
+    }
+
+    tally
+  })
 }
 
 pub fn plain_reads(traffic: Traffic, date: Date, seed: u64, extents: Size) -> List<Int> {

@@ -1,10 +1,13 @@
 // Lives through a site's nights and days. The planner sees only the traffic of days that are over.
+part real_night
+
 import parallel
 import time { Date }
 import ./blocks { Span, block_size }
 import ./history { History, Lesson, Outlook }
 import ./layout { Layout }
 import ./listing { Listing }
+import ./measured { Measured }
 import ./memories { Forecast, Memories, scores_of }
 import ./page { Page }
 import ./patch { BlockReads }
@@ -13,11 +16,15 @@ import ./plan { Plan }
 import ./planner
 import ./queues { Key }
 import ./site { Run, Site, start_in }
+import ./slots { Slots }
 import ./source { Source }
+import ./state { LastPlan, Progress, Refusal, State }
+import ./statement { Mistake }
 import ./survey { BlockScores, Survey }
 import ./tally { BlockDay, Tally }
 import ./tiers { Tier, Tiers }
 import ./traffic { Simulation }
+import ./whereabouts { Damaged }
 
 pub data Settings { seed: u64, budget: u32, remembers_peaks: Bool, lists_copies: Bool = false }
 
@@ -90,7 +97,7 @@ fn Replay.new(site: Site, settings: Settings) -> Replay {
   history = History(if settings.remembers_peaks { site.traffic.month_end } else { 0 })
   Replay {
     budget: settings.budget,
-    listing: if settings.lists_copies { Listing(site) } else { none },
+    listing: if settings.lists_copies { Listing(site, Slots(site)) } else { none },
     runs: site.runs(),
     memories: parallel.filled_by(layout.size.ceil_div(block_size), _ => Memories()),
     layout,

@@ -1,6 +1,6 @@
 import random
 import ./helpers { date, moves_of }
-import ./plain { PlainDay, plain_days }
+import ./plain { PlainDay, PlainNights, plain_days }
 import ./tally { Load }
 import ./tiers { Tier }
 
@@ -173,4 +173,86 @@ test "a faint block keeps its history when a burst widens it, even during month'
     """
 
   expect_plain_answers(text.replace("2027-01-01", "2027-01-27"), 34)
+}
+
+fn measured_on(day: Date, parsed: Site, reads: [Int]) -> Measured {
+  var text = "day {day}\n"
+  for volume in parsed.volumes {
+    for i, count in reads[volume.extents.start..volume.extents.end] {
+      if count > 0 { text.add("{volume.name} {i} {count}\n") }
+    }
+  }
+
+  helpers.measured_from(text, parsed)
+}
+
+fn expect_real_nights_like_replay(seed: u64, largest_volume: Int) {
+  var rng = random.new(seed)
+  parsed = site.parse(any_site(edit rng, largest_volume))
+  settings = Settings { seed, budget: parsed.budget, remembers_peaks: true, lists_copies: true }
+  var state = State.starting(parsed), planned = Page()
+  run(parsed, settings, date("2027-03-02"), day => {
+    reads = plain.plain_reads(parsed.traffic, day.date, seed, parsed.extents())
+    night = real_night(parsed, state, measured_on(day.date, parsed, reads), none, parsed.budget)
+    expect planned.bytes() == day.copies.bytes() and night.by_volume == day.by_volume
+    expect night.last_night
+      == Progress { exchanges: day.plan.exchanges.size, copies: day.plan.copies }
+    planned = night.copies
+    state = night.state
+  })
+}
+
+test "given a replay's reads, real nights give its rows and copies" (seed: u64) {
+  set_time_limit(120s)
+  expect_real_nights_like_replay(seed, 40)
+}
+
+// Changes all that may change. The new starting layout often doesn't fit.
+fn changed_site(edit rng: random.Rng, was: Site, real: PlainNights) -> Site {
+  var text = "start 2030-01-01\nmonth_end {was.traffic.month_end}\n"
+  text.add("horizon {rng.between(1, 21)}\nbudget {rng.below(60)}\n")
+  for i, tier in Tier.all {
+    slots = was.tiers.of(tier).slots
+    text.add("tier {tier.name} slots={slots} spare={min(rng.below(3), slots)} ")
+    text.add("read_us={3000 * i + rng.below(3000)} copy_us={rng.below(2000)}\n")
+  }
+
+  for volume in was.volumes {
+    size = volume.extents.size()
+    text.add("volume {volume.name} extents={size} tier={Tier.all[rng.below(3)].name}\n")
+    pinned = rng.below(size)
+    text.add("pin {real.tier(volume.extents.start + pinned).name} extents={pinned}\n")
+  }
+
+  site.parse_without_fitting(text)
+}
+
+fn expect_plain_real_nights(seed: u64, largest_volume: Int) {
+  var rng = random.new(seed)
+  first = site.parse(any_site(edit rng, largest_volume))
+  var parsed = first, state = State.starting(first), real = PlainNights(first)
+  var day = first.traffic.start, made = Progress { exchanges: 0, copies: 0 }
+  for _ in 0..30 {
+    reads = plain.plain_reads(first.traffic, day, u64(rng.below(3)), first.extents())
+    night = real_night(parsed, state, measured_on(day, parsed, reads), made.copies, parsed.budget)
+    found = PlainDay { copies: night.copies.bytes().utf8_lossy(), by_volume: night.by_volume }
+    expect found == real.run(parsed, day, reads) and night.last_night == made
+    state = night.state
+    copies = rng.below(night.plan.copies + 1)
+    made = Progress { exchanges: real.make_copies(parsed, copies), copies }
+    if rng.below(4) == 0 { parsed = changed_site(edit rng, first, real) }
+    day = day.plus_days([1, 1, 2, 7, 29, 61][rng.below(6)]) else panic("the date is in range")
+  }
+}
+
+test "real nights give the plain answers when cut short, skipped or on a changed site" (seed: u64) {
+  set_time_limit(120s)
+  expect_plain_real_nights(seed, 40)
+}
+
+test "both hold for real nights with thousands of extents" {
+  set_time_limit(120s)
+  seed = u64(each(0..3))
+  expect_real_nights_like_replay(seed, 4000)
+  expect_plain_real_nights(seed, 4000)
 }

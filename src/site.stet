@@ -16,7 +16,6 @@ pub data Pin { extents: Span, tier: Tier, line: Int }
 // Its extents start on `tier`, apart from the pinned ones.
 pub data Volume { name: Text, extents: Span, tier: Tier, pins: List<Pin> = [] }
 
-// The volumes fit the tiers that they start on.
 pub type Site {
   pub readonly tiers: Tiers,
   pub readonly budget: u32,
@@ -33,7 +32,17 @@ pub type Site {
 
 const max_count = Int(u32.max_value())
 
+// Refuses a site whose volumes don't fit the tiers that they start on.
 pub fn parse(text: Str) -> Site {
+  claim if succeeds { are_read_from(result.lines, text.lines()) }
+
+  site = parse_without_fitting(text)
+  site.check_fit()
+  site
+}
+
+// After the first real night, the starting layout is only something to compare with.
+pub fn parse_without_fitting(text: Str) -> Site {
   claim if succeeds { are_read_from(result.lines, text.lines()) }
 
   var draft = Draft {}, seen: ProofOnly<List<Statement?>> = proof_only([])
@@ -52,6 +61,7 @@ pub fn parse(text: Str) -> Site {
 
 pub fn Site.extents(self) -> Size { @volumes[@volumes.size - 1].extents.end }
 
+// The site has to have passed `check_fit`.
 pub fn Site.starting_layout(self) -> Layout {
   claim every tier: Tier { result.slots[Int(tier)] == @tiers.of(tier).slots }
   claim start_in(@volumes, result.places)
@@ -308,7 +318,7 @@ fn Draft.finish(edit self, lines: ProofOnly<List<Statement?>>) -> Site {
 
   for edit volume in @volumes { volume.sort_pins() }
   proof order_is_ignored(old @volumes, @volumes, lines)
-  site = Site {
+  Site {
     tiers: Tiers { fast, middling, slow },
     budget,
     horizon: @horizon,
@@ -316,14 +326,11 @@ fn Draft.finish(edit self, lines: ProofOnly<List<Statement?>>) -> Site {
     traffic: Traffic { workloads: @workloads, start, month_end: @month_end },
     lines,
   }
-
-  site.check_fit()
-  site
 }
 
 fn missing(keyword: Str) -> Mistake { Mistake { line: none, message: "there's no {keyword} line" } }
 
-fn Site.check_fit(self) {
+pub fn Site.check_fit(self) {
   var held = [0; 3]
   for run in @runs() { held[Int(run.tier)] += run.extents.size() }
   for i, tier in Tier.all {

@@ -1,0 +1,61 @@
+// A real night resumes a replay from the state, for one measured day and the night after it.
+part of replay
+
+pub data RealNight {
+  last_night: Progress,
+  date: Date,
+  by_volume: List<Tally>,
+  plan: Plan,
+  copies: Page,  // the plan's lines
+  state: State,  // for the next run
+}
+
+// `done` is how many of the last plan's copies were made, if not all.
+pub fn real_night(
+  site: Site,
+  take state: State,
+  reads: Measured,
+  done: Size?,
+  budget: u32,
+) -> RealNight {
+  state.check_site(site)
+  tomorrow = state.check_day(site, reads)
+  last_night = state.end_last_night(done)
+  State { shape, history, memories, whereabouts, .. } = take state
+  layout = whereabouts.layout(site) catch Mistake(e) { fail Refusal.site(e) }
+  var listing = Listing(site, Slots.resume(whereabouts, layout)), copies = Page()
+  if memories.size != layout.size.ceil_div(block_size) { fail Damaged {} }
+  var replay = Replay {
+    budget,
+    listing: none,
+    runs: site.runs(),
+    layout,
+    history,
+    memories,
+    tonight: history.outlook(reads.date, site.horizon),
+  }
+
+  replay.skip_to(reads.date)
+  by_volume = replay.day(reads.date, site, :measured(reads))
+  plan = replay.night_before(site.tiers)
+  listing.write(tomorrow, plan, edit copies)
+  next = State {
+    shape,
+    history: replay.history,
+    whereabouts: listing.slots.whereabouts(replay.layout),
+    memories: take replay.memories,
+    last_plan: LastPlan.of(plan),
+  }
+
+  RealNight { last_night, date: reads.date, by_volume, plan, copies, state: next }
+}
+
+fn Replay.skip_to(edit self, date: Date) {
+  proved require @surveys.is_empty()
+
+  lesson = @history.skip_to(date) else return
+  @memories.parallel_each((_, edit block) => {
+    var no_reads = BlockReads()
+    block.observe(lesson, edit no_reads)
+  })
+}

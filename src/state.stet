@@ -1,0 +1,99 @@
+// What one real night leaves for the next.
+import time { Date }
+import ./blocks { block_size }
+import ./calendar { MonthEndDays }
+import ./history { History }
+import ./measured { Measured }
+import ./memories { Memories }
+import ./places { Move }
+import ./plan { Plan }
+import ./site { Site }
+import ./slots { Slots }
+import ./statement { Mistake }
+import ./whereabouts { Whereabouts }
+
+pub data State {
+  shape: Shape,
+  history: History,
+  memories: List<Memories>,  // for each block
+  whereabouts: Whereabouts,  // once all of the last plan has been carried out
+  last_plan: LastPlan,
+}
+
+// Why a run can't follow on from the state.
+pub type Refusal = site(Mistake) | reads(Mistake) | done_exceeds(Size)
+
+pub fn State.starting(site: Site) -> State {
+  site.check_fit() catch e { fail Refusal.site(e) }
+  State {
+    shape: Shape.of(site),
+    history: History(site.traffic.month_end),
+    memories: List.filled_by(site.extents().ceil_div(block_size), _ => Memories()),
+    whereabouts: Slots(site).whereabouts(site.starting_layout()),
+    last_plan: LastPlan {},
+  }
+}
+
+// All of a site that may not change between runs.
+pub data Shape { month_end: MonthEndDays, slots: [u32; 3], volumes: List<(Text, Int)> }
+
+fn Shape.of(site: Site) -> Shape {
+  Shape {
+    month_end: site.traffic.month_end,
+    slots: [site.tiers.fast.slots, site.tiers.middling.slots, site.tiers.slow.slots],
+    volumes: site.volumes.map(volume => (volume.name, volume.extents.size())),
+  }
+}
+
+pub fn State.check_site(self, site: Site) {
+  now = Shape.of(site)
+  if now.month_end != @shape.month_end { fail changed("month_end") }
+  if now.slots != @shape.slots { fail changed("the tiers' slots") }
+  if now.volumes != @shape.volumes { fail changed("the volumes' names, sizes and order") }
+}
+
+fn changed(what: Str) -> Refusal {
+  :site(Mistake { line: none, message: "{what} can't change between runs" })
+}
+
+// Returns the date of tonight's plan.
+pub fn State.check_day(self, site: Site, reads: Measured) -> Date {
+  if @history.latest is some(last) {
+    if reads.date <= last { fail wrong_day(reads, "later than the last run's, {last}") }
+  } else if reads.date != site.traffic.start {
+    fail wrong_day(reads, "the site's start, {site.traffic.start}, as there's no state yet")
+  }
+
+  reads.date.plus_days(1) else fail wrong_day(reads, "before the end of the calendar")
+}
+
+fn wrong_day(reads: Measured, expected: Str) -> Refusal {
+  :reads(Mistake { line: reads.date_line, message: "day should be {expected}" })
+}
+
+// `starts` has the position of each exchange's first copy.
+pub data LastPlan { copies: List<Move> = [], starts: List<Size> = [] }
+
+pub fn LastPlan.of(plan: Plan) -> LastPlan {
+  var last = LastPlan {}
+  for exchange in plan.exchanges {
+    last.starts.push(last.copies.size)
+    for k, leg in exchange.legs() {
+      last.copies.push(Move { extent: exchange.extents[k], from: leg.from, to: leg.to })
+    }
+  }
+
+  last
+}
+
+// The exchanges that a night began, and the copies that it made.
+pub data Progress { exchanges: Size, copies: Size }
+
+// Keeps the last plan's first `done` copies, or else all of them, and drops the rest.
+pub fn State.end_last_night(edit self, done: Size?) -> Progress {
+  last = replace(edit @last_plan, LastPlan {})
+  copies = done else last.copies.size
+  if copies > last.copies.size { fail Refusal.done_exceeds(last.copies.size) }
+  @whereabouts.take_back(last.copies[copies..])
+  Progress { exchanges: last.starts.count(start => start < copies), copies }
+}
