@@ -5,6 +5,7 @@
 //
 // This module has what's the same for every extent. The sums themselves are done a block at a time,
 // by faint.stet where they fit in 16 bits, and otherwise by busy.stet.
+import bytes { Bytes }
 import time { Date }
 import ./calendar { Horizon, MonthEndDays }
 
@@ -45,6 +46,8 @@ pub type History {
   opening: Opening = Opening {},
   month_end_days_seen: MonthEndDays = 0,  // in a month's end that's under way
 }
+
+pub History is Bytes
 
 pub fn History.new(month_end: MonthEndDays) -> History { History { month_end } }
 

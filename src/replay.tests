@@ -198,7 +198,7 @@ fn expect_real_nights_like_replay(seed: u64, largest_volume: Int) {
     expect night.last_night
       == Progress { exchanges: day.plan.exchanges.size, copies: day.plan.copies }
     planned = night.copies
-    state = night.state
+    state = State.decode(night.state.encode())
   })
 }
 
@@ -237,7 +237,7 @@ fn expect_plain_real_nights(seed: u64, largest_volume: Int) {
     night = real_night(parsed, state, measured_on(day, parsed, reads), made.copies, parsed.budget)
     found = PlainDay { copies: night.copies.bytes().utf8_lossy(), by_volume: night.by_volume }
     expect found == real.run(parsed, day, reads) and night.last_night == made
-    state = night.state
+    state = State.decode(night.state.encode())
     copies = rng.below(night.plan.copies + 1)
     made = Progress { exchanges: real.make_copies(parsed, copies), copies }
     if rng.below(4) == 0 { parsed = changed_site(edit rng, first, real) }

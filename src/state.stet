@@ -1,5 +1,7 @@
 // What one real night leaves for the next.
+import bytes { Bytes }
 import time { Date }
+import xxh
 import ./blocks { block_size }
 import ./calendar { MonthEndDays }
 import ./history { History }
@@ -10,7 +12,7 @@ import ./plan { Plan }
 import ./site { Site }
 import ./slots { Slots }
 import ./statement { Mistake }
-import ./whereabouts { Whereabouts }
+import ./whereabouts { Damaged, Whereabouts }
 
 pub data State {
   shape: Shape,
@@ -18,6 +20,25 @@ pub data State {
   memories: List<Memories>,  // for each block
   whereabouts: Whereabouts,  // once all of the last plan has been carried out
   last_plan: LastPlan,
+}
+
+State is Bytes { is_saved = true }
+
+// A state's file has this line, the state, and a checksum of both.
+const first_line = "tierplan state\n"
+
+pub fn State.encode(self) -> List<u8> {
+  var saved = copy first_line.bytes
+  bytes.encode_to(self, edit saved)
+  saved.put_le64(xxh.xxh64(saved))
+  saved
+}
+
+pub fn State.decode(saved: [u8]) -> State {
+  summed = saved.slice(0, saved.size - 8) else fail Damaged {}
+  body = summed.strip_prefix(first_line) else fail Damaged {}
+  if saved.le64(summed.size) != xxh.xxh64(summed) { fail Damaged {} }
+  bytes.try_decode<State>(body) else fail Damaged {}
 }
 
 // Why a run can't follow on from the state.
