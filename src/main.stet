@@ -1,27 +1,34 @@
-// Reads the command line and the site file, and prints the replay as it goes.
+// Reads the command line, and either plans a real night or prints a replay as it goes.
 import cli
 import file_changes
 import file_details
 import io
 import time { Date }
 import ./listing
+import ./nightly { BadInput, File, Files }
 import ./replay { Day, Settings }
 import ./report { Summary }
 import ./site { Site }
 
-const exit_plan_not_saved: u8 = 1
+const exit_not_saved: u8 = 1
 const exit_bad_input: u8 = 2
 
 // Replays a site's simulated traffic, moves extents between its tiers each night, and reports each
-// day's read delays.
+// day's read delays. With --reads, plans one real night instead.
 data Options {
   site: cli.File,
-  days: DayCount = 90,  // how many days to replay
-  budget: u32?,         // copies allowed each night, in place of the site's
-  seed: u64 = 1,        // chooses the traffic
-  plan: cli.File?,      // where to save a list of every night's copies
-  forget_peaks: Bool,   // plan as if month-end days were ordinary ones
+  days: DayCount?,     // how many days to replay (default: 90)
+  budget: u32?,        // copies allowed each night, in place of the site's
+  seed: u64?,          // chooses the traffic (default: 1)
+  plan: cli.File?,     // where to save a list of every night's copies
+  forget_peaks: Bool,  // plan as if month-end days were ordinary ones
+  reads: cli.File?,    // a day's measured reads, to plan the night after it from
+  state: cli.File?,    // what one real night keeps for the next
+  done: u32?,          // how many of the last plan's copies were made, if not all
 }
+  where reads is not none or (state is none and done is none), "--state and --done need --reads",
+    reads is none or (days is none and seed is none and not forget_peaks),
+    "--reads rules out --days, --seed and --forget-peaks"
 
 type DayCount = Int where it >= 1
 
@@ -29,21 +36,47 @@ Options is cli.Cli { site as "SITE" }
 
 fn main() -> u8 {
   options = cli.read<Options>("tierplan") catch e { return cli.report(e) }
+  if options.reads is none { run_replay(options) } else { run_real_night(options) }
+}
+
+fn run_real_night(options: Options) -> u8 {
+  (some(reads), some(state), some(plan)) = (options.reads, options.state, options.plan)
+    else return cli.report(cli.invalid("tierplan", "--reads needs --state and --plan"))
+
+  files = Files {
+    site: File { option: "SITE", name: options.site.text(), path: options.site.path() },
+    reads: File { option: "--reads", name: reads.text(), path: reads.path() },
+    state: File { option: "--state", name: state.text(), path: state.path() },
+    plan: File { option: "--plan", name: plan.text(), path: plan.path() },
+  }
+
+  text = nightly.run(files, options.done, options.budget) catch e {
+    return match e {
+      BadInput(bad) => refuse(bad.message)
+      io.Error(error) => io.report(exit_not_saved, "tierplan: {error}")
+    }
+  }
+
+  Console.print(text)
+  0
+}
+
+fn refuse(message: Str) -> u8 {
+  io.print_error("tierplan: {message}")
+  exit_bad_input
+}
+
+fn run_replay(options: Options) -> u8 {
   text = io.read_text(options.site.path()) catch e {
     return io.report(exit_bad_input, "tierplan: {e}")
   }
 
-  described = site.parse(text) catch e {
-    line = if e.line is some(number) { ":{number}" } else { "" }
-    io.print_error("tierplan: {options.site.text()}{line}: {e.message}")
-    return exit_bad_input
-  }
-
-  last = described.traffic.start.plus_days(options.days - 1)
+  described = site.parse(text) catch e { return refuse(e.text_in(options.site.text())) }
+  last = described.traffic.start.plus_days((options.days else 90) - 1)
     else return cli.report(cli.invalid("tierplan", "--days runs past the end of the calendar"))
 
   settings = Settings {
-    seed: options.seed,
+    seed: options.seed else 1,
     budget: options.budget else described.budget,
     remembers_peaks: not options.forget_peaks,
     lists_copies: options.plan is not none,
@@ -65,7 +98,7 @@ fn main() -> u8 {
       print_replay(described, settings, last, add)
     })
   } catch e {
-    return io.report(exit_plan_not_saved, "tierplan: {e}")
+    return io.report(exit_not_saved, "tierplan: {e}")
   }
 
   0

@@ -1,6 +1,7 @@
 // These tests run the real main on a simulated machine.
 import server/scenarios {
-  CommandResult, check_all_or_nothing, check_concurrent, read_file, run_command, write_file,
+  CommandResult, check_all_or_nothing, check_concurrent, read_file, read_file_bytes, run_command,
+  write_file,
 }
 
 const small_site = """
@@ -112,4 +113,168 @@ test "whatever fails, the plan is the old one or the whole new one" with scenari
 
 test "two runs that save the same plan leave one or the other" with scenarios {
   with_tool(() => check_concurrent("site --days 3 --plan out", "site --days 2 --plan out"))
+}
+
+const real_site = """
+  start 2027-01-28
+  budget 10
+  tier fast slots=2 read_us=100 copy_us=100000 spare=0
+  tier middling slots=2 read_us=1500 copy_us=400000 spare=0
+  tier slow slots=6 read_us=9000 copy_us=1200000
+  volume db extents=2 tier=fast
+    reads 70000
+  volume mail extents=2 tier=middling
+  volume books extents=5
+    pin slow extents=4
+  """
+
+const first_reads = """
+  # From two collectors
+  day 2027-01-28
+  books 4 1000
+  books 0-1 300
+  mail 0-1 40
+
+  db 1 2
+  db 0 500
+  mail 1 20
+  books 0 600  # adds up to 900
+  """
+
+const usual_reads = "db 0 500\ndb 1 2\nmail 0 40\nmail 1 60\nbooks 0 900\nbooks 1 300\nbooks 4 1000"
+
+fn with_real_site(scene: fn()) {
+  with_tool(() => {
+    write_file("site", real_site)
+    write_file("jan28", first_reads)
+    write_file("jan29", "day 2027-01-29\n{usual_reads}\nbooks 2 20000\n")
+    write_file("feb21", "day 2027-02-21\n{usual_reads}\n")
+    scene()
+  })
+}
+
+const outputs = "--state state --plan plan"
+
+fn expect_night(arguments: Str, row: Str, exchanges: Int, copies: Int, seconds: Int) {
+  tonight = "Exchanges tonight: {exchanges}. Copies: {copies}. Seconds of copying: {seconds}."
+  stdout = "{small_report.lines()[..2].join("\n")}\n{row}\n\n{tonight}\n"
+  expect run_command("{arguments} {outputs}") == CommandResult { stdout }
+}
+
+fn saved() -> (List<u8>?, Text?) { (read_file_bytes("state"), read_file("plan")) }
+
+fn expect_refusal(arguments: Str, message: Str) {
+  before = saved()
+  expect run_command("{arguments} {outputs}") == refusal(message)
+  expect saved() == before
+}
+
+test "real nights follow one another, though they're cut short and days are skipped"
+    with scenarios {
+  rows = """
+    2027-01-28          0         0          2,802  17.9%     3.6%  78.5%          -   7.138   7.138
+    2027-01-29*         2         3         22,802   6.1%     0.3%  93.6%      4.393   8.434   8.771
+    2027-02-21          1         1          2,802  50.0%     2.1%  47.9%      4.393   4.393   7.138
+    2027-04-23          0         0              0      -        -      -      4.393       -       -
+    """.lines()
+
+  with_real_site(() => {
+    write_file("pinned", real_site.replace("volume books", "pin middling extents=0\nvolume books"))
+    write_file("freed", real_site.replace("pin slow", "#").replace("budget 10", "budget 5"))
+    write_file("bad", "day 2027-02-21\ndb 0 500\nbooks 3-5 10\n")
+    write_file("apr23", "day 2027-04-23\n")
+    expect_night("site --reads jan28", rows[0], 2, 4, 6)
+    expect_night("site --reads jan29 --done 3 --budget 1", rows[1], 1, 1, 2)
+    expect_refusal(
+      "site --reads jan29",
+      "jan29:1: day should be later than the last run's, 2027-01-29",
+    )
+    expect_refusal(
+      "site --reads feb21 --done 2",
+      "--done can be at most 1, the length of the last plan",
+    )
+    expect_refusal(
+      "pinned --reads feb21",
+      "pinned:9: mail extent 0 is now on the slow tier, so it can't be pinned to middling",
+    )
+    expect_refusal("site --reads bad", "bad:3: extents should be a range within 0-4, not 3-5")
+    expect_night("site --reads feb21", rows[2], 2, 5, 7)
+    expect_night("freed --reads apr23 --done 0", rows[3], 2, 5, 7)
+  })
+}
+
+const first_plan = """
+  night_before exchange saving_us cost_us volume extent from from_slot to to_slot
+  2027-01-29 1 55945400 2600000 db 1 fast 1 slow 5
+  2027-01-29 1 55945400 2600000 books 0 slow 0 fast 1
+  2027-01-29 2 13650000 3200000 mail 0 middling 0 slow 0
+  2027-01-29 2 13650000 3200000 books 1 slow 1 middling 0
+
+  """.replace(" ", "\t")
+
+test "a real night's plan is dated the next day, and is saved even if it's empty" with scenarios {
+  with_real_site(() => {
+    expect run_command("site --reads jan28 --done 0 {outputs}").exit_code == 0
+    expect read_file("plan") == first_plan
+    expect run_command("site --reads jan29 --budget 0 {outputs}").exit_code == 0
+    expect read_file("plan") == listing.heading
+  })
+}
+
+test "a real night needs four different files, and none of a replay's options" with scenarios {
+  (arguments, reason) = each([
+    ("--reads jan28 --plan plan", "--reads needs"),
+    ("--reads jan28 --state state", "--reads needs"),
+    (outputs, "need --reads"),
+    ("--done 0", "need --reads"),
+    ("--reads jan28 {outputs} --days 90", "rules out"),
+    ("--reads jan28 {outputs} --seed 1", "rules out"),
+    ("--reads jan28 {outputs} --forget-peaks", "rules out"),
+    ("--reads site {outputs}", "SITE and --reads have to be different files"),
+    ("--reads jan28 --state state --plan jan28", "--reads and --plan have to be"),
+    ("--reads jan28 --state state --plan ./state", "--state and --plan have to be"),
+    ("--reads absent {outputs}", "no such file"),
+    ("--reads jan28 --state jan29 --plan plan", "jan29: this is damaged, or isn't a state"),
+    ("--reads jan28 {outputs} --done 1", "--done can be at most 0"),
+    ("--reads jan29 {outputs}", "jan29:1: day should be the site's start, 2027-01-28"),
+  ])
+
+  with_real_site(() => {
+    result = run_command("site {arguments}")
+    expect result.exit_code == 2 and result.stdout == "" and result.stderr.contains(reason)
+    expect saved() == (none, none) and read_file("jan28") == first_reads
+  })
+}
+
+test "a site keeps its shape, and only its first starting layout has to fit" with scenarios {
+  volumes = "the volumes' names, sizes and order"
+  (db, mail) = ("volume db extents=2 tier=fast", "volume mail extents=2 tier=middling")
+  (changed, what) = each([
+    ("month_end 4\n{real_site}", "month_end"),
+    (real_site.replace("slots=6", "slots=7"), "the tiers' slots"),
+    (real_site.replace("mail", "post"), volumes),
+    (real_site.replace("extents=5", "extents=6"), volumes),
+    (real_site.replace(mail, "").replace(db, "{mail}\n{db}"), volumes),
+  ])
+
+  with_real_site(() => {
+    write_file("changed", changed)
+    write_file("crowded", real_site.replace("tier=middling", "tier=fast"))
+    write_file("quiet", "day 2027-01-29")
+    expect_refusal(
+      "crowded --reads jan28",
+      "crowded: 4 extents start on the fast tier, which has 2 slots",
+    )
+    expect run_command("site --reads jan28 {outputs}").exit_code == 0
+    expect_refusal("changed --reads quiet", "changed: {what} can't change between runs")
+    expect run_command("crowded --reads feb21 {outputs}").stdout.contains(" 7.088\n")
+  })
+}
+
+test "a real night that can't be saved prints no report, and leaves no state" with scenarios {
+  with_real_site(() => {
+    unsaved = each("--state nowhere/state --plan plan", "--state state --plan nowhere/plan")
+    result = run_command("site --reads jan28 {unsaved}")
+    expect result.exit_code == 1 and result.stdout == "" and saved().0 is none
+  })
 }

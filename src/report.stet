@@ -1,8 +1,10 @@
 // Words a replay for the terminal: a row for each day, and then a summary.
+import time { Date }
 import unicode
 import ./calendar
-import ./replay { Day }
+import ./replay { Day, RealNight }
 import ./site { Site }
+import ./state { Progress }
 import ./tally { Load, Tally }
 import ./tiers { Tier, Tiers }
 
@@ -30,12 +32,29 @@ pub fn heading() -> Text {
 }
 
 pub fn row(day: Day, site: Site) -> Text {
+  night_before = Progress { exchanges: day.plan.exchanges.size, copies: day.plan.copies }
+  row_of(day.date, night_before, day.by_volume, site)
+}
+
+pub fn real_night(night: RealNight, site: Site) -> Text {
+  exchanges = night.plan.exchanges.size.with_commas()
+  copies = night.plan.copies.with_commas()
+  seconds = night.plan.cost.ceil_div(1_000_000).with_commas()
+  """
+    {heading()}
+    {row_of(night.date, night.last_night, night.by_volume, site)}
+
+    Exchanges tonight: {exchanges}. Copies: {copies}. Seconds of copying: {seconds}.
+    """
+}
+
+fn row_of(date: Date, night_before: Progress, by_volume: [Tally], site: Site) -> Text {
   var total = Tally {}
-  for tally in day.by_volume { total.add(tally) }
-  mark = if calendar.is_month_end(day.date, site.traffic.month_end) { "*" } else { "" }
-  line("{day.date}{mark}", column => match column {
-    :exchanges => day.plan.exchanges.size.with_commas()
-    :copies => day.plan.copies.with_commas()
+  for tally in by_volume { total.add(tally) }
+  mark = if calendar.is_month_end(date, site.traffic.month_end) { "*" } else { "" }
+  line("{date}{mark}", column => match column {
+    :exchanges => night_before.exchanges.with_commas()
+    :copies => night_before.copies.with_commas()
     :reads => total.actual.reads().text().with_commas()
     :fast => share(total.actual, :fast)
     :middling => share(total.actual, :middling)

@@ -1,0 +1,104 @@
+// Reads a real night's files, and saves its plan and then its state.
+import io
+import ./listing
+import ./measured { Measured, Parser }
+import ./replay { RealNight }
+import ./report
+import ./site { Site }
+import ./state { Refusal, State }
+import ./statement { Mistake }
+import ./whereabouts { Damaged }
+
+// `name` is the path as the operator wrote it, after `option`.
+pub data File { option: Text, name: Text, path: Path }
+pub data Files { site: File, reads: File, state: File, plan: File }
+
+// No file has been changed.
+pub data BadInput { message: Text }
+
+// Returns the report. It fails with an io.Error only if the plan or the state can't be saved.
+pub fn run(files: Files, done: u32?, budget: u32?) -> Text {
+  check_all_differ([files.site, files.reads, files.state]) catch io.Error(e) { fail unreadable(e) }
+  check_all_differ([files.site, files.reads, files.state, files.plan])
+  _turn = take_turn(files) catch e { fail unreadable(e) }
+  described = read_site(files.site)
+  night = plan(files, described, done, budget else described.budget)
+  io.save_or_print(files.plan.path, add => {
+    add(listing.heading)
+    add(night.copies.bytes())
+  })
+
+  io.save(files.state.path, night.state.encode())
+  report.real_night(night, described)
+}
+
+fn unreadable(e: io.Error) -> BadInput { BadInput { message: "{e}" } }
+fn File.refusal(self, mistake: Mistake) -> BadInput { BadInput { message: mistake.text_in(@name) } }
+
+fn check_all_differ(files: [File]) {
+  for i, later in files {
+    for earlier in files[..i] {
+      if is_one_file(earlier.path, later.path) {
+        fail BadInput { message: "{earlier.option} and {later.option} have to be different files" }
+      }
+    }
+  }
+}
+
+// The state and the plan may not exist yet, which `is_within` allows for.
+fn is_one_file(a: Path, b: Path) -> Bool {
+  io.is_same_file(a, b) or (io.is_within(a, b) and io.is_within(b, a))
+}
+
+// Two runs at once could leave one's plan beside the other's state. So a run locks the state, or
+// the site while there's none, and tries again if the run that it waited for has replaced that.
+fn take_turn(files: Files) -> io.File? {
+  loop {
+    file = io.open(try file_to_lock(files))
+    file.lock() catch _ { return none }  // It waits forever, so this is a disk that can't lock.
+    if io.stat(try file_to_lock(files)) is some(now) and now.is_same_file(file.stat()) {
+      return file
+    }
+  }
+}
+
+fn file_to_lock(files: Files) -> Path? {
+  [files.state, files.site].first_where(file => io.stat(file.path)?.kind == :file)?.path
+}
+
+fn read_site(file: File) -> Site {
+  text = io.read_text(file.path) catch e { fail unreadable(e) }
+  site.parse_without_fitting(text) catch e { fail file.refusal(e) }
+}
+
+fn read_day(file: File, site: Site) -> Measured {
+  var parser = Parser(site)
+  {
+    io.reader(file.path).each_line(line => parser.add_line(line))
+    parser.finish()
+  } catch e {
+    fail match e {
+      io.Error(error) => unreadable(error)
+      Mistake(mistake) => file.refusal(mistake)
+    }
+  }
+}
+
+fn read_state(file: File, site: Site) -> State {
+  if io.stat(file.path) is none { State.starting(site) } else { State.decode(io.read(file.path)) }
+}
+
+fn plan(files: Files, site: Site, done: u32?, budget: u32) -> RealNight {
+  reads = read_day(files.reads, site)
+  replay.real_night(site, read_state(files.state, site), reads, done, budget) catch e {
+    fail match e {
+      io.Error(error) => unreadable(error)
+      Damaged(_) => BadInput { message: "{files.state.name}: this is damaged, or isn't a state" }
+      Refusal(:site(mistake)) => files.site.refusal(mistake)
+      Refusal(:reads(mistake)) => files.reads.refusal(mistake)
+      Refusal(:done_exceeds(copies)) => {
+        BadInput { message: "--done can be at most {copies}, the length of the last plan" }
+      }
+    }
+  }
+}
