@@ -67,5 +67,5 @@ These are decisions about real nights (`--reads`) that the owner may want to cha
 - If an extent's measured reads add up to too many, the bad line is the one that takes it over.
 - A real night is refused on the calendar's last day, since its plan would have no date.
 - Two names for one file, as by a link, don't count as different files.
-- Real nights that share a state take turns, if its disk has locks. Before the state exists, only
-  those that share a site file do.
+- Real nights that share a state take turns, by locking it. First runs have none to lock: of two at
+  once, one fails, but it may already have replaced the other's plan.

@@ -1,7 +1,7 @@
 // These tests run the real main on a simulated machine.
 import server/scenarios {
-  CommandResult, check_all_or_nothing, check_concurrent, read_file, read_file_bytes, run_command,
-  write_file,
+  CommandResult, check_all_or_nothing, check_concurrent, read_file, read_file_bytes, remove_file,
+  run_command, write_file,
 }
 
 const small_site = """
@@ -276,5 +276,44 @@ test "a real night that can't be saved prints no report, and leaves no state" wi
     unsaved = each("--state nowhere/state --plan plan", "--state state --plan nowhere/plan")
     result = run_command("site --reads jan28 {unsaved}")
     expect result.exit_code == 1 and result.stdout == "" and saved().0 is none
+  })
+}
+
+test "whatever fails, a real night leaves the old state, or the new one and its plan"
+    with scenarios {
+  with_real_site(() => {
+    is_first = each(true, false)
+    if not is_first { _ = run_command("site --reads jan28 {outputs}") }
+    command = "site --reads {if is_first { "jan28" } else { "jan29 --done 3" }} {outputs}"
+    old_state = saved().0
+    expected = run_command(command)
+    finished = saved()
+    if old_state is some(contents) { write_file("state", contents) } else { remove_file("state") }
+    write_file("plan", "last night's plan")
+
+    result = simulate(() => run_command(command))
+    if saved().0 == old_state {
+      expect result.exit_code != 0 and result.stdout == ""
+      expect run_command(command) == expected
+    }
+
+    expect expected.exit_code == 0 and saved() == finished
+  })
+}
+
+test "two real nights with one state take turns" with scenarios {
+  with_real_site(() => {
+    _ = run_command("site --reads jan28 {outputs}")
+    check_concurrent("site --reads jan29 {outputs}", "site --reads feb21 {outputs} --done 0")
+  })
+}
+
+// A first run has nothing to lock, so the one that fails may still have saved its plan.
+test "of two first runs at once, only one makes the state" with scenarios {
+  with_real_site(() => {
+    write_file("tighter", real_site.replace("budget 10", "budget 4"))
+    check_concurrent("site --reads jan28 {outputs}", "tighter --reads jan28 {outputs}", busy: [
+      "exists",
+    ])
   })
 }

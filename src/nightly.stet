@@ -1,4 +1,5 @@
 // Reads a real night's files, and saves its plan and then its state.
+import file_details
 import io
 import ./listing
 import ./measured { Measured, Parser }
@@ -20,15 +21,10 @@ pub data BadInput { message: Text }
 pub fn run(files: Files, done: u32?, budget: u32?) -> Text {
   check_all_differ([files.site, files.reads, files.state]) catch io.Error(e) { fail unreadable(e) }
   check_all_differ([files.site, files.reads, files.state, files.plan])
-  _turn = take_turn(files) catch e { fail unreadable(e) }
+  turn = take_turn(files.state.path)
   described = read_site(files.site)
   night = plan(files, described, done, budget else described.budget)
-  io.save_or_print(files.plan.path, add => {
-    add(listing.heading)
-    add(night.copies.bytes())
-  })
-
-  io.save(files.state.path, night.state.encode())
+  save(files, night, turn is none)
   report.real_night(night, described)
 }
 
@@ -50,20 +46,32 @@ fn is_one_file(a: Path, b: Path) -> Bool {
   io.is_same_file(a, b) or (io.is_within(a, b) and io.is_within(b, a))
 }
 
-// Two runs at once could leave one's plan beside the other's state. So a run locks the state, or
-// the site while there's none, and tries again if the run that it waited for has replaced that.
-fn take_turn(files: Files) -> io.File? {
+// Two runs at once could leave one's plan beside the other's state. So a run locks the state, and
+// tries again if the run that it waited for has replaced it. Returns none if there's none to lock.
+fn take_turn(state: Path) -> io.File? {
   loop {
-    file = io.open(try file_to_lock(files))
-    file.lock() catch _ { return none }  // It waits forever, so this is a disk that can't lock.
-    if io.stat(try file_to_lock(files)) is some(now) and now.is_same_file(file.stat()) {
-      return file
-    }
+    if io.stat(state)?.kind != :file { return none }
+    _ = io.open(state) catch e { fail unreadable(e) }
+    file = io.open_to_write(state, create: false)
+    file.lock()
+    if io.stat(state) is some(now) and now.is_same_file(file.stat()) { return file }
   }
 }
 
-fn file_to_lock(files: Files) -> Path? {
-  [files.state, files.site].first_where(file => io.stat(file.path)?.kind == :file)?.path
+// A first run holds no lock, so it gives way if another has made the state meanwhile.
+fn save(files: Files, night: RealNight, is_first: Bool) {
+  state = night.state.encode()
+  if is_first and io.stat(files.state.path) is not none { fail io.error(files.state.path, :exists) }
+  io.save_or_print(files.plan.path, add => {
+    add(listing.heading)
+    add(night.copies.bytes())
+  })
+
+  if is_first {
+    io.save_new(file_details.resolve_link(files.state.path), state)
+  } else {
+    io.save(files.state.path, state)
+  }
 }
 
 fn read_site(file: File) -> Site {
