@@ -41,9 +41,11 @@ fn check_all_differ(files: [File]) {
   }
 }
 
-// The state and the plan may not exist yet, which `is_within` allows for.
+// The state and the plan may not exist yet, and one may even be a link to where the other will be.
 fn is_one_file(a: Path, b: Path) -> Bool {
-  io.is_same_file(a, b) or (io.is_within(a, b) and io.is_within(b, a))
+  if io.stat(a) is not none or io.stat(b) is not none { return io.is_same_file(a, b) }
+  (first, second) = (file_details.resolve_link(a), file_details.resolve_link(b))
+  io.is_within(first, second) and io.is_within(second, first)
 }
 
 // Two runs at once could leave one's plan beside the other's state. So a run locks the state, and
