@@ -19,6 +19,12 @@ pub data BadInput { message: Text }
 
 // Returns the report. It fails with an io.Error only if the plan or the state can't be saved.
 pub fn run(files: Files, done: u32?, budget: u32?) -> Text {
+  // The state is saved only after the whole plan, and bad input leaves both alone.
+  claim before io.save(_, _, _) { io.save_or_print returned _ }
+  claim before io.save_new(_, _, _) { io.save_or_print returned _ }
+  claim if fails BadInput(_) { io.save_or_print never called }
+  claim if succeeds { io.save returned _ or io.save_new returned _ }
+
   check_all_differ([files.site, files.reads, files.state]) catch io.Error(e) { fail unreadable(e) }
   check_all_differ([files.site, files.reads, files.state, files.plan])
   turn = take_turn(files.state.path)

@@ -29,6 +29,7 @@ pub fn plan_night(
   claim layout.slots == old layout.slots
   claim result.leads(old layout.places, layout.places, layout.slots)
   claim places.keeps_pins(old layout.places, layout.places)
+  claim places.are_movable(old layout.places, result.moves())
 
   // The plan leaves out nothing that moves.
   claim every extent, place in old layout.places {

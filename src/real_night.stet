@@ -18,6 +18,17 @@ pub fn real_night(
   done: Size?,
   budget: u32,
 ) -> RealNight {
+  claim if succeeds { result.plan.copies <= budget }
+
+  // An extent that the site now pins is on that tier, and no copy moves it.
+  spec start = places_in(site.runs())
+  claim if succeeds { places.are_movable(start, result.plan.moves()) }
+  claim if succeeds {
+    every extent, place in start {
+      if place.is_pinned { result.state.whereabouts.tiers.get(extent) == place.tier }
+    }
+  }
+
   state.check_site(site)
   tomorrow = state.check_day(site, reads)
   last_night = state.end_last_night(done)

@@ -15,7 +15,7 @@ import ./places
 import ./plan { Plan }
 import ./planner
 import ./queues { Key }
-import ./site { Run, Site, start_in }
+import ./site { Run, Site, places_in, start_in }
 import ./slots { Slots }
 import ./source { Source }
 import ./state { LastPlan, Progress, Refusal, State }
@@ -138,6 +138,7 @@ fn Replay.night_before(edit self, tiers: Tiers) -> Plan {
   claim result.copies <= @budget
   claim result.is_priced_by(scores_of(@memories, @tonight), tiers)
   claim result.leads(old @layout.places, @layout.places, @layout.slots)
+  claim places.are_movable(old @layout.places, result.moves())
 
   surveys = replace(edit @surveys, [])
   forecast = Forecast { blocks: @memories, outlook: @tonight }

@@ -57,16 +57,49 @@ fn EmptySlots.occupy_many(edit self, count: Size) -> u32 {
 
 // Fails unless each slot that the tier has used is either one extent's or vacated.
 fn EmptySlots.resume(tier: Tier, saved: Whereabouts, layout: Layout) -> EmptySlots {
+  proved require saved.slots.size == layout.size
+  claim if succeeds { result.capacity == layout.slots[Int(tier)] }
+  claim if succeeds {
+    every i, place in layout.places {
+      if place.tier == tier {
+        result.is_taken(saved.slots[i]) and is_first_in_slot(i, layout.places, saved.slots)
+      }
+    }
+  }
+
   (capacity, vacated) = (layout.slots[Int(tier)], saved.vacated[Int(tier)])
   untouched = layout.held[Int(tier)] + vacated.size
   if untouched > capacity { fail Damaged {} }
   var is_seen = List.filled(untouched, false)
-  for slot in vacated { see_once(edit is_seen, slot) }
+  for i, slot in vacated {
+    invariant every earlier in vacated[..i] { is_seen.get(earlier) == true }
+    invariant vacated[..i].all_distinct(it => it)
+
+    see_once(edit is_seen, slot)
+  }
+
   for extent, slot in saved.slots {
+    invariant every empty in vacated { is_seen.get(empty) == true }
+    invariant every i in 0..extent {
+      if layout.places[i].tier == tier {
+        is_seen.get(saved.slots[i]) == true
+          and not vacated.has(saved.slots[i])
+          and is_first_in_slot(i, layout.places, saved.slots)
+      }
+    }
+
     if layout.tier(extent) == tier { see_once(edit is_seen, slot) }
   }
 
   EmptySlots { capacity, untouched: u32(untouched), vacated }
+}
+
+spec fn is_first_in_slot(extent: Int, places: [Place], slots: [u32]) -> Bool {
+  require 0 <= extent < places.size, slots.size == places.size
+
+  every i in 0..extent {
+    places[i].tier != places[extent].tier or slots[i] != slots[extent]
+  }
 }
 
 inline fn see_once(edit is_seen: [Bool], slot: u32) {
@@ -147,6 +180,14 @@ pub fn Slots.new(site: Site) -> Slots {
 
 // Goes on from an earlier run. Every block is listed, so its one start is never looked at.
 pub fn Slots.resume(saved: Whereabouts, layout: Layout) -> Slots {
+  claim if succeeds {
+    result.places == layout.places and saved.has_slots(result.slots)
+  }
+
+  claim if succeeds {
+    every tier: Tier { result.capacity(tier) == layout.slots[Int(tier)] }
+  }
+
   if saved.slots.size != layout.size { fail Damaged {} }
   Slots {
     empty: [
@@ -164,6 +205,9 @@ pub fn Slots.resume(saved: Whereabouts, layout: Layout) -> Slots {
 }
 
 pub fn Slots.whereabouts(take self, layout: Layout) -> Whereabouts {
+  proved require @places == layout.places
+  claim result.has_tiers_of(layout.places) and result.has_slots(old @slots)
+
   for block in 0..@by_block.size {
     if @by_block[block].is_empty() { @list(block) }
   }

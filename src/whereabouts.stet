@@ -1,8 +1,8 @@
 // Where every extent is, as plain lists that can be saved between runs. Pins aren't part of it,
 // since they may come and go.
 import ./layout { Layout }
-import ./places { Move }
-import ./site { Site }
+import ./places { Move, Place, keeps_pins }
+import ./site { Site, places_in }
 import ./statement { Mistake }
 import ./tiers { Tier }
 
@@ -10,6 +10,14 @@ pub data Whereabouts {
   tiers: List<Tier>,        // for each extent
   slots: List<u32>,         // for each extent
   vacated: [List<u32>; 3],  // each tier's slots that were used and are empty, the latest last
+}
+
+pub spec fn Whereabouts.has_tiers_of(self, places: [Place]) -> Bool {
+  @tiers.size == places.size and every extent, place in places { @tiers[extent] == place.tier }
+}
+
+pub spec fn Whereabouts.has_slots(self, slots: [Int]) -> Bool {
+  @slots.size == slots.size and every extent, slot in slots { @slots[extent] == slot }
 }
 
 // What was saved can't have come from this program.
@@ -29,10 +37,26 @@ pub fn Whereabouts.take_back(edit self, copies: [Move]) {
 
 // Adds the site's pins, and refuses one whose extent is on another tier.
 pub fn Whereabouts.layout(self, site: Site) -> Layout {
+  claim if succeeds {
+    @has_tiers_of(result.places) and keeps_pins(places_in(site.runs()), result.places)
+  }
+
+  claim if succeeds {
+    every tier: Tier { result.slots[Int(tier)] == site.tiers.of(tier).slots }
+  }
+
   if @tiers.size != site.extents() { fail Damaged {} }
   var layout = Layout(site.tiers)
-  for run in site.runs() {
+  runs = site.runs()
+  for i, run in runs {
+    invariant keeps_pins(places_in(runs[..i]), layout.places)
+    invariant every extent, place in layout.places { @tiers.get(extent) == place.tier }
+
     while layout.size < run.extents.end {
+      invariant run.extents.start <= layout.size <= run.extents.end
+      invariant keeps_pins(places_in(runs[..i + 1])[..layout.size], layout.places)
+      invariant every extent, place in layout.places { @tiers.get(extent) == place.tier }
+
       rest = @tiers[layout.size..run.extents.end]
       tier = rest[0]
       if run.is_pinned and tier != run.tier {
