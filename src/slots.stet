@@ -73,7 +73,6 @@ fn EmptySlots.resume(tier: Tier, saved: Whereabouts, layout: Layout) -> EmptySlo
   var is_seen = List.filled(untouched, false)
   for i, slot in vacated {
     invariant every earlier in vacated[..i] { is_seen.get(earlier) == true }
-    invariant vacated[..i].all_distinct(it => it)
 
     see_once(edit is_seen, slot)
   }

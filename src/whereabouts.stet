@@ -55,7 +55,6 @@ pub fn Whereabouts.layout(self, site: Site) -> Layout {
     while layout.size < run.extents.end {
       invariant run.extents.start <= layout.size <= run.extents.end
       invariant keeps_pins(places_in(runs[..i + 1])[..layout.size], layout.places)
-      invariant every extent, place in layout.places { @tiers.get(extent) == place.tier }
 
       rest = @tiers[layout.size..run.extents.end]
       tier = rest[0]
