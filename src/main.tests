@@ -317,3 +317,15 @@ test "of two first runs at once, only one makes the state" with scenarios {
     ])
   })
 }
+
+test "the calendar's last day has no night to plan" with scenarios {
+  with_real_site(() => {
+    write_file("last", "day 9999-12-31")
+    write_file("eve", "day 9999-12-30")
+    for day in ["jan28", "eve"] {
+      expect run_command("site --reads {day} {outputs}").exit_code == 0
+    }
+
+    expect_refusal("site --reads last", "last:1: day should be before the end of the calendar")
+  })
+}
