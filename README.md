@@ -1,7 +1,8 @@
 # tierplan
 Plans which extents of a site's volumes to move among fast, middling and slow disks each night, and
 replays simulated traffic to show what that does to read delays. It remembers workloads that return
-only at month's end, and has them on faster disks before they do.
+only at month's end, and has them on faster disks before they do. It also plans
+[real nights](#real-nights) from measured reads.
 
     stet build
     tmp/main examples/department.site
@@ -52,6 +53,45 @@ brackets can be left out.
 
 Extents count from 0 in each volume. `extents=A` is just one, and with no `extents=`, all are meant.
 
+## Real nights
+    tmp/main SITE --reads FILE --state FILE --plan FILE [--done N] [--budget N]
+
+This learns from one day's measured reads and plans the night after it. It saves the plan, dated the
+next day, then the state, and then prints the day's row and tonight's totals. The four files have to
+differ, and `--days`, `--seed` and `--forget-peaks` are refused.
+
+                   the night before                             served by           mean delay in ms
+    date        exchanges    copies          reads   fast middling   slow  predicted  actual unmoved
+    2027-01-29*         2         3         22,802   6.1%     0.3%  93.6%      4.393   8.434   8.771
+
+    Exchanges tonight: 1. Copies: 1. Seconds of copying: 2.
+
+The row counts the last plan's exchanges that were begun and copies that were made. `predicted` and
+`actual` go by where the extents really were, and `unmoved` by the site's starting layout as it's now
+described.
+
+**The reads** start with the day. Each later line gives an extent, or each of a range, a count of
+random reads. Lines come in any order and add up, to at most 50,000,000 for an extent. Unlisted
+extents got none, and the site's own `reads` lines add nothing.
+
+    day 2027-01-29
+    books 0-1 300  # a comment
+    books 0 600
+
+- **The state** is made by the first run, whose day has to be the site's `start`. Each later day has
+  to be after the last. Skipped days teach nothing: a month's end is remembered from the days seen,
+  and one that's wholly skipped leaves the peaks alone.
+- **A night cut short.** The last plan counts as carried out, unless `--done N` says that only its
+  first N copies were, even if that's inside an exchange. The rest are dropped.
+- **The site may change,** except for `month_end`, the tiers' slots, and the volumes' names, sizes
+  and order. A pin is refused unless its extents are on that tier now. Only the first run's starting
+  layout has to fit.
+- **Failures.** Bad input or a damaged state exits with 2, and changes no file. If the plan or the
+  state can't be saved, it exits with 1. After a failure or a kill, run it again: it either gives the
+  same plan, or refuses the day because the new state and its whole plan were saved.
+
+20 million extents with a line each take about 2 s and 700 MB. Their state takes about 280 MB.
+
 ## How it plans
 1. **Score** (src/history.stet). An extent's score is its expected reads over the horizon: a moving
    average of ordinary days, plus the mean of its last two month-end peaks if one is due.
@@ -86,6 +126,15 @@ src/places.stet):
   would give. Each puts its extent on the tier that it names and changes no other, so every extent
   that moves is in the plan. Adding extents to a layout leaves the earlier ones alone.
 
+Real nights use the same `plan_night` and the same listing, so what's proved of tiers, slots, prices
+and the plan holds for them too, from the places that the state gives. Also proved of them
+(src/real_night.stet, src/nightly.stet):
+- **The night keeps to its budget.** An extent that the site now pins is on that tier in the new
+  state, and no copy moves it.
+- **A run resumes with just the tiers and slots that it's given,** and hands on those that its plan
+  leads to. That no two extents share a slot, and that each slot exists, is checked on every run.
+- **The state is saved only after the plan has been,** and a run that refuses its input saves neither.
+
 Checked at run time, on every copy: its extent is on the tier that it was priced from. The program
 would panic rather than make the copy, and the proofs about the layout, the slots and the site's
 delay rely on that check. Only an extent in two of one night's exchanges could fail it, and that the
@@ -93,7 +142,8 @@ planner never chooses one twice is only tested. Nor is it proved that nothing el
 
 A planner that moved nothing would pass these proofs. These are only tested:
 - That each exchange is the best that's left, and that a night ends only when none pays, against a
-  search of every run of up to three copies on small sites. NOTES.md has the one known exception.
+  search of every run of up to three copies on small sites. It allows just the exception in
+  NOTES.md's rule 6.
 - That spare slots are never filled for good.
 - That the queues are in order and leave no extent out, against a full sort.
 - The traffic, what's remembered of it, and which days a score looks ahead to. So the proofs don't
@@ -102,6 +152,12 @@ A planner that moved nothing would pass these proofs. These are only tested:
 - The reports' numbers, and the text of the reports and of the saved plan. test/audit.sh follows a
   plan for five million extents, copy by copy.
 - That a plan is saved whole or not at all, despite a kill, a power cut or a failing disk.
+- That the state's places are the real ones: saving it, reading it back, noticing damage, and taking
+  back the copies that weren't made. Real nights are compared with the plain version on generated
+  sites, with nights cut short, days skipped and sites changed.
+- That real nights give a replay's rows and copies, reading the measured reads, and what's refused.
+- That a real night leaves the old state or the new one with its plan, despite a kill, a power cut
+  or a failing disk, and that two runs with one state take turns.
 - Whole replays, against a plain version that takes one extent at a time (src/plain.tests), on
   generated sites. test/load.sh checks that 20 million extents give the same report and plan as
   before the program was tuned.
