@@ -1,16 +1,11 @@
 # Notes
 
 ## Open questions
-These are decisions about real nights (`--reads`) that the owner may want to change.
-- **How large is a peak whose month's end was partly skipped?** Just what the days seen had above
-  the average. It isn't scaled up, so one day seen out of three is remembered as a third of an even
-  peak. And while that month's end lasts, the skipped days' share of the remembered peak is still
-  expected on the days that are left.
-- **Should an extent that's left in a spare slot be moved out again?** Only if a move pays, like any
-  other. So a tier can stay short of its `spare` after a night that was cut short.
-- **Should the last plan survive a run that can't save its state?** The plan is saved first, so it
-  doesn't if both have one name. The state then knows nothing of the new plan, whose copies mustn't
-  be made until the run has been repeated and has succeeded.
+- **What if a new volume doesn't fit?** The run is refused as bad input. Each tier needs an empty slot
+  for each new extent that starts on it, once the copies that were made are counted. Nothing is moved
+  to make room, and nothing spills onto another tier.
+- **May a new volume take a tier's spare slots?** Yes, as at a first run, and the tier isn't emptied
+  to get them back. So a volume that takes the site's last empty slot stops all moves.
 
 ## Rules that must always hold
 1. No tier ever holds more extents than it has slots, even halfway through an exchange.
@@ -30,6 +25,9 @@ These are decisions about real nights (`--reads`) that the owner may want to cha
    and writes one that's really empty.
 10. A real night that fails or is killed leaves either the old state, so that repeating it gives the
     same plan, or the new state with its whole plan saved.
+11. Adding a volume loses nothing that's remembered of the other volumes' reads, and leaves their
+    extents where they are.
+12. A state that was saved before volumes could be added still works, and can gain them.
 
 ## Other rules
 - An exchange costs the time that its copies keep the disks busy: each one reads an extent from one
@@ -43,7 +41,8 @@ These are decisions about real nights (`--reads`) that the owner may want to cha
 - Two full tiers swap through the third, and the extra copy counts toward the budget and the cost.
   If no tier has an empty slot, nothing moves.
 - A tier's spare slots are lent to exchanges, and never filled for good. A tier that starts with
-  fewer empty slots than `spare` isn't emptied to make them.
+  fewer empty slots than `spare` isn't emptied to make them. An extent that a night cut short leaves
+  in a spare slot moves out only if that pays.
 - An idle extent moves down only to make way for another.
 - Each ordinary day makes up an eighth of an extent's average, or more in the first week.
 - A month-end peak that's under way is expected to keep its pace, even if it's new. One that has
@@ -62,10 +61,16 @@ These are decisions about real nights (`--reads`) that the owner may want to cha
   and wraps around its volume.
 - `--plan` is saved whole or not at all, and may not name the site file. A run that's stopped, as
   by Ctrl-C or a closed pipe, leaves a hidden temporary file beside it until it's next saved.
+- A peak whose month's end was partly skipped is just what the days seen had above the average, and
+  isn't scaled up. While that month's end lasts, the skipped days' share of the remembered peak is
+  still expected on the days that are left.
 - After skipped days, `predicted` is what's expected of DATE from the days seen.
 - A site's `start` counts only for the first real night.
 - If an extent's measured reads add up to too many, the bad line is the one that takes it over.
 - A real night is refused on the calendar's last day, since its plan would have no date.
 - Two names for one file, as by a link, don't count as different files.
+- A copy takes the empty slot that was left last, or else the lowest that has never been used. A new
+  volume's extents take the lowest empty slots, and leave the rest in that order.
+- A real night that can't save its state may already have replaced the last plan.
 - Real nights that share a state take turns, by locking it. First runs have none to lock: of two at
   once, one fails, but it may already have replaced the other's plan.
