@@ -70,6 +70,11 @@ The row counts the last plan's exchanges that were begun and copies that were ma
 `actual` go by where the extents really were, and `unmoved` by the site's starting layout as it's now
 described.
 
+**Never make a plan's copies until its state has been saved.** A run that fails or is killed can leave
+a new plan that the state knows nothing of. If you make those copies, later plans will name the wrong
+slots, and can overwrite extents. Wait until the run has exited with 0, or see Failures below. And
+don't start two first runs at once: the one that fails may have replaced the other's plan.
+
 **The reads** start with the day. Each later line gives an extent, or each of a range, a count of
 random reads. Lines come in any order and add up, to at most 50,000,000 for an extent. Unlisted
 extents got none, and the site's own `reads` lines add nothing.
