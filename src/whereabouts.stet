@@ -2,9 +2,9 @@
 // since they may come and go.
 import ./layout { Layout }
 import ./places { Move, Place, keeps_pins }
-import ./site { Site, places_in }
+import ./site { Run, Site, places_in }
 import ./statement { Mistake }
-import ./tiers { Tier }
+import ./tiers { Tier, Tiers }
 
 pub data Whereabouts {
   tiers: List<Tier>,        // for each extent
@@ -33,6 +33,42 @@ pub fn Whereabouts.take_back(edit self, copies: [Move]) {
     @vacated[Int(move.to)].push(replace(edit slot, old_slot))
     @tiers[move.extent] = move.from
   }
+}
+
+// Adds the extents of new volumes. In order, each takes the lowest empty slot of its tier.
+pub fn Whereabouts.add(edit self, runs: [Run], tiers: Tiers) {
+  var wanted = [Size(0); 3]
+  for run in runs { wanted[Int(run.tier)] += run.extents.size() }
+  held = Tier.all.map(tier => Size(@tiers.count(other => other == tier)))
+  for i, tier in Tier.all {
+    room = tiers.of(tier).slots - held[i]
+    if wanted[i] > room { fail no_room(tier, wanted[i], room) }
+  }
+
+  first = @tiers.size
+  for run in runs { @tiers.grow_by(run.extents.size(), run.tier) }
+  lowest = List.filled_by(3, i => take_lowest(edit @vacated[i], held[i], wanted[i]))
+  var used = [0; 3]
+  for tier in @tiers[first..] {
+    @slots.push(lowest[Int(tier)][used[Int(tier)]])
+    used[Int(tier)] += 1
+  }
+}
+
+// Takes a tier's lowest empty slots, and leaves the other vacated ones in their order. The slots
+// that have never been used come after all those that are held or vacated.
+fn take_lowest(edit vacated: List<u32>, held: Size, count: Size) -> List<u32> {
+  untouched = held + vacated.size
+  var lowest = vacated.sorted()
+  lowest.truncate(count)
+  if lowest.last() is some(last) { vacated.retain(slot => slot > last) }
+  for slot in untouched..held + count { lowest.push(u32(slot)) }
+  lowest
+}
+
+fn no_room(tier: Tier, wanted: Int, room: Int) -> Mistake {
+  needed = "{wanted.with_noun("slot")} on the {tier.name} tier"
+  Mistake { line: none, message: "new volumes need {needed}, which has {room} empty" }
 }
 
 // Adds the site's pins, and refuses one whose extent is on another tier.

@@ -42,6 +42,48 @@ test "copies that are taken back leave the slots as if they'd never been planned
   }
 }
 
+// Slow slots 5, 1, 6 and 3 were left in that order, and 7 and 8 have never been used.
+fn scattered() -> Whereabouts {
+  Whereabouts {
+    tiers: [:slow, :fast, :slow, :slow],
+    slots: [4, 1, 0, 2],
+    vacated: [[0], [], [5, 1, 6, 3]],
+  }
+}
+
+fn scattered_with(volumes: Str) -> Whereabouts {
+  parsed = site.parse_without_fitting(two_blocks + volumes)
+  var found = scattered()
+  found.add(parsed.runs()[2..], helpers.small_tiers([3, 0, 9], spare: 1))
+  found
+}
+
+test "new extents take the lowest empty slots, and leave the others in their order" {
+  found = scattered_with("volume c extents=1")
+  expect found.slots == [4, 1, 0, 2, 1] and found.vacated == [[0], [], [5, 6, 3]]
+  expect scattered_with("") == scattered()
+}
+
+test "new extents go in the file's order, pinned or not, and may take the spare slots" {
+  found = scattered_with(
+    "volume c extents=4\npin fast extents=1\nvolume d extents=4 tier=fast\npin slow extents=0-2"
+  )
+  expect found.tiers[4..] == [:slow, :fast, :slow, :slow, :slow, :slow, :slow, :fast]
+  expect found.slots[4..] == [1, 0, 3, 5, 6, 7, 8, 2] and found.vacated == [[], [], []]
+}
+
+test "new volumes are refused unless they all fit" {
+  expect scattered_with("volume c extents=4\nvolume d extents=3") fails Mistake {
+    line: none,
+    message: "new volumes need 7 slots on the slow tier, which has 6 empty",
+  }
+
+  expect scattered_with("volume c extents=1\npin middling") fails Mistake {
+    line: none,
+    message: "new volumes need 1 slot on the middling tier, which has 0 empty",
+  }
+}
+
 test "a pin is accepted only where its extents are now" {
   var found = starting(site.parse(two_blocks))
   found.tiers[2048] = :fast
