@@ -1,6 +1,11 @@
 # Notes
 
 ## Open questions
+- **Is `mail` 0 in middling slot 1 in the seventh case of "Add a volume between real nights"?** The
+  ticket says slot 2. But the second case's plan copies `db` 1 there, where it stays, and the sixth's
+  empties slot 1. So slot 1 is the lowest empty one, and the plan copies from it (rule 9). It would be
+  2 if fast and middling extents swapped through a fast slot rather than a middling one, but that
+  would change the plans of replays and of nights that add no volume.
 - **What if a new volume doesn't fit?** The run is refused as bad input. Each tier needs an empty slot
   for each new extent that starts on it, once the copies that were made are counted. Nothing is moved
   to make room, and nothing spills onto another tier.

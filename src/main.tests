@@ -255,6 +255,9 @@ test "a site keeps its shape, and only its first starting layout has to fit" wit
     (real_site.replace("mail", "post"), volumes),
     (real_site.replace("extents=5", "extents=6"), volumes),
     (real_site.replace(mail, "").replace(db, "{mail}\n{db}"), volumes),
+    (real_site.replace(db, "volume new extents=1\n{db}"), volumes),
+    (real_site.replace("books", "novels") + "\nvolume new extents=1", volumes),
+    (real_site.replace("extents=5", "extents=6") + "\nvolume new extents=1", volumes),
   ])
 
   with_real_site(() => {
@@ -327,5 +330,83 @@ test "the calendar's last day has no night to plan" with scenarios {
     }
 
     expect_refusal("site --reads last", "last:1: day should be before the end of the calendar")
+  })
+}
+
+const young_site = """
+  start 2027-03-01
+  budget 10
+  tier fast slots=4 read_us=100 copy_us=100000
+  tier middling slots=12 read_us=1500 copy_us=400000
+  tier slow slots=30 read_us=9000 copy_us=1200000
+  volume db extents=2 tier=fast
+  volume books extents=6
+
+  """
+
+const growing_rows = """
+  2027-03-01          0         0          1,720  30.2%     0.0%  69.8%          -   6.309   6.309
+  2027-03-02          2         2          5,760  24.7%     5.2%  70.1%      0.344   6.415   8.197
+  2027-03-03          2         3          1,720  98.8%     1.2%   0.0%      0.904   0.116   6.309
+  2027-03-29*         1         2         20,320  11.8%    45.9%  42.3%      0.285   4.509   5.450
+  2027-03-30*         2         3         18,370  48.4%     8.0%  43.5%      3.647   4.088   5.890
+  """
+
+fn with_growing_site(scene: fn()) {
+  (scans, mail) = ("volume scans extents=3\n", "volume mail extents=2 tier=middling\n")
+  usual = "db 0 500\ndb 1 20\nbooks 1 900\nbooks 3 300"
+  late = "{usual}\nscans 1 1000\nvault 0 8000"
+  with_tool(() => {
+    write_file("a", young_site)
+    write_file("b", "{young_site}{scans}")
+    write_file("middle", "{young_site}{mail}{scans}")
+    write_file("c", "{young_site}{scans}{mail}volume vault extents=2\npin slow extents=0")
+    write_file("mar01", "day 2027-03-01\n{usual}")
+    write_file("mar02", "day 2027-03-02\n{usual}\nscans 1 4000\nscans 2 40")
+    write_file("mar03", "day 2027-03-03\n{usual}")
+    write_file("bad", "day 2027-03-03\nmail 0-1 70\nvault 2 5")
+    write_file("mar29", "day 2027-03-29\n{late}\nmail 0 9000\nvault 1 600")
+    write_file("mar30", "day 2027-03-30\n{late}\nmail 0 7000\nvault 1 650")
+    scene()
+  })
+}
+
+fn plan_has(words: Str) -> Bool {
+  read_file("plan") is some(plan)
+    and plan.replace("\t", " ").replace("\n", " ").contains(" {words} ")
+}
+
+test "a site gains volumes after its others, and keeps those of a run that succeeded"
+    with scenarios {
+  rows = growing_rows.lines()
+  unchangeable = "the volumes' names, sizes and order can't change between runs"
+  with_growing_site(() => {
+    expect_night("a --reads mar01", rows[0], 2, 2, 3)
+    expect_night("b --reads mar02", rows[1], 2, 3, 3)
+    expect plan_has("scans 1 slow 3") and plan_has("db 1 fast 1 middling 2")
+    expect_refusal("a --reads mar03", "a: {unchangeable}")
+    expect_refusal("middle --reads mar03", "middle: {unchangeable}")
+    expect_refusal("c --reads bad", "bad:3: extents should be a range within 0-1, not 2")
+    expect_night("b --reads mar03", rows[2], 1, 2, 1)
+    expect_night("c --reads mar29", rows[3], 2, 3, 3)
+
+    // The ticket has mail 0 in middling slot 2, but db 1 is still there. See NOTES.md.
+    expect plan_has("mail 0 middling 1") and plan_has("vault 1 slow 7")
+    expect_night("c --reads mar30", rows[4], 0, 0, 0)
+  })
+}
+
+// The first plan copies one extent from slow to fast, and then one from slow to middling.
+test "a new volume has to fit beside the copies that were really made" with scenarios {
+  (volume, fitting, crowding, needed) = each([
+    ("extents=26", 2, 1, "26 slots on the slow tier, which has 25 empty"),
+    ("extents=2 tier=fast", 0, 1, "2 slots on the fast tier, which has 1 empty"),
+  ])
+
+  with_growing_site(() => {
+    write_file("grown", "{young_site}volume new {volume}")
+    _ = run_command("a --reads mar01 {outputs}")
+    expect_refusal("grown --reads mar03 --done {crowding}", "grown: new volumes need {needed}")
+    expect run_command("grown --reads mar03 --done {fitting} {outputs}").exit_code == 0
   })
 }

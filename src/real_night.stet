@@ -32,6 +32,7 @@ pub fn real_night(
   state.check_site(site)
   tomorrow = state.check_day(site, reads)
   last_night = state.end_last_night(done)
+  state.add_volumes(site)
   State { shape, history, memories, whereabouts, .. } = take state
   layout = whereabouts.layout(site) catch Mistake(e) { fail Refusal.site(e) }
   var listing = Listing(site, Slots.resume(whereabouts, layout)), copies = Page()

@@ -55,7 +55,7 @@ pub fn State.starting(site: Site) -> State {
   }
 }
 
-// All of a site that may not change between runs.
+// All of a site that may not change between runs, except that more volumes may follow.
 pub data Shape { month_end: MonthEndDays, slots: [u32; 3], volumes: List<(Text, Int)> }
 
 fn Shape.of(site: Site) -> Shape {
@@ -70,7 +70,9 @@ pub fn State.check_site(self, site: Site) {
   now = Shape.of(site)
   if now.month_end != @shape.month_end { fail changed("month_end") }
   if now.slots != @shape.slots { fail changed("the tiers' slots") }
-  if now.volumes != @shape.volumes { fail changed("the volumes' names, sizes and order") }
+  if now.volumes.first_items(@shape.volumes.size) != @shape.volumes {
+    fail changed("the volumes' names, sizes and order")
+  }
 }
 
 fn changed(what: Str) -> Refusal {
@@ -117,4 +119,15 @@ pub fn State.end_last_night(edit self, done: Size?) -> Progress {
   if copies > last.copies.size { fail Refusal.done_exceeds(last.copies.size) }
   @whereabouts.take_back(last.copies[copies..])
   Progress { exchanges: last.starts.count(start => start < copies), copies }
+}
+
+// Adds the volumes that the site has gained. They're made in the morning, so the last night has to
+// have been ended. The last block's unused memories have had no reads, and so suit new extents.
+pub fn State.add_volumes(edit self, site: Site) {
+  added = site.runs().filter(run => run.volume >= @shape.volumes.size)
+  first = added.first() else return
+  @whereabouts.add(added, site.tiers) catch e { fail Refusal.site(e) }
+  new_blocks = site.extents().ceil_div(block_size) - first.extents.start.ceil_div(block_size)
+  @memories.grow_by(new_blocks, Memories())
+  @shape = Shape.of(site)
 }
