@@ -64,9 +64,18 @@ pub fn PlainNights.make_copies(edit self, site: Site, count: Size) -> Int {
 
 pub fn PlainNights.tier(self, extent: Int) -> Tier { @disks.places[extent].tier }
 
+pub fn PlainNights.room(self, site: Site, tier: Tier) -> Int {
+  site.tiers.of(tier).slots - @disks.places.count(place => place.tier == tier)
+}
+
 // Here `copies` is for the night after the day.
 pub fn PlainNights.run(edit self, site: Site, date: Date, reads: [Int]) -> PlainDay {
   start = starting_disks(site).places
+  for place in start[@disks.places.size..] {
+    @disks.add_extent(place.tier)
+    @past.memories.push(Memory {})
+  }
+
   for i, edit place in @disks.places { place.is_pinned = start[i].is_pinned }
   @past.skip_to(date)
   by_volume = @disks.tallies(site, start.map(it => it.tier), reads, @past.predictions(date, 1))
@@ -211,6 +220,16 @@ fn Disks.occupy(edit self, tier: Tier) -> Int {
   if @vacated[Int(tier)].pop() is some(slot) { return slot }
   @untouched[Int(tier)] += 1
   @untouched[Int(tier)] - 1
+}
+
+// A new volume's extent takes the lowest slot that no extent is in.
+fn Disks.add_extent(edit self, tier: Tier) {
+  taken = @places.filter(place => place.tier == tier).map(place => place.slot).sorted()
+  var slot = 0
+  while taken.get(slot) == slot { slot += 1 }
+  @vacated[Int(tier)].retain(other => other != slot)
+  @untouched[Int(tier)] = max(@untouched[Int(tier)], slot + 1)
+  @places.push(Place { tier, slot, is_pinned: false })
 }
 
 fn starting_disks(site: Site) -> Disks {

@@ -207,8 +207,27 @@ test "given a replay's reads, real nights give its rows and copies" (seed: u64) 
   expect_real_nights_like_replay(seed, 40)
 }
 
+// Up to three volumes that fit the empty slots, and often fill them.
+fn new_volumes(edit rng: random.Rng, was: Site, real: PlainNights) -> Text {
+  var text = "", room = Tier.all.map(tier => real.room(was, tier))
+  for i in 0..rng.between(1, 3) {
+    (tier, pinned_to) = (rng.below(3), rng.below(3))
+    if room[tier] == 0 { continue }
+    unpinned = rng.between(1, room[tier])
+    room[tier] -= unpinned
+    pinned = min(rng.below(2), room[pinned_to])
+    room[pinned_to] -= pinned
+    text.add("volume n{was.extents()}_{i} extents={unpinned + pinned} tier={Tier.all[tier].name}\n")
+    if pinned > 0 {
+      text.add("pin {Tier.all[pinned_to].name} extents={rng.below(unpinned + 1)}\n")
+    }
+  }
+
+  text
+}
+
 // Changes all that may change. The new starting layout often doesn't fit.
-fn changed_site(edit rng: random.Rng, was: Site, real: PlainNights) -> Site {
+fn changed_site(edit rng: random.Rng, was: Site, real: PlainNights, grows: Bool) -> Site {
   var text = "start 2030-01-01\nmonth_end {was.traffic.month_end}\n"
   text.add("horizon {rng.between(1, 21)}\nbudget {rng.below(60)}\n")
   for i, tier in Tier.all {
@@ -224,23 +243,25 @@ fn changed_site(edit rng: random.Rng, was: Site, real: PlainNights) -> Site {
     text.add("pin {real.tier(volume.extents.start + pinned).name} extents={pinned}\n")
   }
 
+  if grows { text.add(new_volumes(edit rng, was, real)) }
   site.parse_without_fitting(text)
 }
 
-fn expect_plain_real_nights(seed: u64, largest_volume: Int) {
+fn expect_plain_real_nights(seed: u64, largest_volume: Int, grows: Bool = false) {
   var rng = random.new(seed)
   first = site.parse(any_site(edit rng, largest_volume))
   var parsed = first, state = State.starting(first), real = PlainNights(first)
   var day = first.traffic.start, made = Progress { exchanges: 0, copies: 0 }
   for _ in 0..30 {
     reads = plain.plain_reads(first.traffic, day, u64(rng.below(3)), first.extents())
+      + List.filled_by(parsed.extents() - first.extents(), _ => rng.below(10.pow(rng.below(6))))
     night = real_night(parsed, state, measured_on(day, parsed, reads), made.copies, parsed.budget)
     found = PlainDay { copies: night.copies.bytes().utf8_lossy(), by_volume: night.by_volume }
     expect found == real.run(parsed, day, reads) and night.last_night == made
     state = State.decode(night.state.encode())
     copies = rng.below(night.plan.copies + 1)
     made = Progress { exchanges: real.make_copies(parsed, copies), copies }
-    if rng.below(4) == 0 { parsed = changed_site(edit rng, first, real) }
+    if rng.below(4) == 0 { parsed = changed_site(edit rng, parsed, real, grows) }
     day = day.plus_days([1, 1, 2, 7, 29, 61][rng.below(6)]) else panic("the date is in range")
   }
 }
@@ -255,4 +276,30 @@ test "both hold for real nights with thousands of extents" {
   seed = u64(each(0..3))
   expect_real_nights_like_replay(seed, 4000)
   expect_plain_real_nights(seed, 4000)
+}
+
+test "real nights give the plain answers as a site gains volumes" (seed: u64) {
+  set_time_limit(120s)
+  expect_plain_real_nights(seed, 40, grows: true)
+}
+
+// There are 300 extents before `wide`. The last block is faint or busy, and may be just full.
+test "a volume that shares a block or needs more starts with no reads, and the others keep theirs" {
+  set_time_limit(120s)
+  text = contested.replace("slots=400", "slots=9000") + "\nvolume wide extents={each(3790, 3796)}"
+  grown = site.parse("{text}\nvolume new extents={each(6, 2100)}")
+  most_reads = each(15, 9000)
+  var parsed = site.parse(text), state = State.starting(parsed), real = PlainNights(parsed)
+  var rng = random.new(1)
+  for i, day in ["01-01", "01-31", "02-26", "02-27", "03-02", "03-29"].map(
+    it => date("2027-{it}")
+  ) {
+    if i == 3 { parsed = grown }
+    reads = List.filled_by(parsed.extents(), _ => rng.between(0, most_reads))
+    night = real_night(parsed, state, measured_on(day, parsed, reads), none, parsed.budget)
+    found = PlainDay { copies: night.copies.bytes().utf8_lossy(), by_volume: night.by_volume }
+    expect found == real.run(parsed, day, reads)
+    state = State.decode(night.state.encode())
+    _ = real.make_copies(parsed, night.plan.copies)
+  }
 }
