@@ -282,25 +282,29 @@ test "a real night that can't be saved prints no report, and leaves no state" wi
   })
 }
 
+fn expect_old_state_or_new(command: Str) {
+  old_state = saved().0
+  expected = run_command(command)
+  finished = saved()
+  if old_state is some(contents) { write_file("state", contents) } else { remove_file("state") }
+  write_file("plan", "last night's plan")
+
+  result = simulate(() => run_command(command))
+  if saved().0 == old_state {
+    expect result.exit_code != 0 and result.stdout == ""
+    expect run_command(command) == expected
+  }
+
+  expect expected.exit_code == 0 and saved() == finished
+}
+
 test "whatever fails, a real night leaves the old state, or the new one and its plan"
     with scenarios {
   with_real_site(() => {
     is_first = each(true, false)
     if not is_first { _ = run_command("site --reads jan28 {outputs}") }
     command = "site --reads {if is_first { "jan28" } else { "jan29 --done 3" }} {outputs}"
-    old_state = saved().0
-    expected = run_command(command)
-    finished = saved()
-    if old_state is some(contents) { write_file("state", contents) } else { remove_file("state") }
-    write_file("plan", "last night's plan")
-
-    result = simulate(() => run_command(command))
-    if saved().0 == old_state {
-      expect result.exit_code != 0 and result.stdout == ""
-      expect run_command(command) == expected
-    }
-
-    expect expected.exit_code == 0 and saved() == finished
+    expect_old_state_or_new(command)
   })
 }
 
@@ -408,5 +412,27 @@ test "a new volume has to fit beside the copies that were really made" with scen
     _ = run_command("a --reads mar01 {outputs}")
     expect_refusal("grown --reads mar03 --done {crowding}", "grown: new volumes need {needed}")
     expect run_command("grown --reads mar03 --done {fitting} {outputs}").exit_code == 0
+  })
+}
+
+test "whatever fails, a volume is added with its whole plan or not at all" with scenarios {
+  with_growing_site(() => {
+    _ = run_command("a --reads mar01 {outputs}")
+    expect_old_state_or_new("b --reads mar02 {outputs}")
+  })
+}
+
+// The program saved this for `a --reads mar01`, before it could add volumes. Never make it again.
+const earlier_state: [u8] = embed "../test/before_new_volumes.state"
+
+test "a state from before volumes could be added still works, and can gain one" with scenarios {
+  with_growing_site(() => {
+    command = each("a --reads mar03 {outputs}", "b --reads mar02 {outputs}")
+    _ = run_command("a --reads mar01 {outputs}")
+    expected = run_command(command)
+    finished = saved()
+    write_file("state", earlier_state)
+    expect run_command(command) == expected and expected.exit_code == 0
+    expect saved() == finished
   })
 }
