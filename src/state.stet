@@ -124,6 +124,11 @@ pub fn State.end_last_night(edit self, done: Size?) -> Progress {
 // Adds the volumes that the site has gained. They're made in the morning, so the last night has to
 // have been ended. The last block's unused memories have had no reads, and so suit new extents.
 pub fn State.add_volumes(edit self, site: Site) {
+  // Nothing that's remembered is lost, and the earlier extents stay where they are.
+  claim identical(@history, old @history)
+  claim identical(@memories.first_items(old @memories.size), old @memories[..])
+  claim @whereabouts.keeps(old @whereabouts)
+
   added = site.runs().filter(run => run.volume >= @shape.volumes.size)
   first = added.first() else return
   @whereabouts.add(added, site.tiers) catch e { fail Refusal.site(e) }

@@ -20,6 +20,12 @@ pub spec fn Whereabouts.has_slots(self, slots: [Int]) -> Bool {
   @slots.size == slots.size and every extent, slot in slots { @slots[extent] == slot }
 }
 
+// Each extent that there was has the same tier and slot.
+pub spec fn Whereabouts.keeps(self, earlier: Whereabouts) -> Bool {
+  @tiers.first_items(earlier.tiers.size) == earlier.tiers
+    and @slots.first_items(earlier.slots.size) == earlier.slots
+}
+
 // What was saved can't have come from this program.
 pub data Damaged {}
 
@@ -37,6 +43,8 @@ pub fn Whereabouts.take_back(edit self, copies: [Move]) {
 
 // Adds the extents of new volumes. In order, each takes the lowest empty slot of its tier.
 pub fn Whereabouts.add(edit self, runs: [Run], tiers: Tiers) {
+  claim @keeps(old self)
+
   var wanted = [Size(0); 3]
   for run in runs { wanted[Int(run.tier)] += run.extents.size() }
   held = Tier.all.map(tier => Size(@tiers.count(other => other == tier)))
@@ -55,9 +63,28 @@ pub fn Whereabouts.add(edit self, runs: [Run], tiers: Tiers) {
   }
 }
 
-// Takes a tier's lowest empty slots, and leaves the other vacated ones in their order. The slots
-// that have never been used come after all those that are held or vacated.
+// The slots that a tier has never used come after all those that are held or vacated.
+spec fn is_empty_slot(slot: u32, vacated: [u32], held: Int) -> Bool {
+  vacated.has(slot) or slot >= held + vacated.size
+}
+
+// Takes a tier's lowest empty slots, and leaves the other vacated ones in their order.
 fn take_lowest(edit vacated: List<u32>, held: Size, count: Size) -> List<u32> {
+  claim result.size == count
+
+  // Each was empty, can't be given to a copy as a vacated one, and passes over no lower one.
+  claim every slot in result {
+    is_empty_slot(slot, old vacated, held) and not vacated.has(slot)
+  }
+
+  claim if every slot in old vacated { slot < held + old vacated.size } {
+    every slot in result {
+      every other: u32 {
+        if is_empty_slot(other, old vacated, held) and other < slot { result.has(other) }
+      }
+    }
+  }
+
   untouched = held + vacated.size
   var lowest = vacated.sorted()
   lowest.truncate(count)
