@@ -88,9 +88,14 @@ extents got none, and the site's own `reads` lines add nothing.
   and one that's wholly skipped leaves the peaks alone.
 - **A night cut short.** The last plan counts as carried out, unless `--done N` says that only its
   first N copies were, even if that's inside an exchange. The rest are dropped.
-- **The site may change,** except for `month_end`, the tiers' slots, and the volumes' names, sizes
-  and order. A pin is refused unless its extents are on that tier now. Only the first run's starting
-  layout has to fit.
+- **The site may change,** except for `month_end`, the tiers' slots, and the earlier volumes' names,
+  sizes and order. A pin on one of those is refused unless its extents are on that tier now. Only the
+  first run's starting layout has to fit as a whole.
+- **New volumes** are listed after all the earlier ones, and count as made on the morning of the
+  reads' day, after the last plan's copies. Their extents start on the tiers that the site gives. In
+  the file's order, each takes its tier's lowest-numbered empty slot, even a spare one, and the run is
+  refused if there's none. They count as having had no reads before that day, and can move that
+  night. Once a run has succeeded with a volume, it's like any other.
 - **Failures.** Bad input or a damaged state exits with 2, and changes no file. If the plan or the
   state can't be saved, it exits with 1. After a failure or a kill, run it again: it either gives the
   same plan, or refuses the day because the new state and its whole plan were saved.
@@ -139,6 +144,10 @@ and the plan holds for them too, from the places that the state gives. Also prov
 - **A run resumes with just the tiers and slots that it's given,** and hands on those that its plan
   leads to. That no two extents share a slot, and that each slot exists, is checked on every run.
 - **The state is saved only after the plan has been,** and a run that refuses its input saves neither.
+- **The step that adds volumes loses nothing** that's remembered of the others' reads, and leaves
+  their extents' tiers and slots alone (`State.add_volumes`).
+- **The slots set aside for new extents pass over no lower empty one,** going by a tier's count of
+  extents and its list of vacated slots (`take_lowest`). Which extent gets which is only tested.
 
 Checked at run time, on every copy: its extent is on the tier that it was priced from. The program
 would panic rather than make the copy, and the proofs about the layout, the slots and the site's
@@ -159,7 +168,9 @@ A planner that moved nothing would pass these proofs. These are only tested:
 - That a plan is saved whole or not at all, despite a kill, a power cut or a failing disk.
 - That the state's places are the real ones: saving it, reading it back, noticing damage, and taking
   back the copies that weren't made. Real nights are compared with the plain version on generated
-  sites, with nights cut short, days skipped and sites changed.
+  sites, with nights cut short, days skipped, sites changed and volumes added.
+- That a new volume starts on its own tiers with no reads, or is refused if it doesn't fit, and that
+  a state saved before volumes could be added still works.
 - That real nights give a replay's rows and copies, reading the measured reads, and what's refused.
 - That a real night leaves the old state or the new one with its plan, despite a kill, a power cut
   or a failing disk, and that two runs with one state take turns.
