@@ -117,42 +117,37 @@ are simulated, tallied, remembered, scored and surveyed for the night while they
 block with only faint traffic is worked on in 16 bits (src/faint.stet), and the answers are the same.
 
 ## What's proved, and what's tested
-Proved, for every night of any replay (`Replay.advance` and `plan_night`, in the words of
-src/places.stet):
-- **No tier overflows at any step.** Each copy finds an empty slot while its extent still has the
-  old one, and a tier's count is that of the extents on it. The planner never asks to copy into a
-  full tier.
-- **No two extents share a slot,** so no copy overwrites one. Each copy reads its extent's own slot,
-  and writes one that its new tier has. Slots are worked out only for `--plan`.
-- **No night makes more copies than the budget** that the replay is given.
-- **Every exchange is predicted to save more than it costs.** Both numbers are those of its own
-  moves, by the site's tiers and its own extents' scores, and a score is what the rule in
-  src/history.stet gives for what's remembered of that extent. So a night that moves anything cuts
-  the whole site's predicted delay over the horizon by more than its copies cost. The report's
-  `predicted` is for the next day alone, and can rise while a night prepares for month's end.
-- **Pinned extents stay where they're pinned.** The starting layout pins the extents that the file's
-  `pin` lines name, on the tiers that they name, and no others. The planner never asks to move one.
-- **The plan is all that happens.** The morning's layout is what making its copies one at a time
-  would give. Each puts its extent on the tier that it names and changes no other, so every extent
-  that moves is in the plan. Adding extents to a layout leaves the earlier ones alone.
+The proofs are about the plan and the extents' places as the program holds them in memory. That the
+plan's file lists just those copies, with the right extents and slots, is only tested.
 
-Real nights use the same `plan_night` and the same listing, so what's proved of tiers, slots, prices
-and the plan holds for them too, from the places that the state gives. Also proved of them
-(src/real_night.stet, src/nightly.stet):
-- **The night keeps to its budget.** An extent that the site now pins is on that tier in the new
-  state, and no copy moves it.
-- **A run resumes with just the tiers and slots that it's given,** and hands on those that its plan
-  leads to. That no two extents share a slot, and that each slot exists, is checked on every run.
-- **The state is saved only after the plan has been,** and a run that refuses its input saves neither.
+Proved of every night, replayed or real (`plan_night`, `Replay.advance` and `Slots.move`):
+- **No tier overflows at any step.** Each copy finds an empty slot while its extent still has the
+  old one.
+- **No two extents share a slot,** so no copy overwrites one. Each copy reads its extent's own slot,
+  and writes one that its new tier has.
+- **No night makes more copies than its budget.**
+- **Every exchange is predicted to save more than it costs,** if all its copies are made. Both numbers
+  come from its own moves, the tiers' times, and the reads that src/history.stet expects of its
+  extents. So a night that moves anything cuts the whole site's predicted delay over the horizon by
+  more than its copies cost. The report's `predicted` is for the next day alone, and can rise while a
+  night prepares for month's end.
+- **Pinned extents stay where they're pinned.** Each extent that a `pin` line names is on that line's
+  tier, and no copy moves it.
+- **The plan is all that happens.** In the morning, each extent is on the tier where making the
+  plan's copies one at a time would leave it.
+
+A real night starts from the state, so those rules hold on the disks only if the state is right about
+where the extents are. Every run checks that the state gives each extent a slot of its own, and one
+that exists. Also proved of real nights:
+- **The state is never saved before the plan,** and a run that refuses its input saves neither
+  (`nightly.run`).
 - **The step that adds volumes loses nothing** that's remembered of the others' reads, and leaves
   their extents' tiers and slots alone (`State.add_volumes`).
-- **The slots set aside for new extents pass over no lower empty one,** going by a tier's count of
-  extents and its list of vacated slots (`take_lowest`). Which extent gets which is only tested.
 
-Checked at run time, on every copy: its extent is on the tier that it was priced from. The program
-would panic rather than make the copy, and the proofs about the layout, the slots and the site's
-delay rely on that check. Only an extent in two of one night's exchanges could fail it, and that the
-planner never chooses one twice is only tested. Nor is it proved that nothing else panics.
+Every copy is checked as it's planned: its extent has to be on the tier that it was priced from, or
+the program panics. The proofs about tiers, slots and the site's delay rely on that check. An extent
+in two of one night's exchanges could fail it, and that the planner never chooses one twice is only
+tested. Nor is it proved that nothing else panics.
 
 A planner that moved nothing would pass these proofs. These are only tested:
 - That each exchange is the best that's left, and that a night ends only when none pays, against a
@@ -166,11 +161,14 @@ A planner that moved nothing would pass these proofs. These are only tested:
 - The reports' numbers, and the text of the reports and of the saved plan. test/audit.sh follows a
   plan for five million extents, copy by copy.
 - That a plan is saved whole or not at all, despite a kill, a power cut or a failing disk.
-- That the state's places are the real ones: saving it, reading it back, noticing damage, and taking
-  back the copies that weren't made. Real nights are compared with the plain version on generated
-  sites, with nights cut short, days skipped, sites changed and volumes added.
-- That a new volume starts on its own tiers with no reads, or is refused if it doesn't fit, and that
-  a state saved before volumes could be added still works.
+- That the state carries the right places and history from one night to the next: putting the night's
+  results in it, saving it, reading it back, noticing damage, and taking back the copies that weren't
+  made. Real nights are compared with the plain version below on generated sites, with nights cut
+  short, days skipped, sites changed and volumes added.
+- That a new volume starts with no reads, in its tiers' lowest empty slots, or is refused if it doesn't
+  fit. Picking the lowest of a tier's empty slots is proved (`take_lowest`), but not working out which
+  are empty, or which extent gets which.
+- That a state saved before volumes could be added still works.
 - That real nights give a replay's rows and copies, reading the measured reads, and what's refused.
 - That a real night leaves the old state or the new one with its plan, despite a kill, a power cut
   or a failing disk, and that two runs with one state take turns.
