@@ -436,3 +436,19 @@ test "a state from before volumes could be added still works, and can gain one" 
     expect saved() == finished
   })
 }
+
+test "a state from a backup, or a mistyped year, is refused for skipping days" with scenarios {
+  with_growing_site(() => {
+    write_file("typo", "day 2072-03-02")
+    _ = run_command("a --reads mar01 {outputs}")
+    backup = saved().0 else panic("the first run saved a state")
+    _ = run_command("b --reads mar02 {outputs}")
+    write_file("state", backup)
+    reads = each("mar03", "typo")
+    expect_refusal("b --reads {reads}", "{reads}:1: {skipped_since("2027-03-01")}")
+  })
+}
+
+fn skipped_since(day: Str) -> Text {
+  "this skips days since the last run's, {day}. If there's been no later run, add --after {day}"
+}
