@@ -10,15 +10,26 @@ pub data RealNight {
   state: State,  // for the next run
 }
 
-// `done` is how many of the last plan's copies were made, if not all.
+// `done` is how many of the last plan's copies were made, if not all. `after` is the day that the
+// operator gives as the last run's.
 pub fn real_night(
   site: Site,
   take state: State,
   reads: Measured,
   done: Size?,
   budget: u32,
+  after: Date? = none,
 ) -> RealNight {
   claim if succeeds { result.plan.copies <= budget }
+
+  // A night is planned only from the state that the operator expects, which is yesterday's unless
+  // they say otherwise.
+  claim if succeeds {
+    match old state.history.latest {
+      some(last) if after is none => time.days_between(last, reads.date) == 1
+      else => after == old state.history.latest
+    }
+  }
 
   // An extent that the site now pins is on that tier, and no copy moves it.
   spec start = places_in(site.runs())
