@@ -33,6 +33,7 @@
 11. Adding a volume loses nothing that's remembered of the other volumes' reads, and leaves their
     extents where they are.
 12. A state that was saved before volumes could be added still works, and can gain them.
+13. No real night skips days unless the operator has given the last run's day.
 
 ## Other rules
 - An exchange costs the time that its copies keep the disks busy: each one reads an extent from one

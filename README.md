@@ -54,7 +54,7 @@ brackets can be left out.
 Extents count from 0 in each volume. `extents=A` is just one, and with no `extents=`, all are meant.
 
 ## Real nights
-    tmp/main SITE --reads FILE --state FILE --plan FILE [--done N] [--budget N]
+    tmp/main SITE --reads FILE --state FILE --plan FILE [--done N] [--after DATE] [--budget N]
 
 This learns from one day's measured reads and plans the night after it. It saves the plan, dated the
 next day, then the state, and then prints the day's row and tonight's totals. The four files have to
@@ -84,8 +84,11 @@ extents got none, and the site's own `reads` lines add nothing.
     books 0 600
 
 - **The state** is made by the first run, whose day has to be the site's `start`. Each later day has
-  to be after the last. Skipped days teach nothing: a month's end is remembered from the days seen,
-  and one that's wholly skipped leaves the peaks alone.
+  to be after the last.
+- **Skipped days** are refused, unless `--after DATE` gives the last run's day. Check that day against
+  your own records, since a state from a backup knows nothing of later copies. Any other DATE is
+  refused, and so is `--after` on a first run. Skipped days teach nothing: a month's end is remembered
+  from the days seen, and one that's wholly skipped leaves the peaks alone.
 - **A night cut short.** The last plan counts as carried out, unless `--done N` says that only its
   first N copies were, even if that's inside an exchange. The rest are dropped.
 - **The site may change,** except for `month_end`, the tiers' slots, and the earlier volumes' names,
@@ -141,6 +144,8 @@ where the extents are. Every run checks that the state gives each extent a slot 
 that exists. Also proved of real nights:
 - **The state is never saved before the plan,** and a run that refuses its input saves neither
   (`nightly.run`).
+- **A gap in the days is never passed over.** A night is planned from a state only if its last day is
+  the one given as `--after`, or without that, the day before the reads' (`real_night`).
 - **The step that adds volumes loses nothing** that's remembered of the others' reads, and leaves
   their extents' tiers and slots alone (`State.add_volumes`).
 

@@ -5,7 +5,7 @@ import file_details
 import io
 import time { Date }
 import ./listing
-import ./nightly { BadInput, File, Files }
+import ./nightly { BadInput, File, Files, Request }
 import ./replay { Day, Settings }
 import ./report { Summary }
 import ./site { Site }
@@ -25,8 +25,10 @@ data Options {
   reads: cli.File?,    // a day's measured reads, to plan the night after it from
   state: cli.File?,    // what one real night keeps for the next
   done: u32?,          // how many of the last plan's copies were made, if not all
+  after: Date?,        // the last run's day, which has to be given if days were skipped
 }
-  where reads is not none or (state is none and done is none), "--state and --done need --reads",
+  where reads is not none or (state is none and done is none and after is none),
+    "--state, --done and --after need --reads",
     reads is none or (days is none and seed is none and not forget_peaks),
     "--reads rules out --days, --seed and --forget-peaks"
 
@@ -50,7 +52,8 @@ fn run_real_night(options: Options) -> u8 {
     plan: File { option: "--plan", name: plan.text(), path: plan.path() },
   }
 
-  text = nightly.run(files, options.done, options.budget) catch e {
+  request = Request { done: options.done, after: options.after, budget: options.budget }
+  text = nightly.run(files, request) catch e {
     return match e {
       BadInput(bad) => refuse(bad.message)
       io.Error(error) => io.report(exit_not_saved, "tierplan: {error}")

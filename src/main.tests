@@ -178,6 +178,7 @@ test "real nights follow one another, though they're cut short and days are skip
     2027-04-23          0         0              0      -        -      -      4.393       -       -
     """.lines()
 
+  after = "--after 2027-01-29"
   with_real_site(() => {
     write_file("pinned", real_site.replace("volume books", "pin middling extents=0\nvolume books"))
     write_file("freed", real_site.replace("pin slow", "#").replace("budget 10", "budget 5"))
@@ -190,16 +191,19 @@ test "real nights follow one another, though they're cut short and days are skip
       "jan29:1: day should be later than the last run's, 2027-01-29",
     )
     expect_refusal(
-      "site --reads feb21 --done 2",
+      "site --reads feb21 --done 2 {after}",
       "--done can be at most 1, the length of the last plan",
     )
     expect_refusal(
-      "pinned --reads feb21",
+      "pinned --reads feb21 {after}",
       "pinned:9: mail extent 0 is now on the slow tier, so it can't be pinned to middling",
     )
-    expect_refusal("site --reads bad", "bad:3: extents should be a range within 0-4, not 3-5")
-    expect_night("site --reads feb21", rows[2], 2, 5, 7)
-    expect_night("freed --reads apr23 --done 0", rows[3], 2, 5, 7)
+    expect_refusal(
+      "site --reads bad {after}",
+      "bad:3: extents should be a range within 0-4, not 3-5",
+    )
+    expect_night("site --reads feb21 {after}", rows[2], 2, 5, 7)
+    expect_night("freed --reads apr23 --done 0 --after 2027-02-21", rows[3], 2, 5, 7)
   })
 }
 
@@ -227,6 +231,7 @@ test "a real night needs four different files, and none of a replay's options" w
     ("--reads jan28 --state state", "--reads needs"),
     (outputs, "need --reads"),
     ("--done 0", "need --reads"),
+    ("--after 2027-01-27", "need --reads"),
     ("--reads jan28 {outputs} --days 90", "rules out"),
     ("--reads jan28 {outputs} --seed 1", "rules out"),
     ("--reads jan28 {outputs} --forget-peaks", "rules out"),
@@ -236,6 +241,8 @@ test "a real night needs four different files, and none of a replay's options" w
     ("--reads absent {outputs}", "no such file"),
     ("--reads jan28 --state jan29 --plan plan", "jan29: this is damaged, or isn't a state"),
     ("--reads jan28 {outputs} --done 1", "--done can be at most 0"),
+    ("--reads jan28 {outputs} --after 2027-01-27", "--after can't be given on a first run"),
+    ("--reads jan28 {outputs} --after 2027-02-30", "--after"),
     ("--reads jan29 {outputs}", "jan29:1: day should be the site's start, 2027-01-28"),
   ])
 
@@ -270,7 +277,8 @@ test "a site keeps its shape, and only its first starting layout has to fit" wit
     )
     expect run_command("site --reads jan28 {outputs}").exit_code == 0
     expect_refusal("changed --reads quiet", "changed: {what} can't change between runs")
-    expect run_command("crowded --reads feb21 {outputs}").stdout.contains(" 7.088\n")
+    later = run_command("crowded --reads feb21 --after 2027-01-28 {outputs}")
+    expect later.stdout.contains(" 7.088\n")
   })
 }
 
@@ -311,7 +319,8 @@ test "whatever fails, a real night leaves the old state, or the new one and its 
 test "two real nights with one state take turns" with scenarios {
   with_real_site(() => {
     _ = run_command("site --reads jan28 {outputs}")
-    check_concurrent("site --reads jan29 {outputs}", "site --reads feb21 {outputs} --done 0")
+    later = "site --reads feb21 --done 0 --after {each("2027-01-28", "2027-01-29")}"
+    check_concurrent("site --reads jan29 {outputs}", "{later} {outputs}")
   })
 }
 
@@ -329,7 +338,7 @@ test "the calendar's last day has no night to plan" with scenarios {
   with_real_site(() => {
     write_file("last", "day 9999-12-31")
     write_file("eve", "day 9999-12-30")
-    for day in ["jan28", "eve"] {
+    for day in ["jan28", "eve --after 2027-01-28"] {
       expect run_command("site --reads {day} {outputs}").exit_code == 0
     }
 
@@ -392,7 +401,7 @@ test "a site gains volumes after its others, and keeps those of a run that succe
     expect_refusal("middle --reads mar03", "middle: {unchangeable}")
     expect_refusal("c --reads bad", "bad:3: extents should be a range within 0-1, not 2")
     expect_night("b --reads mar03", rows[2], 1, 2, 1)
-    expect_night("c --reads mar29", rows[3], 2, 3, 3)
+    expect_night("c --reads mar29 --after 2027-03-03", rows[3], 2, 3, 3)
 
     // The ticket has mail 0 in middling slot 2, but db 1 is still there. See NOTES.md.
     expect plan_has("mail 0 middling 1") and plan_has("vault 1 slow 7")
@@ -410,8 +419,9 @@ test "a new volume has to fit beside the copies that were really made" with scen
   with_growing_site(() => {
     write_file("grown", "{young_site}volume new {volume}")
     _ = run_command("a --reads mar01 {outputs}")
-    expect_refusal("grown --reads mar03 --done {crowding}", "grown: new volumes need {needed}")
-    expect run_command("grown --reads mar03 --done {fitting} {outputs}").exit_code == 0
+    command = "grown --reads mar03 --after 2027-03-01"
+    expect_refusal("{command} --done {crowding}", "grown: new volumes need {needed}")
+    expect run_command("{command} --done {fitting} {outputs}").exit_code == 0
   })
 }
 
@@ -427,7 +437,7 @@ const earlier_state: [u8] = embed "../test/before_new_volumes.state"
 
 test "a state from before volumes could be added still works, and can gain one" with scenarios {
   with_growing_site(() => {
-    command = each("a --reads mar03 {outputs}", "b --reads mar02 {outputs}")
+    command = each("a --reads mar03 --after 2027-03-01 {outputs}", "b --reads mar02 {outputs}")
     _ = run_command("a --reads mar01 {outputs}")
     expected = run_command(command)
     finished = saved()
@@ -451,4 +461,19 @@ test "a state from a backup, or a mistyped year, is refused for skipping days" w
 
 fn skipped_since(day: Str) -> Text {
   "this skips days since the last run's, {day}. If there's been no later run, add --after {day}"
+}
+
+test "--after has to be the last run's day, whether or not days are skipped" with scenarios {
+  with_growing_site(() => {
+    _ = run_command("a --reads mar01 {outputs}")
+    command = "b --reads {each("mar02", "mar03")}"
+    for wrong in ["2027-02-28", "2027-03-02", "2027-03-03", "2072-03-01"] {
+      expect_refusal(
+        "{command} --after {wrong}",
+        "--after should be the last run's day, 2027-03-01",
+      )
+    }
+
+    expect run_command("{command} --after 2027-03-01 {outputs}").exit_code == 0
+  })
 }

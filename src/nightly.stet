@@ -1,6 +1,7 @@
 // Reads a real night's files, and saves its plan and then its state.
 import file_details
 import io
+import time { Date }
 import ./listing
 import ./measured { Measured, Parser }
 import ./replay { RealNight }
@@ -14,11 +15,14 @@ import ./whereabouts { Damaged }
 pub data File { option: Text, name: Text, path: Path }
 pub data Files { site: File, reads: File, state: File, plan: File }
 
+// The rest of the command line.
+pub data Request { done: u32?, after: Date?, budget: u32? }
+
 // No file has been changed.
 pub data BadInput { message: Text }
 
 // Returns the report. It fails with an io.Error only if the plan or the state can't be saved.
-pub fn run(files: Files, done: u32?, budget: u32?) -> Text {
+pub fn run(files: Files, request: Request) -> Text {
   // The state is saved only after the whole plan, and bad input leaves both alone.
   claim before io.save(_, _, _) { io.save_or_print returned _ }
   claim before io.save_new(_, _, _) { io.save_or_print returned _ }
@@ -29,7 +33,7 @@ pub fn run(files: Files, done: u32?, budget: u32?) -> Text {
   check_all_differ([files.site, files.reads, files.state, files.plan])
   turn = take_turn(files.state.path)
   described = read_site(files.site)
-  night = plan(files, described, done, budget else described.budget)
+  night = plan(files, described, request)
   save(files, night, turn is none)
   report.real_night(night, described)
 }
@@ -104,9 +108,13 @@ fn read_state(file: File, site: Site) -> State {
   if io.stat(file.path) is none { State.starting(site) } else { State.decode(io.read(file.path)) }
 }
 
-fn plan(files: Files, site: Site, done: u32?, budget: u32) -> RealNight {
+fn plan(files: Files, site: Site, request: Request) -> RealNight {
   reads = read_day(files.reads, site)
-  replay.real_night(site, read_state(files.state, site), reads, done, budget) catch e {
+  {
+    earlier = read_state(files.state, site)
+    budget = request.budget else site.budget
+    replay.real_night(site, earlier, reads, request.done, budget, request.after)
+  } catch e {
     fail match e {
       io.Error(error) => unreadable(error)
       Damaged(_) => BadInput { message: "{files.state.name}: this is damaged, or isn't a state" }
@@ -115,6 +123,10 @@ fn plan(files: Files, site: Site, done: u32?, budget: u32) -> RealNight {
       Refusal(:done_exceeds(copies)) => {
         BadInput { message: "--done can be at most {copies}, the length of the last plan" }
       }
+      Refusal(:after_is_not(some(last))) => {
+        BadInput { message: "--after should be the last run's day, {last}" }
+      }
+      Refusal(:after_is_not(none)) => BadInput { message: "--after can't be given on a first run" }
     }
   }
 }

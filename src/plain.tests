@@ -62,6 +62,7 @@ pub fn PlainNights.make_copies(edit self, site: Site, count: Size) -> Int {
   exchanges.size
 }
 
+pub fn PlainNights.last_day(self) -> Date? { @past.days.last() }
 pub fn PlainNights.tier(self, extent: Int) -> Tier { @disks.places[extent].tier }
 
 pub fn PlainNights.room(self, site: Site, tier: Tier) -> Int {

@@ -42,6 +42,7 @@ pub fn real_night(
 
   state.check_site(site)
   tomorrow = state.check_day(site, reads)
+  state.check_gap(reads, after)
   last_night = state.end_last_night(done)
   state.add_volumes(site)
   State { shape, history, memories, whereabouts, .. } = take state

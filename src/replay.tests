@@ -255,7 +255,8 @@ fn expect_plain_real_nights(seed: u64, largest_volume: Int, grows: Bool = false)
   for _ in 0..30 {
     reads = plain.plain_reads(first.traffic, day, u64(rng.below(3)), first.extents())
       + List.filled_by(parsed.extents() - first.extents(), _ => rng.below(10.pow(rng.below(6))))
-    night = real_night(parsed, state, measured_on(day, parsed, reads), made.copies, parsed.budget)
+    today = measured_on(day, parsed, reads)
+    night = real_night(parsed, state, today, made.copies, parsed.budget, real.last_day())
     found = PlainDay { copies: night.copies.bytes().utf8_lossy(), by_volume: night.by_volume }
     expect found == real.run(parsed, day, reads) and night.last_night == made
     state = State.decode(night.state.encode())
@@ -296,7 +297,8 @@ test "a volume that shares a block or needs more starts with no reads, and the o
   ) {
     if i == 3 { parsed = grown }
     reads = List.filled_by(parsed.extents(), _ => rng.between(0, most_reads))
-    night = real_night(parsed, state, measured_on(day, parsed, reads), none, parsed.budget)
+    today = measured_on(day, parsed, reads)
+    night = real_night(parsed, state, today, none, parsed.budget, real.last_day())
     found = PlainDay { copies: night.copies.bytes().utf8_lossy(), by_volume: night.by_volume }
     expect found == real.run(parsed, day, reads)
     state = State.decode(night.state.encode())

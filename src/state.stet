@@ -42,7 +42,7 @@ pub fn State.decode(saved: [u8]) -> State {
 }
 
 // Why a run can't follow on from the state.
-pub type Refusal = site(Mistake) | reads(Mistake) | done_exceeds(Size)
+pub type Refusal = site(Mistake) | reads(Mistake) | done_exceeds(Size) | after_is_not(Date?)
 
 pub fn State.starting(site: Site) -> State {
   site.check_fit() catch e { fail Refusal.site(e) }
@@ -92,6 +92,18 @@ pub fn State.check_day(self, site: Site, reads: Measured) -> Date {
 
 fn wrong_day(reads: Measured, expected: Str) -> Refusal {
   :reads(Mistake { line: reads.date_line, message: "day should be {expected}" })
+}
+
+// Skipped days may mean a mistyped date, or an older state that knows nothing of later copies. So
+// the operator has to confirm the last run's day.
+pub fn State.check_gap(self, reads: Measured, after: Date?) {
+  if after is not none {
+    if after != @history.latest { fail Refusal.after_is_not(@history.latest) }
+  } else if @history.latest is some(last) and time.days_between(last, reads.date) > 1 {
+    advice = "If there's been no later run, add --after {last}"
+    message = "this skips days since the last run's, {last}. {advice}"
+    fail Refusal.reads(Mistake { line: reads.date_line, message })
+  }
 }
 
 // `starts` has the position of each exchange's first copy.
