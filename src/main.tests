@@ -477,3 +477,17 @@ test "--after has to be the last run's day, whether or not days are skipped" wit
     expect run_command("{command} --after 2027-03-01 {outputs}").exit_code == 0
   })
 }
+
+test "a volume's tier= can't be corrected a day late" with scenarios {
+  with_growing_site(() => {
+    write_file("corrected", "{young_site}volume scans extents=3 tier=middling")
+    write_file("spelled", "{young_site}volume scans extents=3 tier=slow")
+    _ = run_command("a --reads mar01 {outputs}")
+    _ = run_command("b --reads mar02 {outputs}")
+    expect_refusal(
+      "corrected --reads mar03",
+      "corrected: the starting tier of scans, which was slow, can't change between runs",
+    )
+    expect_night("spelled --reads mar03", growing_rows.lines()[2], 1, 2, 1)
+  })
+}
