@@ -227,7 +227,7 @@ fn new_volumes(edit rng: random.Rng, was: Site, real: PlainNights) -> Text {
 }
 
 // Changes all that may change. The new starting layout often doesn't fit.
-fn changed_site(edit rng: random.Rng, was: Site, real: PlainNights, grows: Bool) -> Site {
+fn changed_site(edit rng: random.Rng, was: Site, real: PlainNights, grows: Bool) -> Text {
   var text = "start 2030-01-01\nmonth_end {was.traffic.month_end}\n"
   text.add("horizon {rng.between(1, 21)}\nbudget {rng.below(60)}\n")
   for i, tier in Tier.all {
@@ -238,18 +238,48 @@ fn changed_site(edit rng: random.Rng, was: Site, real: PlainNights, grows: Bool)
 
   for volume in was.volumes {
     size = volume.extents.size()
-    text.add("volume {volume.name} extents={size} tier={Tier.all[rng.below(3)].name}\n")
+    text.add("volume {volume.name} extents={size} tier={volume.tier.name}\n")
     pinned = rng.below(size)
     text.add("pin {real.tier(volume.extents.start + pinned).name} extents={pinned}\n")
   }
 
   if grows { text.add(new_volumes(edit rng, was, real)) }
-  site.parse_without_fitting(text)
+  text
+}
+
+fn expect_site_refused(text: Str, state: State, day: Date, reason: Str) {
+  parsed = site.parse_without_fitting(text)
+  reads = helpers.measured_from("day {day}", parsed)
+  message = {
+    _ = real_night(parsed, state, reads, none, parsed.budget, state.history.latest)
+    "accepted"
+  } catch Refusal(:site(mistake)) {
+    mistake.message
+  }
+
+  expect message.contains(reason)
+}
+
+// The state was made from `was`, so a site that says otherwise about the disks can't be right too.
+fn expect_contradictions_refused(
+  edit rng: random.Rng,
+  was: Site,
+  text: Str,
+  state: State,
+  day: Date,
+) {
+  volume = was.volumes[rng.below(was.volumes.size)]
+  line = "volume {volume.name} extents={volume.extents.size()}"
+  other = Tier.all.filter(tier => tier != volume.tier)[rng.below(2)]
+  option = if other == :slow and rng.below(2) == 0 { "" } else { "tier={other.name}" }
+  moved = text.replace("{line} tier={volume.tier.name}", "{line} {option}")
+  expect_site_refused(moved, state, day, "starting tier of {volume.name},")
 }
 
 fn expect_plain_real_nights(seed: u64, largest_volume: Int, grows: Bool = false) {
   var rng = random.new(seed)
-  first = site.parse(any_site(edit rng, largest_volume))
+  var text = any_site(edit rng, largest_volume)
+  first = site.parse(text)
   var parsed = first, state = State.starting(first), real = PlainNights(first)
   var day = first.traffic.start, made = Progress { exchanges: 0, copies: 0 }
   for _ in 0..30 {
@@ -262,8 +292,10 @@ fn expect_plain_real_nights(seed: u64, largest_volume: Int, grows: Bool = false)
     state = State.decode(night.state.encode())
     copies = rng.below(night.plan.copies + 1)
     made = Progress { exchanges: real.make_copies(parsed, copies), copies }
-    if rng.below(4) == 0 { parsed = changed_site(edit rng, parsed, real, grows) }
+    if rng.below(4) == 0 { text = changed_site(edit rng, parsed, real, grows) }
     day = day.plus_days([1, 1, 2, 7, 29, 61][rng.below(6)]) else panic("the date is in range")
+    expect_contradictions_refused(edit rng, parsed, text, state, day)
+    parsed = site.parse_without_fitting(text)
   }
 }
 
