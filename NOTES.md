@@ -34,6 +34,7 @@
     extents where they are.
 12. A state that was saved before volumes could be added still works, and can gain them.
 13. No real night skips days unless the operator has given the last run's day.
+14. Once a state has a volume's starting tier, no site that gives it another is accepted.
 
 ## Other rules
 - An exchange costs the time that its copies keep the disks busy: each one reads an extent from one

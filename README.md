@@ -92,8 +92,9 @@ extents got none, and the site's own `reads` lines add nothing.
 - **A night cut short.** The last plan counts as carried out, unless `--done N` says that only its
   first N copies were, even if that's inside an exchange. The rest are dropped.
 - **The site may change,** except for `month_end`, the tiers' slots, and the earlier volumes' names,
-  sizes and order. A pin on one of those is refused unless its extents are on that tier now. Only the
-  first run's starting layout has to fit as a whole.
+  sizes, order and `tier=`. A pin on one of those is refused unless its extents are on that tier now.
+  Only the first run's starting layout has to fit as a whole. A state from an older version takes each
+  volume's `tier=` from its next successful run.
 - **New volumes** are listed after all the earlier ones, and count as made on the morning of the
   reads' day, after the last plan's copies. Their extents start on the tiers that the site gives. In
   the file's order, each takes its tier's lowest-numbered empty slot, even a spare one, and the run is
@@ -146,6 +147,8 @@ that exists. Also proved of real nights:
   (`nightly.run`).
 - **A gap in the days is never passed over.** A night is planned from a state only if its last day is
   the one given as `--after`, or without that, the day before the reads' (`real_night`).
+- **A changed `tier=` is never accepted.** A night is planned only if the site agrees with the starting
+  tiers in the state, and the state that it makes has every volume's (`real_night`).
 - **The step that adds volumes loses nothing** that's remembered of the others' reads, and leaves
   their extents' tiers and slots alone (`State.add_volumes`).
 

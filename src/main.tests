@@ -277,8 +277,11 @@ test "a site keeps its shape, and only its first starting layout has to fit" wit
     )
     expect run_command("site --reads jan28 {outputs}").exit_code == 0
     expect_refusal("changed --reads quiet", "changed: {what} can't change between runs")
-    later = run_command("crowded --reads feb21 --after 2027-01-28 {outputs}")
-    expect later.stdout.contains(" 7.088\n")
+
+    // books 0 is now on the fast tier, but couldn't have started there beside db.
+    write_file("pinned", "{real_site}\npin fast extents=0")
+    later = run_command("pinned --reads feb21 --after 2027-01-28 {outputs}")
+    expect later.stdout.contains(" 4.279\n")
   })
 }
 
@@ -489,5 +492,21 @@ test "a volume's tier= can't be corrected a day late" with scenarios {
       "corrected: the starting tier of scans, which was slow, can't change between runs",
     )
     expect_night("spelled --reads mar03", growing_rows.lines()[2], 1, 2, 1)
+  })
+}
+
+test "an older version's state takes its starting tiers from its next successful run"
+    with scenarios {
+  with_growing_site(() => {
+    write_file("state", earlier_state)
+    write_file("failed", young_site.replace("extents=6", "extents=6 tier=middling"))
+    write_file("crowded", young_site.replace("extents=6", "extents=6 tier=fast"))
+    write_file("one", "day 2027-03-02\nbooks 0 1")
+    expect run_command("failed --reads one --done 3 {outputs}").exit_code == 2
+    expect run_command("crowded --reads one {outputs}").stdout.contains(" 9.000   0.100\n")
+    expect_refusal(
+      "a --reads mar03",
+      "a: the starting tier of books, which was fast, can't change between runs",
+    )
   })
 }

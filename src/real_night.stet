@@ -31,6 +31,12 @@ pub fn real_night(
     }
   }
 
+  // The site agrees with each starting tier that's remembered, and all of its own are remembered.
+  claim if succeeds { (old state.shape).agrees_on_tiers(site) }
+  claim if succeeds {
+    result.state.shape.starting_tiers == site.volumes.map(volume => volume.tier)
+  }
+
   // An extent that the site now pins is on that tier, and no copy moves it.
   spec start = places_in(site.runs())
   claim if succeeds { places.are_movable(start, result.plan.moves()) }
@@ -45,7 +51,7 @@ pub fn real_night(
   state.check_gap(reads, after)
   last_night = state.end_last_night(done)
   state.add_volumes(site)
-  State { shape, history, memories, whereabouts, .. } = take state
+  State { history, memories, whereabouts, .. } = take state
   layout = whereabouts.layout(site) catch Mistake(e) { fail Refusal.site(e) }
   var listing = Listing(site, Slots.resume(whereabouts, layout)), copies = Page()
   if memories.size != layout.size.ceil_div(block_size) { fail Damaged {} }
@@ -64,7 +70,7 @@ pub fn real_night(
   plan = replay.night_before(site.tiers)
   listing.write(tomorrow, plan, edit copies)
   next = State {
-    shape,
+    shape: Shape.of(site),
     history: replay.history,
     whereabouts: listing.slots.whereabouts(replay.layout),
     memories: take replay.memories,

@@ -18,7 +18,7 @@ import ./queues { Key }
 import ./site { Run, Site, places_in, start_in }
 import ./slots { Slots }
 import ./source { Source }
-import ./state { LastPlan, Progress, Refusal, State }
+import ./state { LastPlan, Progress, Refusal, Shape, State }
 import ./statement { Mistake }
 import ./survey { BlockScores, Survey }
 import ./tally { BlockDay, Tally }

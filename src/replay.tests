@@ -227,7 +227,13 @@ fn new_volumes(edit rng: random.Rng, was: Site, real: PlainNights) -> Text {
 }
 
 // Changes all that may change. The new starting layout often doesn't fit.
-fn changed_site(edit rng: random.Rng, was: Site, real: PlainNights, grows: Bool) -> Text {
+fn changed_site(
+  edit rng: random.Rng,
+  was: Site,
+  real: PlainNights,
+  grows: Bool,
+  changes_tiers: Bool,
+) -> Text {
   var text = "start 2030-01-01\nmonth_end {was.traffic.month_end}\n"
   text.add("horizon {rng.between(1, 21)}\nbudget {rng.below(60)}\n")
   for i, tier in Tier.all {
@@ -238,7 +244,8 @@ fn changed_site(edit rng: random.Rng, was: Site, real: PlainNights, grows: Bool)
 
   for volume in was.volumes {
     size = volume.extents.size()
-    text.add("volume {volume.name} extents={size} tier={volume.tier.name}\n")
+    tier = if changes_tiers { Tier.all[rng.below(3)] } else { volume.tier }
+    text.add("volume {volume.name} extents={size} tier={tier.name}\n")
     pinned = rng.below(size)
     text.add("pin {real.tier(volume.extents.start + pinned).name} extents={pinned}\n")
   }
@@ -292,9 +299,18 @@ fn expect_plain_real_nights(seed: u64, largest_volume: Int, grows: Bool = false)
     state = State.decode(night.state.encode())
     copies = rng.below(night.plan.copies + 1)
     made = Progress { exchanges: real.make_copies(parsed, copies), copies }
-    if rng.below(4) == 0 { text = changed_site(edit rng, parsed, real, grows) }
     day = day.plus_days([1, 1, 2, 7, 29, 61][rng.below(6)]) else panic("the date is in range")
-    expect_contradictions_refused(edit rng, parsed, text, state, day)
+    is_older_version = rng.below(3) == 0
+    if rng.below(4) == 0 {
+      text = changed_site(edit rng, parsed, real, grows, is_older_version)
+    }
+
+    if is_older_version {
+      state.shape.starting_tiers = []
+    } else {
+      expect_contradictions_refused(edit rng, parsed, text, state, day)
+    }
+
     parsed = site.parse_without_fitting(text)
   }
 }

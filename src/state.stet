@@ -12,6 +12,7 @@ import ./plan { Plan }
 import ./site { Site }
 import ./slots { Slots }
 import ./statement { Mistake }
+import ./tiers { Tier }
 import ./whereabouts { Damaged, Whereabouts }
 
 pub data State {
@@ -56,22 +57,42 @@ pub fn State.starting(site: Site) -> State {
 }
 
 // All of a site that may not change between runs, except that more volumes may follow.
-pub data Shape { month_end: MonthEndDays, slots: [u32; 3], volumes: List<(Text, Int)> }
+pub data Shape {
+  month_end: MonthEndDays,
+  slots: [u32; 3],
+  volumes: List<(Text, Int)>,
+  starting_tiers: List<Tier> = [],  // for each volume, or empty if an older version saved it
+}
 
-fn Shape.of(site: Site) -> Shape {
+pub fn Shape.of(site: Site) -> Shape {
   Shape {
     month_end: site.traffic.month_end,
     slots: [site.tiers.fast.slots, site.tiers.middling.slots, site.tiers.slow.slots],
     volumes: site.volumes.map(volume => (volume.name, volume.extents.size())),
+    starting_tiers: site.volumes.map(volume => volume.tier),
+  }
+}
+
+pub spec fn Shape.agrees_on_tiers(self, site: Site) -> Bool {
+  every i, volume in site.volumes {
+    if @starting_tiers.get(i) is some(tier) { volume.tier == tier }
   }
 }
 
 pub fn State.check_site(self, site: Site) {
+  claim if succeeds { @shape.agrees_on_tiers(site) }
+
   now = Shape.of(site)
   if now.month_end != @shape.month_end { fail changed("month_end") }
   if now.slots != @shape.slots { fail changed("the tiers' slots") }
   if now.volumes.first_items(@shape.volumes.size) != @shape.volumes {
     fail changed("the volumes' names, sizes and order")
+  }
+
+  for i, volume in site.volumes {
+    if @shape.starting_tiers.get(i) is some(tier) and tier != volume.tier {
+      fail changed("the starting tier of {volume.name}, which was {tier.name},")
+    }
   }
 }
 
@@ -146,5 +167,4 @@ pub fn State.add_volumes(edit self, site: Site) {
   @whereabouts.add(added, site.tiers) catch e { fail Refusal.site(e) }
   new_blocks = site.extents().ceil_div(block_size) - first.extents.start.ceil_div(block_size)
   @memories.grow_by(new_blocks, Memories())
-  @shape = Shape.of(site)
 }
