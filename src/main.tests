@@ -510,3 +510,22 @@ test "an older version's state takes its starting tiers from its next successful
     )
   })
 }
+
+const full_warning = "tierplan: warning: the site has no empty slot, so nothing can move\n"
+
+test "a full site is warned of, and moves again once a tier has grown" with scenarios {
+  full = young_site
+    + "volume x extents=1 tier=fast\nvolume y extents=11 tier=middling\nvolume z extents=26"
+
+  with_growing_site(() => {
+    write_file("full", full)
+    write_file("grown", full.replace("slots=4", "slots=6"))
+    write_file("busy", "day 2027-03-02\nbooks 0 50000000")
+    _ = run_command("a --reads mar01 {outputs}")
+    result = run_command("full --reads busy {outputs}")
+    expect result.exit_code == 0 and result.stderr == full_warning
+    expect read_file("plan") == listing.heading
+    expect run_command("grown --reads mar03 {outputs}").stderr == ""
+    expect plan_has("books 0 slow 0 fast 4")
+  })
+}
