@@ -529,3 +529,25 @@ test "a full site is warned of, and moves again once a tier has grown" with scen
     expect plan_has("books 0 slow 0 fast 4")
   })
 }
+
+test "a night warns just when no tier has an empty slot, and one more on any tier ends that"
+    with scenarios {
+  empty = [each(0, 1), each(0, 1), each(0, 1, 4_294_967_294)]
+  with_tool(() => {
+    for i, room in [[0, 0, 0], empty] {
+      var text = "start 2027-03-01\nbudget 3\n"
+      for k, tier in ["fast", "middling", "slow"] {
+        text.add("tier {tier} slots={1 + room[k]} read_us={k + 1} copy_us=1\n")
+        text.add("volume on_{tier} extents=1 tier={tier}\n")
+      }
+
+      write_file("site", text)
+      write_file("reads", "day 2027-03-0{i + 1}\non_slow 0 900")
+      result = run_command("site --reads reads {outputs}")
+      is_full = room == [0, 0, 0]
+      expect result.exit_code == 0 and result.stderr == if is_full { full_warning } else { "" }
+      expect plan_has("on_slow 0 slow 0 fast") == not is_full
+      expect run_command("site --days 2").stderr == ""
+    }
+  })
+}

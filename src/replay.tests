@@ -208,8 +208,8 @@ test "given a replay's reads, real nights give its rows and copies" (seed: u64) 
 }
 
 // Up to three volumes that fit the empty slots, and often fill them.
-fn new_volumes(edit rng: random.Rng, was: Site, real: PlainNights) -> Text {
-  var text = "", room = Tier.all.map(tier => real.room(was, tier))
+fn new_volumes(edit rng: random.Rng, was: Site, real: PlainNights, new_slots: [Int]) -> Text {
+  var text = "", room = Tier.all.map(tier => real.room(was, tier) + new_slots[Int(tier)])
   for i in 0..rng.between(1, 3) {
     (tier, pinned_to) = (rng.below(3), rng.below(3))
     if room[tier] == 0 { continue }
@@ -236,8 +236,9 @@ fn changed_site(
 ) -> Text {
   var text = "start 2030-01-01\nmonth_end {was.traffic.month_end}\n"
   text.add("horizon {rng.between(1, 21)}\nbudget {rng.below(60)}\n")
+  new_slots = Tier.all.map(_ => [0, 0, 1, 5][rng.below(4)])
   for i, tier in Tier.all {
-    slots = was.tiers.of(tier).slots
+    slots = was.tiers.of(tier).slots + new_slots[i]
     text.add("tier {tier.name} slots={slots} spare={min(rng.below(3), slots)} ")
     text.add("read_us={3000 * i + rng.below(3000)} copy_us={rng.below(2000)}\n")
   }
@@ -250,7 +251,7 @@ fn changed_site(
     text.add("pin {real.tier(volume.extents.start + pinned).name} extents={pinned}\n")
   }
 
-  if grows { text.add(new_volumes(edit rng, was, real)) }
+  if grows { text.add(new_volumes(edit rng, was, real, new_slots)) }
   text
 }
 
@@ -281,6 +282,16 @@ fn expect_contradictions_refused(
   option = if other == :slow and rng.below(2) == 0 { "" } else { "tier={other.name}" }
   moved = text.replace("{line} tier={volume.tier.name}", "{line} {option}")
   expect_site_refused(moved, state, day, "starting tier of {volume.name},")
+
+  tier = Tier.all[rng.below(3)]
+  if was.tiers.of(tier).slots == 0 { return }
+  now = site.parse_without_fitting(text).tiers.of(tier)
+  shrunk = text.replace(
+    "tier {tier.name} slots={now.slots} spare={now.spare}",
+    "tier {tier.name} slots={was.tiers.of(tier).slots - 1} spare=0",
+  )
+
+  expect_site_refused(shrunk, state, day, "the {tier.name} tier's slots can't shrink")
 }
 
 fn expect_plain_real_nights(seed: u64, largest_volume: Int, grows: Bool = false) {
