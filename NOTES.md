@@ -1,16 +1,7 @@
 # Notes
 
 ## Open questions
-- **Is `mail` 0 in middling slot 1 in the seventh case of "Add a volume between real nights"?** The
-  ticket says slot 2. But the second case's plan copies `db` 1 there, where it stays, and the sixth's
-  empties slot 1. So slot 1 is the lowest empty one, and the plan copies from it (rule 9). It would be
-  2 if fast and middling extents swapped through a fast slot rather than a middling one, but that
-  would change the plans of replays and of nights that add no volume.
-- **What if a new volume doesn't fit?** The run is refused as bad input. Each tier needs an empty slot
-  for each new extent that starts on it, once the copies that were made are counted. Nothing is moved
-  to make room, and nothing spills onto another tier.
-- **May a new volume take a tier's spare slots?** Yes, as at a first run, and the tier isn't emptied
-  to get them back. So a volume that takes the site's last empty slot stops all moves.
+None.
 
 ## Rules that must always hold
 1. No tier ever holds more extents than it has slots, even halfway through an exchange.
@@ -78,6 +69,7 @@
 - Two names for one file, as by a link, don't count as different files.
 - A copy takes the empty slot that was left last, or else the lowest that has never been used. A new
   volume's extents take the lowest empty slots, and leave the rest in that order.
+- Nothing is moved to make room for a new volume, or to win back the spare slots that one took.
 - A real night that can't save its state may already have replaced the last plan.
 - Real nights that share a state take turns, by locking it. First runs have none to lock: of two at
   once, one fails, but it may already have replaced the other's plan.

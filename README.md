@@ -91,10 +91,13 @@ extents got none, and the site's own `reads` lines add nothing.
   from the days seen, and one that's wholly skipped leaves the peaks alone.
 - **A night cut short.** The last plan counts as carried out, unless `--done N` says that only its
   first N copies were, even if that's inside an exchange. The rest are dropped.
-- **The site may change,** except for `month_end`, the tiers' slots, and the earlier volumes' names,
-  sizes, order and `tier=`. A pin on one of those is refused unless its extents are on that tier now.
-  Only the first run's starting layout has to fit as a whole. A state from an older version takes each
-  volume's `tier=` from its next successful run.
+- **The site may change,** except for `month_end` and the earlier volumes' names, sizes, order and
+  `tier=`. A pin on one of those is refused unless its extents are on that tier now. Only the first
+  run's starting layout has to fit as a whole. A state from an older version takes each volume's
+  `tier=` from its next successful run.
+- **A tier's slots may grow,** but not shrink. The new ones are empty, and numbered after the old. If
+  no tier has an empty slot, nothing can move. The run still succeeds, but warns `no empty slot` on
+  standard error.
 - **New volumes** are listed after all the earlier ones, and count as made on the morning of the
   reads' day, after the last plan's copies. Their extents start on the tiers that the site gives. In
   the file's order, each takes its tier's lowest-numbered empty slot, even a spare one, and the run is

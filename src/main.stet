@@ -53,14 +53,18 @@ fn run_real_night(options: Options) -> u8 {
   }
 
   request = Request { done: options.done, after: options.after, budget: options.budget }
-  text = nightly.run(files, request) catch e {
+  outcome = nightly.run(files, request) catch e {
     return match e {
       BadInput(bad) => refuse(bad.message)
       io.Error(error) => io.report(exit_not_saved, "tierplan: {error}")
     }
   }
 
-  Console.print(text)
+  if outcome.is_site_full {
+    io.print_error("tierplan: warning: the site has no empty slot, so nothing can move")
+  }
+
+  Console.print(outcome.report)
   0
 }
 

@@ -258,7 +258,6 @@ test "a site keeps its shape, and only its first starting layout has to fit" wit
   (db, mail) = ("volume db extents=2 tier=fast", "volume mail extents=2 tier=middling")
   (changed, what) = each([
     ("month_end 4\n{real_site}", "month_end"),
-    (real_site.replace("slots=6", "slots=7"), "the tiers' slots"),
     (real_site.replace("mail", "post"), volumes),
     (real_site.replace("extents=5", "extents=6"), volumes),
     (real_site.replace(mail, "").replace(db, "{mail}\n{db}"), volumes),
@@ -405,8 +404,6 @@ test "a site gains volumes after its others, and keeps those of a run that succe
     expect_refusal("c --reads bad", "bad:3: extents should be a range within 0-1, not 2")
     expect_night("b --reads mar03", rows[2], 1, 2, 1)
     expect_night("c --reads mar29 --after 2027-03-03", rows[3], 2, 3, 3)
-
-    // The ticket has mail 0 in middling slot 2, but db 1 is still there. See NOTES.md.
     expect plan_has("mail 0 middling 1") and plan_has("vault 1 slow 7")
     expect_night("c --reads mar30", rows[4], 0, 0, 0)
   })
@@ -521,12 +518,14 @@ test "a full site is warned of, and moves again once a tier has grown" with scen
     write_file("full", full)
     write_file("grown", full.replace("slots=4", "slots=6"))
     write_file("busy", "day 2027-03-02\nbooks 0 50000000")
+    write_file("mar04", "day 2027-03-04")
     _ = run_command("a --reads mar01 {outputs}")
     result = run_command("full --reads busy {outputs}")
     expect result.exit_code == 0 and result.stderr == full_warning
     expect read_file("plan") == listing.heading
     expect run_command("grown --reads mar03 {outputs}").stderr == ""
     expect plan_has("books 0 slow 0 fast 4")
+    expect_refusal("full --reads mar04", "full: the fast tier's slots can't shrink from 6")
   })
 }
 

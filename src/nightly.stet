@@ -21,8 +21,10 @@ pub data Request { done: u32?, after: Date?, budget: u32? }
 // No file has been changed.
 pub data BadInput { message: Text }
 
-// Returns the report. It fails with an io.Error only if the plan or the state can't be saved.
-pub fn run(files: Files, request: Request) -> Text {
+pub data Outcome { report: Text, is_site_full: Bool }
+
+// It fails with an io.Error only if the plan or the state can't be saved.
+pub fn run(files: Files, request: Request) -> Outcome {
   // The state is saved only after the whole plan, and bad input leaves both alone.
   claim before io.save(_, _, _) { io.save_or_print returned _ }
   claim before io.save_new(_, _, _) { io.save_or_print returned _ }
@@ -35,7 +37,7 @@ pub fn run(files: Files, request: Request) -> Text {
   described = read_site(files.site)
   night = plan(files, described, request)
   save(files, night, turn is none)
-  report.real_night(night, described)
+  Outcome { report: report.real_night(night, described), is_site_full: described.is_full() }
 }
 
 fn unreadable(e: io.Error) -> BadInput { BadInput { message: "{e}" } }

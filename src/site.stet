@@ -61,6 +61,10 @@ pub fn parse_without_fitting(text: Str) -> Site {
 
 pub fn Site.extents(self) -> Size { @volumes[@volumes.size - 1].extents.end }
 
+pub fn Site.is_full(self) -> Bool {
+  Tier.all.sum(tier => Int(@tiers.of(tier).slots)) <= @extents()
+}
+
 // The site has to have passed `check_fit`.
 pub fn Site.starting_layout(self) -> Layout {
   claim every tier: Tier { result.slots[Int(tier)] == @tiers.of(tier).slots }

@@ -56,7 +56,7 @@ pub fn State.starting(site: Site) -> State {
   }
 }
 
-// All of a site that may not change between runs, except that more volumes may follow.
+// All of a site that may not change between runs, except by gaining slots or volumes.
 pub data Shape {
   month_end: MonthEndDays,
   slots: [u32; 3],
@@ -84,7 +84,13 @@ pub fn State.check_site(self, site: Site) {
 
   now = Shape.of(site)
   if now.month_end != @shape.month_end { fail changed("month_end") }
-  if now.slots != @shape.slots { fail changed("the tiers' slots") }
+  for i, tier in Tier.all {
+    if now.slots[i] < @shape.slots[i] {
+      message = "the {tier.name} tier's slots can't shrink from {@shape.slots[i]}"
+      fail Refusal.site(Mistake { line: none, message })
+    }
+  }
+
   if now.volumes.first_items(@shape.volumes.size) != @shape.volumes {
     fail changed("the volumes' names, sizes and order")
   }
