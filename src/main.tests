@@ -550,3 +550,12 @@ test "a night warns just when no tier has an empty slot, and one more on any tie
     }
   })
 }
+
+test "a replay's plan never replaces a state" with scenarios {
+  with_growing_site(() => {
+    _ = run_command("a --reads mar01 {outputs}")
+    before = saved()
+    expect run_command("a --days 2 --plan state") == refusal("--plan would overwrite a state")
+    expect saved() == before
+  })
+}

@@ -19,3 +19,8 @@ wait
 cmp file piped
 
 replay /dev/stdout | grep "$(printf '\t')" | cmp - file
+
+code=0
+replay out > out 2> errors || code=$?
+test $code = 2
+grep -q 'would overwrite the report' errors
