@@ -26,6 +26,7 @@ None.
 12. A state that was saved before volumes could be added still works, and can gain them.
 13. No real night skips days unless the operator has given the last run's day.
 14. Once a state has a volume's starting tier, no site that gives it another is accepted.
+15. A plan is never saved over a file that holds a state, or the report, when the run begins.
 
 ## Other rules
 - An exchange costs the time that its copies keep the disks busy: each one reads an extent from one
@@ -59,6 +60,9 @@ None.
   and wraps around its volume.
 - `--plan` is saved whole or not at all, and may not name the site file. A run that's stopped, as
   by Ctrl-C or a closed pipe, leaves a hidden temporary file beside it until it's next saved.
+- `--plan /dev/fd/1` is the same as `--plan /dev/stdout`. If the report is going to an ordinary file,
+  any other name for that is refused, even a link to /dev/stdout.
+- A `--plan` file that can't be read might be a state, so it's left alone, and the run exits with 1.
 - A peak whose month's end was partly skipped is just what the days seen had above the average, and
   isn't scaled up. While that month's end lasts, the skipped days' share of the remembered peak is
   still expected on the days that are left.

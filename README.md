@@ -31,6 +31,9 @@ A summary for each volume follows the days.
 
 It exits with 2 for a bad command line or site file, and with 1 if the plan can't be saved.
 
+In a replay or a real night, `--plan` is refused if it leads to an ordinary file that begins as a state
+does, or to the one that the report is going to. Pipes and `--plan /dev/stdout` are fine.
+
 On four cores with AVX-512, 90 days of 20 million extents and 200,000 copies a night take about
 0.5 s and 215 MB, or 0.7 s and 310 MB with a plan of 400 MB. test/load.awk writes that site. With only
 AVX2 it takes about twice as long. An extent takes about 8 bytes if its only traffic is a background
@@ -142,6 +145,9 @@ Proved of every night, replayed or real (`plan_night`, `Replay.advance` and `Slo
   tier, and no copy moves it.
 - **The plan is all that happens.** In the morning, each extent is on the tier where making the
   plan's copies one at a time would leave it.
+
+It's also proved that a plan is saved only to a path that has passed `destination.check`. That this
+check finds every state, and the report's file, is only tested.
 
 A real night starts from the state, so those rules hold on the disks only if the state is right about
 where the extents are. Every run checks that the state gives each extent a slot of its own, and one

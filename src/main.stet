@@ -4,11 +4,19 @@ import file_changes
 import file_details
 import io
 import time { Date }
+import ./destination { Overwrites }
 import ./listing
 import ./nightly { BadInput, File, Files, Request }
 import ./replay { Day, Settings }
 import ./report { Summary }
 import ./site { Site }
+
+// No plan is written to a path until that path has passed the check.
+claim before io.save_or_print(out, _) {
+  if out is some(path) { destination.check(path) returned _ }
+}
+
+claim before file_changes.save_by_writer(path, _, _) { destination.check(path) returned _ }
 
 const exit_not_saved: u8 = 1
 const exit_bad_input: u8 = 2
@@ -99,13 +107,17 @@ fn run_replay(options: Options) -> u8 {
       return cli.report(cli.invalid("tierplan", "--plan would overwrite the site file"))
     }
 
+    destination.check(plan_file.path())
     if save_while_replaying(plan_file.path(), described, settings, last) { return 0 }
     io.save_or_print(plan_file.path(), add => {
       add(listing.heading)
       print_replay(described, settings, last, add)
     })
   } catch e {
-    return io.report(exit_not_saved, "tierplan: {e}")
+    return match e {
+      Overwrites(lost) => refuse(lost.message)
+      io.Error(error) => io.report(exit_not_saved, "tierplan: {error}")
+    }
   }
 
   0

@@ -2,6 +2,7 @@
 import file_details
 import io
 import time { Date }
+import ./destination { Overwrites }
 import ./listing
 import ./measured { Measured, Parser }
 import ./replay { RealNight }
@@ -33,6 +34,7 @@ pub fn run(files: Files, request: Request) -> Outcome {
 
   check_all_differ([files.site, files.reads, files.state]) catch io.Error(e) { fail unreadable(e) }
   check_all_differ([files.site, files.reads, files.state, files.plan])
+  destination.check(files.plan.path) catch Overwrites(e) { fail BadInput { message: e.message } }
   turn = take_turn(files.state.path)
   described = read_site(files.site)
   night = plan(files, described, request)

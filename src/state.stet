@@ -26,7 +26,7 @@ pub data State {
 State is Bytes { is_saved = true }
 
 // A state's file has this line, the state, and a checksum of both.
-const first_line = "tierplan state\n"
+pub const first_line = "tierplan state\n"
 
 pub fn State.encode(self) -> List<u8> {
   var saved = copy first_line.bytes

@@ -34,7 +34,6 @@ for target in newer older damaged report; do
   done
 done
 
-ln -s /dev/stdout output
 for run in replay night; do
   $run plan > report
   for contents in '' 'tierplan state' 'tierplan statement\n'; do
@@ -44,7 +43,7 @@ for run in replay night; do
   done
 
   sort plan report > both
-  for name in /dev/stdout /dev/fd/1 output; do
+  for name in /dev/stdout /dev/fd/1; do
     $run $name > printed
     sort printed | cmp - both
     $run $name | sort | cmp - both

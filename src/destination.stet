@@ -1,0 +1,27 @@
+// Checks that saving a plan won't destroy something else.
+import io
+import ./state
+
+pub table Overwrites | message: Str {
+  a_state            | "--plan would overwrite a state"
+  the_report         | "--plan would overwrite the report"
+}
+
+// Only an ordinary file is opened, so a pipe loses nothing and isn't waited for.
+pub fn check(plan: Path) {
+  if io.stat(plan)?.kind != :file { return }
+
+  // These are the names for which `io.save_or_print` prints the plan in turn with the report.
+  is_printed = "{plan}" is "/dev/stdout" | "/dev/fd/1"
+  if not is_printed and io.is_same_file(plan, "/dev/stdout") { fail Overwrites.the_report }
+
+  // Standard output may have been opened for a user who can't read it.
+  file = io.open(plan) catch e {
+    if is_printed and e.reason is :denied { return }
+    fail e
+  }
+
+  if file.read_exact(0, state.first_line.size) is some(start) and start == state.first_line.bytes {
+    fail Overwrites.a_state
+  }
+}
