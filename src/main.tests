@@ -155,10 +155,17 @@ fn with_real_site(scene: fn()) {
 
 const outputs = "--state state --plan plan"
 
-fn expect_night(arguments: Str, row: Str, exchanges: Int, copies: Int, seconds: Int) {
+fn expect_night(
+  arguments: Str,
+  row: Str,
+  exchanges: Int,
+  copies: Int,
+  seconds: Int,
+  stderr: Str = "",
+) {
   tonight = "Exchanges tonight: {exchanges}. Copies: {copies}. Seconds of copying: {seconds}."
   stdout = "{small_report.lines()[..2].join("\n")}\n{row}\n\n{tonight}\n"
-  expect run_command("{arguments} {outputs}") == CommandResult { stdout }
+  expect run_command("{arguments} {outputs}") == CommandResult { stdout, stderr }
 }
 
 fn saved() -> (List<u8>?, Text?) { (read_file_bytes("state"), read_file("plan")) }
@@ -557,5 +564,47 @@ test "a replay's plan never replaces a state" with scenarios {
     before = saved()
     expect run_command("a --days 2 --plan state") == refusal("--plan would overwrite a state")
     expect saved() == before
+  })
+}
+
+test "a wrong night is redone, and the nights after it go by the correction" with scenarios {
+  rows = """
+    2027-03-01          0         0          1,720  30.2%     0.0%  69.8%          -   6.309   6.309
+    2027-03-02          2         2          2,420  58.7%    12.4%  28.9%      0.344   2.848   7.088
+    2027-03-02          0         0          2,420  50.4%     0.0%  49.6%      6.309   4.513   4.513
+    2027-03-04          2         2     50,002,420   0.0%     0.0% 100.0%      0.912   9.000   9.000
+    2027-03-05          0         0     50,002,420   0.0%     0.0% 100.0%      8.999   9.000   9.000
+    """.lines()
+
+  right = "{young_site}volume logs extents=1 tier=fast\n"
+  full = right + """
+    volume keys extents=1 tier=fast
+    volume mail extents=10 tier=middling
+    volume scans extents=26
+    """
+
+  usual = "db 0 500\ndb 1 20\nbooks 1 900\nbooks 3 300\nlogs 0 700"
+  with_growing_site(() => {
+    write_file("wrong", "{young_site}volume logs extents=1")
+    write_file("right", right)
+    write_file("full", full)
+    write_file("grown", full.replace("slots=4", "slots=6"))
+    for day in [2, 3] { write_file("mar0{day}", "day 2027-03-0{day}\n{usual}") }
+    for day in [4, 5] {
+      write_file("mar0{day}", "day 2027-03-0{day}\n{usual}\nbooks 0 50000000")
+    }
+
+    expect_night("a --reads mar01", rows[0], 2, 2, 3)
+    expect_night("wrong --reads mar02", rows[1], 2, 3, 3)
+    expect_refusal(
+      "right --reads mar03",
+      "right: the starting tier of logs, which was slow, can't change between runs",
+    )
+    expect_night("right --reads mar02 --redo --done 0", rows[2], 2, 2, 4)
+    expect_refusal("full --reads mar04", "mar04:1: {skipped_since("2027-03-02")}")
+    expect_night("full --reads mar04 --after 2027-03-02", rows[3], 0, 0, 0, full_warning)
+    expect_night("grown --reads mar05", rows[4], 3, 5, 4)
+    expect read_file("plan") is some(plan)
+      and plan.lines()[1].ends_with("books\t0\tslow\t0\tfast\t4")
   })
 }
