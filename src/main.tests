@@ -1,8 +1,10 @@
 // These tests run the real main on a simulated machine.
+import random
 import server/scenarios {
   CommandResult, check_all_or_nothing, check_concurrent, read_file, read_file_bytes, remove_file,
   run_command, write_file,
 }
+import ./helpers
 
 const small_site = """
   start 2027-01-28
@@ -303,7 +305,7 @@ fn expect_old_state_or_new(command: Str) {
   old_state = saved().0
   expected = run_command(command)
   finished = saved()
-  if old_state is some(contents) { write_file("state", contents) } else { remove_file("state") }
+  restore("state", old_state)
   write_file("plan", "last night's plan")
 
   result = simulate(() => run_command(command))
@@ -606,5 +608,55 @@ test "a wrong night is redone, and the nights after it go by the correction" wit
     expect_night("grown --reads mar05", rows[4], 3, 5, 4)
     expect read_file("plan") is some(plan)
       and plan.lines()[1].ends_with("books\t0\tslow\t0\tfast\t4")
+  })
+}
+
+// It may gain slots and a volume, which may not fit.
+fn any_change(edit rng: random.Rng, text: Str) -> Text {
+  parsed = site.parse_without_fitting(text)
+  slots = parsed.tiers.fast.slots
+  grown = text.replace("fast slots={slots}", "fast slots={slots + rng.below(2)}")
+  if rng.below(2) == 0 { return grown }
+  "{grown}volume v{parsed.extents()} extents=2 tier={["fast", "middling", "slow"][rng.below(3)]}\n"
+}
+
+fn restore(path: Str, contents: List<u8>?) {
+  if contents is some(bytes) { write_file(path, bytes) } else { remove_file(path) }
+}
+
+// Each day is run up to three times, with different input. So is a twin, which only ever gets the
+// state that it had that morning.
+test "with --redo, every run answers as if the replaced ones had never been made" (seed: u64)
+    with scenarios {
+  set_time_limit(120s)
+  with_tool(() => {
+    var rng = random.new(seed), day = helpers.date("2027-03-01"), after = ""
+    var text: Text = young_site, twin_state: List<u8>? = none
+    for _ in 0..4 {
+      (morning_text, morning_state) = (text, twin_state)
+      var redo = ""
+      for _ in 0..rng.between(1, 3) {
+        changed = any_change(edit rng, morning_text)
+        write_file("site", changed)
+        write_file("reads", "day {day}\ndb 0 300\nbooks {rng.below(6)}-5 {rng.below(9000)}")
+        command = "site --reads reads {after} {["", "--done 0", "--done 2"][rng.below(3)]}"
+        restore("twin_state", morning_state)
+        expected = run_command("{command} --state twin_state --plan twin_plan")
+        before = saved()
+        expect run_command("{command} {outputs} {redo}") == expected
+        if expected.exit_code != 0 {
+          expect saved() == before
+          continue
+        }
+
+        (text, twin_state, redo) = (changed, read_file_bytes("twin_state"), "--redo")
+        expect saved() == (twin_state, read_file("twin_plan"))
+      }
+
+      if redo == "" { continue }
+      step = [1, 1, 2, 28][rng.below(4)]
+      after = if step > 1 or rng.below(2) == 0 { "--after {day}" } else { "" }
+      day = day.plus_days(step) else panic("the date is in range")
+    }
   })
 }
