@@ -19,14 +19,16 @@ None.
    copies, slots included.
 9. Wherever earlier nights were cut short, each copy reads the slot that really holds its extent,
    and writes one that's really empty.
-10. A real night that fails or is killed leaves either the old state, so that repeating it gives the
-    same plan, or the new state with its whole plan saved.
+10. A real night that fails or is killed, with `--redo` or without, leaves either the old state, so
+    that repeating it gives the same plan, or the new state with its whole plan saved.
 11. Adding a volume loses nothing that's remembered of the other volumes' reads, and leaves their
     extents where they are.
-12. A state that was saved before volumes could be added still works, and can gain them.
+12. A state that any older version saved still works, and can gain volumes.
 13. No real night skips days unless the operator has given the last run's day.
 14. Once a state has a volume's starting tier, no site that gives it another is accepted.
 15. A plan is never saved over a file that holds a state, or the report, when the run begins.
+16. After `--redo`, that night and every later one give the reports and plans that they'd have given
+    had the replaced run never been made.
 
 ## Other rules
 - An exchange costs the time that its copies keep the disks busy: each one reads an extent from one

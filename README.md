@@ -57,7 +57,7 @@ brackets can be left out.
 Extents count from 0 in each volume. `extents=A` is just one, and with no `extents=`, all are meant.
 
 ## Real nights
-    tmp/main SITE --reads FILE --state FILE --plan FILE [--done N] [--after DATE] [--budget N]
+    tmp/main SITE --reads FILE --state FILE --plan FILE [--done N] [--after DATE] [--redo] [--budget N]
 
 This learns from one day's measured reads and plans the night after it. It saves the plan, dated the
 next day, then the state, and then prints the day's row and tonight's totals. The four files have to
@@ -78,6 +78,9 @@ a new plan that the state knows nothing of. If you make those copies, later plan
 slots, and can overwrite extents. Wait until the run has exited with 0, or see Failures below. And
 don't start two first runs at once: the one that fails may have replaced the other's plan.
 
+**`--redo` is unsafe once any of the replaced plan's copies has been made.** The state forgets that
+plan, so later ones will name the wrong slots, and can overwrite extents.
+
 **The reads** start with the day. Each later line gives an extent, or each of a range, a count of
 random reads. Lines come in any order and add up, to at most 50,000,000 for an extent. Unlisted
 extents got none, and the site's own `reads` lines add nothing.
@@ -94,6 +97,10 @@ extents got none, and the site's own `reads` lines add nothing.
   from the days seen, and one that's wholly skipped leaves the peaks alone.
 - **A night cut short.** The last plan counts as carried out, unless `--done N` says that only its
   first N copies were, even if that's inside an exchange. The rest are dropped.
+- **A wrong night.** `--redo` replaces the last successful run, and says that none of that run's copies
+  were made. Everything is then as if it had never happened, so `--done`, `--after` and the site's
+  changes go by the run before it, if any. Another `--redo` replaces the same night again. It's refused
+  if there's no state, if the reads' day isn't that run's, or if an older version saved the state.
 - **The site may change,** except for `month_end` and the earlier volumes' names, sizes, order and
   `tier=`. A pin on one of those is refused unless its extents are on that tier now. Only the first
   run's starting layout has to fit as a whole. A state from an older version takes each volume's
@@ -108,9 +115,11 @@ extents got none, and the site's own `reads` lines add nothing.
   night. Once a run has succeeded with a volume, it's like any other.
 - **Failures.** Bad input or a damaged state exits with 2, and changes no file. If the plan or the
   state can't be saved, it exits with 1. After a failure or a kill, run it again: it either gives the
-  same plan, or refuses the day because the new state and its whole plan were saved.
+  same plan, or refuses the day because the new state and its whole plan were saved. A `--redo`
+  gives the same plan either way.
 
-20 million extents with a line each take about 2 s and 700 MB. Their state takes about 280 MB.
+20 million extents with a line each take about 2.5 s and 1.4 GB. Their state takes about 500 MB, half
+of which is kept for `--redo`.
 
 ## How it plans
 1. **Score** (src/history.stet). An extent's score is its expected reads over the horizon: a moving
@@ -158,7 +167,9 @@ that exists. Also proved of real nights:
   the one given as `--after`, or without that, the day before the reads' (`real_night`).
 - **A changed `tier=` is never accepted.** A night is planned only if the site agrees with the starting
   tiers in the state, and the state that it makes has every volume's (`real_night`).
-- **The step that adds volumes loses nothing** that's remembered of the others' reads, and leaves
+- **`--redo` picks the earlier of the two states that were read,** and other runs the later. It's
+  refused unless the earlier one was kept and the day is the last run's (`starting_point`).
+ volumes loses nothing** that's remembered of the others' reads, and leaves
   their extents' tiers and slots alone (`State.add_volumes`).
 
 Every copy is checked as it's planned: its extent has to be on the tier that it was priced from, or
@@ -185,10 +196,15 @@ A planner that moved nothing would pass these proofs. These are only tested:
 - That a new volume starts with no reads, in its tiers' lowest empty slots, or is refused if it doesn't
   fit. Picking the lowest of a tier's empty slots is proved (`take_lowest`), but not working out which
   are empty, or which extent gets which.
+- That the earlier state in the file is the one that the last run began from, so that after `--redo`
+  every night is as if the replaced run had never been made. Generated nights are compared with a twin
+  that never saw that run.
+- That a tier's new slots are used in order, that it can't shrink, and that a full site is warned of.
 - That a state saved before volumes could be added still works.
-- That real nights give a replay's rows and copies, reading the measured reads, and what's refused.
-- That a real night leaves the old state or the new one with its plan, despite a kill, a power cut
-  or a failing disk, and that two runs with one state take turns.
+- That real nights give a replay's rows and copies, reading the measured reads, and what else is
+  refused.
+- That a real night leaves the old state or the new one with its plan, with `--redo` or without,
+  despite a kill, a power cut or a failing disk, and that two runs with one state take turns.
 - Whole replays, against a plain version that takes one extent at a time (src/plain.tests), on
   generated sites. test/load.sh checks that 20 million extents give the same report and plan as
   before the program was tuned.

@@ -1,6 +1,6 @@
 // Checks that saving a plan won't destroy something else.
 import io
-import ./state
+import ./state_file { first_line }
 
 pub table Overwrites | message: Str {
   a_state            | "--plan would overwrite a state"
@@ -21,7 +21,7 @@ pub fn check(plan: Path) {
     fail e
   }
 
-  if file.read_exact(0, state.first_line.size) is some(start) and start == state.first_line.bytes {
+  if file.read_exact(0, first_line.size) is some(start) and start == first_line.bytes {
     fail Overwrites.a_state
   }
 }

@@ -34,9 +34,10 @@ data Options {
   state: cli.File?,    // what one real night keeps for the next
   done: u32?,          // how many of the last plan's copies were made, if not all
   after: Date?,        // the last run's day, which has to be given if days were skipped
+  redo: Bool,          // replace the last run, none of whose copies may have been made
 }
-  where reads is not none or (state is none and done is none and after is none),
-    "--state, --done and --after need --reads",
+  where reads is not none or (state is none and done is none and after is none and not redo),
+    "--state, --done, --after and --redo need --reads",
     reads is none or (days is none and seed is none and not forget_peaks),
     "--reads rules out --days, --seed and --forget-peaks"
 
@@ -60,7 +61,13 @@ fn run_real_night(options: Options) -> u8 {
     plan: File { option: "--plan", name: plan.text(), path: plan.path() },
   }
 
-  request = Request { done: options.done, after: options.after, budget: options.budget }
+  request = Request {
+    done: options.done,
+    after: options.after,
+    redo: options.redo,
+    budget: options.budget,
+  }
+
   outcome = nightly.run(files, request) catch e {
     return match e {
       BadInput(bad) => refuse(bad.message)

@@ -5,6 +5,7 @@ import server/scenarios {
   run_command, write_file,
 }
 import ./helpers
+import ./state_file { StateFile }
 
 const small_site = """
   start 2027-01-28
@@ -240,6 +241,7 @@ test "a real night needs four different files, and none of a replay's options" w
     ("--reads jan28 --state state", "--reads needs"),
     (outputs, "need --reads"),
     ("--done 0", "need --reads"),
+    ("--redo", "need --reads"),
     ("--after 2027-01-27", "need --reads"),
     ("--reads jan28 {outputs} --days 90", "rules out"),
     ("--reads jan28 {outputs} --seed 1", "rules out"),
@@ -252,6 +254,7 @@ test "a real night needs four different files, and none of a replay's options" w
     ("--reads jan28 {outputs} --done 1", "--done can be at most 0"),
     ("--reads jan28 {outputs} --after 2027-01-27", "--after can't be given on a first run"),
     ("--reads jan28 {outputs} --after 2027-02-30", "--after"),
+    ("--reads jan28 {outputs} --redo", "--redo needs a run to replace, but there's no state"),
     ("--reads jan29 {outputs}", "jan29:1: day should be the site's start, 2027-01-28"),
   ])
 
@@ -444,15 +447,21 @@ test "whatever fails, a volume is added with its whole plan or not at all" with 
 // The program saved this for `a --reads mar01`, before it could add volumes. Never make it again.
 const earlier_state: [u8] = embed "../test/before_new_volumes.state"
 
+fn saved_states() -> StateFile {
+  StateFile.decode(saved().0 else panic("a run has succeeded"))
+}
+
 test "a state from before volumes could be added still works, and can gain one" with scenarios {
   with_growing_site(() => {
     command = each("a --reads mar03 --after 2027-03-01 {outputs}", "b --reads mar02 {outputs}")
     _ = run_command("a --reads mar01 {outputs}")
     expected = run_command(command)
-    finished = saved()
+    (latest, plan) = (saved_states().latest, read_file("plan"))
     write_file("state", earlier_state)
     expect run_command(command) == expected and expected.exit_code == 0
-    expect saved() == finished
+    earlier = StateFile.decode(earlier_state).latest
+    expect saved_states() == StateFile { latest, earlier: :kept(earlier) }
+    expect read_file("plan") == plan
   })
 }
 
@@ -658,5 +667,48 @@ test "with --redo, every run answers as if the replaced ones had never been made
       after = if step > 1 or rng.below(2) == 0 { "--after {day}" } else { "" }
       day = day.plus_days(step) else panic("the date is in range")
     }
+  })
+}
+
+test "--redo is refused for any day but the last run's" with scenarios {
+  with_growing_site(() => {
+    for day in ["a --reads mar01", "b --reads mar02"] { _ = run_command("{day} {outputs}") }
+    expect_refusal(
+      "b --redo --reads {each("mar01", "mar03", "mar03 --after 2027-03-01")}",
+      "--redo needs reads of the last run's day, 2027-03-02",
+    )
+    expect_refusal(
+      "b --redo --reads mar02 --after 2027-03-02",
+      "--after should be the last run's day, 2027-03-01",
+    )
+  })
+}
+
+test "an older version's run can't be redone, but the one after it can" with scenarios {
+  with_growing_site(() => {
+    write_file("state", earlier_state)
+    write_file("wrong", young_site.replace(" tier=fast", "") + "volume scans extents=4")
+    expect_refusal(
+      "a --reads mar01 --redo",
+      "--redo needs the state from before the last run, which an older version didn't keep",
+    )
+    expect run_command("wrong --reads mar02 --done 0 {outputs}").exit_code == 0
+    expect_night("b --reads mar02 --redo", growing_rows.lines()[1], 2, 3, 3)
+  })
+}
+
+test "whatever fails, --redo leaves the old state, or the new one and its plan" with scenarios {
+  with_growing_site(() => {
+    nights = ["a --reads mar01", "b --reads mar02"][..each(1, 2)]
+    for night in nights { _ = run_command("{night} {outputs}") }
+    expect_old_state_or_new("{nights[nights.size - 1]} --redo --done 0 --budget 1 {outputs}")
+  })
+}
+
+test "--redo takes turns with another, or with the next night" with scenarios {
+  with_growing_site(() => {
+    for day in ["a --reads mar01", "b --reads mar02"] { _ = run_command("{day} {outputs}") }
+    other = each("mar02 --redo --done 1", "mar03")
+    check_concurrent("b --reads mar02 --redo --done 0 {outputs}", "b --reads {other} {outputs}")
   })
 }

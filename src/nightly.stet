@@ -5,10 +5,12 @@ import time { Date }
 import ./destination { Overwrites }
 import ./listing
 import ./measured { Measured, Parser }
+import ./page { Page }
 import ./replay { RealNight }
 import ./report
 import ./site { Site }
 import ./state { Refusal, State }
+import ./state_file { CannotRedo, StateFile }
 import ./statement { Mistake }
 import ./whereabouts { Damaged }
 
@@ -17,7 +19,7 @@ pub data File { option: Text, name: Text, path: Path }
 pub data Files { site: File, reads: File, state: File, plan: File }
 
 // The rest of the command line.
-pub data Request { done: u32?, after: Date?, budget: u32? }
+pub data Request { done: u32?, after: Date?, redo: Bool, budget: u32? }
 
 // No file has been changed.
 pub data BadInput { message: Text }
@@ -37,9 +39,11 @@ pub fn run(files: Files, request: Request) -> Outcome {
   destination.check(files.plan.path) catch Overwrites(e) { fail BadInput { message: e.message } }
   turn = take_turn(files.state.path)
   described = read_site(files.site)
-  night = plan(files, described, request)
-  save(files, night, turn is none)
-  Outcome { report: report.real_night(night, described), is_site_full: described.is_full() }
+  (night, earlier) = plan(files, described, request)
+  text = report.real_night(night, described)
+  next = StateFile { latest: take night.state, earlier: :kept(earlier) }
+  save(files, night.copies, next, turn is none)
+  Outcome { report: text, is_site_full: described.is_full() }
 }
 
 fn unreadable(e: io.Error) -> BadInput { BadInput { message: "{e}" } }
@@ -75,12 +79,12 @@ fn take_turn(state: Path) -> io.File? {
 }
 
 // A first run holds no lock, so it gives way if another has made the state meanwhile.
-fn save(files: Files, night: RealNight, is_first: Bool) {
-  state = night.state.encode()
+fn save(files: Files, copies: Page, next: StateFile, is_first: Bool) {
+  state = next.encode()
   if is_first and io.stat(files.state.path) is not none { fail io.error(files.state.path, :exists) }
   io.save_or_print(files.plan.path, add => {
     add(listing.heading)
-    add(night.copies.bytes())
+    add(copies.bytes())
   })
 
   if is_first {
@@ -108,16 +112,18 @@ fn read_day(file: File, site: Site) -> Measured {
   }
 }
 
-fn read_state(file: File, site: Site) -> State {
-  if io.stat(file.path) is none { State.starting(site) } else { State.decode(io.read(file.path)) }
+fn read_state(file: File) -> StateFile? {
+  if io.stat(file.path) is none { none } else { StateFile.decode(io.read(file.path)) }
 }
 
-fn plan(files: Files, site: Site, request: Request) -> RealNight {
+// Returns the night, and the state that it began from.
+fn plan(files: Files, site: Site, request: Request) -> (RealNight, State?) {
   reads = read_day(files.reads, site)
   {
-    earlier = read_state(files.state, site)
+    earlier = state_file.starting_point(read_state(files.state), reads.date, request.redo)
+    start = earlier else State.starting(site)
     budget = request.budget else site.budget
-    replay.real_night(site, earlier, reads, request.done, budget, request.after)
+    (replay.real_night(site, start, reads, request.done, budget, request.after), earlier)
   } catch e {
     fail match e {
       io.Error(error) => unreadable(error)
@@ -131,6 +137,15 @@ fn plan(files: Files, site: Site, request: Request) -> RealNight {
         BadInput { message: "--after should be the last run's day, {last}" }
       }
       Refusal(:after_is_not(none)) => BadInput { message: "--after can't be given on a first run" }
+      CannotRedo(reason) => BadInput { message: "--redo needs {needed_for_redo(reason)}" }
     }
+  }
+}
+
+fn needed_for_redo(reason: CannotRedo) -> Text {
+  match reason {
+    :no_state => "a run to replace, but there's no state"
+    :not_kept => "the state from before the last run, which an older version didn't keep"
+    :day_is_not(last) => "reads of the last run's day, {last}"
   }
 }

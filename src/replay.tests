@@ -1,6 +1,7 @@
 import random
 import ./helpers { date, moves_of }
 import ./plain { PlainDay, PlainNights, plain_days }
+import ./state_file { StateFile }
 import ./tally { Load }
 import ./tiers { Tier }
 
@@ -186,6 +187,10 @@ fn measured_on(day: Date, parsed: Site, reads: [Int]) -> Measured {
   helpers.measured_from(text, parsed)
 }
 
+fn read_back(latest: State) -> State {
+  StateFile.decode(StateFile { latest, earlier: :kept(none) }.encode()).latest
+}
+
 fn expect_real_nights_like_replay(seed: u64, largest_volume: Int) {
   var rng = random.new(seed)
   parsed = site.parse(any_site(edit rng, largest_volume))
@@ -198,7 +203,7 @@ fn expect_real_nights_like_replay(seed: u64, largest_volume: Int) {
     expect night.last_night
       == Progress { exchanges: day.plan.exchanges.size, copies: day.plan.copies }
     planned = night.copies
-    state = State.decode(night.state.encode())
+    state = read_back(night.state)
   })
 }
 
@@ -307,7 +312,7 @@ fn expect_plain_real_nights(seed: u64, largest_volume: Int, grows: Bool = false)
     night = real_night(parsed, state, today, made.copies, parsed.budget, real.last_day())
     found = PlainDay { copies: night.copies.bytes().utf8_lossy(), by_volume: night.by_volume }
     expect found == real.run(parsed, day, reads) and night.last_night == made
-    state = State.decode(night.state.encode())
+    state = read_back(night.state)
     copies = rng.below(night.plan.copies + 1)
     made = Progress { exchanges: real.make_copies(parsed, copies), copies }
     day = day.plus_days([1, 1, 2, 7, 29, 61][rng.below(6)]) else panic("the date is in range")
@@ -360,7 +365,7 @@ test "a volume that shares a block or needs more starts with no reads, and the o
     night = real_night(parsed, state, today, none, parsed.budget, real.last_day())
     found = PlainDay { copies: night.copies.bytes().utf8_lossy(), by_volume: night.by_volume }
     expect found == real.run(parsed, day, reads)
-    state = State.decode(night.state.encode())
+    state = read_back(night.state)
     _ = real.make_copies(parsed, night.plan.copies)
   }
 }

@@ -1,7 +1,6 @@
 // What one real night leaves for the next.
 import bytes { Bytes }
 import time { Date }
-import xxh
 import ./blocks { block_size }
 import ./calendar { MonthEndDays }
 import ./history { History }
@@ -24,23 +23,6 @@ pub data State {
 }
 
 State is Bytes { is_saved = true }
-
-// A state's file has this line, the state, and a checksum of both.
-pub const first_line = "tierplan state\n"
-
-pub fn State.encode(self) -> List<u8> {
-  var saved = copy first_line.bytes
-  bytes.encode_to(self, edit saved)
-  saved.put_le64(xxh.xxh64(saved))
-  saved
-}
-
-pub fn State.decode(saved: [u8]) -> State {
-  summed = saved.slice(0, saved.size - 8) else fail Damaged {}
-  body = summed.strip_prefix(first_line) else fail Damaged {}
-  if saved.le64(summed.size) != xxh.xxh64(summed) { fail Damaged {} }
-  bytes.try_decode<State>(body) else fail Damaged {}
-}
 
 // Why a run can't follow on from the state.
 pub type Refusal = site(Mistake) | reads(Mistake) | done_exceeds(Size) | after_is_not(Date?)

@@ -30,3 +30,10 @@ awk 'BEGIN { print "day 2027-01-28"; for (i = 0; i < 20000; i++) print "all 0-19
 night --done 60000
 grep -q '^2027-01-28  *60,000  *60,000  *400,000,000,000  *0.3% ' report
 tail -n +2 plan | cut -f 5- | cmp - dropped
+
+# That night is redone with another --done, and then as it was.
+cksum report plan state > sums
+night --redo
+grep -q '^2027-01-28  *100,000  *100,000 ' report
+night --redo --done 60000
+cksum report plan state | cmp - sums

@@ -1,5 +1,6 @@
 import ./helpers { measured_from }
 import ./replay
+import ./site
 
 const two_blocks = """
   start 2027-01-29
@@ -10,21 +11,25 @@ const two_blocks = """
   volume a extents=3000
   """
 
-// It has a busy block and a faint one, a month's end under way, and a plan.
-fn some_state() -> State {
+// Its latest state has a busy block and a faint one, a month's end under way, and a plan.
+fn some_file() -> StateFile {
   parsed = site.parse(two_blocks)
   reads = measured_from("day 2027-01-29\na 0-9 50000000\na 2500-2999 15", parsed)
-  replay.real_night(parsed, State.starting(parsed), reads, none, 9).state
+  first = State.starting(parsed)
+  StateFile {
+    latest: replay.real_night(parsed, first, reads, none, 9).state,
+    earlier: :kept(first),
+  }
 }
 
-test "a state reads back as it was" { expect State.decode(some_state().encode()) == some_state() }
+test "a state reads back as it was" { expect StateFile.decode(some_file().encode()) == some_file() }
 
 test "a state is refused if a bit is flipped, or if it's cut short or added to" (position: u32) {
-  saved = some_state().encode()
+  saved = some_file().encode()
   at = each(Int(position) % saved.size, saved.size - 1 - Int(position) % 16)
   var flipped = copy saved
   flipped[at] ^= u8(1) << (position % 8)
-  expect State.decode(flipped) fails Damaged {}
-  expect State.decode(saved[..at]) fails Damaged {}
-  expect State.decode(saved + [0]) fails Damaged {}
+  expect StateFile.decode(flipped) fails Damaged {}
+  expect StateFile.decode(saved[..at]) fails Damaged {}
+  expect StateFile.decode(saved + [0]) fails Damaged {}
 }
