@@ -1,7 +1,10 @@
 # Notes
 
 ## Open questions
-None.
+- **Should a pin that a volume was added with count as its starting tier?** For now only `tier=` does,
+  since pins may come and go. So if `logs` is made on the slow tier but is added with a mistaken
+  `pin middling`, dropping that pin a day later is accepted, and the state still has it on the middling
+  tier. Its plans can then overwrite extents. Only `--redo` corrects it.
 
 ## Rules that must always hold
 1. No tier ever holds more extents than it has slots, even halfway through an exchange.

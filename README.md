@@ -29,7 +29,8 @@ A summary for each volume follows the days.
 | `--plan FILE` | Saves every copy in order, with its slots and its exchange's saving and cost, separated by tabs |
 | `--forget-peaks` | Plans as if month-end days were ordinary ones, for comparison |
 
-It exits with 2 for a bad command line or site file, and with 1 if the plan can't be saved.
+It exits with 2 for a bad command line or site file, with 1 if the plan can't be saved, and with 101 if
+the report can't be printed. If the report's pipe has lost its reader, SIGPIPE ends it (141 in a shell).
 
 In a replay or a real night, `--plan` is refused if it leads to an ordinary file that begins as a state
 does, or to the one that the report is going to. Pipes and `--plan /dev/stdout` are fine.
@@ -81,6 +82,10 @@ don't start two first runs at once: the one that fails may have replaced the oth
 **`--redo` is unsafe once any of the replaced plan's copies has been made.** The state forgets that
 plan, so later ones will name the wrong slots, and can overwrite extents.
 
+**The program can't notice a truncated reads file, or a plan lost in a pipe.** Reads that were cut
+short are taken as the whole day's, and a plan that went into a pipe counts as saved, whatever its
+reader did with it. Check both before you make any copies, while `--redo` can still put them right.
+
 **The reads** start with the day. Each later line gives an extent, or each of a range, a count of
 random reads. Lines come in any order and add up, to at most 50,000,000 for an extent. Unlisted
 extents got none, and the site's own `reads` lines add nothing.
@@ -93,8 +98,9 @@ extents got none, and the site's own `reads` lines add nothing.
   to be after the last.
 - **Skipped days** are refused, unless `--after DATE` gives the last run's day. Check that day against
   your own records, since a state from a backup knows nothing of later copies. Any other DATE is
-  refused, and so is `--after` on a first run. Skipped days teach nothing: a month's end is remembered
-  from the days seen, and one that's wholly skipped leaves the peaks alone.
+  refused, even if no days are skipped, and so is `--after` on a first run. Skipped days teach
+  nothing: a month's end is remembered from the days seen, and one that's wholly skipped leaves the
+  peaks alone.
 - **A night cut short.** The last plan counts as carried out, unless `--done N` says that only its
   first N copies were, even if that's inside an exchange. The rest are dropped.
 - **A wrong night.** `--redo` replaces the last successful run, and says that none of that run's copies
@@ -116,7 +122,8 @@ extents got none, and the site's own `reads` lines add nothing.
 - **Failures.** Bad input or a damaged state exits with 2, and changes no file. If the plan or the
   state can't be saved, it exits with 1. After a failure or a kill, run it again: it either gives the
   same plan, or refuses the day because the new state and its whole plan were saved. A `--redo`
-  gives the same plan either way.
+  gives the same plan either way. If only the report can't be printed, it exits with 101, and the plan
+  and the state have both been saved.
 
 20 million extents with a line each take about 2.5 s and 1.4 GB. Their state takes about 500 MB, half
 of which is kept for `--redo`.
@@ -155,8 +162,8 @@ Proved of every night, replayed or real (`plan_night`, `Replay.advance` and `Slo
 - **The plan is all that happens.** In the morning, each extent is on the tier where making the
   plan's copies one at a time would leave it.
 
-It's also proved that a plan is saved only to a path that has passed `destination.check`. That this
-check finds every state, and the report's file, is only tested.
+It's also proved that the calls that save plans are given only paths that have passed
+`destination.check`. That this check finds every state, and the report's file, is only tested.
 
 A real night starts from the state, so those rules hold on the disks only if the state is right about
 where the extents are. Every run checks that the state gives each extent a slot of its own, and one
