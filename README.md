@@ -86,6 +86,11 @@ plan, so later ones will name the wrong slots, and can overwrite extents.
 short are taken as the whole day's, and a plan that went into a pipe counts as saved, whatever its
 reader did with it. Check both before you make any copies, while `--redo` can still put them right.
 
+**A new volume's pins say where its extents start.** The state puts them on the pinned tier, whether
+or not that's where they are, so dropping a mistaken pin later corrects nothing. It's accepted, and
+later plans can overwrite extents. Correct the site and use `--redo` that same night, before you make
+any copies.
+
 **The reads** start with the day. Each later line gives an extent, or each of a range, a count of
 random reads. Lines come in any order and add up, to at most 50,000,000 for an extent. Unlisted
 extents got none, and the site's own `reads` lines add nothing.
@@ -176,7 +181,7 @@ that exists. Also proved of real nights:
   tiers in the state, and the state that it makes has every volume's (`real_night`).
 - **`--redo` picks the earlier of the two states that were read,** and other runs the later. It's
   refused unless the earlier one was kept and the day is the last run's (`starting_point`).
- volumes loses nothing** that's remembered of the others' reads, and leaves
+- **The step that adds volumes loses nothing** that's remembered of the others' reads, and leaves
   their extents' tiers and slots alone (`State.add_volumes`).
 
 Every copy is checked as it's planned: its extent has to be on the tier that it was priced from, or
