@@ -77,7 +77,8 @@ test "bad input is refused" with scenarios {
     expect run_command("empty") == refusal("empty: there's no start line")
     expect run_command("absent") == refusal("\"absent\": no such file or folder")
     expect run_command("site --days 0").exit_code == 2
-    expect run_command("site --days 9223372036854775807").exit_code == 2
+    expect run_command("site --days 9223372036854775807")
+      == refusal("--days runs past the end of the calendar (see --help)")
   })
 }
 
@@ -99,10 +100,93 @@ test "--plan lists every copy, and leaves the report as it was" with scenarios {
   })
 }
 
+const shop_site = """
+  start 2027-01-28
+  budget 4
+  tier fast slots=3 read_us=100 copy_us=100000
+  tier middling slots=3 read_us=1500 copy_us=400000
+  tier slow slots=9 read_us=9000 copy_us=1200000
+  volume shop extents=4
+    reads 9000 extents=0-1 drift=1
+    reads 400 on=weekdays
+  volume ledger extents=4
+    reads 60000 on=month_end
+    pin slow extents=3
+  """
+
+test "a plan that's printed has each night's copies before the next day's row" with scenarios {
+  stdout = """
+    night_before|exchange|saving_us|cost_us|volume|extent|from|from_slot|to|to_slot
+                   the night before                             served by           mean delay in ms
+    date        exchanges    copies          reads   fast middling   slow  predicted  actual unmoved
+    2027-01-28          0         0          9,410   0.0%     0.0% 100.0%          -   9.000   9.000
+    2027-01-29|1|299663000|1300000|shop|0|slow|0|fast|0
+    2027-01-29|2|259479500|1300000|shop|1|slow|1|fast|1
+    2027-01-29|3|13807500|1600000|shop|3|slow|3|middling|0
+    2027-01-29|4|9030000|1600000|shop|2|slow|2|middling|1
+    2027-01-29*         4         4        402,946   1.3%     7.1%  91.6%      0.165   8.353   9.000
+    2027-01-30|1|2698880500|2600000|shop|1|fast|1|slow|2
+    2027-01-30|1|2698880500|2600000|ledger|0|slow|4|fast|1
+    2027-01-30|2|1165987500|3200000|shop|3|middling|0|slow|4
+    2027-01-30|2|1165987500|3200000|ledger|1|slow|5|middling|0
+    2027-01-30*         2         4        435,543  41.0%    32.4%  26.7%      3.277   2.926   9.000
+    2027-01-31|1|84764400|1000000|shop|0|fast|0|middling|2
+    2027-01-31|1|84764400|1000000|ledger|1|middling|0|fast|0
+    2027-01-31*         1         2        392,015  64.7%     1.2%  34.0%      2.808   3.147   9.000
+    2027-02-01|1|259479500|2600000|ledger|0|fast|1|slow|5
+    2027-02-01|1|259479500|2600000|shop|1|slow|2|fast|1
+    2027-02-01|2|47138000|1000000|ledger|1|fast|0|middling|0
+    2027-02-01|2|47138000|1000000|shop|0|middling|2|fast|0
+    2027-02-01          2         4         11,787  95.9%     1.3%   2.8%      0.374   0.367   9.000
+
+    volume           reads  mean ms  unmoved  month's end* ms  unmoved
+    shop            91,099    2.055    9.000            1.405    9.000
+    ledger       1,160,602    4.977    9.000            4.977    9.000
+    all volumes  1,251,701    4.764    9.000            4.774    9.000
+
+    Copies: 14, which took 0.0 hours of disk time.
+    Reads waited 1.7 hours in all, against 3.1 with nothing moved.
+
+    """.replace("|", "\t")
+
+  with_tool(() => {
+    write_file("shop", shop_site)
+    expect run_command("shop --days 5 --plan /dev/stdout") == CommandResult { stdout }
+  })
+}
+
+test "a replay's options can be combined" with scenarios {
+  stdout = """
+                   the night before                             served by           mean delay in ms
+    date        exchanges    copies          reads   fast middling   slow  predicted  actual unmoved
+    2027-01-28          0         0         10,706   0.0%     0.0% 100.0%          -   9.000   9.000
+    2027-01-29*         2         2         51,454  14.5%     0.0%  85.5%      0.122   7.708   9.000
+    2027-01-30*         2         2         45,802   0.0%    91.6%   8.4%      1.120   2.132   9.000
+    2027-01-31*         1         2         41,806  89.3%     3.5%   7.2%      0.677   0.792   9.000
+    2027-02-01          1         2          9,925  76.1%     0.3%  23.7%      0.629   2.211   9.000
+
+    volume         reads  mean ms  unmoved  month's end* ms  unmoved
+    shop          51,107    5.119    9.000            4.703    9.000
+    ledger       108,586    3.537    9.000            3.537    9.000
+    all volumes  159,693    4.043    9.000            3.792    9.000
+
+    Copies: 8, which took 0.0 hours of disk time.
+    Reads waited 0.2 hours in all, against 0.4 with nothing moved.
+
+    """
+
+  with_tool(() => {
+    write_file("shop", shop_site)
+    expect run_command("shop --days 5 --seed 7 --budget 2 --forget-peaks")
+      == CommandResult { stdout }
+  })
+}
+
 test "a plan that can't be saved is reported, and never replaces the site file" with scenarios {
   with_tool(() => {
     expect run_command("site --plan nowhere/out").exit_code == 1
-    expect run_command("site --plan ./site").exit_code == 2
+    expect run_command("site --plan ./site")
+      == refusal("--plan would overwrite the site file (see --help)")
     expect read_file("site") == small_site
   })
 }
@@ -710,5 +794,40 @@ test "--redo takes turns with another, or with the next night" with scenarios {
     for day in ["a --reads mar01", "b --reads mar02"] { _ = run_command("{day} {outputs}") }
     other = each("mar02 --redo --done 1", "mar03")
     check_concurrent("b --reads mar02 --redo --done 0 {outputs}", "b --reads {other} {outputs}")
+  })
+}
+
+test "--redo corrects a first night's tier=, and a new volume's pin may be dropped" with scenarios {
+  rows = """
+    2027-03-01          0         0          1,720   0.0%     0.0% 100.0%          -   9.000   9.000
+    2027-03-01          0         0          1,720  30.2%     0.0%  69.8%          -   6.309   6.309
+    2027-03-02          2         2          7,720  18.4%    81.6%   0.0%      0.344   1.242   2.572
+    2027-03-03          1         2          7,720  22.0%    78.0%   0.0%      0.996   1.192   8.401
+    """.lines()
+
+  freed = "{young_site}volume logs extents=1\n"
+  usual = "db 0 500\ndb 1 20\nbooks 1 900\nbooks 3 300\nlogs 0 6000"
+  with_growing_site(() => {
+    write_file("wrong", young_site.replace(" tier=fast", ""))
+    write_file("pinned", "{freed}pin middling")
+    write_file("freed", freed)
+    write_file("shrunk", freed.replace("slots=30", "slots=29"))
+    for day in [2, 3] { write_file("mar0{day}", "day 2027-03-0{day}\n{usual}") }
+
+    expect_night("wrong --reads mar01", rows[0], 3, 3, 4)
+    expect_night("a --reads mar01 --redo", rows[1], 2, 2, 3)
+    expect plan_has("1 56070000 1300000 books 1 slow 1 fast 2")
+    expect plan_has("2 15750000 1600000 books 3 slow 3 middling 0")
+    expect_night("pinned --reads mar02 --after 2027-03-01", rows[2], 1, 2, 1)
+    expect_refusal(
+      "freed --reads mar03 --redo",
+      "--redo needs reads of the last run's day, 2027-03-02",
+    )
+    expect_refusal("shrunk --reads mar03", "shrunk: the slow tier's slots can't shrink from 30")
+
+    // The site now starts logs on the slow tier, but the state has it where its pin put it.
+    expect_night("freed --reads mar03", rows[3], 1, 2, 1)
+    expect plan_has("1 36220800 1000000 books 3 fast 1 middling 0")
+    expect plan_has("1 36220800 1000000 logs 0 middling 1 fast 1")
   })
 }
