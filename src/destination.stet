@@ -1,11 +1,7 @@
 // Checks that saving a plan won't destroy something else.
 import io
+import ./refusal { Refusal }
 import ./state_file { first_line }
-
-pub table Overwrites | message: Str {
-  a_state            | "--plan would overwrite a state"
-  the_report         | "--plan would overwrite the report"
-}
 
 // Only an ordinary file is opened, so a pipe loses nothing and isn't waited for.
 pub fn check(plan: Path) {
@@ -13,7 +9,7 @@ pub fn check(plan: Path) {
 
   // These are the names for which `io.save_or_print` prints the plan in turn with the report.
   is_printed = "{plan}" is "/dev/stdout" | "/dev/fd/1"
-  if not is_printed and io.is_same_file(plan, "/dev/stdout") { fail Overwrites.the_report }
+  if not is_printed and io.is_same_file(plan, "/dev/stdout") { fail overwrites("the report") }
 
   // Standard output may have been opened for a user who can't read it.
   file = io.open(plan) catch e {
@@ -22,6 +18,8 @@ pub fn check(plan: Path) {
   }
 
   if file.read_exact(0, first_line.size) is some(start) and start == first_line.bytes {
-    fail Overwrites.a_state
+    fail overwrites("a state")
   }
 }
+
+fn overwrites(what: Str) -> Refusal { :other("--plan would overwrite {what}") }

@@ -4,9 +4,10 @@ import file_changes
 import file_details
 import io
 import time { Date }
-import ./destination { Overwrites }
+import ./destination
 import ./listing
-import ./nightly { BadInput, File, Files, Request }
+import ./nightly { File, Files, Request }
+import ./refusal { Refusal }
 import ./replay { Day, Settings }
 import ./report { Summary }
 import ./site { Site }
@@ -55,10 +56,10 @@ fn run_real_night(options: Options) -> u8 {
     else return cli.report(cli.invalid("tierplan", "--reads needs --state and --plan"))
 
   files = Files {
-    site: File { option: "SITE", name: options.site.text(), path: options.site.path() },
-    reads: File { option: "--reads", name: reads.text(), path: reads.path() },
-    state: File { option: "--state", name: state.text(), path: state.path() },
-    plan: File { option: "--plan", name: plan.text(), path: plan.path() },
+    site: File { option: "SITE", path: options.site.path() },
+    reads: File { option: "--reads", path: reads.path() },
+    state: File { option: "--state", path: state.path() },
+    plan: File { option: "--plan", path: plan.path() },
   }
 
   request = Request {
@@ -70,7 +71,7 @@ fn run_real_night(options: Options) -> u8 {
 
   outcome = nightly.run(files, request) catch e {
     return match e {
-      BadInput(bad) => refuse(bad.message)
+      Refusal(reason) => refuse(reason, options)
       io.Error(error) => io.report(exit_not_saved, "tierplan: {error}")
     }
   }
@@ -83,17 +84,26 @@ fn run_real_night(options: Options) -> u8 {
   0
 }
 
-fn refuse(message: Str) -> u8 {
+fn refuse(reason: Refusal, options: Options) -> u8 {
+  message = match reason {
+    :site(mistake) => mistake.text_in(options.site.text())
+    :reads(mistake) => mistake.text_in(name_of(options.reads))
+    :state(mistake) => mistake.text_in(name_of(options.state))
+    :other(text) => text
+  }
+
   io.print_error("tierplan: {message}")
   exit_bad_input
 }
+
+fn name_of(file: cli.File?) -> Text { file?.text() else panic("a file that was read was given") }
 
 fn run_replay(options: Options) -> u8 {
   text = io.read_text(options.site.path()) catch e {
     return io.report(exit_bad_input, "tierplan: {e}")
   }
 
-  described = site.parse(text) catch e { return refuse(e.text_in(options.site.text())) }
+  described = site.parse(text) catch e { return refuse(:site(e), options) }
   last = described.traffic.start.plus_days((options.days else 90) - 1)
     else return cli.report(cli.invalid("tierplan", "--days runs past the end of the calendar"))
 
@@ -122,7 +132,7 @@ fn run_replay(options: Options) -> u8 {
     })
   } catch e {
     return match e {
-      Overwrites(lost) => refuse(lost.message)
+      Refusal(reason) => refuse(reason, options)
       io.Error(error) => io.report(exit_not_saved, "tierplan: {error}")
     }
   }

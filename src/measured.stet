@@ -3,8 +3,9 @@ import time { Date }
 import ./blocks { Span, block_size }
 import ./history { Reads, max_daily_reads }
 import ./patch { BlockReads }
+import ./refusal { Mistake }
 import ./site { Site }
-import ./statement { Mistake, Word }
+import ./statement { Word }
 
 pub type Measured { pub readonly date: Date, pub readonly date_line: Int, blocks: List<Counts> }
 

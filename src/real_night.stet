@@ -52,9 +52,9 @@ pub fn real_night(
   last_night = state.end_last_night(done)
   state.add_volumes(site)
   State { history, memories, whereabouts, .. } = take state
-  layout = whereabouts.layout(site) catch Mistake(e) { fail Refusal.site(e) }
+  layout = whereabouts.layout(site)
   var listing = Listing(site, Slots.resume(whereabouts, layout)), copies = Page()
-  if memories.size != layout.size.ceil_div(block_size) { fail Damaged {} }
+  if memories.size != layout.size.ceil_div(block_size) { fail refusal.damaged }
   var replay = Replay {
     budget,
     listing: none,

@@ -15,16 +15,15 @@ import ./places
 import ./plan { Plan }
 import ./planner
 import ./queues { Key }
+import ./refusal
 import ./site { Run, Site, places_in, start_in }
 import ./slots { Slots }
 import ./source { Source }
-import ./state { LastPlan, Progress, Refusal, Shape, State }
-import ./statement { Mistake }
+import ./state { LastPlan, Progress, Shape, State }
 import ./survey { BlockScores, Survey }
 import ./tally { BlockDay, Tally }
 import ./tiers { Tier, Tiers }
 import ./traffic { Simulation }
-import ./whereabouts { Damaged }
 
 pub data Settings { seed: u64, budget: u32, remembers_peaks: Bool, lists_copies: Bool = false }
 

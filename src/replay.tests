@@ -1,6 +1,7 @@
 import random
 import ./helpers { date, moves_of }
 import ./plain { PlainDay, PlainNights, plain_days }
+import ./refusal { Refusal }
 import ./state_file { StateFile }
 import ./tally { Load }
 import ./tiers { Tier }

@@ -7,7 +7,8 @@ import ./calendar { Horizon, MonthEndDays }
 import ./layout { Layout }
 import ./patch
 import ./places { Place }
-import ./statement { Mistake, Statement, Word }
+import ./refusal { Mistake }
+import ./statement { Statement, Word }
 import ./tiers { Disks, Tier, Tiers }
 import ./traffic { Days, Traffic, Workload }
 

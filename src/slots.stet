@@ -2,9 +2,10 @@
 import ./blocks { Span, block_size }
 import ./layout { Layout }
 import ./places { Place }
+import ./refusal
 import ./site { Run, Site, places_in }
 import ./tiers { Extent, Tier }
-import ./whereabouts { Damaged, Whereabouts }
+import ./whereabouts { Whereabouts }
 
 // One tier's empty slots: those in `vacated`, and all from `untouched` on. So a huge tier that is
 // mostly empty takes no memory.
@@ -69,7 +70,7 @@ fn EmptySlots.resume(tier: Tier, saved: Whereabouts, layout: Layout) -> EmptySlo
 
   (capacity, vacated) = (layout.slots[Int(tier)], saved.vacated[Int(tier)])
   untouched = layout.held[Int(tier)] + vacated.size
-  if untouched > capacity { fail Damaged {} }
+  if untouched > capacity { fail refusal.damaged }
   var is_seen = List.filled(untouched, false)
   for i, slot in vacated {
     invariant every earlier in vacated[..i] { is_seen.get(earlier) == true }
@@ -102,7 +103,7 @@ spec fn is_first_in_slot(extent: Int, places: [Place], slots: [u32]) -> Bool {
 }
 
 inline fn see_once(edit is_seen: [Bool], slot: u32) {
-  if is_seen.get(slot) != false { fail Damaged {} }
+  if is_seen.get(slot) != false { fail refusal.damaged }
   is_seen[slot] = true
 }
 
@@ -187,7 +188,7 @@ pub fn Slots.resume(saved: Whereabouts, layout: Layout) -> Slots {
     every tier: Tier { result.capacity(tier) == layout.slots[Int(tier)] }
   }
 
-  if saved.slots.size != layout.size { fail Damaged {} }
+  if saved.slots.size != layout.size { fail refusal.damaged }
   Slots {
     empty: [
       EmptySlots.resume(:fast, saved, layout),

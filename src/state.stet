@@ -8,11 +8,11 @@ import ./measured { Measured }
 import ./memories { Memories }
 import ./places { Move }
 import ./plan { Plan }
+import ./refusal { Mistake, Refusal }
 import ./site { Site }
 import ./slots { Slots }
-import ./statement { Mistake }
 import ./tiers { Tier }
-import ./whereabouts { Damaged, Whereabouts }
+import ./whereabouts { Whereabouts }
 
 pub data State {
   shape: Shape,
@@ -23,9 +23,6 @@ pub data State {
 }
 
 State is Bytes { is_saved = true }
-
-// Why a run can't follow on from the state.
-pub type Refusal = site(Mistake) | reads(Mistake) | done_exceeds(Size) | after_is_not(Date?)
 
 pub fn State.starting(site: Site) -> State {
   site.check_fit() catch e { fail Refusal.site(e) }
@@ -68,8 +65,7 @@ pub fn State.check_site(self, site: Site) {
   if now.month_end != @shape.month_end { fail changed("month_end") }
   for i, tier in Tier.all {
     if now.slots[i] < @shape.slots[i] {
-      message = "the {tier.name} tier's slots can't shrink from {@shape.slots[i]}"
-      fail Refusal.site(Mistake { line: none, message })
+      fail refusal.of_site("the {tier.name} tier's slots can't shrink from {@shape.slots[i]}")
     }
   }
 
@@ -84,9 +80,7 @@ pub fn State.check_site(self, site: Site) {
   }
 }
 
-fn changed(what: Str) -> Refusal {
-  :site(Mistake { line: none, message: "{what} can't change between runs" })
-}
+fn changed(what: Str) -> Refusal { refusal.of_site("{what} can't change between runs") }
 
 // Returns the date of tonight's plan.
 pub fn State.check_day(self, site: Site, reads: Measured) -> Date {
@@ -107,7 +101,10 @@ fn wrong_day(reads: Measured, expected: Str) -> Refusal {
 // the operator has to confirm the last run's day.
 pub fn State.check_gap(self, reads: Measured, after: Date?) {
   if after is not none {
-    if after != @history.latest { fail Refusal.after_is_not(@history.latest) }
+    last = @history.latest else fail Refusal.other("--after can't be given on a first run")
+    if after != last {
+      fail Refusal.other("--after should be the last run's day, {last}")
+    }
   } else if @history.latest is some(last) and time.days_between(last, reads.date) > 1 {
     advice = "If there's been no later run, add --after {last}"
     message = "this skips days since the last run's, {last}. {advice}"
@@ -137,7 +134,10 @@ pub data Progress { exchanges: Size, copies: Size }
 pub fn State.end_last_night(edit self, done: Size?) -> Progress {
   last = replace(edit @last_plan, LastPlan {})
   copies = done else last.copies.size
-  if copies > last.copies.size { fail Refusal.done_exceeds(last.copies.size) }
+  if copies > last.copies.size {
+    fail Refusal.other("--done can be at most {last.copies.size}, the length of the last plan")
+  }
+
   @whereabouts.take_back(last.copies[copies..])
   Progress { exchanges: last.starts.count(start => start < copies), copies }
 }
@@ -152,7 +152,7 @@ pub fn State.add_volumes(edit self, site: Site) {
 
   added = site.runs().filter(run => run.volume >= @shape.volumes.size)
   first = added.first() else return
-  @whereabouts.add(added, site.tiers) catch e { fail Refusal.site(e) }
+  @whereabouts.add(added, site.tiers)
   new_blocks = site.extents().ceil_div(block_size) - first.extents.start.ceil_div(block_size)
   @memories.grow_by(new_blocks, Memories())
 }

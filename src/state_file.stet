@@ -2,8 +2,8 @@
 import bytes { Bytes }
 import time { Date }
 import xxh
+import ./refusal { Refusal }
 import ./state { State }
-import ./whereabouts { Damaged }
 
 pub data StateFile { latest: State, earlier: Earlier }
 
@@ -23,17 +23,15 @@ pub fn StateFile.encode(self) -> List<u8> {
 }
 
 pub fn StateFile.decode(saved: [u8]) -> StateFile {
-  summed = saved.slice(0, saved.size - 8) else fail Damaged {}
-  body = summed.strip_prefix(first_line) else fail Damaged {}
-  if saved.le64(summed.size) != xxh.xxh64(summed) { fail Damaged {} }
+  summed = saved.slice(0, saved.size - 8) else fail refusal.damaged
+  body = summed.strip_prefix(first_line) else fail refusal.damaged
+  if saved.le64(summed.size) != xxh.xxh64(summed) { fail refusal.damaged }
   if bytes.try_decode<StateFile>(body) is some(file) { return file }
 
   // Older versions saved just one state.
-  latest = bytes.try_decode<State>(body) else fail Damaged {}
+  latest = bytes.try_decode<State>(body) else fail refusal.damaged
   StateFile { latest, earlier: :not_kept }
 }
-
-pub type CannotRedo = no_state | not_kept | day_is_not(Date)
 
 // Returns the state that a run for this day begins from, or none if it counts as a first run.
 pub fn starting_point(take file: StateFile?, day: Date, redo: Bool) -> State? {
@@ -50,13 +48,17 @@ pub fn starting_point(take file: StateFile?, day: Date, redo: Bool) -> State? {
   }
 
   StateFile { latest, earlier } = take file else {
-    if redo { fail CannotRedo.no_state }
+    if redo { fail redo_needs("a run to replace, but there's no state") }
     return none
   }
 
   if not redo { return latest }
-  :kept(before) = take earlier else fail CannotRedo.not_kept
-  last = latest.history.latest else fail Damaged {}
-  if day != last { fail CannotRedo.day_is_not(last) }
+  :kept(before) = take earlier
+    else fail redo_needs("the state from before the last run, which an older version didn't keep")
+
+  last = latest.history.latest else fail refusal.damaged
+  if day != last { fail redo_needs("reads of the last run's day, {last}") }
   before
 }
+
+fn redo_needs(what: Str) -> Refusal { :other("--redo needs {what}") }

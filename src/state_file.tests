@@ -29,7 +29,7 @@ test "a state is refused if a bit is flipped, or if it's cut short or added to" 
   at = each(Int(position) % saved.size, saved.size - 1 - Int(position) % 16)
   var flipped = copy saved
   flipped[at] ^= u8(1) << (position % 8)
-  expect StateFile.decode(flipped) fails Damaged {}
-  expect StateFile.decode(saved[..at]) fails Damaged {}
-  expect StateFile.decode(saved + [0]) fails Damaged {}
+  expect StateFile.decode(flipped) fails refusal.damaged
+  expect StateFile.decode(saved[..at]) fails refusal.damaged
+  expect StateFile.decode(saved + [0]) fails refusal.damaged
 }

@@ -1,13 +1,6 @@
 // One line of a site file, such as `volume orders extents=500 tier=slow  # a comment`.
 import time { Date }
-
-// What's wrong with a site or its reads. The line is none if no one line is at fault.
-pub data Mistake { line: Int?, message: Text }
-
-pub fn Mistake.text_in(self, file: Str) -> Text {
-  line = if @line is some(number) { ":{number}" } else { "" }
-  "{file}{line}: {@message}"
-}
+import ./refusal { Mistake }
 
 // A word of a statement, with what's needed to complain about it.
 pub data Word { line: Int, name: Text, text: Text }

@@ -2,8 +2,8 @@
 // since they may come and go.
 import ./layout { Layout }
 import ./places { Move, Place, keeps_pins }
+import ./refusal { Refusal }
 import ./site { Run, Site, places_in }
-import ./statement { Mistake }
 import ./tiers { Tier, Tiers }
 
 pub data Whereabouts {
@@ -26,16 +26,13 @@ pub spec fn Whereabouts.keeps(self, earlier: Whereabouts) -> Bool {
     and @slots.first_items(earlier.slots.size) == earlier.slots
 }
 
-// What was saved can't have come from this program.
-pub data Damaged {}
-
 // Takes back a plan's last copies, which weren't made. Each one left its old slot at the end of
 // `vacated`. The slot that it would have written is again the next to be used.
 pub fn Whereabouts.take_back(edit self, copies: [Move]) {
   for move in reverse copies {
-    if @tiers.get(move.extent) != move.to { fail Damaged {} }
-    edit slot = @slots.get(move.extent) else fail Damaged {}
-    old_slot = @vacated[Int(move.from)].pop() else fail Damaged {}
+    if @tiers.get(move.extent) != move.to { fail refusal.damaged }
+    edit slot = @slots.get(move.extent) else fail refusal.damaged
+    old_slot = @vacated[Int(move.from)].pop() else fail refusal.damaged
     @vacated[Int(move.to)].push(replace(edit slot, old_slot))
     @tiers[move.extent] = move.from
   }
@@ -93,9 +90,9 @@ fn take_lowest(edit vacated: List<u32>, held: Size, count: Size) -> List<u32> {
   lowest
 }
 
-fn no_room(tier: Tier, wanted: Int, room: Int) -> Mistake {
+fn no_room(tier: Tier, wanted: Int, room: Int) -> Refusal {
   needed = "{wanted.with_noun("slot")} on the {tier.name} tier"
-  Mistake { line: none, message: "new volumes need {needed}, which has {room} empty" }
+  refusal.of_site("new volumes need {needed}, which has {room} empty")
 }
 
 // Adds the site's pins, and refuses one whose extent is on another tier.
@@ -108,7 +105,7 @@ pub fn Whereabouts.layout(self, site: Site) -> Layout {
     every tier: Tier { result.slots[Int(tier)] == site.tiers.of(tier).slots }
   }
 
-  if @tiers.size != site.extents() { fail Damaged {} }
+  if @tiers.size != site.extents() { fail refusal.damaged }
   var layout = Layout(site.tiers)
   runs = site.runs()
   for i, run in runs {
@@ -126,7 +123,7 @@ pub fn Whereabouts.layout(self, site: Site) -> Layout {
       }
 
       count = rest.find_where(other => other != tier) else rest.size
-      if count > layout.room(tier) { fail Damaged {} }
+      if count > layout.room(tier) { fail refusal.damaged }
       layout.add(count, tier, run.is_pinned)
     }
   }
@@ -134,11 +131,9 @@ pub fn Whereabouts.layout(self, site: Site) -> Layout {
   layout
 }
 
-fn misplaced(volume: site.Volume, extent: Size, tier: Tier) -> Mistake {
+fn misplaced(volume: site.Volume, extent: Size, tier: Tier) -> Refusal {
   pin = volume.pins.first_where(pin => extent < pin.extents.end) else panic("the extent is pinned")
   name = "{volume.name} extent {extent - volume.extents.start}"
-  Mistake {
-    line: pin.line,
-    message: "{name} is now on the {tier.name} tier, so it can't be pinned to {pin.tier.name}",
-  }
+  message = "{name} is now on the {tier.name} tier, so it can't be pinned to {pin.tier.name}"
+  refusal.of_site(message, pin.line)
 }

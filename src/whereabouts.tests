@@ -52,7 +52,7 @@ fn scattered() -> Whereabouts {
 }
 
 fn scattered_with(volumes: Str) -> Whereabouts {
-  parsed = site.parse_without_fitting(two_blocks + volumes)
+  parsed = site.parse_without_fitting(two_blocks + volumes) catch _ { panic("the site is valid") }
   var found = scattered()
   found.add(parsed.runs()[2..], helpers.small_tiers([3, 0, 9], spare: 1))
   found
@@ -73,15 +73,13 @@ test "new extents go in the file's order, pinned or not, and may take the spare 
 }
 
 test "new volumes are refused unless they all fit" {
-  expect scattered_with("volume c extents=4\nvolume d extents=3") fails Mistake {
-    line: none,
-    message: "new volumes need 7 slots on the slow tier, which has 6 empty",
-  }
+  expect scattered_with("volume c extents=4\nvolume d extents=3") fails refusal.of_site(
+    "new volumes need 7 slots on the slow tier, which has 6 empty"
+  )
 
-  expect scattered_with("volume c extents=1\npin middling") fails Mistake {
-    line: none,
-    message: "new volumes need 1 slot on the middling tier, which has 0 empty",
-  }
+  expect scattered_with("volume c extents=1\npin middling") fails refusal.of_site(
+    "new volumes need 1 slot on the middling tier, which has 0 empty"
+  )
 }
 
 test "a pin is accepted only where its extents are now" {
@@ -90,12 +88,9 @@ test "a pin is accepted only where its extents are now" {
   places = places_of(found.layout(site.parse(two_blocks + "pin fast extents=2")))
   expect places.map(place => place.tier) == found.tiers
   expect places[2048].is_pinned and places.count(place => place.is_pinned) == 1
-  expect found.layout(
-    site.parse(two_blocks + "pin middling extents=0\npin middling extents=1-3")
-  ) fails Mistake {
-    line: some(9),
-    message: "b extent 2 is now on the fast tier, so it can't be pinned to middling",
-  }
+  misplaced = site.parse(two_blocks + "pin middling extents=0\npin middling extents=1-3")
+  message = "b extent 2 is now on the fast tier, so it can't be pinned to middling"
+  expect found.layout(misplaced) fails refusal.of_site(message, line: 9)
 }
 
 test "whereabouts that can't be true are refused" {
@@ -111,5 +106,5 @@ test "whereabouts that can't be true are refused" {
     else => found.slots.truncate(5)
   }
 
-  expect resumed(found, parsed) fails Damaged {}
+  expect resumed(found, parsed) fails refusal.damaged
 }
