@@ -174,7 +174,7 @@ A real night starts from the state, so those rules hold on the disks only if the
 where the extents are. Every run checks that the state gives each extent a slot of its own, and one
 that exists. Also proved of real nights:
 - **The state is never saved before the plan,** and a run that refuses its input saves neither
-  (`nightly.run`).
+  (`night_command.run`).
 - **A gap in the days is never passed over.** A night is planned from a state only if its last day is
   the one given as `--after`, or without that, the day before the reads' (`real_night`).
 - **A changed `tier=` is never accepted.** A night is planned only if the site agrees with the starting

@@ -4,6 +4,7 @@ import ./layout { Layout, Moves }
 import ./measured { Measured, Parser }
 import ./places { Move, Place }
 import ./plan { Exchange }
+import ./replay { Request }
 import ./site { Site }
 import ./survey { BlockScores, Scorer, Survey }
 import ./tiers { Disks, Extent, Score, Tier, Tiers }
@@ -18,6 +19,9 @@ pub fn small_tiers(slots: [u32; 3], copy_us: u8 = 0, spare: u32 = 0) -> Tiers {
 }
 
 pub fn date(text: Str) -> Date { Date.parse(text) else panic("a test has a bad date") }
+
+// A real night with no options.
+pub const no_options = Request { done: none, after: none, budget: none }
 
 pub fn measured_from(text: [u8], site: Site) -> Measured {
   var parser = Parser(site)

@@ -6,9 +6,9 @@ import io
 import time { Date }
 import ./destination
 import ./listing
-import ./nightly { File, Files, Request }
+import ./night_command { File, Files }
 import ./refusal { Refusal }
-import ./replay { Day, Settings }
+import ./replay { Day, Request, Settings }
 import ./report { Summary }
 import ./site { Site }
 
@@ -62,14 +62,8 @@ fn run_real_night(options: Options) -> u8 {
     plan: File { option: "--plan", path: plan.path() },
   }
 
-  request = Request {
-    done: options.done,
-    after: options.after,
-    redo: options.redo,
-    budget: options.budget,
-  }
-
-  outcome = nightly.run(files, request) catch e {
+  request = Request { done: options.done, after: options.after, budget: options.budget }
+  outcome = night_command.run(files, request, options.redo) catch e {
     return match e {
       Refusal(reason) => refuse(reason, options)
       io.Error(error) => io.report(exit_not_saved, "tierplan: {error}")

@@ -1,4 +1,5 @@
-// A real night resumes a replay from the state, for one measured day and the night after it.
+// A real night resumes a replay from the state, for one measured day and the night after it. It
+// uses no files, which are left to night_command.stet.
 part of replay
 
 pub data RealNight {
@@ -10,24 +11,28 @@ pub data RealNight {
   state: State,  // for the next run
 }
 
-// `done` is how many of the last plan's copies were made, if not all. `after` is the day that the
-// operator gives as the last run's.
+// What the operator has said about this run.
+pub data Request {
+  done: Size?,   // how many of the last plan's copies were made, if not all
+  after: Date?,  // the last run's day
+  budget: u32?,  // in place of the site's
+}
+
+// It takes the reads so that their memory is free by the time that the state is saved.
 pub fn real_night(
   site: Site,
   take state: State,
-  reads: Measured,
-  done: Size?,
-  budget: u32,
-  after: Date? = none,
+  take reads: Measured,
+  request: Request,
 ) -> RealNight {
-  claim if succeeds { result.plan.copies <= budget }
+  claim if succeeds { result.plan.copies <= (request.budget else site.budget) }
 
   // A night is planned only from the state that the operator expects, which is yesterday's unless
   // they say otherwise.
   claim if succeeds {
     match old state.history.latest {
-      some(last) if after is none => time.days_between(last, reads.date) == 1
-      else => after == old state.history.latest
+      some(last) if request.after is none => time.days_between(last, old reads.date) == 1
+      else => request.after == old state.history.latest
     }
   }
 
@@ -48,15 +53,15 @@ pub fn real_night(
 
   state.check_site(site)
   tomorrow = state.check_day(site, reads)
-  state.check_gap(reads, after)
-  last_night = state.end_last_night(done)
+  state.check_gap(reads, request.after)
+  last_night = state.end_last_night(request.done)
   state.add_volumes(site)
   State { history, memories, whereabouts, .. } = take state
   layout = whereabouts.layout(site)
   var listing = Listing(site, Slots.resume(whereabouts, layout)), copies = Page()
   if memories.size != layout.size.ceil_div(block_size) { fail refusal.damaged }
   var replay = Replay {
-    budget,
+    budget: request.budget else site.budget,
     listing: none,
     runs: site.runs(),
     layout,

@@ -1,5 +1,5 @@
 import random
-import ./helpers { date, moves_of }
+import ./helpers { date, moves_of, no_options }
 import ./plain { PlainDay, PlainNights, plain_days }
 import ./refusal { Refusal }
 import ./state_file { StateFile }
@@ -199,7 +199,7 @@ fn expect_real_nights_like_replay(seed: u64, largest_volume: Int) {
   var state = State.starting(parsed), planned = Page()
   run(parsed, settings, date("2027-03-02"), day => {
     reads = plain.plain_reads(parsed.traffic, day.date, seed, parsed.extents())
-    night = real_night(parsed, state, measured_on(day.date, parsed, reads), none, parsed.budget)
+    night = real_night(parsed, state, measured_on(day.date, parsed, reads), no_options)
     expect planned.bytes() == day.copies.bytes() and night.by_volume == day.by_volume
     expect night.last_night
       == Progress { exchanges: day.plan.exchanges.size, copies: day.plan.copies }
@@ -265,7 +265,7 @@ fn expect_site_refused(text: Str, state: State, day: Date, reason: Str) {
   parsed = site.parse_without_fitting(text)
   reads = helpers.measured_from("day {day}", parsed)
   message = {
-    _ = real_night(parsed, state, reads, none, parsed.budget, state.history.latest)
+    _ = real_night(parsed, state, reads, Request { ..no_options, after: state.history.latest })
     "accepted"
   } catch Refusal(:site(mistake)) {
     mistake.message
@@ -310,7 +310,12 @@ fn expect_plain_real_nights(seed: u64, largest_volume: Int, grows: Bool = false)
     reads = plain.plain_reads(first.traffic, day, u64(rng.below(3)), first.extents())
       + List.filled_by(parsed.extents() - first.extents(), _ => rng.below(10.pow(rng.below(6))))
     today = measured_on(day, parsed, reads)
-    night = real_night(parsed, state, today, made.copies, parsed.budget, real.last_day())
+    night = real_night(parsed, state, today, Request {
+      ..no_options,
+      done: made.copies,
+      after: real.last_day(),
+    })
+
     found = PlainDay { copies: night.copies.bytes().utf8_lossy(), by_volume: night.by_volume }
     expect found == real.run(parsed, day, reads) and night.last_night == made
     state = read_back(night.state)
@@ -363,7 +368,7 @@ test "a volume that shares a block or needs more starts with no reads, and the o
     if i == 3 { parsed = grown }
     reads = List.filled_by(parsed.extents(), _ => rng.between(0, most_reads))
     today = measured_on(day, parsed, reads)
-    night = real_night(parsed, state, today, none, parsed.budget, real.last_day())
+    night = real_night(parsed, state, today, Request { ..no_options, after: real.last_day() })
     found = PlainDay { copies: night.copies.bytes().utf8_lossy(), by_volume: night.by_volume }
     expect found == real.run(parsed, day, reads)
     state = read_back(night.state)

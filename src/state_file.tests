@@ -1,4 +1,4 @@
-import ./helpers { measured_from }
+import ./helpers { measured_from, no_options }
 import ./replay
 import ./site
 
@@ -17,7 +17,7 @@ fn some_file() -> StateFile {
   reads = measured_from("day 2027-01-29\na 0-9 50000000\na 2500-2999 15", parsed)
   first = State.starting(parsed)
   StateFile {
-    latest: replay.real_night(parsed, first, reads, none, 9).state,
+    latest: replay.real_night(parsed, first, reads, no_options).state,
     earlier: :kept(first),
   }
 }

@@ -1,13 +1,13 @@
-// Reads a real night's files, and saves its plan and then its state.
+// The command for a real night. It reads the files, has real_night.stet work out the night, and
+// saves the plan and then the state.
 import file_details
 import io
-import time { Date }
 import ./destination
 import ./listing
 import ./measured { Measured, Parser }
 import ./page { Page }
 import ./refusal { Mistake, Refusal }
-import ./replay { RealNight }
+import ./replay { Request }
 import ./report
 import ./site { Site }
 import ./state { State }
@@ -17,13 +17,10 @@ import ./state_file { StateFile }
 pub data File { option: Text, path: Path }
 pub data Files { site: File, reads: File, state: File, plan: File }
 
-// The rest of the command line.
-pub data Request { done: u32?, after: Date?, redo: Bool, budget: u32? }
-
 pub data Outcome { report: Text, is_site_full: Bool }
 
 // It fails with an io.Error only if the plan or the state can't be saved.
-pub fn run(files: Files, request: Request) -> Outcome {
+pub fn run(files: Files, request: Request, redo: Bool) -> Outcome {
   // The state is saved only after the whole plan, and bad input leaves both alone.
   claim before io.save(_, _, _) { io.save_or_print returned _ }
   claim before io.save_new(_, _, _) { io.save_or_print returned _ }
@@ -35,7 +32,9 @@ pub fn run(files: Files, request: Request) -> Outcome {
   destination.check(files.plan.path)
   turn = take_turn(files.state.path)
   described = read_site(files.site)
-  (night, earlier) = plan(files, described, request)
+  reads = read_day(files.reads, described)
+  earlier = state_file.starting_point(read_state(files.state.path), reads.date, redo)
+  night = replay.real_night(described, earlier else State.starting(described), reads, request)
   text = report.real_night(night, described)
   next = StateFile { latest: take night.state, earlier: :kept(earlier) }
   save(files, night.copies, next, turn is none)
@@ -113,13 +112,4 @@ fn read_state(path: Path) -> StateFile? {
   } catch io.Error(e) {
     fail unreadable(e)
   }
-}
-
-// Returns the night, and the state that it began from.
-fn plan(files: Files, site: Site, request: Request) -> (RealNight, State?) {
-  reads = read_day(files.reads, site)
-  earlier = state_file.starting_point(read_state(files.state.path), reads.date, request.redo)
-  start = earlier else State.starting(site)
-  budget = request.budget else site.budget
-  (replay.real_night(site, start, reads, request.done, budget, request.after), earlier)
 }
