@@ -6,14 +6,11 @@ import ./state_file { first_line }
 // Only an ordinary file is opened, so a pipe loses nothing and isn't waited for.
 pub fn check(plan: Path) {
   if io.stat(plan)?.kind != :file { return }
-
-  // These are the names for which `io.save_or_print` prints the plan in turn with the report.
-  is_printed = "{plan}" is "/dev/stdout" | "/dev/fd/1"
-  if not is_printed and io.is_same_file(plan, "/dev/stdout") { fail overwrites("the report") }
+  if not is_printed(plan) and io.is_same_file(plan, "/dev/stdout") { fail overwrites("the report") }
 
   // Standard output may have been opened for a user who can't read it.
   file = io.open(plan) catch e {
-    if is_printed and e.reason is :denied { return }
+    if is_printed(plan) and e.reason is :denied { return }
     fail e
   }
 
@@ -21,5 +18,8 @@ pub fn check(plan: Path) {
     fail overwrites("a state")
   }
 }
+
+// These are the names for which `io.save_or_print` prints the plan in turn with the report.
+pub fn is_printed(plan: Path) -> Bool { "{plan}" is "/dev/stdout" | "/dev/fd/1" }
 
 fn overwrites(what: Str) -> Refusal { :other("--plan would overwrite {what}") }

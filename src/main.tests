@@ -5,6 +5,8 @@ import server/scenarios {
   run_command, write_file,
 }
 import ./helpers
+import ./listing
+import ./site
 import ./state_file { StateFile }
 
 const small_site = """

@@ -3,13 +3,13 @@
 import file_details
 import io
 import ./destination
+import ./inputs { unreadable }
 import ./listing
-import ./measured { Measured, Parser }
 import ./page { Page }
-import ./refusal { Mistake, Refusal }
+import ./refusal { Refusal }
 import ./replay { Request }
 import ./report
-import ./site { Site }
+import ./site
 import ./state { State }
 import ./state_file { StateFile }
 
@@ -31,17 +31,15 @@ pub fn run(files: Files, request: Request, redo: Bool) -> Outcome {
   check_all_differ([files.site, files.reads, files.state, files.plan])
   destination.check(files.plan.path)
   turn = take_turn(files.state.path)
-  described = read_site(files.site)
-  reads = read_day(files.reads, described)
-  earlier = state_file.starting_point(read_state(files.state.path), reads.date, redo)
+  described = inputs.read_site(files.site.path, site.parse_without_fitting)
+  reads = inputs.read_day(files.reads.path, described)
+  earlier = state_file.starting_point(inputs.read_state(files.state.path), reads.date, redo)
   night = replay.real_night(described, earlier else State.starting(described), reads, request)
   text = report.real_night(night, described)
   next = StateFile { latest: take night.state, earlier: :kept(earlier) }
   save(files, night.copies, next, turn is none)
   Outcome { report: text, is_site_full: described.is_full() }
 }
-
-fn unreadable(e: io.Error) -> Refusal { :other("{e}") }
 
 fn check_all_differ(files: [File]) {
   for i, later in files {
@@ -85,31 +83,5 @@ fn save(files: Files, copies: Page, next: StateFile, is_first: Bool) {
     io.save_new(file_details.resolve_link(files.state.path), state)
   } else {
     io.save(files.state.path, state)
-  }
-}
-
-fn read_site(file: File) -> Site {
-  text = io.read_text(file.path) catch e { fail unreadable(e) }
-  site.parse_without_fitting(text) catch e { fail Refusal.site(e) }
-}
-
-fn read_day(file: File, site: Site) -> Measured {
-  var parser = Parser(site)
-  {
-    io.reader(file.path).each_line(line => parser.add_line(line))
-    parser.finish()
-  } catch e {
-    fail match e {
-      io.Error(error) => unreadable(error)
-      Mistake(mistake) => Refusal.reads(mistake)
-    }
-  }
-}
-
-fn read_state(path: Path) -> StateFile? {
-  {
-    if io.stat(path) is none { none } else { StateFile.decode(io.read(path)) }
-  } catch io.Error(e) {
-    fail unreadable(e)
   }
 }

@@ -5,7 +5,8 @@ pub type Refusal =
   | site(Mistake)
   | reads(Mistake)
   | state(Mistake)
-  | other(Text)  // is printed as it is
+  | usage(LogLine)  // is printed with a pointer to --help
+  | other(Text)     // is printed as it is
 
 // What's wrong with a file. The line is none if no one line is at fault.
 pub data Mistake { line: Int?, message: Text }

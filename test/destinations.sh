@@ -18,6 +18,9 @@ replay pipe | cmp - report
 wait
 cmp file piped
 
+replay /dev/fd/3 3> descriptor | cmp - report
+cmp file descriptor
+
 replay /dev/stdout | grep "$(printf '\t')" | cmp - file
 
 code=0
