@@ -4,17 +4,17 @@ import file_changes
 import io
 import time { Date }
 import ./destination
-import ./night_command { File, Files }
+import ./night_command { Files }
 import ./refusal { Refusal }
 import ./replay { Request }
 import ./replay_command { Choices }
 
 // No plan is written to a path until that path has passed the check.
 claim before io.save_or_print(out, _) {
-  if out is some(path) { destination.check(path) returned _ }
+  if out is some(path) { destination.check(path, _) returned _ }
 }
 
-claim before file_changes.save_by_writer(path, _, _) { destination.check(path) returned _ }
+claim before file_changes.save_by_writer(path, _, _) { destination.check(path, _) returned _ }
 
 const exit_not_saved: u8 = 1
 const exit_bad_input: u8 = 2
@@ -71,10 +71,10 @@ fn run_real_night(options: Options, reads: cli.File) {
     (options.state, options.plan) else fail Refusal.usage("--reads needs --state and --plan")
 
   files = Files {
-    site: File { option: "SITE", path: options.site.path() },
-    reads: File { option: "--reads", path: reads.path() },
-    state: File { option: "--state", path: state.path() },
-    plan: File { option: "--plan", path: plan.path() },
+    site: options.site.path(),
+    reads: reads.path(),
+    state: state.path(),
+    plan: plan.path(),
   }
 
   request = Request { done: options.done, after: options.after, budget: options.budget }

@@ -3,7 +3,7 @@
 import file_details
 import io
 import ./destination
-import ./inputs { unreadable }
+import ./inputs { File, unreadable }
 import ./listing
 import ./page { Page }
 import ./refusal { Refusal }
@@ -13,10 +13,7 @@ import ./site
 import ./state { State }
 import ./state_file { StateFile }
 
-// `option` is how the command line gave it.
-pub data File { option: Text, path: Path }
-pub data Files { site: File, reads: File, state: File, plan: File }
-
+pub data Files { site: Path, reads: Path, state: Path, plan: Path }
 pub data Outcome { report: Text, is_site_full: Bool }
 
 // It fails with an io.Error only if the plan or the state can't be saved.
@@ -27,35 +24,25 @@ pub fn run(files: Files, request: Request, redo: Bool) -> Outcome {
   claim if fails Refusal(_) { io.save_or_print never called }
   claim if succeeds { io.save returned _ or io.save_new returned _ }
 
-  check_all_differ([files.site, files.reads, files.state]) catch io.Error(e) { fail unreadable(e) }
-  check_all_differ([files.site, files.reads, files.state, files.plan])
-  destination.check(files.plan.path)
-  turn = take_turn(files.state.path)
-  described = inputs.read_site(files.site.path, site.parse_without_fitting)
-  reads = inputs.read_day(files.reads.path, described)
-  earlier = state_file.starting_point(inputs.read_state(files.state.path), reads.date, redo)
+  // The plan is checked apart from the others, since a bad path for it is a failure to save, while
+  // a bad one for them is refused.
+  others = [
+    File { option: "SITE", path: files.site },
+    File { option: "--reads", path: files.reads },
+    File { option: "--state", path: files.state },
+  ]
+
+  inputs.check_all_differ(others)
+  destination.check(files.plan, :real_night(others))
+  turn = take_turn(files.state)
+  described = inputs.read_site(files.site, site.parse_without_fitting)
+  reads = inputs.read_day(files.reads, described)
+  earlier = state_file.starting_point(inputs.read_state(files.state), reads.date, redo)
   night = replay.real_night(described, earlier else State.starting(described), reads, request)
   text = report.real_night(night, described)
   next = StateFile { latest: take night.state, earlier: :kept(earlier) }
   save(files, night.copies, next, turn is none)
   Outcome { report: text, is_site_full: described.is_full() }
-}
-
-fn check_all_differ(files: [File]) {
-  for i, later in files {
-    for earlier in files[..i] {
-      if is_one_file(earlier.path, later.path) {
-        fail Refusal.other("{earlier.option} and {later.option} have to be different files")
-      }
-    }
-  }
-}
-
-// The state and the plan may not exist yet, and one may even be a link to where the other will be.
-fn is_one_file(a: Path, b: Path) -> Bool {
-  if io.stat(a) is not none or io.stat(b) is not none { return io.is_same_file(a, b) }
-  (first, second) = (file_details.resolve_link(a), file_details.resolve_link(b))
-  io.is_within(first, second) and io.is_within(second, first)
 }
 
 // Two runs at once could leave one's plan beside the other's state. So a run locks the state, and
@@ -73,15 +60,15 @@ fn take_turn(state: Path) -> io.File? {
 // A first run holds no lock, so it gives way if another has made the state meanwhile.
 fn save(files: Files, copies: Page, next: StateFile, is_first: Bool) {
   state = next.encode()
-  if is_first and io.stat(files.state.path) is not none { fail io.error(files.state.path, :exists) }
-  io.save_or_print(files.plan.path, add => {
+  if is_first and io.stat(files.state) is not none { fail io.error(files.state, :exists) }
+  io.save_or_print(files.plan, add => {
     add(listing.heading)
     add(copies.bytes())
   })
 
   if is_first {
-    io.save_new(file_details.resolve_link(files.state.path), state)
+    io.save_new(file_details.resolve_link(files.state), state)
   } else {
-    io.save(files.state.path, state)
+    io.save(files.state, state)
   }
 }

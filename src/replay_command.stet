@@ -29,8 +29,7 @@ pub fn run(site_file: Path, plan_file: Path?, choices: Choices) {
   }
 
   plan = plan_file else return replay_in_turn(described, settings, last, _ => {})
-  if io.is_same_file(plan, site_file) { fail Refusal.usage("--plan would overwrite the site file") }
-  destination.check(plan)
+  destination.check(plan, :replay(site_file))
 
   // Only `save_or_print` can write to a link, a pipe or standard output. But its `add` may wait,
   // which rules out replaying ahead, so an ordinary file is saved by a writer.
