@@ -3,7 +3,7 @@
 //
 // A route only gets worse as its queues are used up. So once it's the best, it stays the best for
 // as long as it beats what the runner-up was worth then, and the others needn't be priced again.
-import ./places { Move, are_movable, growth, peak }
+import ./places { Move, are_movable, growth, most_growth }
 import ./plan { Exchange, Plan, Price, priced_by_own_scores }
 import ./queues { Evening, Key, Passenger, Queues }
 import ./routes { Room, RouteNumber }
@@ -11,10 +11,10 @@ import ./tiers { Score, Tier, Tiers }
 
 // Adds exchanges to the plan, and takes their slots from `room`. Returns none when the plan is
 // finished, or else a queue that has to be drawn up further before this is called again.
-pub fn choose(edit plan: Plan, edit room: Room, edit lines: Queues, tiers: Tiers) -> Passenger? {
+pub fn choose(edit plan: Plan, edit room: Room, edit waiting: Queues, tiers: Tiers) -> Passenger? {
   proved require plan.has_fitted(room)
-  claim plan.budget == old plan.budget and have_same_keys(old lines, lines)
-  claim draws_on(old lines, old plan, plan, tiers)
+  claim plan.budget == old plan.budget and have_same_keys(old waiting, waiting)
+  claim draws_on(old waiting, old plan, plan, tiers)
 
   // No copy goes into a full tier.
   claim plan.has_fitted(room) and is_charged(old plan, plan, old room, room)
@@ -25,11 +25,11 @@ pub fn choose(edit plan: Plan, edit room: Room, edit lines: Queues, tiers: Tiers
     invariant are_open(offers, room, tiers)
 
     var firsts = Firsts {}
-    for line, passenger in Passenger.all {
-      if first_in_line(edit lines, passenger) is some(key) {
-        firsts.scores[line] = passenger.score(key)
-        firsts.present |= u8(1) << line
-      } else if not lines[line].is_complete {
+    for number, passenger in Passenger.all {
+      if first_in_queue(edit waiting, passenger) is some(key) {
+        firsts.scores[number] = passenger.score(key)
+        firsts.present |= u8(1) << number
+      } else if not waiting[number].is_complete {
         return passenger
       }
     }
@@ -37,7 +37,8 @@ pub fn choose(edit plan: Plan, edit room: Room, edit lines: Queues, tiers: Tiers
     (best, runner_up) = best_offer(offers, firsts, plan.copies_left()) else return none
     route = routes.all[offers[best].price.route]
     limit = route.uses_until_change(room, tiers)
-    count = offers[best].take_while_best(edit lines, edit plan, limit, runner_up, proof_only(tiers))
+    count =
+      offers[best].take_while_best(edit waiting, edit plan, limit, runner_up, proof_only(tiers))
     route.use(edit room, count)
     if count == limit { offers = open_offers(room, tiers) }
   }
@@ -52,14 +53,14 @@ pub spec fn is_charged(before: Plan, after: Plan, room_before: Room, room_after:
 }
 
 pub spec fn have_same_keys(before: Queues, after: Queues) -> Bool {
-  every line in 0..4 { after[line].keys == before[line].keys }
+  every number in 0..4 { after[number].keys == before[number].keys }
 }
 
 // If the queues are true, each new exchange moves only unpinned extents, and is priced by the tiers
 // and those extents' own scores.
-pub spec fn draws_on(lines: Queues, before: Plan, after: Plan, tiers: Tiers) -> Bool {
+pub spec fn draws_on(waiting: Queues, before: Plan, after: Plan, tiers: Tiers) -> Bool {
   every evening: Evening {
-    if queues.are_true(lines, evening.places, evening.scores)
+    if queues.are_true(waiting, evening.places, evening.scores)
         and are_movable(evening.places, before.moves())
         and before.is_priced_by(evening.scores, tiers) {
       are_movable(evening.places, after.moves()) and after.is_priced_by(evening.scores, tiers)
@@ -70,11 +71,11 @@ pub spec fn draws_on(lines: Queues, before: Plan, after: Plan, tiers: Tiers) -> 
 // The score at the head of each queue, and a bit for each queue that has one.
 data Firsts { scores: [Score; 4] = [0; 4], present: u8 = 0 }
 
-inline fn first_in_line(edit lines: Queues, passenger: Passenger) -> Key? {
-  claim have_same_keys(old lines, lines)
+inline fn first_in_queue(edit waiting: Queues, passenger: Passenger) -> Key? {
+  claim have_same_keys(old waiting, waiting)
 
-  moved_below = queues.moved_below(lines, passenger)
-  edit queue = lines[Int(passenger)]
+  moved_below = queues.moved_below(waiting, passenger)
+  edit queue = waiting[Int(passenger)]
   loop {
     key = try queue.keys.get(queue.next)
     if queues.opposite(key) >= moved_below { return key }
@@ -143,40 +144,42 @@ spec fn Offer.is_used(self, times: Int, before: [Move], after: [Move]) -> Bool {
   slots = if start == end { 1 } else { times }
   every tier: Tier {
     growth(after, tier) == growth(before, tier) + route.growth(tier, times)
-      and peak(after, tier)
-        <= max(peak(before, tier), growth(before, tier) + if tier == start { slots } else { 0 })
+      and most_growth(after, tier) <= max(
+        most_growth(before, tier),
+        growth(before, tier) + if tier == start { slots } else { 0 },
+      )
   }
 }
 
 // Takes the first exchange on offer, and up to `limit` in all. Returns how many it took.
 fn Offer.take_while_best(
   self,
-  edit lines: Queues,
+  edit waiting: Queues,
   edit plan: Plan,
   limit: Int,
   runner_up: Int,
   tiers: ProofOnly<Tiers>,
 ) -> Int {
   proved require @price.is_set_by(tiers)
-  claim plan.budget == old plan.budget and have_same_keys(old lines, lines)
-  claim draws_on(old lines, old plan, plan, tiers)
+  claim plan.budget == old plan.budget and have_same_keys(old waiting, waiting)
+  claim draws_on(old waiting, old plan, plan, tiers)
   claim 0 <= result <= max(limit, 0) and @is_used(result, (old plan).moves(), plan.moves())
 
   [first, second, third] = @passengers
-  starts = [lines[Int(first)].next, lines[Int(second)].next, lines[Int(third)].next]
-  a = lines[Int(first)].keys[starts[0]..]
-  b = lines[Int(second)].keys[starts[1]..]
-  c = lines[Int(third)].keys[starts[2]..]
+  starts = [waiting[Int(first)].next, waiting[Int(second)].next, waiting[Int(third)].next]
+  a = waiting[Int(first)].keys[starts[0]..]
+  b = waiting[Int(second)].keys[starts[1]..]
+  c = waiting[Int(third)].keys[starts[2]..]
   moved_below = [
-    queues.moved_below(lines, first),
-    queues.moved_below(lines, second),
-    queues.moved_below(lines, third),
+    queues.moved_below(waiting, first),
+    queues.moved_below(waiting, second),
+    queues.moved_below(waiting, third),
   ]
 
   var count = 0
   for i in 0..min(min(a.size, b.size), min(c.size, limit)) {
     invariant count == i and @is_used(count, (old plan).moves(), plan.moves())
-    invariant draws_on(lines, old plan, plan, tiers)
+    invariant draws_on(waiting, old plan, plan, tiers)
 
     keys = [a[i], b[i], c[i]]
     if @price.copies > plan.copies_left() { break }
@@ -190,7 +193,7 @@ fn Offer.take_while_best(
     exchange = @price.if_worthwhile(extents, @scores(keys)) else break
     if i > 0 and @worth(exchange.saving - exchange.cost) <= runner_up { break }
     prove every evening: Evening {
-      if queues.are_true(lines, evening.places, evening.scores) {
+      if queues.are_true(waiting, evening.places, evening.scores) {
         are_movable(evening.places, exchange.moves())
           and exchange.is_priced_by(evening.scores, tiers)
       }
@@ -202,6 +205,6 @@ fn Offer.take_while_best(
     count += 1
   }
 
-  for k, passenger in @passengers { lines[Int(passenger)].next = starts[k] + count }
+  for k, passenger in @passengers { waiting[Int(passenger)].next = starts[k] + count }
   count
 }

@@ -41,7 +41,7 @@ pub fn places_of(layout: Layout) -> List<Place> {
   List.filled_by(layout.size, i => Place { tier: layout.tier(i), is_pinned: layout.is_pinned(i) })
 }
 
-pub fn moves_of(exchange: Exchange) -> List<Move> {
+pub fn steps_of(exchange: Exchange) -> List<Move> {
   legs = exchange.legs()
   List.filled_by(legs.size, i => Move {
     extent: exchange.extents[i],

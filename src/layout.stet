@@ -144,14 +144,16 @@ pub type Moves {
   part_bits: PartBits,
   by_part: List<List<Move>>,
   growth: [Int; 3] = [0; 3],
-  peak: [Int; 3] = [0; 3],
+  most_growth: [Int; 3] = [0; 3],
   pub readonly in_order: ProofOnly<List<Move>> = proof_only([]),
 }
   claim every part, moves in @by_part { moves == in_part(@in_order, @part_bits, part) }
 
   claim every move in @in_order { part_of(move.extent, @part_bits) < @by_part.size }
   claim every tier: Tier { @growth[Int(tier)] == places.growth(@in_order, tier) }
-  claim every tier: Tier { @peak[Int(tier)] == places.peak(@in_order, tier) }
+  claim every tier: Tier {
+    @most_growth[Int(tier)] == places.most_growth(@in_order, tier)
+  }
 
 // A part has 2 to this power of extents, which is at least a block.
 type PartBits = Int where 11 <= it <= 56
@@ -181,7 +183,7 @@ pub inline fn Moves.add(edit self, move: Move) {
 
   @by_part[Int(move.extent) >> @part_bits].push(move)
   @growth[Int(move.to)] += 1
-  @peak[Int(move.to)] = max(@peak[Int(move.to)], @growth[Int(move.to)])
+  @most_growth[Int(move.to)] = max(@most_growth[Int(move.to)], @growth[Int(move.to)])
   @growth[Int(move.from)] -= 1
   @in_order = proof_only(@in_order + [move])
 }
@@ -190,7 +192,7 @@ pub inline fn Moves.add(edit self, move: Move) {
 // tier, but callers have to prove that they never ask for those.
 pub fn Layout.make(edit self, batches: [Moves]) {
   require batches.all(moves => moves.part_bits == @part_bits() and moves.by_part.size == @parts())
-  proved require every tier: Tier { places.peak(joined(batches), tier) <= @room(tier) }
+  proved require every tier: Tier { places.most_growth(joined(batches), tier) <= @room(tier) }
   proved require places.are_movable(@places, joined(batches))
 
   // It's as if the moves were made one at a time, in order, and each of them could be.
@@ -236,22 +238,22 @@ pub fn Layout.make(edit self, batches: [Moves]) {
 fn Layout.held_after(self, batches: [Moves]) -> [u32; 3] {
   claim every tier: Tier {
     result[Int(tier)] == @held[Int(tier)] + places.growth(joined(batches), tier)
-      and @held[Int(tier)] + places.peak(joined(batches), tier) <= @slots[Int(tier)]
+      and @held[Int(tier)] + places.most_growth(joined(batches), tier) <= @slots[Int(tier)]
   }
 
   var held = @held
   for at, moves in batches {
     prove every tier: Tier {
-      places.peak(joined(batches[..at + 1]), tier) == max(
-        places.peak(joined(batches[..at]), tier),
-        places.growth(joined(batches[..at]), tier) + moves.peak[Int(tier)],
+      places.most_growth(joined(batches[..at + 1]), tier) == max(
+        places.most_growth(joined(batches[..at]), tier),
+        places.growth(joined(batches[..at]), tier) + moves.most_growth[Int(tier)],
       )
     } by {
-      places.peak_of_both(joined(batches[..at]), moves.in_order, tier)
+      places.most_growth_of_both(joined(batches[..at]), moves.in_order, tier)
     }
 
     for i in 0..3 {
-      if held[i] + moves.peak[i] > @slots[i] { panic("a move found its tier full") }
+      if held[i] + moves.most_growth[i] > @slots[i] { panic("a move found its tier full") }
       held[i] = u32(held[i] + moves.growth[i])
     }
   }

@@ -76,18 +76,19 @@ pub spec fn growth(moves: [Move], tier: Tier) -> Int {
 }
 
 // The most that a tier has grown by at any step, counting an extent from when its copy begins.
-pub spec fn peak(moves: [Move], tier: Tier) -> Int {
+pub spec fn most_growth(moves: [Move], tier: Tier) -> Int {
   claim result >= 0 and result >= growth(moves, tier)
 
   move = moves.last() else return 0
   earlier = moves[..moves.size - 1]
-  max(peak(earlier, tier), growth(earlier, tier) + Int(move.to == tier))
+  max(most_growth(earlier, tier), growth(earlier, tier) + Int(move.to == tier))
 }
 
-pub proof fn peak_of_both(first: [Move], then: [Move], tier: Tier) {
-  claim peak(first + then, tier) == max(peak(first, tier), growth(first, tier) + peak(then, tier))
+pub proof fn most_growth_of_both(first: [Move], then: [Move], tier: Tier) {
+  claim most_growth(first + then, tier)
+    == max(most_growth(first, tier), growth(first, tier) + most_growth(then, tier))
 
-  if then.size > 0 { peak_of_both(first, then[..then.size - 1], tier) }
+  if then.size > 0 { most_growth_of_both(first, then[..then.size - 1], tier) }
 }
 
 // Adding up the moves is enough to know what each tier holds, after them and at every step.
@@ -97,7 +98,9 @@ pub proof fn counting_is_enough(places: [Place], moves: [Move], slots: [u32; 3])
     held(after_moves(places, moves), tier) == held(places, tier) + growth(moves, tier)
   }
 
-  claim if every tier: Tier { held(places, tier) + peak(moves, tier) <= slots[Int(tier)] } {
+  claim if every tier: Tier {
+    held(places, tier) + most_growth(moves, tier) <= slots[Int(tier)]
+  } {
     never_overflows(places, moves, slots)
   }
 

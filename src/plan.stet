@@ -1,7 +1,7 @@
 // A night's plan: exchanges that are each worth their cost, within a budget of copies.
 import parallel
 import ./layout { Layout, Moves }
-import ./places { Move, Place, delay, growth, peak }
+import ./places { Move, Place, delay, growth, most_growth }
 import ./routes { Leg, Room, RouteNumber }
 import ./tiers { Extent, Score, Tier, Tiers }
 
@@ -170,7 +170,7 @@ pub proof fn gains_add_up(exchanges: [Exchange], scores: [Int], tiers: Tiers) {
 // If the copies leave this much room, there was room for each one of them.
 pub spec fn Plan.has_fitted(self, room_left: Room) -> Bool {
   every tier: Tier {
-    peak(@moves(), tier) <= room_left[Int(tier)] + growth(@moves(), tier)
+    most_growth(@moves(), tier) <= room_left[Int(tier)] + growth(@moves(), tier)
   }
 }
 
@@ -183,8 +183,8 @@ pub inline fn Plan.add(edit self, exchange: Exchange) {
   claim every tier: Tier {
     before = (old self).moves()
     growth(@moves(), tier) == growth(before, tier) + route.growth(tier, 1)
-      and peak(@moves(), tier)
-        == max(peak(before, tier), growth(before, tier) + Int(tier == route.ends().0))
+      and most_growth(@moves(), tier)
+        == max(most_growth(before, tier), growth(before, tier) + Int(tier == route.ends().0))
   } by {
     one_slot_is_enough((old self).moves(), exchange, tier)
   }
@@ -198,13 +198,13 @@ proof fn one_slot_is_enough(before: [Move], exchange: Exchange, tier: Tier) {
   route = routes.all[exchange.route]
   moves = exchange.moves()
   claim growth(before + moves, tier) == growth(before, tier) + route.growth(tier, 1)
-  claim peak(before + moves, tier)
-    == max(peak(before, tier), growth(before, tier) + Int(tier == route.ends().0))
+  claim most_growth(before + moves, tier)
+    == max(most_growth(before, tier), growth(before, tier) + Int(tier == route.ends().0))
 
-  places.peak_of_both(before, moves, tier)
+  places.most_growth_of_both(before, moves, tier)
   prove every n in 1..moves.size + 1 {
     growth(moves[..n], tier) == Int(tier == moves[0].to) - Int(tier == moves[n - 1].from)
-      and peak(moves[..n], tier) == Int(tier == moves[0].to)
+      and most_growth(moves[..n], tier) == Int(tier == moves[0].to)
   }
 }
 
@@ -212,7 +212,7 @@ proof fn one_slot_is_enough(before: [Move], exchange: Exchange, tier: Tier) {
 const batch_size = 4096
 
 pub fn Plan.carry_out(self, edit layout: Layout) {
-  proved require every tier: Tier { peak(@moves(), tier) <= layout.room(tier) }
+  proved require every tier: Tier { most_growth(@moves(), tier) <= layout.room(tier) }
   proved require places.are_movable(layout.places, @moves())
   claim @leads(old layout.places, layout.places, layout.slots)
   claim layout.slots == old layout.slots

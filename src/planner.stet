@@ -40,30 +40,30 @@ pub fn plan_night(
   var room = [layout.room(:fast), layout.room(:middling), layout.room(:slow)]
   var ranking = Ranking(surveys), depths = rehearse(ranking, room, tiers, budget)
   ends = first_ends(ranking, depths, guesses)
-  var lines = ranking.draw_up(ends, surveys, layout, scorer)
+  var waiting = ranking.draw_up(ends, surveys, layout, scorer)
 
   // Every exchange takes a busy extent up.
-  likely = Passenger.all.sum(it => if it.is_busiest { lines[Int(it)].keys.size } else { 0 })
+  likely = Passenger.all.sum(it => if it.is_busiest { waiting[Int(it)].keys.size } else { 0 })
   var plan = Plan(budget, likely)
-  while chooser.choose(edit plan, edit room, edit lines, tiers) is some(passenger) {
-    invariant queues.are_true(lines, evening.places, evening.scores)
+  while chooser.choose(edit plan, edit room, edit waiting, tiers) is some(passenger) {
+    invariant queues.are_true(waiting, evening.places, evening.scores)
     invariant places.are_movable(evening.places, plan.moves())
     invariant plan.has_fitted(room) and plan.is_priced_by(evening.scores, tiers)
     invariant every tier: Tier {
       room[Int(tier)] + places.growth(plan.moves(), tier) == layout.room(tier)
     }
 
-    line = Int(passenger)
+    number = Int(passenger)
     var further = copy ranking.ends
-    further[line] = ranking.key_past(line, further[line], margin(depths[line]))
-    depths[line] = min(4 * depths[line] + 4, layout.size)
-    rest = ranking.draw_up(further, surveys, layout, scorer)[line]
-    lines[line].keys.extend(rest.keys)
-    lines[line].is_complete = rest.is_complete
+    further[number] = ranking.key_past(number, further[number], margin(depths[number]))
+    depths[number] = min(4 * depths[number] + 4, layout.size)
+    rest = ranking.draw_up(further, surveys, layout, scorer)[number]
+    waiting[number].keys.extend(rest.keys)
+    waiting[number].is_complete = rest.is_complete
   }
 
-  for line, queue in lines {
-    guesses[line] = ranking.key_past(line, queue.keys.get(queue.next) else 0, guess_margin)
+  for number, queue in waiting {
+    guesses[number] = ranking.key_past(number, queue.keys.get(queue.next) else 0, guess_margin)
   }
 
   plan.carry_out(edit layout)
@@ -78,16 +78,16 @@ pub fn plan_night(
 fn rehearse(ranking: Ranking, room: Room, tiers: Tiers, budget: Size) -> [Size; 4] {
   proved require every empty in room { empty >= 0 }
 
-  var lines = [Queue {}; 4], scaled = room
-  for line, keys in ranking.samples { lines[line] = Queue { keys, is_complete: true } }
+  var waiting = [Queue {}; 4], scaled = room
+  for number, keys in ranking.samples { waiting[number] = Queue { keys, is_complete: true } }
   for i, tier in Tier.all {
     unused = max(room[i] - tiers.of(tier).spare, 0)
     scaled[i] += unused.ceil_div(sample_gap) - unused
   }
 
   var plan = Plan(budget.ceil_div(sample_gap))
-  _ = chooser.choose(edit plan, edit scaled, edit lines, tiers)
-  [lines[0].next, lines[1].next, lines[2].next, lines[3].next]
+  _ = chooser.choose(edit plan, edit scaled, edit waiting, tiers)
+  [waiting[0].next, waiting[1].next, waiting[2].next, waiting[3].next]
 }
 
 // How many more samples to allow for the sample's luck.
@@ -96,10 +96,10 @@ fn margin(depth: Size) -> Size { 2 * depth.isqrt() + 3 }
 // Stops at a guess that looks far enough, since that saves searching the blocks again.
 fn first_ends(ranking: Ranking, depths: [Size; 4], guesses: [Key; 4]) -> [Key; 4] {
   var ends = [Key(0); 4]
-  for line, depth in depths {
-    ends[line] = ranking.key_past(line, 0, depth + margin(depth))
-    if guesses[line] >= ranking.key_past(line, 0, depth) {
-      ends[line] = min(ends[line], guesses[line])
+  for number, depth in depths {
+    ends[number] = ranking.key_past(number, 0, depth + margin(depth))
+    if guesses[number] >= ranking.key_past(number, 0, depth) {
+      ends[number] = min(ends[number], guesses[number])
     }
   }
 

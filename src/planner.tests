@@ -1,5 +1,5 @@
 import random
-import ./helpers { GivenScores, moves_of, places_of, small_tiers }
+import ./helpers { GivenScores, steps_of, places_of, small_tiers }
 import ./places { Move, Place }
 import ./tiers { Extent, Score }
 
@@ -20,7 +20,7 @@ fn night(tiers: Tiers, homes: [Tier], scores: [Score], budget: Size, pinned: [In
   var layout = layout_of(tiers, homes, pinned)
   plan = plan_for(edit layout, scores, tiers, budget)
   plan.exchanges
-    .map(exchange => moves_of(exchange).map(move => "{move.extent} to {move.to.name}").join(", "))
+    .map(exchange => steps_of(exchange).map(move => "{move.extent} to {move.to.name}").join(", "))
     .join("; ")
 }
 
@@ -108,7 +108,7 @@ test "a plan can be followed step by step, and every exchange leaves the site be
     for exchange in plan.exchanges {
       before = delay(places, case)
       var cost = 0
-      for move in moves_of(exchange) {
+      for move in steps_of(exchange) {
         expect places[move.extent] == Place { tier: move.from, is_pinned: false }
         expect places.count(place => place.tier == move.to) < case.tiers.of(move.to).slots
         places[move.extent].tier = move.to
@@ -210,7 +210,7 @@ test "each exchange is the best that's left, and the night ends only when none i
     for exchange in plan_for(edit morning, case.scores, case.tiers, case.budget).exchanges {
       expect (exchange.saving - exchange.cost) * 6 / exchange.legs().size
         == best_gain(layout, case, copies_left)
-      for move in moves_of(exchange) {
+      for move in steps_of(exchange) {
         helpers.make_move(edit layout, move.extent, move.from, move.to)
       }
 

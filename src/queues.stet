@@ -1,4 +1,4 @@
-// The lines that extents wait in for a move, with the best candidate first.
+// The queues that extents wait in for a move, with the best candidate first.
 import ./places { Place }
 import ./tiers { Extent, Score, Tier }
 
@@ -36,7 +36,7 @@ pub spec fn Passenger.is_true(self, key: Key, places: [Place], scores: [Int], fi
     and scores.get(extent_of(key) - first) == Int(@score(key))
 }
 
-// The start of a line, in order. Those before `next` have been moved.
+// The start of a queue, in order. Those before `next` have been moved.
 pub data Queue { keys: List<Key> = [], next: Size = 0, is_complete: Bool = false }
 
 // These are indexed by passenger.
@@ -51,7 +51,7 @@ pub spec fn are_true(queues: Queues, places: [Place], scores: [Int]) -> Bool {
 // Where each extent is as a night begins, and its score.
 pub spec data Evening { places: List<Place>, scores: List<Int> }
 
-// A middling extent waits in two lines, whose ranks are opposite, and may have left by the other.
+// A middling extent waits in two queues, whose ranks are opposite, and may have left by the other.
 // It has if its key there is below the one that this returns.
 pub inline fn moved_below(queues: Queues, passenger: Passenger) -> Key {
   if passenger.tier is not :middling { return 0 }

@@ -11,7 +11,7 @@ import ./survey { Scorer, Stretch, Survey }
 // No extent has this key, since none has the highest number.
 const past_all = u64.max_value()
 
-type Line = Int where 0 <= it < 4
+type QueueNumber = Int where 0 <= it < 4
 
 // The arrays are indexed by passenger.
 pub type Ranking {
@@ -21,8 +21,8 @@ pub type Ranking {
 
 pub fn Ranking.new(surveys: [Survey]) -> Ranking {
   var samples: [List<Key>; 4] = [[], [], [], []]
-  for line, edit keys in samples {
-    for survey in surveys { keys.extend(survey.samples[line]) }
+  for number, edit keys in samples {
+    for survey in surveys { keys.extend(survey.samples[number]) }
     numbers.sort_u64s(edit keys)
   }
 
@@ -30,8 +30,8 @@ pub fn Ranking.new(surveys: [Survey]) -> Ranking {
 }
 
 // Returns the key of the sample that's `count` further along a queue than `from`.
-pub fn Ranking.key_past(self, line: Int, from: Key, count: Size) -> Key {
-  keys = @samples[line]
+pub fn Ranking.key_past(self, queue_number: Int, from: Key, count: Size) -> Key {
+  keys = @samples[queue_number]
   keys.get(keys.partition_point(key => key <= from) + count) else past_all
 }
 
@@ -46,30 +46,30 @@ pub fn Ranking.draw_up(
   proved require every survey in surveys { survey.is_of(layout.places, scorer.scores()) }
   claim queues.are_true(result, layout.places, scorer.scores())
 
-  var stretches = [Stretch {}; 4], lines = [Queue {}; 4]
-  for line, end in ends {
-    if end > @ends[line] {
-      stretches[line] = Stretch { start: replace(edit @ends[line], end), end }
+  var stretches = [Stretch {}; 4], waiting = [Queue {}; 4]
+  for number, end in ends {
+    if end > @ends[number] {
+      stretches[number] = Stretch { start: replace(edit @ends[number], end), end }
     }
   }
 
   found = parallel.map(surveys, survey => survey.search(stretches, layout, scorer))
-  lines.parallel_each((line, edit queue) => {
-    queue = Queue { keys: merged(found, line), is_complete: @ends[line] == past_all }
+  waiting.parallel_each((number, edit queue) => {
+    queue = Queue { keys: merged(found, number), is_complete: @ends[number] == past_all }
   })
 
-  lines
+  waiting
 }
 
 // Sorts all that the surveys found for one queue.
-fn merged(found: [[List<Key>; 4]], line: Line) -> List<Key> {
+fn merged(found: [[List<Key>; 4]], number: QueueNumber) -> List<Key> {
   claim every key in result {
-    any lists in found { lists[line].has(key) }
+    any lists in found { lists[number].has(key) }
   }
 
   var keys = List<Key>()
-  keys.reserve(found.sum(lists => lists[line].size))
-  for lists in found { keys.extend(lists[line]) }
+  keys.reserve(found.sum(lists => lists[number].size))
+  for lists in found { keys.extend(lists[number]) }
 
   numbers.sort_u64s(edit keys)
   keys

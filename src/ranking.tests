@@ -27,19 +27,19 @@ fn ranked(places: [Place], scores: [Score], step: Size, guess: Size?) -> List<Li
   layout = layout_of_places(places, small_tiers([99_999; 3]))
   var ranking = Ranking(surveys_of(layout, scores)), ends = [Key(0); 4], guesses = [Key(0); 4]
   if guess is some(count) {
-    for line in 0..4 { guesses[line] = ranking.key_past(line, 0, count) }
+    for number in 0..4 { guesses[number] = ranking.key_past(number, 0, count) }
   }
 
   surveys = surveys_of(layout, scores, guesses)
   var lists: List<List<Extent>> = [[], [], [], []]
   loop {
-    for line in 0..4 { ends[line] = ranking.key_past(line, ends[line], step) }
-    lines = ranking.draw_up(ends, surveys, layout, GivenScores { all: scores })
-    for i, queue in lines {
+    for number in 0..4 { ends[number] = ranking.key_past(number, ends[number], step) }
+    waiting = ranking.draw_up(ends, surveys, layout, GivenScores { all: scores })
+    for i, queue in waiting {
       lists[i].append(queue.keys.map(key => queues.extent_of(key)))
     }
 
-    if lines.all(queue => queue.is_complete) { return lists }
+    if waiting.all(queue => queue.is_complete) { return lists }
   }
 }
 

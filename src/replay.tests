@@ -1,5 +1,5 @@
 import random
-import ./helpers { date, moves_of, no_options }
+import ./helpers { date, steps_of, no_options }
 import ./plain { PlainDay, PlainNights, plain_days }
 import ./refusal { Refusal }
 import ./state_file { StateFile }
@@ -73,7 +73,7 @@ test "a tally counts each read once, where its extent is that day" {
   var layout = parsed.starting_layout()
   for day in days_of(text, "2027-01-03") {
     for exchange in day.plan.exchanges {
-      for move in moves_of(exchange) {
+      for move in steps_of(exchange) {
         helpers.make_move(edit layout, move.extent, move.from, move.to)
       }
     }

@@ -1,4 +1,5 @@
-// Words a replay for the terminal: a row for each day, and then a summary.
+// Words a run's report for the terminal. A replay has a row for each day, and then a summary. A
+// real night has its day's row, and then tonight's totals.
 import time { Date }
 import unicode
 import ./calendar

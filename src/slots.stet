@@ -1,4 +1,5 @@
-// Which slot of its tier holds each extent. Only a saved plan names slots, so only it needs this.
+// Which slot of its tier holds each extent. A saved plan and a real night's state name slots, so
+// only a replay without --plan does without this.
 import ./blocks { Span, block_size }
 import ./layout { Layout }
 import ./places { Place }

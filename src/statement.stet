@@ -1,8 +1,9 @@
-// One line of a site file, such as `volume orders extents=500 tier=slow  # a comment`.
+// One line of a site file, such as `volume orders extents=500 tier=slow  # a comment`. The measured
+// reads have lines of another form, but use `Word` too, so that both files are refused alike.
 import time { Date }
 import ./refusal { Mistake }
 
-// A word of a statement, with what's needed to complain about it.
+// A word of a line, with what's needed to complain about it.
 pub data Word { line: Int, name: Text, text: Text }
 
 pub type Statement {

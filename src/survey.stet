@@ -72,7 +72,7 @@ pub fn Survey.new(layout: Layout, first_block: Size, guesses: [Key; 4]) -> Surve
     and result.scores.is_empty()
 
   var shortlists = [Shortlist { end: 0 }; 4]
-  for line, edit shortlist in shortlists { shortlist.end = guesses[line] }
+  for number, edit shortlist in shortlists { shortlist.end = guesses[number] }
   Survey { first_block, shortlists, places: layout.places }
 }
 
@@ -124,10 +124,10 @@ pub fn Survey.search(
   claim are_true(result, layout.places, scorer.scores())
 
   var found: [List<Key>; 4] = [[], [], [], []], missing = stretches
-  for line, stretch in stretches {
-    if stretch.end > @shortlists[line].end { continue }
-    found[line] = @shortlists[line].keys.filter(key => stretch.start <= key < stretch.end)
-    missing[line] = Stretch {}
+  for number, stretch in stretches {
+    if stretch.end > @shortlists[number].end { continue }
+    found[number] = @shortlists[number].keys.filter(key => stretch.start <= key < stretch.end)
+    missing[number] = Stretch {}
   }
 
   if missing.all(stretch => stretch.end == 0) { return found }
@@ -136,18 +136,18 @@ pub fn Survey.search(
     block = layout.block(@first_block + i)
     start = Extent((@first_block + i) * block_size)
     var is_scored = false
-    for line, passenger in Passenger.all {
+    for number, passenger in Passenger.all {
       invariant if is_scored {
         every k in 0..block_size { scorer.scores().get(start + k) == Int(scores.at(k)) }
       }
 
-      if not bounds.may_have(passenger, missing[line].end, start, block) { continue }
+      if not bounds.may_have(passenger, missing[number].end, start, block) { continue }
       if not replace(edit is_scored, true) {
         block.prefetch()
         scorer.score_block(@first_block + i, edit scores)
       }
 
-      gather(passenger, missing[line], start, block, scores, edit found[line])
+      gather(passenger, missing[number], start, block, scores, edit found[number])
       proof found_is_true(passenger, start, block, scores, layout.places, scorer.scores(), 0)
     }
   }

@@ -50,35 +50,36 @@ fn find_background(workloads: [Workload]) -> Int? {
   if widths[widest] >= blocks.lanes { widest } else { none }
 }
 
-data Source { patch: Patch, workload: Size, volume: Span }
+// Where a workload is on one day. `workload` is its position in the site's list.
+data ActivePatch { patch: Patch, workload: Size, volume: Span }
 
 // The workloads that are active on one day, in the order of their volumes.
-pub type Today { sources: List<Source> }
+pub type Today { patches: List<ActivePatch> }
 
 pub fn Simulation.on(self, date: Date) -> Today {
   day = time.days_between(@traffic.start, date)
-  var sources = List<Source>()
+  var patches = List<ActivePatch>()
   for i, workload in @traffic.workloads {
     if not workload.is_active(date, @traffic.month_end) { continue }
     for extents in workload.spans(day) {
       patch = workload.patch(i, @seed, day, extents)
-      sources.push(Source { patch, workload: i, volume: workload.volume })
+      patches.push(ActivePatch { patch, workload: i, volume: workload.volume })
     }
   }
 
-  Today { sources }
+  Today { patches }
 }
 
 // Returns the part of the day's traffic that touches these extents.
 pub fn Today.near(self, extents: Span) -> Today {
   Today {
-    sources: @in_volumes_of(extents).filter(source => source.patch.extents.overlaps(extents)),
+    patches: @in_volumes_of(extents).filter(active => active.patch.extents.overlaps(extents)),
   }
 }
 
-inline fn Today.in_volumes_of(self, extents: Span) -> [Source] {
-  later = @sources[@sources.partition_point(source => source.volume.end <= extents.start)..]
-  later[..later.partition_point(source => source.volume.start < extents.end)]
+inline fn Today.in_volumes_of(self, extents: Span) -> [ActivePatch] {
+  later = @patches[@patches.partition_point(active => active.volume.end <= extents.start)..]
+  later[..later.partition_point(active => active.volume.start < extents.end)]
 }
 
 // Simulates the reads of the block that begins with extent `start`.
@@ -90,18 +91,18 @@ pub inline fn Simulation.fill(
   meanwhile: fn(Int),
 ) {
   block = Span { start, end: start + block_size }
-  sources = today.in_volumes_of(block)
+  patches = today.in_volumes_of(block)
   reads.begin()
-  for source in sources {
-    if source.patch.extents.overlaps(block) and @backgrounds[source.workload] is some(rates) {
-      reads.add_faint(start, source.patch, rates, meanwhile)
+  for active in patches {
+    if active.patch.extents.overlaps(block) and @backgrounds[active.workload] is some(rates) {
+      reads.add_faint(start, active.patch, rates, meanwhile)
     }
   }
 
   reads.end_faint()
-  for source in sources {
-    if source.patch.extents.overlaps(block) and @backgrounds[source.workload] is none {
-      reads.add(start, source.patch)
+  for active in patches {
+    if active.patch.extents.overlaps(block) and @backgrounds[active.workload] is none {
+      reads.add(start, active.patch)
     }
   }
 }
