@@ -139,7 +139,10 @@ pub type Slots {
   }
 
   claim every i, start in @starts { start.extents.start == end_of(@starts[..i]) }
-  claim end_of(@starts) == @slots.size
+
+  // The starts cover every extent, unless every block is listed.
+  claim end_of(@starts) == @slots.size or every listed in @by_block { not listed.is_empty() }
+
   claim every method {
     every tier: Tier { @capacity(tier) == (old self).capacity(tier) }
   }
@@ -171,7 +174,7 @@ pub fn Slots.new(site: Site) -> Slots {
 
   runs = site.runs()
   for i, run in runs {
-    invariant slots.places == places_in(runs[..i])
+    invariant slots.places == places_in(runs[..i]) and end_of(slots.starts) == slots.places.size
 
     slots.add(run)
   }
@@ -179,7 +182,7 @@ pub fn Slots.new(site: Site) -> Slots {
   slots
 }
 
-// Goes on from an earlier run. Every block is listed, so its one start is never looked at.
+// Goes on from an earlier run. Every block is listed, so it needs no starts.
 pub fn Slots.resume(saved: Whereabouts, layout: Layout) -> Slots {
   claim if succeeds {
     result.places == layout.places and saved.has_slots(result.slots)
@@ -196,7 +199,6 @@ pub fn Slots.resume(saved: Whereabouts, layout: Layout) -> Slots {
       EmptySlots.resume(:middling, saved, layout),
       EmptySlots.resume(:slow, saved, layout),
     ],
-    starts: [Start { extents: Span { start: 0, end: layout.size }, first_slot: 0 }],
     by_block: List.filled_by(layout.size.ceil_div(block_size), block => {
       copy saved.slots.chunk_up_to(block, block_size)
     }),
@@ -224,7 +226,8 @@ pub fn Slots.whereabouts(take self, layout: Layout) -> Whereabouts {
 }
 
 fn Slots.add(edit self, run: Run) {
-  proved require run.extents.start == @places.size
+  proved require run.extents.start == @places.size and end_of(@starts) == @places.size
+  claim end_of(@starts) == @places.size
   claim @places == old @places + places.alike(run.extents.size(), run.place())
 
   count = run.extents.size()
