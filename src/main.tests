@@ -1,11 +1,17 @@
 // These tests run the real main on a simulated machine.
 import random
 import server/scenarios {
-  CommandResult, check_all_or_nothing, check_concurrent, read_file, read_file_bytes, remove_file,
-  run_command, write_file,
+  CommandResult, check_all_or_nothing, check_concurrent, read_file, read_file_bytes, run_command,
+  write_file,
 }
 import ./helpers
 import ./listing
+import ./scenes {
+  Saved, Tonight, expect_night, expect_old_state_or_new, expect_refusal, first_march_row,
+  first_reads, full_warning, january_site, march_reads, march_site, older_version_state, outputs,
+  plan_has, refusal, restore, run_night, saved, scans_added_row, scans_volume, skipped_since,
+  with_growing_site, with_january_site, with_march_site, write_full_and_grown,
+}
 import ./site
 import ./state_file { StateFile }
 
@@ -39,7 +45,7 @@ const small_report = """
 
   """
 
-fn with_tool(scene: fn()) {
+pub fn with_tool(scene: fn()) {
   scenarios.run(main, autostart: false, files: [("site", small_site)], scene)
 }
 
@@ -65,10 +71,6 @@ test "a site with no traffic has no delays to average" with scenarios {
     row = run_command("quiet --days 2").stdout.lines()[3].words().list().join(" ")
     expect row == "2027-01-29* 0 0 0 - - - - - -"
   })
-}
-
-fn refusal(message: Str) -> CommandResult {
-  CommandResult { exit_code: 2, stderr: "tierplan: {message}\n" }
 }
 
 test "bad input is refused" with scenarios {
@@ -204,84 +206,27 @@ test "two runs that save the same plan leave one or the other" with scenarios {
   with_tool(() => check_concurrent("site --days 3 --plan out", "site --days 2 --plan out"))
 }
 
-const real_site = """
-  start 2027-01-28
-  budget 10
-  tier fast slots=2 read_us=100 copy_us=100000 spare=0
-  tier middling slots=2 read_us=1500 copy_us=400000 spare=0
-  tier slow slots=6 read_us=9000 copy_us=1200000
-  volume db extents=2 tier=fast
-    reads 70000
-  volume mail extents=2 tier=middling
-  volume books extents=5
-    pin slow extents=4
-  """
-
-const first_reads = """
-  # From two collectors
-  day 2027-01-28
-  books 4 1000
-  books 0-1 300
-  mail 0-1 40
-
-  db 1 2
-  db 0 500
-  mail 1 20
-  books 0 600  # adds up to 900
-  """
-
-const usual_reads = "db 0 500\ndb 1 2\nmail 0 40\nmail 1 60\nbooks 0 900\nbooks 1 300\nbooks 4 1000"
-
-fn with_real_site(scene: fn()) {
-  with_tool(() => {
-    write_file("site", real_site)
-    write_file("jan28", first_reads)
-    write_file("jan29", "day 2027-01-29\n{usual_reads}\nbooks 2 20000\n")
-    write_file("feb21", "day 2027-02-21\n{usual_reads}\n")
-    scene()
-  })
-}
-
-const outputs = "--state state --plan plan"
-
-fn expect_night(
-  arguments: Str,
-  row: Str,
-  exchanges: Int,
-  copies: Int,
-  seconds: Int,
-  stderr: Str = "",
-) {
-  tonight = "Exchanges tonight: {exchanges}. Copies: {copies}. Seconds of copying: {seconds}."
-  stdout = "{small_report.lines()[..2].join("\n")}\n{row}\n\n{tonight}\n"
-  expect run_command("{arguments} {outputs}") == CommandResult { stdout, stderr }
-}
-
-fn saved() -> (List<u8>?, Text?) { (read_file_bytes("state"), read_file("plan")) }
-
-fn expect_refusal(arguments: Str, message: Str) {
-  before = saved()
-  expect run_command("{arguments} {outputs}") == refusal(message)
-  expect saved() == before
-}
-
 test "real nights follow one another, though they're cut short and days are skipped"
     with scenarios {
-  rows = """
-    2027-01-28          0         0          2,802  17.9%     3.6%  78.5%          -   7.138   7.138
-    2027-01-29*         2         3         22,802   6.1%     0.3%  93.6%      4.393   8.434   8.771
-    2027-02-21          1         1          2,802  50.0%     2.1%  47.9%      4.393   4.393   7.138
-    2027-04-23          0         0              0      -        -      -      4.393       -       -
-    """.lines()
-
   after = "--after 2027-01-29"
-  with_real_site(() => {
-    write_file("pinned", real_site.replace("volume books", "pin middling extents=0\nvolume books"))
-    write_file("freed", real_site.replace("pin slow", "#").replace("budget 10", "budget 5"))
+  with_january_site(() => {
+    write_file(
+      "pinned",
+      january_site.replace("volume books", "pin middling extents=0\nvolume books"),
+    )
+    write_file("freed", january_site.replace("pin slow", "#").replace("budget 10", "budget 5"))
     write_file("bad", "day 2027-02-21\ndb 0 500\nbooks 3-5 10\n")
     write_file("apr23", "day 2027-04-23\n")
-    expect_night("site --reads jan28", rows[0], 2, 4, 6)
-    expect_night("site --reads jan29 --done 3 --budget 1", rows[1], 1, 1, 2)
+    expect_night(
+      "site --reads jan28",
+      "2027-01-28          0         0          2,802  17.9%     3.6%  78.5%          -   7.138   7.138",
+      Tonight { exchanges: 2, copies: 4, seconds: 6 },
+    )
+    expect_night(
+      "site --reads jan29 --done 3 --budget 1",
+      "2027-01-29*         2         3         22,802   6.1%     0.3%  93.6%      4.393   8.434   8.771",
+      Tonight { exchanges: 1, copies: 1, seconds: 2 },
+    )
     expect_refusal(
       "site --reads jan29",
       "jan29:1: day should be later than the last run's, 2027-01-29",
@@ -298,8 +243,16 @@ test "real nights follow one another, though they're cut short and days are skip
       "site --reads bad {after}",
       "bad:3: extents should be a range within 0-4, not 3-5",
     )
-    expect_night("site --reads feb21 {after}", rows[2], 2, 5, 7)
-    expect_night("freed --reads apr23 --done 0 --after 2027-02-21", rows[3], 2, 5, 7)
+    expect_night(
+      "site --reads feb21 {after}",
+      "2027-02-21          1         1          2,802  50.0%     2.1%  47.9%      4.393   4.393   7.138",
+      Tonight { exchanges: 2, copies: 5, seconds: 7 },
+    )
+    expect_night(
+      "freed --reads apr23 --done 0 --after 2027-02-21",
+      "2027-04-23          0         0              0      -        -      -      4.393       -       -",
+      Tonight { exchanges: 2, copies: 5, seconds: 7 },
+    )
   })
 }
 
@@ -313,10 +266,10 @@ const first_plan = """
   """.replace(" ", "\t")
 
 test "a real night's plan is dated the next day, and is saved even if it's empty" with scenarios {
-  with_real_site(() => {
-    expect run_command("site --reads jan28 --done 0 {outputs}").exit_code == 0
+  with_january_site(() => {
+    run_night("site --reads jan28 --done 0")
     expect read_file("plan") == first_plan
-    expect run_command("site --reads jan29 --budget 0 {outputs}").exit_code == 0
+    run_night("site --reads jan29 --budget 0")
     expect read_file("plan") == listing.heading
   })
 }
@@ -344,10 +297,10 @@ test "a real night needs four different files, and none of a replay's options" w
     ("--reads jan29 {outputs}", "jan29:1: day should be the site's start, 2027-01-28"),
   ])
 
-  with_real_site(() => {
+  with_january_site(() => {
     result = run_command("site {arguments}")
     expect result.exit_code == 2 and result.stdout == "" and result.stderr.contains(reason)
-    expect saved() == (none, none) and read_file("jan28") == first_reads
+    expect saved() == Saved { state: none, plan: none } and read_file("jan28") == first_reads
   })
 }
 
@@ -355,70 +308,54 @@ test "a site keeps its shape, and only its first starting layout has to fit" wit
   volumes = "the volumes' names, sizes and order"
   (db, mail) = ("volume db extents=2 tier=fast", "volume mail extents=2 tier=middling")
   (changed, what) = each([
-    ("month_end 4\n{real_site}", "month_end"),
-    (real_site.replace("mail", "post"), volumes),
-    (real_site.replace("extents=5", "extents=6"), volumes),
-    (real_site.replace(mail, "").replace(db, "{mail}\n{db}"), volumes),
-    (real_site.replace(db, "volume new extents=1\n{db}"), volumes),
-    (real_site.replace("books", "novels") + "\nvolume new extents=1", volumes),
-    (real_site.replace("extents=5", "extents=6") + "\nvolume new extents=1", volumes),
+    ("month_end 4\n{january_site}", "month_end"),
+    (january_site.replace("mail", "post"), volumes),
+    (january_site.replace("extents=5", "extents=6"), volumes),
+    (january_site.replace(mail, "").replace(db, "{mail}\n{db}"), volumes),
+    (january_site.replace(db, "volume new extents=1\n{db}"), volumes),
+    (january_site.replace("books", "novels") + "\nvolume new extents=1", volumes),
+    (january_site.replace("extents=5", "extents=6") + "\nvolume new extents=1", volumes),
   ])
 
-  with_real_site(() => {
+  with_january_site(() => {
     write_file("changed", changed)
-    write_file("crowded", real_site.replace("tier=middling", "tier=fast"))
+    write_file("crowded", january_site.replace("tier=middling", "tier=fast"))
     write_file("quiet", "day 2027-01-29")
     expect_refusal(
       "crowded --reads jan28",
       "crowded: 4 extents start on the fast tier, which has 2 slots",
     )
-    expect run_command("site --reads jan28 {outputs}").exit_code == 0
+    run_night("site --reads jan28")
     expect_refusal("changed --reads quiet", "changed: {what} can't change between runs")
 
     // books 0 is now on the fast tier, but couldn't have started there beside db.
-    write_file("pinned", "{real_site}\npin fast extents=0")
+    write_file("pinned", "{january_site}\npin fast extents=0")
     later = run_command("pinned --reads feb21 --after 2027-01-28 {outputs}")
     expect later.stdout.contains(" 4.279\n")
   })
 }
 
 test "a real night that can't be saved prints no report, and leaves no state" with scenarios {
-  with_real_site(() => {
+  with_january_site(() => {
     unsaved = each("--state nowhere/state --plan plan", "--state state --plan nowhere/plan")
     result = run_command("site --reads jan28 {unsaved}")
-    expect result.exit_code == 1 and result.stdout == "" and saved().0 is none
+    expect result.exit_code == 1 and result.stdout == "" and saved().state is none
   })
-}
-
-fn expect_old_state_or_new(command: Str) {
-  old_state = saved().0
-  expected = run_command(command)
-  finished = saved()
-  restore("state", old_state)
-  write_file("plan", "last night's plan")
-
-  result = simulate(() => run_command(command))
-  if saved().0 == old_state {
-    expect result.exit_code != 0 and result.stdout == ""
-    expect run_command(command) == expected
-  }
-
-  expect expected.exit_code == 0 and saved() == finished
 }
 
 test "whatever fails, a real night leaves the old state, or the new one and its plan"
     with scenarios {
-  with_real_site(() => {
+  with_january_site(() => {
     is_first = each(true, false)
-    if not is_first { _ = run_command("site --reads jan28 {outputs}") }
+    if not is_first { run_night("site --reads jan28") }
     command = "site --reads {if is_first { "jan28" } else { "jan29 --done 3" }} {outputs}"
     expect_old_state_or_new(command)
   })
 }
 
 test "two real nights with one state take turns" with scenarios {
-  with_real_site(() => {
-    _ = run_command("site --reads jan28 {outputs}")
+  with_january_site(() => {
+    run_night("site --reads jan28")
     later = "site --reads feb21 --done 0 --after {each("2027-01-28", "2027-01-29")}"
     check_concurrent("site --reads jan29 {outputs}", "{later} {outputs}")
   })
@@ -426,8 +363,8 @@ test "two real nights with one state take turns" with scenarios {
 
 // A first run has nothing to lock, so the one that fails may still have saved its plan.
 test "of two first runs at once, only one makes the state" with scenarios {
-  with_real_site(() => {
-    write_file("tighter", real_site.replace("budget 10", "budget 4"))
+  with_january_site(() => {
+    write_file("tighter", january_site.replace("budget 10", "budget 4"))
     check_concurrent("site --reads jan28 {outputs}", "tighter --reads jan28 {outputs}", busy: [
       "exists",
     ])
@@ -435,75 +372,64 @@ test "of two first runs at once, only one makes the state" with scenarios {
 }
 
 test "the calendar's last day has no night to plan" with scenarios {
-  with_real_site(() => {
+  with_january_site(() => {
     write_file("last", "day 9999-12-31")
     write_file("eve", "day 9999-12-30")
-    for day in ["jan28", "eve --after 2027-01-28"] {
-      expect run_command("site --reads {day} {outputs}").exit_code == 0
-    }
+    for day in ["jan28", "eve --after 2027-01-28"] { run_night("site --reads {day}") }
 
     expect_refusal("site --reads last", "last:1: day should be before the end of the calendar")
   })
 }
 
-const young_site = """
-  start 2027-03-01
-  budget 10
-  tier fast slots=4 read_us=100 copy_us=100000
-  tier middling slots=12 read_us=1500 copy_us=400000
-  tier slow slots=30 read_us=9000 copy_us=1200000
-  volume db extents=2 tier=fast
-  volume books extents=6
-
-  """
-
-const growing_rows = """
-  2027-03-01          0         0          1,720  30.2%     0.0%  69.8%          -   6.309   6.309
-  2027-03-02          2         2          5,760  24.7%     5.2%  70.1%      0.344   6.415   8.197
-  2027-03-03          2         3          1,720  98.8%     1.2%   0.0%      0.904   0.116   6.309
-  2027-03-29*         1         2         20,320  11.8%    45.9%  42.3%      0.285   4.509   5.450
-  2027-03-30*         2         3         18,370  48.4%     8.0%  43.5%      3.647   4.088   5.890
-  """
-
-fn with_growing_site(scene: fn()) {
-  (scans, mail) = ("volume scans extents=3\n", "volume mail extents=2 tier=middling\n")
-  usual = "db 0 500\ndb 1 20\nbooks 1 900\nbooks 3 300"
-  late = "{usual}\nscans 1 1000\nvault 0 8000"
-  with_tool(() => {
-    write_file("a", young_site)
-    write_file("b", "{young_site}{scans}")
-    write_file("middle", "{young_site}{mail}{scans}")
-    write_file("c", "{young_site}{scans}{mail}volume vault extents=2\npin slow extents=0")
-    write_file("mar01", "day 2027-03-01\n{usual}")
-    write_file("mar02", "day 2027-03-02\n{usual}\nscans 1 4000\nscans 2 40")
-    write_file("mar03", "day 2027-03-03\n{usual}")
-    write_file("bad", "day 2027-03-03\nmail 0-1 70\nvault 2 5")
-    write_file("mar29", "day 2027-03-29\n{late}\nmail 0 9000\nvault 1 600")
-    write_file("mar30", "day 2027-03-30\n{late}\nmail 0 7000\nvault 1 650")
-    scene()
-  })
-}
-
-fn plan_has(words: Str) -> Bool {
-  read_file("plan") is some(plan)
-    and plan.replace("\t", " ").replace("\n", " ").contains(" {words} ")
-}
+const scans_kept_row =
+  "2027-03-03          2         3          1,720  98.8%     1.2%   0.0%      0.904   0.116   6.309"
 
 test "a site gains volumes after its others, and keeps those of a run that succeeded"
     with scenarios {
-  rows = growing_rows.lines()
   unchangeable = "the volumes' names, sizes and order can't change between runs"
+  mail = "volume mail extents=2 tier=middling\n"
+  vault = "volume vault extents=2\npin slow extents=0"
+  late = "{march_reads}\nscans 1 1000\nvault 0 8000"
   with_growing_site(() => {
-    expect_night("a --reads mar01", rows[0], 2, 2, 3)
-    expect_night("b --reads mar02", rows[1], 2, 3, 3)
+    write_file("middle", march_site + mail + scans_volume)
+    write_file("with_vault", march_site + scans_volume + mail + vault)
+    write_file("bad", "day 2027-03-03\nmail 0-1 70\nvault 2 5")
+    write_file("mar29", "day 2027-03-29\n{late}\nmail 0 9000\nvault 1 600")
+    write_file("mar30", "day 2027-03-30\n{late}\nmail 0 7000\nvault 1 650")
+
+    expect_night("site --reads mar01", first_march_row, Tonight {
+      exchanges: 2,
+      copies: 2,
+      seconds: 3,
+    })
+
+    expect_night("with_scans --reads mar02", scans_added_row, Tonight {
+      exchanges: 2,
+      copies: 3,
+      seconds: 3,
+    })
+
     expect plan_has("scans 1 slow 3") and plan_has("db 1 fast 1 middling 2")
-    expect_refusal("a --reads mar03", "a: {unchangeable}")
+    expect_refusal("site --reads mar03", "site: {unchangeable}")
     expect_refusal("middle --reads mar03", "middle: {unchangeable}")
-    expect_refusal("c --reads bad", "bad:3: extents should be a range within 0-1, not 2")
-    expect_night("b --reads mar03", rows[2], 1, 2, 1)
-    expect_night("c --reads mar29 --after 2027-03-03", rows[3], 2, 3, 3)
+    expect_refusal("with_vault --reads bad", "bad:3: extents should be a range within 0-1, not 2")
+    expect_night("with_scans --reads mar03", scans_kept_row, Tonight {
+      exchanges: 1,
+      copies: 2,
+      seconds: 1,
+    })
+
+    expect_night(
+      "with_vault --reads mar29 --after 2027-03-03",
+      "2027-03-29*         1         2         20,320  11.8%    45.9%  42.3%      0.285   4.509   5.450",
+      Tonight { exchanges: 2, copies: 3, seconds: 3 },
+    )
     expect plan_has("mail 0 middling 1") and plan_has("vault 1 slow 7")
-    expect_night("c --reads mar30", rows[4], 0, 0, 0)
+    expect_night(
+      "with_vault --reads mar30",
+      "2027-03-30*         2         3         18,370  48.4%     8.0%  43.5%      3.647   4.088   5.890",
+      Tonight { exchanges: 0, copies: 0, seconds: 0 },
+    )
   })
 }
 
@@ -514,39 +440,37 @@ test "a new volume has to fit beside the copies that were really made" with scen
     ("extents=2 tier=fast", 0, 1, "2 slots on the fast tier, which has 1 empty"),
   ])
 
-  with_growing_site(() => {
-    write_file("grown", "{young_site}volume new {volume}")
-    _ = run_command("a --reads mar01 {outputs}")
+  with_march_site(() => {
+    write_file("grown", "{march_site}volume new {volume}")
+    run_night("site --reads mar01")
     command = "grown --reads mar03 --after 2027-03-01"
     expect_refusal("{command} --done {crowding}", "grown: new volumes need {needed}")
-    expect run_command("{command} --done {fitting} {outputs}").exit_code == 0
+    run_night("{command} --done {fitting}")
   })
 }
 
 test "whatever fails, a volume is added with its whole plan or not at all" with scenarios {
   with_growing_site(() => {
-    _ = run_command("a --reads mar01 {outputs}")
-    expect_old_state_or_new("b --reads mar02 {outputs}")
+    run_night("site --reads mar01")
+    expect_old_state_or_new("with_scans --reads mar02 {outputs}")
   })
 }
 
-// The program saved this for `a --reads mar01`, before it could add volumes. Never make it again.
-const earlier_state: [u8] = embed "../test/before_new_volumes.state"
-
-fn saved_states() -> StateFile {
-  StateFile.decode(saved().0 else panic("a run has succeeded"))
+fn decoded_state() -> StateFile {
+  StateFile.decode(saved().state else panic("a run has succeeded"))
 }
 
 test "a state from before volumes could be added still works, and can gain one" with scenarios {
   with_growing_site(() => {
-    command = each("a --reads mar03 --after 2027-03-01 {outputs}", "b --reads mar02 {outputs}")
-    _ = run_command("a --reads mar01 {outputs}")
+    command =
+      each("site --reads mar03 --after 2027-03-01 {outputs}", "with_scans --reads mar02 {outputs}")
+    run_night("site --reads mar01")
     expected = run_command(command)
-    (latest, plan) = (saved_states().latest, read_file("plan"))
-    write_file("state", earlier_state)
+    (latest, plan) = (decoded_state().latest, read_file("plan"))
+    write_file("state", older_version_state)
     expect run_command(command) == expected and expected.exit_code == 0
-    earlier = StateFile.decode(earlier_state).latest
-    expect saved_states() == StateFile { latest, earlier: :kept(earlier) }
+    earlier = StateFile.decode(older_version_state).latest
+    expect decoded_state() == StateFile { latest, earlier: :kept(earlier) }
     expect read_file("plan") == plan
   })
 }
@@ -554,23 +478,19 @@ test "a state from before volumes could be added still works, and can gain one" 
 test "a state from a backup, or a mistyped year, is refused for skipping days" with scenarios {
   with_growing_site(() => {
     write_file("typo", "day 2072-03-02")
-    _ = run_command("a --reads mar01 {outputs}")
-    backup = saved().0 else panic("the first run saved a state")
-    _ = run_command("b --reads mar02 {outputs}")
+    run_night("site --reads mar01")
+    backup = saved().state else panic("the first run saved a state")
+    run_night("with_scans --reads mar02")
     write_file("state", backup)
     reads = each("mar03", "typo")
-    expect_refusal("b --reads {reads}", "{reads}:1: {skipped_since("2027-03-01")}")
+    expect_refusal("with_scans --reads {reads}", "{reads}:1: {skipped_since("2027-03-01")}")
   })
-}
-
-fn skipped_since(day: Str) -> Text {
-  "this skips days since the last run's, {day}. If there's been no later run, add --after {day}"
 }
 
 test "--after has to be the last run's day, whether or not days are skipped" with scenarios {
   with_growing_site(() => {
-    _ = run_command("a --reads mar01 {outputs}")
-    command = "b --reads {each("mar02", "mar03")}"
+    run_night("site --reads mar01")
+    command = "with_scans --reads {each("mar02", "mar03")}"
     for wrong in ["2027-02-28", "2027-03-02", "2027-03-03", "2072-03-01"] {
       expect_refusal(
         "{command} --after {wrong}",
@@ -578,52 +498,50 @@ test "--after has to be the last run's day, whether or not days are skipped" wit
       )
     }
 
-    expect run_command("{command} --after 2027-03-01 {outputs}").exit_code == 0
+    run_night("{command} --after 2027-03-01")
   })
 }
 
 test "a volume's tier= can't be corrected a day late" with scenarios {
   with_growing_site(() => {
-    write_file("corrected", "{young_site}volume scans extents=3 tier=middling")
-    write_file("spelled", "{young_site}volume scans extents=3 tier=slow")
-    _ = run_command("a --reads mar01 {outputs}")
-    _ = run_command("b --reads mar02 {outputs}")
+    write_file("corrected", "{march_site}volume scans extents=3 tier=middling")
+    write_file("spelled", "{march_site}volume scans extents=3 tier=slow")
+    run_night("site --reads mar01")
+    run_night("with_scans --reads mar02")
     expect_refusal(
       "corrected --reads mar03",
       "corrected: the starting tier of scans, which was slow, can't change between runs",
     )
-    expect_night("spelled --reads mar03", growing_rows.lines()[2], 1, 2, 1)
+    expect_night("spelled --reads mar03", scans_kept_row, Tonight {
+      exchanges: 1,
+      copies: 2,
+      seconds: 1,
+    })
   })
 }
 
 test "an older version's state takes its starting tiers from its next successful run"
     with scenarios {
-  with_growing_site(() => {
-    write_file("state", earlier_state)
-    write_file("failed", young_site.replace("extents=6", "extents=6 tier=middling"))
-    write_file("crowded", young_site.replace("extents=6", "extents=6 tier=fast"))
+  with_march_site(() => {
+    write_file("state", older_version_state)
+    write_file("failed", march_site.replace("extents=6", "extents=6 tier=middling"))
+    write_file("crowded", march_site.replace("extents=6", "extents=6 tier=fast"))
     write_file("one", "day 2027-03-02\nbooks 0 1")
     expect run_command("failed --reads one --done 3 {outputs}").exit_code == 2
     expect run_command("crowded --reads one {outputs}").stdout.contains(" 9.000   0.100\n")
     expect_refusal(
-      "a --reads mar03",
-      "a: the starting tier of books, which was fast, can't change between runs",
+      "site --reads mar03",
+      "site: the starting tier of books, which was fast, can't change between runs",
     )
   })
 }
 
-const full_warning = "tierplan: warning: the site has no empty slot, so nothing can move\n"
-
 test "a full site is warned of, and moves again once a tier has grown" with scenarios {
-  full = young_site
-    + "volume x extents=1 tier=fast\nvolume y extents=11 tier=middling\nvolume z extents=26"
-
-  with_growing_site(() => {
-    write_file("full", full)
-    write_file("grown", full.replace("slots=4", "slots=6"))
+  with_march_site(() => {
+    write_full_and_grown(march_site, empty_slots: [1, 11, 26])
     write_file("busy", "day 2027-03-02\nbooks 0 50000000")
     write_file("mar04", "day 2027-03-04")
-    _ = run_command("a --reads mar01 {outputs}")
+    run_night("site --reads mar01")
     result = run_command("full --reads busy {outputs}")
     expect result.exit_code == 0 and result.stderr == full_warning
     expect read_file("plan") == listing.heading
@@ -656,51 +574,58 @@ test "a night warns just when no tier has an empty slot, and one more on any tie
 }
 
 test "a replay's plan never replaces a state" with scenarios {
-  with_growing_site(() => {
-    _ = run_command("a --reads mar01 {outputs}")
+  with_march_site(() => {
+    run_night("site --reads mar01")
     before = saved()
-    expect run_command("a --days 2 --plan state") == refusal("--plan would overwrite a state")
+    expect run_command("site --days 2 --plan state") == refusal("--plan would overwrite a state")
     expect saved() == before
   })
 }
 
 test "a wrong night is redone, and the nights after it go by the correction" with scenarios {
-  rows = """
-    2027-03-01          0         0          1,720  30.2%     0.0%  69.8%          -   6.309   6.309
-    2027-03-02          2         2          2,420  58.7%    12.4%  28.9%      0.344   2.848   7.088
-    2027-03-02          0         0          2,420  50.4%     0.0%  49.6%      6.309   4.513   4.513
-    2027-03-04          2         2     50,002,420   0.0%     0.0% 100.0%      0.912   9.000   9.000
-    2027-03-05          0         0     50,002,420   0.0%     0.0% 100.0%      8.999   9.000   9.000
-    """.lines()
-
-  right = "{young_site}volume logs extents=1 tier=fast\n"
-  full = right + """
-    volume keys extents=1 tier=fast
-    volume mail extents=10 tier=middling
-    volume scans extents=26
-    """
-
-  usual = "db 0 500\ndb 1 20\nbooks 1 900\nbooks 3 300\nlogs 0 700"
-  with_growing_site(() => {
-    write_file("wrong", "{young_site}volume logs extents=1")
+  right = "{march_site}volume logs extents=1 tier=fast\n"
+  reads = "{march_reads}\nlogs 0 700"
+  with_march_site(() => {
+    write_file("wrong", "{march_site}volume logs extents=1")
     write_file("right", right)
-    write_file("full", full)
-    write_file("grown", full.replace("slots=4", "slots=6"))
-    for day in [2, 3] { write_file("mar0{day}", "day 2027-03-0{day}\n{usual}") }
+    write_full_and_grown(right, empty_slots: [1, 10, 26])
+    for day in [2, 3] { write_file("mar0{day}", "day 2027-03-0{day}\n{reads}") }
     for day in [4, 5] {
-      write_file("mar0{day}", "day 2027-03-0{day}\n{usual}\nbooks 0 50000000")
+      write_file("mar0{day}", "day 2027-03-0{day}\n{reads}\nbooks 0 50000000")
     }
 
-    expect_night("a --reads mar01", rows[0], 2, 2, 3)
-    expect_night("wrong --reads mar02", rows[1], 2, 3, 3)
+    expect_night("site --reads mar01", first_march_row, Tonight {
+      exchanges: 2,
+      copies: 2,
+      seconds: 3,
+    })
+
+    expect_night(
+      "wrong --reads mar02",
+      "2027-03-02          2         2          2,420  58.7%    12.4%  28.9%      0.344   2.848   7.088",
+      Tonight { exchanges: 2, copies: 3, seconds: 3 },
+    )
     expect_refusal(
       "right --reads mar03",
       "right: the starting tier of logs, which was slow, can't change between runs",
     )
-    expect_night("right --reads mar02 --redo --done 0", rows[2], 2, 2, 4)
+    expect_night(
+      "right --reads mar02 --redo --done 0",
+      "2027-03-02          0         0          2,420  50.4%     0.0%  49.6%      6.309   4.513   4.513",
+      Tonight { exchanges: 2, copies: 2, seconds: 4 },
+    )
     expect_refusal("full --reads mar04", "mar04:1: {skipped_since("2027-03-02")}")
-    expect_night("full --reads mar04 --after 2027-03-02", rows[3], 0, 0, 0, full_warning)
-    expect_night("grown --reads mar05", rows[4], 3, 5, 4)
+    expect_night(
+      "full --reads mar04 --after 2027-03-02",
+      "2027-03-04          2         2     50,002,420   0.0%     0.0% 100.0%      0.912   9.000   9.000",
+      Tonight { exchanges: 0, copies: 0, seconds: 0 },
+      full_warning,
+    )
+    expect_night(
+      "grown --reads mar05",
+      "2027-03-05          0         0     50,002,420   0.0%     0.0% 100.0%      8.999   9.000   9.000",
+      Tonight { exchanges: 3, copies: 5, seconds: 4 },
+    )
     expect read_file("plan") is some(plan)
       and plan.lines()[1].ends_with("books\t0\tslow\t0\tfast\t4")
   })
@@ -715,10 +640,6 @@ fn any_change(edit rng: random.Rng, text: Str) -> Text {
   "{grown}volume v{parsed.extents()} extents=2 tier={["fast", "middling", "slow"][rng.below(3)]}\n"
 }
 
-fn restore(path: Str, contents: List<u8>?) {
-  if contents is some(bytes) { write_file(path, bytes) } else { remove_file(path) }
-}
-
 // Each day is run up to three times, with different input. So is a twin, which only ever gets the
 // state that it had that morning.
 test "with --redo, every run answers as if the replaced ones had never been made" (seed: u64)
@@ -726,7 +647,7 @@ test "with --redo, every run answers as if the replaced ones had never been made
   set_time_limit(120s)
   with_tool(() => {
     var rng = random.new(seed), day = helpers.date("2027-03-01"), after = ""
-    var text: Text = young_site, twin_state: List<u8>? = none
+    var text: Text = march_site, twin_state: List<u8>? = none
     for _ in 0..4 {
       (morning_text, morning_state) = (text, twin_state)
       var redo = ""
@@ -745,7 +666,7 @@ test "with --redo, every run answers as if the replaced ones had never been made
         }
 
         (text, twin_state, redo) = (changed, read_file_bytes("twin_state"), "--redo")
-        expect saved() == (twin_state, read_file("twin_plan"))
+        expect saved() == Saved { state: twin_state, plan: read_file("twin_plan") }
       }
 
       if redo == "" { continue }
@@ -758,13 +679,13 @@ test "with --redo, every run answers as if the replaced ones had never been made
 
 test "--redo is refused for any day but the last run's" with scenarios {
   with_growing_site(() => {
-    for day in ["a --reads mar01", "b --reads mar02"] { _ = run_command("{day} {outputs}") }
+    for day in ["site --reads mar01", "with_scans --reads mar02"] { run_night(day) }
     expect_refusal(
-      "b --redo --reads {each("mar01", "mar03", "mar03 --after 2027-03-01")}",
+      "with_scans --redo --reads {each("mar01", "mar03", "mar03 --after 2027-03-01")}",
       "--redo needs reads of the last run's day, 2027-03-02",
     )
     expect_refusal(
-      "b --redo --reads mar02 --after 2027-03-02",
+      "with_scans --redo --reads mar02 --after 2027-03-02",
       "--after should be the last run's day, 2027-03-01",
     )
   })
@@ -772,55 +693,68 @@ test "--redo is refused for any day but the last run's" with scenarios {
 
 test "an older version's run can't be redone, but the one after it can" with scenarios {
   with_growing_site(() => {
-    write_file("state", earlier_state)
-    write_file("wrong", young_site.replace(" tier=fast", "") + "volume scans extents=4")
+    write_file("state", older_version_state)
+    write_file("wrong", march_site.replace(" tier=fast", "") + "volume scans extents=4")
     expect_refusal(
-      "a --reads mar01 --redo",
+      "site --reads mar01 --redo",
       "--redo needs the state from before the last run, which an older version didn't keep",
     )
-    expect run_command("wrong --reads mar02 --done 0 {outputs}").exit_code == 0
-    expect_night("b --reads mar02 --redo", growing_rows.lines()[1], 2, 3, 3)
+    run_night("wrong --reads mar02 --done 0")
+    expect_night("with_scans --reads mar02 --redo", scans_added_row, Tonight {
+      exchanges: 2,
+      copies: 3,
+      seconds: 3,
+    })
   })
 }
 
 test "whatever fails, --redo leaves the old state, or the new one and its plan" with scenarios {
   with_growing_site(() => {
-    nights = ["a --reads mar01", "b --reads mar02"][..each(1, 2)]
-    for night in nights { _ = run_command("{night} {outputs}") }
+    nights = ["site --reads mar01", "with_scans --reads mar02"][..each(1, 2)]
+    for night in nights { run_night(night) }
     expect_old_state_or_new("{nights[nights.size - 1]} --redo --done 0 --budget 1 {outputs}")
   })
 }
 
 test "--redo takes turns with another, or with the next night" with scenarios {
   with_growing_site(() => {
-    for day in ["a --reads mar01", "b --reads mar02"] { _ = run_command("{day} {outputs}") }
+    for day in ["site --reads mar01", "with_scans --reads mar02"] { run_night(day) }
     other = each("mar02 --redo --done 1", "mar03")
-    check_concurrent("b --reads mar02 --redo --done 0 {outputs}", "b --reads {other} {outputs}")
+    check_concurrent(
+      "with_scans --reads mar02 --redo --done 0 {outputs}",
+      "with_scans --reads {other} {outputs}",
+    )
   })
 }
 
 test "--redo corrects a first night's tier=, and a new volume's pin may be dropped" with scenarios {
-  rows = """
-    2027-03-01          0         0          1,720   0.0%     0.0% 100.0%          -   9.000   9.000
-    2027-03-01          0         0          1,720  30.2%     0.0%  69.8%          -   6.309   6.309
-    2027-03-02          2         2          7,720  18.4%    81.6%   0.0%      0.344   1.242   2.572
-    2027-03-03          1         2          7,720  22.0%    78.0%   0.0%      0.996   1.192   8.401
-    """.lines()
-
-  freed = "{young_site}volume logs extents=1\n"
-  usual = "db 0 500\ndb 1 20\nbooks 1 900\nbooks 3 300\nlogs 0 6000"
-  with_growing_site(() => {
-    write_file("wrong", young_site.replace(" tier=fast", ""))
+  freed = "{march_site}volume logs extents=1\n"
+  reads = "{march_reads}\nlogs 0 6000"
+  with_march_site(() => {
+    write_file("wrong", march_site.replace(" tier=fast", ""))
     write_file("pinned", "{freed}pin middling")
     write_file("freed", freed)
     write_file("shrunk", freed.replace("slots=30", "slots=29"))
-    for day in [2, 3] { write_file("mar0{day}", "day 2027-03-0{day}\n{usual}") }
+    for day in [2, 3] { write_file("mar0{day}", "day 2027-03-0{day}\n{reads}") }
 
-    expect_night("wrong --reads mar01", rows[0], 3, 3, 4)
-    expect_night("a --reads mar01 --redo", rows[1], 2, 2, 3)
+    expect_night(
+      "wrong --reads mar01",
+      "2027-03-01          0         0          1,720   0.0%     0.0% 100.0%          -   9.000   9.000",
+      Tonight { exchanges: 3, copies: 3, seconds: 4 },
+    )
+    expect_night("site --reads mar01 --redo", first_march_row, Tonight {
+      exchanges: 2,
+      copies: 2,
+      seconds: 3,
+    })
+
     expect plan_has("1 56070000 1300000 books 1 slow 1 fast 2")
     expect plan_has("2 15750000 1600000 books 3 slow 3 middling 0")
-    expect_night("pinned --reads mar02 --after 2027-03-01", rows[2], 1, 2, 1)
+    expect_night(
+      "pinned --reads mar02 --after 2027-03-01",
+      "2027-03-02          2         2          7,720  18.4%    81.6%   0.0%      0.344   1.242   2.572",
+      Tonight { exchanges: 1, copies: 2, seconds: 1 },
+    )
     expect_refusal(
       "freed --reads mar03 --redo",
       "--redo needs reads of the last run's day, 2027-03-02",
@@ -828,7 +762,11 @@ test "--redo corrects a first night's tier=, and a new volume's pin may be dropp
     expect_refusal("shrunk --reads mar03", "shrunk: the slow tier's slots can't shrink from 30")
 
     // The site now starts logs on the slow tier, but the state has it where its pin put it.
-    expect_night("freed --reads mar03", rows[3], 1, 2, 1)
+    expect_night(
+      "freed --reads mar03",
+      "2027-03-03          1         2          7,720  22.0%    78.0%   0.0%      0.996   1.192   8.401",
+      Tonight { exchanges: 1, copies: 2, seconds: 1 },
+    )
     expect plan_has("1 36220800 1000000 books 3 fast 1 middling 0")
     expect plan_has("1 36220800 1000000 logs 0 middling 1 fast 1")
   })
