@@ -1,6 +1,6 @@
 #!/bin/sh
-# An ordinary file is written beside the replay, and anything else in turn with it. Both get the
-# same plan, and a link stays a link.
+# A replay saves the same plan to an ordinary file, a link, a pipe, an open descriptor or standard
+# output, and a link stays a link.
 set -e
 
 cp "$(dirname "$0")/../examples/department.site" site
@@ -22,8 +22,3 @@ replay /dev/fd/3 3> descriptor | cmp - report
 cmp file descriptor
 
 replay /dev/stdout | grep "$(printf '\t')" | cmp - file
-
-code=0
-replay out > out 2> errors || code=$?
-test $code = 2
-grep -q 'would overwrite the report' errors

@@ -34,6 +34,11 @@ for target in newer older damaged report; do
   done
 done
 
+code=0
+replay out > out 2> errors || code=$?
+test $code = 2
+grep -q 'would overwrite the report' errors
+
 for run in replay night; do
   $run plan > report
   for contents in '' 'tierplan state' 'tierplan statement\n'; do
