@@ -4,6 +4,7 @@ import ./layout { Layout, Moves }
 import ./measured { Measured, Parser }
 import ./places { Move, Place }
 import ./plan { Exchange }
+import ./refusal { Mistake }
 import ./replay { Request }
 import ./site { Site }
 import ./survey { BlockScores, Scorer, Survey }
@@ -19,6 +20,19 @@ pub fn small_tiers(slots: [u32; 3], copy_us: u8 = 0, spare: u32 = 0) -> Tiers {
 }
 
 pub fn date(text: Str) -> Date { Date.parse(text) else panic("a test has a bad date") }
+
+pub fn days_after(day: Date, days: Int) -> Date {
+  day.plus_days(days) else panic("a test's date is out of range")
+}
+
+// What's wrong with a file, as "LINE: MESSAGE", or "none" if it can be read.
+pub fn mistake_in(parse: fn() fails Mistake) -> Text {
+  parse() catch e {
+    return if e.line is some(line) { "{line}: {e.message}" } else { e.message }
+  }
+
+  "none"
+}
 
 // A real night with no options.
 pub const no_options = Request { done: none, after: none, budget: none }

@@ -2,7 +2,7 @@ import random
 import ./blocks { block_size }
 import ./busy { Busy }
 import ./faint { Faint }
-import ./helpers { date }
+import ./helpers { date, days_after }
 import ./memories { Memories }
 import ./plain { PlainHistory }
 import ./survey { BlockScores }
@@ -192,8 +192,8 @@ test "whatever the start, steady reads add just themselves to any prediction" (
   set_time_limit(120s)
   var rng = random.new(seed), history = History(month_end), has_seen_ordinary_day = false
   var narrow = Box.of(Faint {}), wide = Box.of(Busy {})
-  first = date("2028-01-22").plus_days(rng.below(42)) else panic("the date is in range")
-  last = first.plus_days(70) else panic("the date is in range")
+  first = days_after(date("2028-01-22"), rng.below(42))
+  last = days_after(first, 70)
   (few, many) = (rng.between(1, 7), rng.between(1, max_daily_reads / 2))
   for day in first.through(last) {
     odds = if calendar.is_month_end(day, month_end) { 2 } else { 15 }

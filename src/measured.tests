@@ -1,5 +1,5 @@
 import random
-import ./helpers { date, measured_from }
+import ./helpers { date, measured_from, mistake_in }
 
 const three_volumes = """
   start 2027-01-01
@@ -33,11 +33,7 @@ test "lines come in any order and add up, among comments and blank lines" {
 }
 
 fn complaint(text: [u8]) -> Text {
-  _ = reads_in(text) catch e {
-    return if e.line is some(line) { "{line}: {e.message}" } else { e.message }
-  }
-
-  "none"
+  mistake_in(() => { _ = reads_in(text) })
 }
 
 test "the day has to come first" {

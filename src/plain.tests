@@ -2,6 +2,7 @@
 // at a time, sorts everything every night, and shares none of the real one's arithmetic.
 import time { Date }
 import ./calendar
+import ./helpers { days_after }
 import ./queues { Passenger }
 import ./replay { Settings }
 import ./routes { Route }
@@ -81,7 +82,7 @@ pub fn PlainNights.run(edit self, site: Site, date: Date, reads: [Int]) -> Plain
   @past.skip_to(date)
   by_volume = @disks.tallies(site, start.map(it => it.tier), reads, @past.predictions(date, 1))
   @past.observe(date, reads)
-  tomorrow = date.plus_days(1) else panic("the date is in range")
+  tomorrow = days_after(date, 1)
   scores = @past.predictions(tomorrow, site.horizon).map(parts => parts / 64)
   var on_paper = copy @disks
   @plan = on_paper.night(site, tomorrow, scores, site.budget)

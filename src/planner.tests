@@ -1,5 +1,5 @@
 import random
-import ./helpers { GivenScores, steps_of, places_of, small_tiers }
+import ./helpers { GivenScores, places_of, small_tiers, steps_of }
 import ./places { Move, Place }
 import ./tiers { Extent, Score }
 

@@ -1,7 +1,7 @@
 // These tests replace a real night with --redo, through the real main.
 import random
 import server/scenarios { check_concurrent, read_file, read_file_bytes, run_command, write_file }
-import ./helpers
+import ./helpers { date, days_after }
 import ./main { with_tool }
 import ./scenes {
   Saved, Tonight, expect_night, expect_old_state_or_new, expect_refusal, first_march_row,
@@ -119,7 +119,7 @@ test "with --redo, every run answers as if the replaced ones had never been made
     with scenarios {
   set_time_limit(120s)
   with_tool(() => {
-    var rng = random.new(seed), day = helpers.date("2027-03-01"), after = ""
+    var rng = random.new(seed), day = date("2027-03-01"), after = ""
     var text: Text = march_site, twin_state: List<u8>? = none
     for _ in 0..4 {
       (morning_text, morning_state) = (text, twin_state)
@@ -145,7 +145,7 @@ test "with --redo, every run answers as if the replaced ones had never been made
       if redo == "" { continue }
       step = [1, 1, 2, 28][rng.below(4)]
       after = if step > 1 or rng.below(2) == 0 { "--after {day}" } else { "" }
-      day = day.plus_days(step) else panic("the date is in range")
+      day = days_after(day, step)
     }
   })
 }

@@ -1,5 +1,5 @@
 import random
-import ./helpers { date, steps_of, no_options }
+import ./helpers { date, days_after, no_options, steps_of }
 import ./plain { PlainDay, PlainNights, plain_days }
 import ./refusal { Refusal }
 import ./state_file { StateFile }
@@ -94,7 +94,7 @@ test "a tally counts each read once, where its extent is that day" {
 fn expect_plain_answers(text: Str, days: Int, seed: u64 = 1, remembers_peaks: Bool = true) {
   parsed = site.parse(text)
   settings = Settings { seed, budget: parsed.budget, remembers_peaks, lists_copies: true }
-  last = parsed.traffic.start.plus_days(days - 1) else panic("the date is in range")
+  last = days_after(parsed.traffic.start, days - 1)
   var found = List<PlainDay>()
   run(parsed, settings, last, day => {
     found.push(PlainDay { copies: day.copies.bytes().utf8_lossy(), by_volume: day.by_volume })
@@ -321,7 +321,7 @@ fn expect_plain_real_nights(seed: u64, largest_volume: Int, grows: Bool = false)
     state = read_back(night.state)
     copies = rng.below(night.plan.copies + 1)
     made = Progress { exchanges: real.make_copies(parsed, copies), copies }
-    day = day.plus_days([1, 1, 2, 7, 29, 61][rng.below(6)]) else panic("the date is in range")
+    day = days_after(day, [1, 1, 2, 7, 29, 61][rng.below(6)])
     is_older_version = rng.below(3) == 0
     if rng.below(4) == 0 {
       text = changed_site(edit rng, parsed, real, grows, is_older_version)

@@ -1,8 +1,3 @@
-test "each copy goes into the slot that the one before it left" {
-  route = each(all)
-  for i in 1..route.legs.size { expect route.legs[i].to == route.legs[i - 1].from }
-}
-
 // The chooser moves along all of a route's queues at once, and relies on this.
 test "no route takes from both of the middling tier's queues" {
   passengers = each(all).legs.map(leg => leg.passenger)

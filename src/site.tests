@@ -1,4 +1,4 @@
-import ./helpers { date, places_of }
+import ./helpers { date, mistake_in, places_of }
 
 // The lines that a test adds start at line 6.
 const head = """
@@ -46,11 +46,7 @@ test "pinned extents start on their own tier" {
 }
 
 fn complaint(text: Str) -> Text {
-  _ = parse(text) catch e {
-    return if e.line is some(line) { "{line}: {e.message}" } else { e.message }
-  }
-
-  "none"
+  mistake_in(() => { _ = parse(text) })
 }
 
 test "a mistake is refused, with its line" {
