@@ -21,6 +21,7 @@ pub fn choose(edit plan: Plan, edit room: Room, edit waiting: Queues, tiers: Tie
 
   var offers = open_offers(room, tiers)
   loop {
+    // Every copy so far has found room, and `room` is what they have left.
     invariant plan.has_fitted(room) and is_charged(old plan, plan, old room, room)
     invariant are_open(offers, room, tiers)
 
